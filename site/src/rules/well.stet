@@ -1,0 +1,103 @@
+// A well, with all that's been recorded about it: its tests, and the days when it was down.
+import json { Json }
+import time { Date }
+import ./units { Hours, Volume, whole_day }
+
+// Each cause has a different first letter, so that "18 p" is enough to type.
+pub table Cause | label: Str {
+  pump          | "Pump failure"
+  electrical    | "Electrical outage"
+  workover      | "Workover"
+  flowline      | "Flowline repair"
+  storm         | "Storm or freeze"
+  tanks_full    | "Tanks full"
+  maintenance   | "Maintenance"
+  not_given     | "No cause given"
+}
+
+pub Cause is Json
+
+// `rate` is in barrels a day.
+pub data Test { rate: Volume, is_accepted: Bool = true, note: Text = "" }
+pub Test is Json
+
+pub data Downtime { hours_open: Hours, cause: Cause = :not_given }
+pub Downtime is Json
+
+pub data DatedRate { date: Date, rate: Volume }
+
+// A well is in service from `first_day` to `last_day`, and is open round the clock on any of those
+// days that has no downtime. So a well that's added or retired leaves the other days alone.
+pub data Well {
+  key id: Int,
+  name: Text,
+  first_day: Date,
+  last_day: Date? = none,
+  tests: Map<Date, Test> = Map(),
+  downtime: Map<Date, Downtime> = Map(),
+}
+
+pub Well is Json
+
+pub fn Well.is_in_service(self, date: Date) -> Bool {
+  @first_day <= date and date <= (@last_day else date)
+}
+
+pub fn Well.hours_open(self, date: Date) -> Hours {
+  if not @is_in_service(date) { return 0 }
+  @downtime.get(date)?.hours_open else whole_day
+}
+
+// Why the well was down. It's none if it ran all day, or wasn't in service.
+pub fn Well.cause_on(self, date: Date) -> Cause? {
+  if not @is_in_service(date) or @hours_open(date) == whole_day { return none }
+  @downtime.get(date)?.cause
+}
+
+// If no cause is given, the day keeps the one that it had.
+pub fn Well.set_hours(edit self, date: Date, hours: Hours, cause: Cause? = none) {
+  claim if @is_in_service(date) { @hours_open(date) == hours }
+  claim every other: Date {
+    other == date or @hours_open(other) == old @hours_open(other)
+  }
+
+  if hours == whole_day {
+    _ = @downtime.swap_remove(date)
+  } else {
+    kept_cause = cause else @cause_on(date) else :not_given
+    @downtime[date] = Downtime { hours_open: hours, cause: kept_cause }
+  }
+}
+
+// The latest accepted test that was made on or before a date.
+pub fn Well.test_in_force(self, date: Date) -> DatedRate? {
+  claim if result is some(found) {
+    found.date <= date
+      and @tests.get(found.date) is some(test)
+      and test.is_accepted
+      and test.rate == found.rate
+  }
+
+  claim every tested_on, test in @tests {
+    if test.is_accepted and tested_on <= date { result is some(found) and tested_on <= found.date }
+  }
+
+  var latest: DatedRate? = none
+  for tested_on, test in @tests {
+    if not test.is_accepted or tested_on > date { continue }
+    if latest is some(found) and found.date > tested_on { continue }
+    latest = DatedRate { date: tested_on, rate: test.rate }
+  }
+
+  latest
+}
+
+// Whether a day's figures for this well come from the test of `tested_on`.
+pub fn Well.relies_on(self, date: Date, tested_on: Date) -> Bool {
+  @is_in_service(date) and @test_in_force(date)?.date == tested_on
+}
+
+// Accepts or rejects a test. A rejected one stays on record.
+pub fn Well.review_test(edit self, tested_on: Date, is_accepted: Bool) {
+  if edit @tests.get(tested_on) is some(test) { test.is_accepted = is_accepted }
+}
