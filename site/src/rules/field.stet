@@ -1,0 +1,52 @@
+// Everything that the accountant has typed. All else is worked out from a Field.
+import json { Json }
+import time { Date }
+import ./units { Barrels, Volume }
+import ./well { Well }
+
+// `level` is what the tank held at the end of the day, or none if it hasn't been read.
+pub data Day { level: Volume? = none, shipped: Volume = 0 }
+pub Day is Json
+
+pub type Percent = Int where 1 <= it <= 100, "must be from 1 to 100"
+
+// `days` has no gaps, and starts at `first_day`. A day is flagged if its estimates have to be
+// scaled by more than `tolerance`.
+pub data Field {
+  name: Text,
+  first_day: Date,
+  opening_level: Volume,
+  days: List<Day>,
+  wells: List<Well>,
+  tolerance: Percent = 10,
+} where days.size >= 1 and first_day.plus_days(days.size - 1) is not none
+
+pub Field is Json
+
+pub fn Field.date_of(self, day: Int) -> Date {
+  @first_day.plus_days(day) else panic("each of a field's days has a date")
+}
+
+pub fn Field.last_day(self) -> Date { @date_of(@days.size - 1) }
+
+// What the tank held as a day began, which is the latest reading before it.
+pub fn Field.level_before(self, day: Size) -> Volume {
+  require day <= @days.size
+  claim if day == 0 { result == @opening_level }
+
+  for earlier in reverse @days[..day] {
+    if earlier.level is some(level) { return level }
+  }
+
+  @opening_level
+}
+
+// The oil that came out of the ground is what was shipped, plus what the tank gained. A tank that
+// wasn't read counts as unchanged, so its oil is found at the next reading.
+pub fn Field.produced(self, day: Size) -> Barrels {
+  require day < @days.size
+
+  opening = @level_before(day)
+  closing = @days[day].level else opening
+  @days[day].shipped + closing - opening
+}
