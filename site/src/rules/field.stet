@@ -29,13 +29,21 @@ pub fn Field.date_of(self, day: Int) -> Date {
 
 pub fn Field.last_day(self) -> Date { @date_of(@days.size - 1) }
 
+spec fn last_reading(days: [Day], before: Size, opening_level: Volume) -> Volume {
+  if before == 0 or before > days.size { return opening_level }
+  days[before - 1].level else last_reading(days, before - 1, opening_level)
+}
+
 // What the tank held as a day began, which is the latest reading before it.
 pub fn Field.level_before(self, day: Size) -> Volume {
   require day <= @days.size
-  claim if day == 0 { result == @opening_level }
+  claim result == last_reading(@days, day, @opening_level)
 
-  for earlier in reverse @days[..day] {
-    if earlier.level is some(level) { return level }
+  for earlier in reverse 0..day {
+    invariant last_reading(@days, earlier, @opening_level)
+      == last_reading(@days, day, @opening_level)
+
+    if @days[earlier].level is some(level) { return level }
   }
 
   @opening_level
@@ -49,4 +57,20 @@ pub fn Field.produced(self, day: Size) -> Barrels {
   opening = @level_before(day)
   closing = @days[day].level else opening
   @days[day].shipped + closing - opening
+}
+
+// The field with one of a well's tests accepted or rejected.
+pub fn Field.reviewed(self, well_id: Int, tested_on: Date, is_accepted: Bool) -> Field {
+  wells = @wells.map(well => if well.id == well_id {
+    well.reviewed(tested_on, is_accepted)
+  } else {
+    well
+  })
+
+  Field { ..self, wells }
+}
+
+// The days whose figures come from one of a well's tests.
+pub fn Field.days_relying_on(self, well: Well, tested_on: Date) -> List<Date> {
+  @first_day.through(@last_day()).filter(date => well.relies_on(date, tested_on))
 }

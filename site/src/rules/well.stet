@@ -97,7 +97,17 @@ pub fn Well.relies_on(self, date: Date, tested_on: Date) -> Bool {
   @is_in_service(date) and @test_in_force(date)?.date == tested_on
 }
 
-// Accepts or rejects a test. A rejected one stays on record.
-pub fn Well.review_test(edit self, tested_on: Date, is_accepted: Bool) {
-  if edit @tests.get(tested_on) is some(test) { test.is_accepted = is_accepted }
+// The well with one test accepted or rejected. A rejected one stays on record.
+pub fn Well.reviewed(self, tested_on: Date, is_accepted: Bool) -> Well {
+  claim identical(result, Well { ..self, tests: result.tests })
+  claim every date: Date {
+    date == tested_on or result.tests.get(date) == @tests.get(date)
+  }
+
+  claim result.tests.get(tested_on)
+    == @tests.get(tested_on).map(test => Test { ..test, is_accepted })
+
+  var well = self
+  if edit well.tests.get(tested_on) is some(test) { test.is_accepted = is_accepted }
+  well
 }

@@ -7,7 +7,7 @@ test "the test in force is the latest accepted one, in whatever order they were 
   expect well.test_in_force(march(19))?.rate == 300
   expect well.test_in_force(march(20))?.rate == 80
 
-  well.review_test(march(10), false)
+  well = well.reviewed(march(10), false)
   expect well.test_in_force(march(19)) == DatedRate { date: march(5), rate: 100 }
 }
 
