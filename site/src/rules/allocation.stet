@@ -6,7 +6,10 @@ import ./well { Cause, DatedRate, Well }
 
 // What a well did on one day, going by its test and its hours alone.
 pub data WellDay { hours: Hours, cause: Cause?, test: DatedRate?, estimate: Barrels, lost: Barrels }
-  where estimate >= 0 and lost >= 0 and (hours > 0 or estimate == 0)
+  where estimate >= 0
+    and lost >= 0
+    and (hours > 0 or estimate == 0)
+    and (lost == 0 or cause is not none and hours < whole_day)
 
 // `wells` and `volumes` are in the order of the field's wells.
 pub data Allocation {

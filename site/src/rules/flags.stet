@@ -1,0 +1,54 @@
+// Finds the days that someone should look at again.
+import ./allocation { Allocation }
+import ./field { Field, Percent }
+
+pub table Flag | label: Str {
+  not_read     | "No tank level"
+  after_gap    | "Follows a day with no tank level"
+  no_open_well | "Oil with no open well"
+  negative     | "Negative production"
+  by_hours     | "Shared by hours alone"
+  untested     | "An open well has no test"
+  scaled_up    | "Scaled up too far"
+  scaled_down  | "Scaled down too far"
+}
+
+// This compares the exact volumes, since the factor that's shown has been rounded.
+fn scaling_flag(allocation: Allocation, tolerance: Percent) -> Flag? {
+  estimated = allocation.estimated()
+  if estimated == 0 { return none }
+  if allocation.produced * 100 > estimated * (100 + tolerance) { return :scaled_up }
+  if allocation.produced * 100 < estimated * (100 - tolerance) { return :scaled_down }
+  none
+}
+
+// `allocation` is that of the field's `day`. The flags that explain others come first.
+pub fn flags_for(field: Field, day: Size, allocation: Allocation) -> List<Flag> {
+  require day < field.days.size
+  spec estimated = allocation.estimated().units
+  spec is_too_far = estimated > 0
+    and (allocation.produced.units - estimated).abs() * 100 > estimated * field.tolerance
+  claim (result.has(:scaled_up) or result.has(:scaled_down)) == is_too_far
+
+  // Oil never goes unallocated, or goes by a missing test or reading, without a flag.
+  claim if allocation.unallocated != 0 { result.has(:no_open_well) }
+  claim if allocation.wells.any(well => well.hours > 0 and well.test is none) {
+    result.has(:untested)
+  }
+
+  claim if field.days[day].level is none { result.has(:not_read) }
+
+  var flags = List<Flag>()
+  if field.days[day].level is none {
+    flags.push(:not_read)
+  } else if day > 0 and field.days[day - 1].level is none {
+    flags.push(:after_gap)
+  }
+
+  if allocation.unallocated != 0 { flags.push(:no_open_well) }
+  if allocation.produced < 0 { flags.push(:negative) }
+  if allocation.wells.any(well => well.hours > 0 and well.test is none) { flags.push(:untested) }
+  if allocation.estimated() == 0 and allocation.volumes.sum() != 0 { flags.push(:by_hours) }
+  if scaling_flag(allocation, field.tolerance) is some(flag) { flags.push(flag) }
+  flags
+}
