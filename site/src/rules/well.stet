@@ -111,3 +111,11 @@ pub fn Well.reviewed(self, tested_on: Date, is_accepted: Bool) -> Well {
   if edit well.tests.get(tested_on) is some(test) { test.is_accepted = is_accepted }
   well
 }
+
+// The test that was in force on the eve of another.
+pub fn Well.test_before(self, tested_on: Date) -> DatedRate? {
+  @test_in_force(try tested_on.plus_days(-1))
+}
+
+// The latest accepted test of all.
+pub fn Well.latest_test(self) -> DatedRate? { @test_in_force(try @tests.keys().max()) }

@@ -1,0 +1,41 @@
+import ./helpers { field_of, march, tested_well }
+import ./units { Volume }
+
+// The field's last day is March 21.
+fn advice_for(take wells: List<Well>) -> List<(Text, Reason)> {
+  field = field_of(wells, List.filled(21, (some(Volume(500)), Volume(0))))
+  suggestions(field).map(it => (it.name, it.reason))
+}
+
+test "doubts come before age, and age is weighed by the oil at stake" {
+  var worked_on = tested_well(4, "Worked on", [(1, 10)])
+  worked_on.set_hours(march(9), 0, cause: :workover)
+  advice = advice_for([
+    tested_well(1, "Old and small", [(1, 40)]),
+    tested_well(2, "Newer and large", [(11, 100)]),
+    tested_well(3, "Spoiled", [(1, 10), (20, 11)]).reviewed(march(20), false),
+    worked_on,
+    tested_well(5, "Jumpy", [(1, 10), (21, 6)]),
+    tested_well(6, "New", []),
+  ])
+  expect advice == [
+    ("New", :untested),
+    (
+      "Jumpy",
+      :jumped(DatedRate { date: march(1), rate: 10 }, DatedRate { date: march(21), rate: 6 }),
+    ),
+    ("Spoiled", :rejected(march(20))),
+    ("Worked on", :worked_over(march(9))),
+    ("Newer and large", :aging(10)),
+    ("Old and small", :aging(20)),
+  ]
+}
+
+test "a well that's shut, retired or freshly tested isn't suggested" {
+  var shut = tested_well(1, "Shut", [])
+  shut.set_hours(march(21), 0)
+  retired = Well { ..tested_well(2, "Retired", []), last_day: march(20) }
+  fresh = tested_well(3, "Fresh", [(1, 100), (15, 130)])
+  tested_since = tested_well(4, "Tested after the last day", [(1, 100), (25, 100)])
+  expect advice_for([shut, retired, fresh, tested_since]).is_empty()
+}

@@ -1,0 +1,51 @@
+// Guesses why a day had to be scaled too far. A guess is only offered if it would explain at least
+// half of the gap between the meter and the estimates.
+import time { Date }
+import ./allocation { Allocation, allocate }
+import ./field { Field }
+import ./month { DayReport }
+import ./retest { is_jump }
+import ./units { Barrels, output_in }
+import ./well { DatedRate, Well }
+
+pub type Suspect = test(well_id: Int, name: Text, tested_on: Date) | tank_level(read_on: Date)
+
+fn gap_of(allocation: Allocation) -> Barrels { allocation.produced - allocation.estimated() }
+
+fn would_halve(gap: Barrels, correction: Barrels) -> Bool {
+  (gap - correction).abs() * 2 <= gap.abs()
+}
+
+// A test is suspect if it jumped, and the one before it fits the day better.
+fn suspect_test(well: Well, date: Date, gap: Barrels) -> Suspect? {
+  test = try well.test_in_force(date)
+  earlier = try well.test_before(test.date)
+  hours = well.hours_open(date)
+  correction = output_in(hours, earlier.rate) - output_in(hours, test.rate)
+  if not is_jump(earlier, test) or not would_halve(gap, correction) { return none }
+  :test(well.id, well.name, test.date)
+}
+
+// A misread level adds to one day just what it takes from the next.
+fn suspect_level(field: Field, day: Size, gap: Barrels) -> Suspect? {
+  for neighbor in [day - 1, day + 1] {
+    if not (0 <= neighbor < field.days.size) { continue }
+    read_on = min(day, neighbor)
+    if field.days[read_on].level is none { continue }
+    if would_halve(gap, -gap_of(allocate(field, neighbor))) {
+      return :tank_level(field.date_of(read_on))
+    }
+  }
+
+  none
+}
+
+pub fn suspect_for(field: Field, day: DayReport) -> Suspect? {
+  if not day.flags.any(flag => flag is :scaled_up | :scaled_down) { return none }
+  if day.flags.any(flag => flag is :not_read | :after_gap) { return none }
+
+  gap = gap_of(day.allocation)
+  tests = field.wells.filter_map(well => suspect_test(well, day.date(), gap))
+  if tests.first() is some(test) { return test }
+  suspect_level(field, day.index, gap)
+}
