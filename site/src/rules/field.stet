@@ -19,6 +19,7 @@ pub data Field {
   days: List<Day>,
   wells: List<Well>,
   tolerance: Percent = 10,
+  is_sample: Bool = false,
 } where days.size >= 1 and first_day.plus_days(days.size - 1) is not none
 
 pub Field is Json

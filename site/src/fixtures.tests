@@ -1,0 +1,30 @@
+// A small field for the page's tests, whose figures can be worked out by hand.
+//
+//                 Mar 1   Mar 2   Mar 3   Mar 4
+//   tank (500)      620     540     552     432
+//   shipped         180     350       0     600
+//   produced        300     270      12     480
+//   Ash   (100)    24 h    24 h     0 h    24 h    It's tested at 200 on March 4.
+//   Birch (200)    24 h    12 h     0 h    24 h    The 12 h is the pump, and the 0 h a storm.
+//   estimated       300     200       0     400
+import json
+import test_tabs { BrowserTab, open_tab }
+import ./rules/field { Field }
+import ./rules/helpers { field_of, march, tested_well }
+
+pub fn small_field() -> Field {
+  var field = field_of(
+    [tested_well(1, "Ash", [(1, 100), (4, 200)]), tested_well(2, "Birch", [(1, 200)])],
+    [(620, 180), (540, 350), (552, 0), (432, 600)],
+  )
+  field.wells[1].set_hours(march(2), 12, cause: :pump)
+  for edit well in field.wells { well.set_hours(march(3), 0, cause: :storm) }
+  field
+}
+
+pub fn open_field(field: Field) -> BrowserTab {
+  tab = open_tab("/")
+  tab.store(:unsent, "field", json.encode(field))
+  tab.reload()
+  tab
+}

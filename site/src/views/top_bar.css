@@ -1,0 +1,28 @@
+.top-bar {
+  display: flex;
+  flex-wrap: wrap;
+  align-items: center;
+  gap: 0.25rem 1.5rem;
+  padding: 0.5rem var(--page-margin);
+  border-bottom: 1px solid var(--border);
+  background: var(--card);
+}
+
+.title { display: flex; align-items: center; gap: 0.65rem; min-width: 0; }
+.title h1 { margin: 0; font-size: 1.05rem; line-height: 1.2; overflow-wrap: anywhere; }
+.title p { margin: 0; font-size: 0.75rem; color: var(--muted-foreground); }
+
+.logo {
+  display: grid;
+  flex: none;
+  place-items: center;
+  width: 2.25rem;
+  height: 2.25rem;
+  border-radius: 0.6rem;
+  font-size: 1.2rem;
+  background: var(--primary);
+  color: var(--primary-foreground);
+}
+
+.months { display: flex; align-items: center; }
+.months h2 { min-width: 9rem; margin: 0; font-size: 1rem; text-align: center; }

@@ -1,0 +1,42 @@
+import icons { Icon }
+import locale
+import ../book
+
+pub view TopBar() {
+  <header class="top-bar">
+    <div class="title">
+      <span class="logo"><Icon name={icons.droplet}/></span>
+      <hgroup>
+        <h1>{book.field.name}</h1>
+        <p>"Well production allocation"</p>
+      </hgroup>
+    </div>
+    <MonthPicker/>
+  </header>
+}
+
+view MonthPicker() {
+  live name = book.month.name
+
+  fn step(months: Int) { book.show_month(@name.plus_months(months) else return) }
+
+  <div class="months" role="group" aria-label="Month">
+    <button
+      class="ghost icon"
+      aria-label="Previous month"
+      disabled={@name == book.field.first_day.year_month()}
+      on.click={step(-1)}
+    >
+      <Icon name={icons.chevron_left}/>
+    </button>
+    <h2 aria-live="polite">{locale.date(@name.first_day(), :month_and_year)}</h2>
+    <button
+      class="ghost icon"
+      aria-label="Next month"
+      disabled={@name == book.field.last_day().year_month()}
+      on.click={step(1)}
+    >
+      <Icon name={icons.chevron_right}/>
+    </button>
+  </div>
+}

@@ -1,0 +1,22 @@
+// How numbers and dates are written on the page.
+import locale
+import time { Date }
+import ./rules/units { Barrels, HourCount }
+
+// Numbers are always written the English way, since that's how the sheet reads them.
+pub fn barrels(amount: Barrels) -> Text {
+  size = amount.units.abs()
+  "{if amount < 0 { "−" } else { "" }}{(size / 100).with_commas()}.{(size % 100).zero_pad(2)}"
+}
+
+pub fn change(amount: Barrels) -> Text { "{if amount > 0 { "+" } else { "" }}{barrels(amount)}" }
+
+pub fn hours(count: HourCount) -> Text {
+  text = barrels(Barrels.units(count.units))
+  text.strip_suffix(".00") else text.strip_suffix("0") else text
+}
+
+pub fn day(date: Date) -> Text { locale.date(date, :month_and_day) }
+
+expect barrels(1234.5) == "1,234.50" and barrels(-0.05) == "−0.05"
+expect [hours(20), hours(7.5), hours(0.25), hours(0)] == ["20", "7.5", "0.25", "0"]
