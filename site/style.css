@@ -42,3 +42,13 @@ body { background: var(--sidebar); }
 .figures .ruled { margin-top: 0.2rem; padding-top: 0.25rem; border-top: 1px solid var(--border); }
 .figures .total > * { font-weight: 600; color: var(--foreground); }
 .figures .warning > * { color: var(--warning); }
+
+/* Each cause of downtime has one color, on the sheet and in the losses. */
+.cause-pump { --cause: #d9534f; }
+.cause-electrical { --cause: #c9a40a; }
+.cause-workover { --cause: #8b62d6; }
+.cause-flowline { --cause: #d4629f; }
+.cause-storm { --cause: #3f8fdb; }
+.cause-tanks_full { --cause: #a06a3c; }
+.cause-maintenance { --cause: #5aa54a; }
+.cause-not_given { --cause: #85858a; }

@@ -1,4 +1,5 @@
 import ./views/overview { Overview }
+import ./views/sheet { Sheet }
 import ./views/top_bar { TopBar }
 
 view Page() {
@@ -6,6 +7,7 @@ view Page() {
     <TopBar/>
     <main>
       <Overview/>
+      <Sheet/>
     </main>
   </div>
 }

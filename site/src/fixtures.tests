@@ -8,7 +8,7 @@
 //   Birch (200)    24 h    12 h     0 h    24 h    The 12 h is the pump, and the 0 h a storm.
 //   estimated       300     200       0     400
 import json
-import test_tabs { BrowserTab, open_tab }
+import test_tabs { BrowserTab, css, open_tab }
 import ./rules/field { Field }
 import ./rules/helpers { field_of, march, tested_well }
 
@@ -28,3 +28,10 @@ pub fn open_field(field: Field) -> BrowserTab {
   tab.reload()
   tab
 }
+
+// The texts along one of the sheet's lines, ending with the month's. The wells start at line 5.
+pub fn line_texts(tab: BrowserTab, line: Int) -> List<Text> {
+  tab.texts(css("#grid tbody tr:nth-child({line + 1}) td"))
+}
+
+pub fn cell(line: Int, column: Int) -> Text { css("#cell-{line}-{column}") }

@@ -1,6 +1,7 @@
 // How numbers and dates are written on the page.
 import locale
 import time { Date }
+import ./rules/allocation { Factor }
 import ./rules/units { Barrels, HourCount }
 
 // Numbers are always written the English way, since that's how the sheet reads them.
@@ -15,6 +16,8 @@ pub fn hours(count: HourCount) -> Text {
   text = barrels(Barrels.units(count.units))
   text.strip_suffix(".00") else text.strip_suffix("0") else text
 }
+
+pub fn factor(scale: Factor?) -> Text { scale.map(it => it.text().replace("-", "−")) else "" }
 
 pub fn day(date: Date) -> Text { locale.date(date, :month_and_day) }
 

@@ -1,6 +1,6 @@
 // A month of allocations, and their totals by well and by cause of downtime.
 import time { Date, YearMonth, days_between }
-import ./allocation { Allocation, WellDay, allocate }
+import ./allocation { Allocation, Factor, WellDay, allocate }
 import ./field { Day, Field }
 import ./flags { Flag, flags_for }
 import ./units { Barrels, Volume }
@@ -57,6 +57,12 @@ pub fn Month.estimated(self) -> Barrels { @days.sum(day => day.allocation.estima
 pub fn Month.allocated(self) -> Barrels { @days.sum(day => day.allocation.volumes.sum()) }
 pub fn Month.unallocated(self) -> Barrels { @days.sum(day => day.allocation.unallocated) }
 pub fn Month.lost(self) -> Barrels { @well_days().sum(day => day.lost) }
+
+// What the month's estimates were multiplied by, taken together.
+pub fn Month.factor(self) -> Factor? {
+  scaled = @days.filter(day => day.allocation.estimated() > 0)
+  Factor.from_ratio(scaled.sum(day => day.allocation.produced).units, @estimated().units, :half_up)
+}
 
 pub fn Month.flagged_days(self) -> List<Date> {
   @days.filter(day => not day.flags.is_empty()).map(day => day.date())

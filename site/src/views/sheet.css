@@ -1,0 +1,100 @@
+.sheet { display: flex; flex-direction: column; min-height: 0; padding: 0; overflow: hidden; }
+
+.toolbar {
+  display: flex;
+  flex-wrap: wrap;
+  align-items: center;
+  gap: 0.5rem 1rem;
+  padding: 0.5rem 0.75rem;
+  border-bottom: 1px solid var(--border);
+}
+
+.scroller {
+  --name-width: 112px;
+  --total-width: 84px;
+  position: relative;
+  flex: 1;
+  min-height: 0;
+  overflow: auto;
+  outline: none;
+  scroll-padding: 32px var(--total-width) 0 var(--name-width);
+  user-select: none;
+}
+
+table { width: max-content; margin: 0; border-collapse: separate; border-spacing: 0; font-size: 12.5px; }
+
+th, td {
+  box-sizing: border-box;
+  min-width: 68px;
+  height: 25px;
+  padding: 0 7px;
+  border: solid var(--border);
+  border-width: 0 1px 1px 0;
+  background-color: var(--card);
+  text-align: right;
+  vertical-align: middle;
+  white-space: nowrap;
+}
+
+td { position: relative; cursor: cell; }
+
+thead th { position: sticky; top: 0; z-index: 2; height: 32px; font-weight: 600; color: var(--foreground); }
+thead th small { font-size: 11px; font-weight: 400; color: var(--muted-foreground); }
+thead th :global(svg) { margin-right: 3px; font-size: 11px; }
+
+.name, .total { position: sticky; z-index: 1; }
+thead .name, thead .total { z-index: 3; }
+
+.name {
+  left: 0;
+  min-width: var(--name-width);
+  max-width: 180px;
+  padding-left: 12px;
+  overflow: hidden;
+  font-weight: 500;
+  color: var(--foreground);
+  text-align: left;
+  text-overflow: ellipsis;
+}
+
+thead .name { font-weight: 400; color: var(--muted-foreground); }
+.total { right: 0; min-width: var(--total-width); border-width: 0 0 1px 1px; font-weight: 600; cursor: default; }
+
+.typed td:not(.total), .layer-hours .well td:not(.total) { color: var(--primary-text); }
+.derived > * { background-color: var(--muted); }
+.produced > * { font-weight: 600; }
+.estimated td { color: var(--muted-foreground); }
+.factor > * { border-bottom: 2px solid var(--input); }
+
+th.flagged, .factor .flagged, .unallocated .flagged:not(:empty) {
+  background-color: var(--warning-soft);
+  font-weight: 600;
+  color: var(--warning);
+}
+
+.down { background-color: color-mix(in oklab, var(--cause) 20%, var(--card)); }
+.shut { background-color: color-mix(in oklab, var(--cause) 42%, var(--card)); }
+.layer-hours .well td.down { font-weight: 700; color: var(--foreground); }
+.idle { background-image: repeating-linear-gradient(135deg, transparent 0 5px, var(--border) 5px 6px); }
+
+/* A corner marks the day of a test. */
+.tested::before {
+  position: absolute;
+  top: 0;
+  left: 0;
+  border: 4.5px solid transparent;
+  border-top-color: var(--mark, var(--primary-text));
+  border-left-color: var(--mark, var(--primary-text));
+  content: "";
+}
+
+.rejected { --mark: var(--destructive); }
+.layer-tests .carried { color: var(--muted-foreground); }
+.layer-tests .tested { font-weight: 700; color: var(--primary-text); }
+.layer-tests .rejected { color: var(--destructive); text-decoration: line-through; }
+
+td[aria-selected="true"] { box-shadow: inset 0 0 0 100px color-mix(in oklab, var(--ring) 14%, transparent); }
+td.current { outline: 2px solid var(--input); outline-offset: -2px; }
+.scroller:focus-within td.current { outline-color: var(--ring); }
+thead th.current { box-shadow: inset 0 -2px var(--ring); }
+.name.current { box-shadow: inset -2px 0 var(--ring); }
