@@ -30,6 +30,9 @@ pub fn Field.date_of(self, day: Int) -> Date {
 
 pub fn Field.last_day(self) -> Date { @date_of(@days.size - 1) }
 
+// Where a well is among `wells`.
+pub fn Field.place_of(self, well_id: Int) -> Size? { @wells.find_where(well => well.id == well_id) }
+
 spec fn last_reading(days: [Day], before: Size, opening_level: Volume) -> Volume {
   if before == 0 or before > days.size { return opening_level }
   days[before - 1].level else last_reading(days, before - 1, opening_level)
