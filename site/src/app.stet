@@ -1,3 +1,5 @@
+import widgets/toasts
+import widgets/tooltips
 import ./views/overview { Overview }
 import ./views/sheet { Sheet }
 import ./views/top_bar { TopBar }
@@ -9,5 +11,7 @@ view Page() {
       <Overview/>
       <Sheet/>
     </main>
+    <toasts.ToastList/>
+    <tooltips.Tooltips/>
   </div>
 }

@@ -35,3 +35,15 @@ pub fn line_texts(tab: BrowserTab, line: Int) -> List<Text> {
 }
 
 pub fn cell(line: Int, column: Int) -> Text { css("#cell-{line}-{column}") }
+
+// Types over the current cell, and leaves the entry open.
+pub fn type_over(tab: BrowserTab, text: Str) {
+  tab.press(text[..1])
+  tab.type(css("#cell-editor"), text)
+}
+
+pub fn enter_at(tab: BrowserTab, line: Int, column: Int, text: Str) {
+  tab.click(cell(line, column))
+  type_over(tab, text)
+  tab.press("enter")
+}

@@ -1,4 +1,6 @@
 // What goes where on the daily sheet, which has a column for each day of a month.
+import time { Date }
+import ./rules/entry { Spot }
 import ./rules/field { Field }
 import ./rules/month { DayReport, Month }
 import ./rules/units { Barrels, HourCount }
@@ -87,5 +89,17 @@ pub fn total_text(month: Month, layer: Layer, line: Line) -> Text {
     :factor => words.factor(month.factor())
     :well(place) => well_total(month, layer, place)
     :unallocated => unless_zero(month.unallocated())
+  }
+}
+
+// What typing into a cell changes. It's none for a cell that's worked out.
+pub fn spot_at(field: Field, layer: Layer, line: Line, date: Date) -> Spot? {
+  match line {
+    :level => :level(date)
+    :shipped => :shipped(date)
+    :well(place) if layer == :tests => :test(field.wells[place].id, date)
+    :well(place) if layer == :hours and field.wells[place].is_in_service(date) =>
+      :hours(field.wells[place].id, date)
+    else => none
   }
 }

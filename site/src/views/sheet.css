@@ -98,3 +98,14 @@ td.current { outline: 2px solid var(--input); outline-offset: -2px; }
 .scroller:focus-within td.current { outline-color: var(--ring); }
 thead th.current { box-shadow: inset 0 -2px var(--ring); }
 .name.current { box-shadow: inset -2px 0 var(--ring); }
+
+.status-line {
+  min-height: 1.9rem;
+  margin: 0;
+  padding: 0.3rem 0.75rem;
+  border-top: 1px solid var(--border);
+  font-size: 0.86rem;
+  color: var(--muted-foreground);
+}
+
+.status-line.refused { background: var(--destructive-soft); color: var(--destructive); }

@@ -1,11 +1,14 @@
 // The grid of wells and days.
 import icons { Icon }
 import locale
-import extra/data_table/cells { Cell, move_for }
+import extra/data_table/cells { Cell }
 import ../book
 import ../cursor
-import ../layout { Layer, Line, cell_text, line_label, total_text }
+import ../editing
+import ../layout { Layer, Line, cell_text, line_label, spot_at, total_text }
 import ../rules/month { DayReport }
+import ../words
+import ./sheet_input { CellEditor, drag_over, point_at, press_on_sheet }
 
 // This is the width of a day's column in sheet.css.
 const column_pixels = 68
@@ -26,7 +29,26 @@ pub view Sheet() {
       </div>
     </div>
     <Grid/>
+    <p
+      id="sheet-status"
+      class="status-line"
+      class.refused={not editing.problem.is_empty()}
+      role="status"
+    >
+      if editing.problem.is_empty() { {hint(cursor.layer, cursor.line)} } else { {editing.problem} }
+    </p>
   </section>
+}
+
+table hint(layer: Layer, line: Line) -> Str {
+  _      | :level       => "Type the barrels that the tank held at the end of the day."
+  _      | :shipped     => "Type the barrels that were shipped from the tank during the day."
+  _      | :produced    => "What was shipped, plus what the tank gained."
+  _      | :estimated   => "The sum of each well's test rate times the part of the day that it was open."
+  _      | :factor      => "Produced ÷ estimated. Each well's estimate is multiplied by this."
+  _      | :unallocated => "Oil that was measured on a day when no well was open."
+  :tests | :well(_)     => "Type a rate in barrels a day to record a test. Gray rates carry on from an earlier test."
+  _      | :well(_)     => "Type the hours open. Add a letter for the cause, as in “18 p” for a pump failure."
 }
 
 view Grid() {
@@ -34,12 +56,6 @@ view Grid() {
   task start_at_cursor {
     restart on book.month.name
     Window.scroll("grid", max(cursor.cell.column - 2, 0) * column_pixels, 0)
-  }
-
-  fn press(event: KeyEvent) {
-    step = move_for(event.key, event.ctrl or event.meta, false) else return
-    event.prevent_default()
-    cursor.move(step, extend: event.shift)
   }
 
   <div
@@ -50,7 +66,8 @@ view Grid() {
     aria-label="Wells by day"
     aria-multiselectable="true"
     aria-activedescendant={cursor.id_of(cursor.cell)}
-    on.keydown={press(event)}
+    on.keydown={press_on_sheet(event)}
+    on.paste={if not event.in_text_field { editing.paste(event.text) }}
   >
     <table role="presentation" class="layer-{cursor.layer.name}">
       <thead>
@@ -136,8 +153,15 @@ view SheetCell(cell: Cell, line: Line, day: DayReport) {
     class.flagged={not day.flags.is_empty()}
     class.current={@is_current}
     aria-selected={@is_selected}
-    on.pointerdown={cursor.go_to(cell, extend: event.shift)}
+    on.pointerdown={point_at(cell, event)}
+    on.pointerenter={drag_over(cell)}
+    on.dblclick={if editing.draft is none { editing.begin() }}
   >
     {@text}
+    if @is_current
+        and editing.draft is some(draft)
+        and draft.shown_at == spot_at(book.field, cursor.layer, line, day.date()) {
+      <CellEditor draft={draft} label="{line_label(book.field, line)} on {words.day(day.date())}"/>
+    }
   </td>
 }

@@ -26,3 +26,4 @@
 
 .months { display: flex; align-items: center; }
 .months h2 { min-width: 9rem; margin: 0; font-size: 1rem; text-align: center; }
+.tools { display: flex; align-items: center; gap: 0.25rem; margin-left: auto; }

@@ -12,6 +12,26 @@ pub view TopBar() {
       </hgroup>
     </div>
     <MonthPicker/>
+    <div class="tools">
+      <button
+        class="ghost icon"
+        aria-label="Undo"
+        data-tip="Undo"
+        disabled={not book.can_undo}
+        on.click={book.undo_last()}
+      >
+        <Icon name={icons.undo_2}/>
+      </button>
+      <button
+        class="ghost icon"
+        aria-label="Redo"
+        data-tip="Redo"
+        disabled={not book.can_redo}
+        on.click={book.redo_last()}
+      >
+        <Icon name={icons.redo_2}/>
+      </button>
+    </div>
   </header>
 }
 

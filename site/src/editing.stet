@@ -1,0 +1,165 @@
+// Typing, clearing, copying and pasting on the daily sheet.
+import extra/data_table/cells { Cell }
+import extra/data_table/clipboard_text
+import widgets/toasts
+import ./book
+import ./cursor
+import ./layout { cell_text, spot_at }
+import ./rules/entry { Spot, enter, text_at }
+
+// An entry that hasn't been kept yet. It goes in all the `spots` that were selected when it began.
+// If it began by typing over the cell, the left and right arrows leave it, as in a spreadsheet.
+pub data Draft { spots: List<Spot>, shown_at: Spot, text: Text, was_typed_over: Bool }
+
+pub var draft: Draft? = none
+
+// Why the last entry was refused.
+pub var problem = ""
+
+fn spot_of(cell: Cell) -> Spot? {
+  spot_at(book.field, cursor.layer, cursor.lines[cell.line], book.month.days[cell.column].date())
+}
+
+fn selected_spots() -> List<Spot> {
+  var spots = List<Spot>()
+  for line in cursor.block.top..=cursor.block.bottom {
+    for column in cursor.block.left..=cursor.block.right {
+      if spot_of(Cell { line, column }) is some(spot) { spots.push(spot) }
+    }
+  }
+
+  spots
+}
+
+fn why_not_editable(cell: Cell) -> Str {
+  match cursor.lines[cell.line] {
+    :well(_) if cursor.layer == :hours => "That well isn't in service on that day."
+    :well(_) => "Barrels are worked out. Choose Hours open or Test rates to change a well."
+    else => "That line is worked out from the others."
+  }
+}
+
+// A well's barrels can't be typed, so the sheet turns to the hours that they come from.
+pub fn begin(typed: Str? = none) {
+  if cursor.line is :well(_) and cursor.layer is :allocated | :lost { cursor.show_layer(:hours) }
+  spot = spot_of(cursor.cell) else {
+    @problem = why_not_editable(cursor.cell)
+    return
+  }
+
+  text = if typed is some(key) { Text(key) } else { text_at(book.field, spot) }
+  @draft = Draft {
+    spots: selected_spots(),
+    shown_at: spot,
+    text,
+    was_typed_over: typed is not none,
+  }
+
+  @problem = ""
+  cursor.reveal_cell()
+}
+
+pub fn set_text(text: Str) {
+  if edit @draft is some(open) { open.text = text }
+  @problem = ""
+}
+
+pub fn cancel() {
+  @draft = none
+  @problem = ""
+}
+
+// Makes all of the entries or none, and returns whether it did.
+fn enter_all(entries: [(Spot, Text)]) -> Bool {
+  book.change(
+    field => for (spot, text) in entries { enter(edit field, spot, text) }
+  ) catch refusal {
+    @problem = refusal.message
+    return false
+  }
+
+  @problem = ""
+  true
+}
+
+// Returns false, and leaves the draft open to be corrected, if it's refused.
+pub fn keep() -> Bool {
+  open = @draft else return true
+  if not enter_all(open.spots.map(spot => (spot, open.text))) { return false }
+  @draft = none
+  true
+}
+
+// Going elsewhere keeps a good entry. A bad one is dropped, but not silently.
+pub fn leave() {
+  if not keep() {
+    toasts.show("“{@draft?.text else ""}” wasn't kept. {@problem}", kind: :warning)
+  }
+
+  cancel()
+}
+
+pub fn clear_block() {
+  spots = selected_spots()
+  if spots.is_empty() {
+    @problem = why_not_editable(cursor.cell)
+    return
+  }
+
+  _ = enter_all(spots.map(spot => (spot, "")))
+}
+
+fn copied_text(cell: Cell) -> Text {
+  if spot_of(cell) is some(spot) { return text_at(book.field, spot) }
+  shown = cell_text(book.field, cursor.layer, cursor.lines[cell.line], book.month.days[cell.column])
+  shown.replace(",", "").replace("−", "-")
+}
+
+pub action copy_block() {
+  restart if running
+
+  block = cursor.block
+  rows = List.filled_by(block.bottom - block.top + 1, down => {
+    List.filled_by(block.right - block.left + 1, across => {
+      copied_text(Cell { line: block.top + down, column: block.left + across })
+    })
+  })
+
+  if not await Clipboard.write(clipboard_text.write(rows)) {
+    @problem = "This browser wouldn't copy it."
+  }
+}
+
+fn lay_over_sheet(text: Str) -> List<cells.Pasted>? {
+  block = cursor.block
+  cells.paste(
+    clipboard_text.read(text),
+    List.filled_by(cursor.lines.size - block.top, down => Size(block.top + down)),
+    book.month.days.size - block.left,
+    block.bottom - block.top + 1,
+    block.right - block.left + 1,
+  )
+}
+
+pub fn paste(text: Str) {
+  if text.is_empty() { return }
+  rows = lay_over_sheet(text) else {
+    @problem = "Nothing was pasted, since it runs past the edge of the sheet."
+    return
+  }
+
+  var entries = List<(Spot, Text)>()
+  for row in rows {
+    for across, typed in row.texts {
+      cell = Cell { line: row.row, column: cursor.block.left + across }
+      if spot_of(cell) is some(spot) {
+        entries.push((spot, typed))
+      } else if not typed.is_blank() {
+        @problem = "Nothing was pasted. {why_not_editable(cell)}"
+        return
+      }
+    }
+  }
+
+  if not enter_all(entries) { @problem = "Nothing was pasted. {@problem}" }
+}

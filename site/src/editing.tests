@@ -1,0 +1,105 @@
+import test_tabs { BrowserTab, css, open_tab }
+import extra/data_table/clipboard_text
+import ./fixtures { cell, enter_at, line_texts, open_field, small_field, type_over }
+import ./rules/helpers { march }
+
+with test_tabs
+
+fn status(tab: BrowserTab) -> Text { tab.texts(css("#sheet-status")).join("") }
+
+test "a new tank level moves oil between its day and the next, and is saved" {
+  tab = open_field(small_field())
+  enter_at(tab, 0, 0, "650")
+  expect tab.attribute(css("#grid"), "aria-activedescendant") == "cell-1-0"
+  expect tab.is_focused(css("#grid"))
+  tab.reload()
+  expect line_texts(tab, 2) == ["330.00", "240.00", "12.00", "480.00", "1,062.00"]
+}
+
+test "typing on a well's barrels turns to its hours" {
+  tab = open_field(small_field())
+  enter_at(tab, 5, 0, "12 e")
+  expect line_texts(tab, 5)[0] == "12" and tab.count(css("#cell-5-0.cause-electrical")) == 1
+  tab.click("Allocated barrels")
+  expect [line_texts(tab, 5)[0], line_texts(tab, 6)[0]] == ["60.00", "240.00"]
+}
+
+test "a refused entry stays open with its reason, and Escape drops it" {
+  tab = open_field(small_field())
+  enter_at(tab, 5, 0, "25")
+  expect status(tab) == "Hours open are a number from 0 to 24, with at most two decimals."
+  expect tab.value("Ash on Mar 1") == "25"
+  tab.press("escape")
+  expect line_texts(tab, 5)[0] == "24" and tab.is_disabled("Undo")
+}
+
+test "clicking away keeps a good entry in its own cell, and reports a bad one" {
+  tab = open_field(small_field())
+  tab.click(cell(1, 0))
+  type_over(tab, "200")
+  tab.click(cell(1, 1))
+  type_over(tab, "3,5")
+  tab.click("Hours open")
+  expect line_texts(tab, 1)[..2] == ["200.00", "350.00"]
+  expect tab.has_text(css(".toast"), "“3,5” wasn't kept.")
+}
+
+test "an entry fills the selected block, as one step to undo" {
+  tab = open_field(small_field())
+  tab.drag(cell(5, 0), cell(6, 1))
+  type_over(tab, "0 w")
+  tab.press("enter")
+  expect line_texts(tab, 7) == ["300.00", "270.00", "12.00", "", "582.00"]
+  tab.click("Undo")
+  expect line_texts(tab, 7) == ["", "", "12.00", "", "12.00"] and tab.is_disabled("Undo")
+  tab.click("Redo")
+  expect line_texts(tab, 6) == ["0", "0", "0", "24", "24"]
+}
+
+test "a test can be typed in, and deleted" {
+  tab = open_field(small_field())
+  tab.click("Test rates")
+  enter_at(tab, 6, 1, "50")
+  expect line_texts(tab, 6) == ["200.00", "50.00", "50.00", "50.00", "50.00"]
+  tab.click(cell(6, 1))
+  tab.press("delete")
+  expect line_texts(tab, 6) == ["200.00", "200.00", "200.00", "200.00", "200.00"]
+}
+
+test "a cell that's worked out, or out of service, says why it can't be typed in" {
+  var field = small_field()
+  field.wells[0].first_day = march(2)
+  tab = open_field(field)
+  tab.double_click(cell(2, 0))
+  expect status(tab) == "That line is worked out from the others."
+  tab.double_click(cell(5, 0))
+  expect status(tab) == "That well isn't in service on that day."
+}
+
+test "a block is copied and pasted as a spreadsheet has it" {
+  tab = open_field(small_field())
+  tab.click(cell(0, 1))
+  tab.paste(css("#grid"), "600\t1,000.5\r\n10\t\r\n")
+  for key in ["shift+right", "shift+down", "shift+down", "ctrl+c"] { tab.press(key) }
+  copied = clipboard_text.read(tab.copied() else "")
+  expect copied == [["600", "1000.5"], ["10", "0"], ["-10.00", "400.50"]]
+}
+
+test "a paste goes in whole, or not at all" {
+  tab = open_field(small_field())
+  tab.click(cell(0, 2))
+  tab.paste(css("#grid"), each("1\t2\t3", "1\toil", "1\n2\n3"))
+  expect status(tab).starts_with("Nothing was pasted") and tab.is_disabled("Undo")
+}
+
+test "two tabs keep each other's entries, and Undo can't erase the other's" {
+  first = open_field(small_field())
+  second = open_tab("/")
+  enter_at(first, 1, 0, "1")
+  first.click(cell(1, 1))
+  type_over(first, "2")
+  enter_at(second, 1, 2, "3")
+  expect first.is_disabled("Undo")
+  first.press("enter")
+  expect line_texts(second, 1) == ["1.00", "2.00", "3.00", "600.00", "606.00"]
+}
