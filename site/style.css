@@ -13,7 +13,8 @@
 
 body { background: var(--sidebar); }
 
-.app { display: flex; flex-direction: column; min-height: 100dvh; }
+/* The page fills a large window, and its panels scroll by themselves. */
+.app { display: flex; flex-direction: column; height: 100dvh; min-height: 47rem; }
 
 .app > main {
   display: flex;
@@ -22,6 +23,14 @@ body { background: var(--sidebar); }
   gap: var(--gutter);
   min-height: 0;
   padding: var(--gutter) var(--page-margin);
+}
+
+.workspace {
+  display: grid;
+  flex: 1;
+  grid-template: minmax(0, 1fr) / minmax(0, 1fr) var(--side-width);
+  gap: var(--gutter);
+  min-height: 0;
 }
 
 .panel {
@@ -33,6 +42,8 @@ body { background: var(--sidebar); }
 }
 
 .panel h3 { margin: 0; font-size: 0.93rem; font-weight: 600; }
+
+.field-pair { display: grid; grid-template-columns: repeat(2, minmax(0, 1fr)); align-items: start; gap: 0.75rem; }
 
 /* A column of labeled numbers, as in a ledger. */
 .figures { display: block; margin: 0; font-size: 0.9rem; }

@@ -1,5 +1,6 @@
 import widgets/toasts
 import widgets/tooltips
+import ./views/day_panel { DayPanel }
 import ./views/overview { Overview }
 import ./views/sheet { Sheet }
 import ./views/top_bar { TopBar }
@@ -9,7 +10,7 @@ view Page() {
     <TopBar/>
     <main>
       <Overview/>
-      <Sheet/>
+      <div class="workspace"><Sheet/><DayPanel/></div>
     </main>
     <toasts.ToastList/>
     <tooltips.Tooltips/>

@@ -21,5 +21,11 @@ pub fn factor(scale: Factor?) -> Text { scale.map(it => it.text().replace("-", "
 
 pub fn day(date: Date) -> Text { locale.date(date, :month_and_day) }
 
+// A run of days, by its first and last.
+pub fn span(days: [Date]) -> Text {
+  (some(first), some(last)) = (days.first(), days.last()) else return ""
+  if first == last { day(first) } else { "{day(first)} to {day(last)}" }
+}
+
 expect barrels(1234.5) == "1,234.50" and barrels(-0.05) == "−0.05"
 expect [hours(20), hours(7.5), hours(0.25), hours(0)] == ["20", "7.5", "0.25", "0"]

@@ -8,7 +8,7 @@ import ../editing
 import ../layout { Layer, Line, cell_text, line_label, spot_at, total_text }
 import ../rules/month { DayReport }
 import ../words
-import ./sheet_input { CellEditor, drag_over, point_at, press_on_sheet }
+import ./sheet_input { CellEditor, drag_over, point_at, press_on_sheet, tap }
 
 // This is the width of a day's column in sheet.css.
 const column_pixels = 68
@@ -154,6 +154,7 @@ view SheetCell(cell: Cell, line: Line, day: DayReport) {
     class.current={@is_current}
     aria-selected={@is_selected}
     on.pointerdown={point_at(cell, event)}
+    on.click={tap(cell)}
     on.pointerenter={drag_over(cell)}
     on.dblclick={if editing.draft is none { editing.begin() }}
   >

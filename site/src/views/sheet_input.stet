@@ -14,10 +14,17 @@ task end_drag {
 }
 
 pub fn point_at(cell: Cell, event: PointerEvent) {
-  if event.button != 0 { return }
+  if event.button != 0 or event.touch { return }
   editing.leave()
   cursor.go_to(cell, extend: event.shift)
-  @is_dragging = not event.touch
+  @is_dragging = true
+}
+
+// A finger moves the cursor only with a whole tap, so that it can scroll the sheet freely.
+pub fn tap(cell: Cell) {
+  if cell == cursor.cell { return }
+  editing.leave()
+  cursor.go_to(cell)
 }
 
 pub fn drag_over(cell: Cell) {

@@ -1,0 +1,20 @@
+// Accepting and rejecting tests, from wherever that's asked for.
+import time { Date }
+import widgets/toasts
+import ./book
+import ./words
+
+pub fn review_test(well_id: Int, tested_on: Date, is_accepted: Bool) {
+  place = book.field.place_of(well_id) else return
+  well = book.field.wells[place]
+  days = book.field.days_relying_on(well.reviewed(tested_on, true), tested_on)
+  verdict = if is_accepted { "Accepted" } else { "Rejected" }
+  effect = if days.is_empty() {
+    "No day is affected."
+  } else {
+    "Only {words.span(days)} had to be worked out again."
+  }
+
+  toasts.show("{verdict} {well.name}'s test of {words.day(tested_on)}. {effect}")
+  book.save(book.field.reviewed(well_id, tested_on, is_accepted))
+}

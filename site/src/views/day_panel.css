@@ -1,0 +1,17 @@
+.inspector { display: flex; flex-direction: column; gap: 0.7rem; min-height: 0; overflow-y: auto; }
+
+.all-clear { display: flex; align-items: center; gap: 0.4rem; margin: 0; font-size: 0.9rem; color: var(--success); }
+
+.flags {
+  display: grid;
+  gap: 0.5rem;
+  justify-items: start;
+  padding: 0.65rem 0.75rem;
+  border-radius: 0.5rem;
+  background: var(--warning-soft);
+  font-size: 0.9rem;
+}
+
+.flags ul { display: grid; gap: 0.4rem; margin: 0; padding: 0; list-style: none; }
+.flags li, .flags p { margin: 0; }
+.flags strong { color: var(--warning); }

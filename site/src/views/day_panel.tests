@@ -1,0 +1,70 @@
+import test_tabs { css }
+import ../fixtures { cell, line_texts, open_field, small_field }
+import ../rules/helpers { march }
+
+with test_tabs
+
+test "a day shows how its production and factor were found" {
+  tab = open_field(small_field())
+  tab.click(cell(2, 1))
+  expect tab.texts(css("#measurement dt"))
+    == ["Shipped", "Tank change, from 620.00", "Produced", "Estimated for 2 open wells", "Factor"]
+  expect tab.texts(css("#measurement dd")) == ["350.00", "−80.00", "270.00", "200.00", "1.350"]
+  expect tab.texts(css("#flags li")) == [
+    "Scaled up too far. 70.00 bbl more was measured than the tests explain. The limit is 10% of the estimate.",
+  ]
+  tab.press("right")
+  expect tab.texts(css("#flags li")) == ["Oil with no open well. 12.00 bbl stays unallocated."]
+  tab.press("home")
+  expect tab.is_visible("Nothing to check on this day.")
+}
+
+test "a well shows its working, and takes hours and a cause" {
+  tab = open_field(small_field())
+  tab.click(cell(6, 1))
+  expect tab.texts(css("#working dt"))[0] == "200.00 a day × 12 ÷ 24 h"
+  expect tab.texts(css("#working dd")) == ["100.00", "1.350", "135.00", "100.00"]
+  tab.type("Hours", "6")
+  tab.press("enter")
+  tab.type("Cause of downtime", "flowline")
+  expect tab.texts(css("#working dd")) == ["50.00", "1.800", "90.00", "150.00"]
+  expect tab.count(css("#cell-6-1.cause-flowline")) == 1
+}
+
+test "an entry that's left for another day stays with its own, and a bad one is put back" {
+  tab = open_field(small_field())
+  tab.click(cell(1, 0))
+  tab.type("Shipped, bbl", "77")
+  tab.click(cell(1, 1))
+  tab.type("Shipped, bbl", "lots")
+  tab.press("enter")
+  expect line_texts(tab, 1)[..2] == ["77.00", "350.00"] and tab.value("Shipped, bbl") == "350"
+  expect tab.has_text(css(".toast"), "“lots” wasn't kept.")
+}
+
+test "rejecting a test changes just its days, and accepting it brings them back" {
+  tab = open_field(small_field())
+  tab.click(cell(5, 3))
+  expect tab.texts(css("#well-tests small")) == ["Used for Mar 4"]
+  tab.click("Reject the test of Mar 4")
+  expect tab.is_visible("Rejected Ash's test of Mar 4. Only Mar 4 had to be worked out again.")
+  expect line_texts(tab, 5) == ["100.00", "135.00", "0.00", "160.00", "395.00"]
+  expect tab.texts(css("#well-tests small")) == ["Rejected", "Used for Mar 1 to Mar 4"]
+  tab.click("Accept the test of Mar 4")
+  expect line_texts(tab, 5) == ["100.00", "135.00", "0.00", "240.00", "475.00"]
+}
+
+test "a well whose only test is rejected gets nothing, and is named" {
+  tab = open_field(small_field().reviewed(2, march(1), false))
+  tab.click(cell(6, 0))
+  expect tab.texts(css("#working dd")) == ["No accepted test", "0.00"]
+  expect tab.has_text(css("#flags"), "Nothing goes to Birch without an accepted test.")
+}
+
+test "a flagged day offers to reject the test that it suspects" {
+  var field = small_field()
+  field.days[3].shipped = 420
+  tab = open_field(field)
+  tab.click("Reject Ash's test")
+  expect line_texts(tab, 4)[3] == "1.000" and tab.is_visible("Nothing to check on this day.")
+}
