@@ -44,6 +44,12 @@ pub fn go_to(target: Cell, extend: Bool = false) {
   @chosen_date = book.month.days[target.column].date()
 }
 
+pub fn jump_to(wanted: Line, date: Date) {
+  @anchor = none
+  @chosen_line = wanted
+  @chosen_date = date
+}
+
 pub fn move(step: Move, extend: Bool = false) {
   last = Cell { line: @lines.size - 1, column: book.month.days.size - 1 }
   go_to(@cell.after(step, last, lines_in_page), extend: extend)

@@ -1,10 +1,12 @@
 // The month at a glance.
 import ../book
 import ../words
+import ./chart { Chart }
 
 pub view Overview() {
   <div class="overview">
     <Balance/>
+    <Chart/>
   </div>
 }
 

@@ -1,0 +1,16 @@
+// Which part of the page is showing.
+import time { Date }
+import ./book
+import ./cursor
+import ./layout { Line }
+
+// Goes to a cell of the sheet, from anywhere.
+pub action show_cell(line: Line, date: Date) {
+  restart if running
+
+  book.show_month(date.year_month())
+  cursor.jump_to(line, date)
+  await next_draw()
+  cursor.reveal_cell()
+  Window.focus("grid")
+}
