@@ -3,6 +3,7 @@ import widgets/tooltips
 import ./views/day_panel { DayPanel }
 import ./views/overview { Overview }
 import ./views/sheet { Sheet }
+import ./views/test_dialog { TestDialog }
 import ./views/top_bar { TopBar }
 
 view Page() {
@@ -12,6 +13,7 @@ view Page() {
       <Overview/>
       <div class="workspace"><Sheet/><DayPanel/></div>
     </main>
+    <TestDialog/>
     <toasts.ToastList/>
     <tooltips.Tooltips/>
   </div>

@@ -10,6 +10,8 @@ pub fn barrels(amount: Barrels) -> Text {
   "{if amount < 0 { "−" } else { "" }}{(size / 100).with_commas()}.{(size % 100).zero_pad(2)}"
 }
 
+pub fn whole_barrels(amount: Barrels) -> Text { amount.to_int(:half_up).with_commas() }
+
 pub fn change(amount: Barrels) -> Text { "{if amount > 0 { "+" } else { "" }}{barrels(amount)}" }
 
 pub fn hours(count: HourCount) -> Text {

@@ -2,11 +2,13 @@
 import ../book
 import ../words
 import ./chart { Chart }
+import ./test_next { TestNext }
 
 pub view Overview() {
   <div class="overview">
     <Balance/>
     <Chart/>
+    <TestNext/>
   </div>
 }
 

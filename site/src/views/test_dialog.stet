@@ -1,0 +1,85 @@
+// The form that records a well test.
+import locale
+import time { Date }
+import widgets/dialog
+import widgets/toasts
+import ../book
+import ../rules/entry { Refusal, read_volume }
+import ../rules/well { Test }
+import ../words
+
+data Form { well_id: Int, date: Date?, latest_date: Date, rate: Text = "", note: Text = "" }
+
+var form: Form? = none
+
+// A test can't be from the future, where it would hide that its well needs another.
+pub fn open_test_dialog(well_id: Int) {
+  last_day = book.field.last_day()
+  today = locale.local_date(Clock.now()) else last_day
+  @form = Form { well_id, date: last_day, latest_date: max(today, last_day) }
+}
+
+pub view TestDialog() {
+  if @form is some(open) { <TestForm form={edit open}/> }
+}
+
+fn close() { @form = none }
+
+view TestForm(edit form: Form) {
+  var problem = ""
+  live well = book.field.wells.first_where(it => it.id == @form.well_id)
+
+  fn record() {
+    date = @form.date else return
+    place = book.field.place_of(@form.well_id) else fail Refusal.gone
+    rate = read_volume(@form.rate) else fail Refusal.bad_volume
+    test = Test { rate, note: @form.note.trim() }
+    book.change(field => field.wells[place].tests[date] = copy test)
+    toasts.show(
+      "Recorded {book.field.wells[place].name}'s test of {words.day(date)}.",
+      kind: :success,
+    )
+    close()
+  }
+
+  <dialog.Dialog aria-label="Record a test" on.close={close()}>
+    <form
+      on.submit={record() catch refusal { @problem = refusal.message }}
+      on.input={@problem = ""}
+    >
+      <h2>"Record a test"</h2>
+      <div class="field-pair">
+        <label>
+          "Well"
+          <select value={edit @form.well_id}>
+            for option in book.field.wells { <option value={option.id}>{option.name}</option> }
+          </select>
+        </label>
+        <label>
+          "Date" <input type="date" required max={@form.latest_date} value={edit @form.date}/>
+        </label>
+      </div>
+      <label>
+        "Barrels a day"
+        <input autofocus inputmode="decimal" autocomplete="off" value={edit @form.rate}/>
+      </label>
+      if @well is some(well) and @form.date is some(date) {
+        if well.tests.get(date) is some(test) {
+          <p class="alert warning">
+            "This replaces that day's test of {words.barrels(test.rate)}."
+          </p>
+        } else if well.test_before(date) is some(test) {
+          <p class="muted">
+            "The test before it was {words.barrels(test.rate)}, on {words.day(test.date)}."
+          </p>
+        }
+      }
+      <label>"Note, if any" <input autocomplete="off" value={edit @form.note}/></label>
+      if not @problem.is_empty() { <p class="alert danger" role="alert">{@problem}</p> }
+      <footer>
+        <button type="button" on.click={close()}>"Cancel"</button>
+        <button class="primary">"Save test"</button>
+      </footer>
+    </form>
+  </dialog.Dialog>
+}
