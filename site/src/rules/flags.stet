@@ -25,10 +25,11 @@ fn scaling_flag(allocation: Allocation, tolerance: Percent) -> Flag? {
 // `allocation` is that of the field's `day`. The flags that explain others come first.
 pub fn flags_for(field: Field, day: Size, allocation: Allocation) -> List<Flag> {
   require day < field.days.size
+  spec is_read = field.days[day].level is not none
   spec estimated = allocation.estimated().units
   spec is_too_far = estimated > 0
     and (allocation.produced.units - estimated).abs() * 100 > estimated * field.tolerance
-  claim (result.has(:scaled_up) or result.has(:scaled_down)) == is_too_far
+  claim (result.has(:scaled_up) or result.has(:scaled_down)) == (is_read and is_too_far)
 
   // Oil never goes unallocated, or goes by a missing test or reading, without a flag.
   claim if allocation.unallocated != 0 { result.has(:no_open_well) }
@@ -36,7 +37,7 @@ pub fn flags_for(field: Field, day: Size, allocation: Allocation) -> List<Flag> 
     result.has(:untested)
   }
 
-  claim if field.days[day].level is none { result.has(:not_read) }
+  claim if not is_read { result.has(:not_read) }
 
   var flags = List<Flag>()
   if field.days[day].level is none {
@@ -49,6 +50,9 @@ pub fn flags_for(field: Field, day: Size, allocation: Allocation) -> List<Flag> 
   if allocation.produced < 0 { flags.push(:negative) }
   if allocation.wells.any(well => well.hours > 0 and well.test is none) { flags.push(:untested) }
   if allocation.estimated() == 0 and allocation.volumes.sum() != 0 { flags.push(:by_hours) }
+
+  // Without a reading, the factor says nothing about the tests.
+  if field.days[day].level is none { return flags }
   if scaling_flag(allocation, field.tolerance) is some(flag) { flags.push(flag) }
   flags
 }

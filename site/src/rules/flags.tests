@@ -17,7 +17,7 @@ test "a day is flagged only once it's past the tolerance" {
 
 test "a missed reading flags its day and the next" {
   field = field_of([tested_well(1, "Ash", [(1, 100)])], [(none, 0), (700, 0), (800, 0)])
-  expect all_flags(field) == [[:not_read, :scaled_down], [:after_gap, :scaled_up], []]
+  expect all_flags(field) == [[:not_read], [:after_gap, :scaled_up], []]
 }
 
 test "a shut field is flagged only if it made or lost oil" {

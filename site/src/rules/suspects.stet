@@ -42,7 +42,7 @@ fn suspect_level(field: Field, day: Size, gap: Barrels) -> Suspect? {
 
 pub fn suspect_for(field: Field, day: DayReport) -> Suspect? {
   if not day.flags.any(flag => flag is :scaled_up | :scaled_down) { return none }
-  if day.flags.any(flag => flag is :not_read | :after_gap) { return none }
+  if day.flags.has(:after_gap) { return none }
 
   gap = gap_of(day.allocation)
   tests = field.wells.filter_map(well => suspect_test(well, day.date(), gap))

@@ -8,6 +8,7 @@ import ../editing
 import ../layout { Layer, Line, cell_text, line_label, spot_at, total_text }
 import ../rules/month { DayReport }
 import ../words
+import ./day_buttons { DayButtons }
 import ./sheet_input { CellEditor, drag_over, point_at, press_on_sheet, tap }
 
 // This is the width of a day's column in sheet.css.
@@ -27,6 +28,7 @@ pub view Sheet() {
           </button>
         }
       </div>
+      <DayButtons/>
     </div>
     <Grid/>
     <p

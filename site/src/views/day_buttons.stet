@@ -1,0 +1,40 @@
+// The buttons that add days to the sheet, and take the last one off.
+import icons { Icon }
+import time { Date }
+import widgets/menus
+import widgets/toasts
+import ../book
+import ../rules/calendar { add_days_through, next_day, remove_last_day }
+import ../screen
+import ../words
+
+fn add_through(last: Date) {
+  first = next_day(book.field) else return
+  book.change(field => add_days_through(edit field, last))
+  screen.show_cell(:level, first)
+}
+
+fn remove_day() {
+  toasts.show("Removed {words.day(book.field.last_day())}. Undo brings it back.")
+  book.change(field => remove_last_day(edit field))
+}
+
+pub view DayButtons() {
+  next = next_day(book.field) else return
+  month_end = next.year_month().last_day()
+
+  <div class="day-buttons">
+    <button class="small primary" on.click={add_through(next)}>
+      <Icon name={icons.plus}/>"Add {words.day(next)}"
+    </button>
+    <menus.Menu class="small ghost icon" aria-label="More for days">
+      view label() { <Icon name={icons.ellipsis}/> }
+      <menus.MenuItem on.click={add_through(month_end)}>
+        "Add every day to {words.day(month_end)}"
+      </menus.MenuItem>
+      <menus.MenuItem disabled={book.field.days.size == 1} on.click={remove_day()}>
+        "Remove {words.day(book.field.last_day())}"
+      </menus.MenuItem>
+    </menus.Menu>
+  </div>
+}
