@@ -16,14 +16,8 @@ body { background: var(--sidebar); }
 /* The page fills a large window, and its panels scroll by themselves. */
 .app { display: flex; flex-direction: column; height: 100dvh; min-height: 47rem; }
 
-.app > main {
-  display: flex;
-  flex: 1;
-  flex-direction: column;
-  gap: var(--gutter);
-  min-height: 0;
-  padding: var(--gutter) var(--page-margin);
-}
+.app > main { display: flex; flex: 1; min-height: 0; padding: var(--gutter) var(--page-margin); }
+.part { display: flex; flex: 1; flex-direction: column; gap: var(--gutter); min-width: 0; margin: 0; padding: 0; }
 
 .workspace {
   display: grid;
@@ -42,6 +36,13 @@ body { background: var(--sidebar); }
 }
 
 .panel h3 { margin: 0; font-size: 0.93rem; font-weight: 600; }
+
+/* A panel that holds a data table, under a row of tools. */
+.listing { display: flex; flex-direction: column; gap: 0.75rem; min-height: 0; }
+.listing > :last-child { min-height: 0; }
+.listing-tools { display: flex; flex-wrap: wrap; align-items: center; gap: 0.5rem; }
+.listing-tools .end { margin-left: auto; }
+.row-buttons { display: flex; justify-content: end; gap: 0.25rem; }
 
 .field-pair { display: grid; grid-template-columns: repeat(2, minmax(0, 1fr)); align-items: start; gap: 0.75rem; }
 

@@ -47,3 +47,8 @@ pub fn enter_at(tab: BrowserTab, line: Int, column: Int, text: Str) {
   type_over(tab, text)
   tab.press("enter")
 }
+
+// The texts down one of a data table's columns, which count from 1.
+pub fn column_texts(tab: BrowserTab, column: Int) -> List<Text> {
+  tab.texts(css(".listing tbody tr[aria-rowindex] > :nth-child({column})"))
+}

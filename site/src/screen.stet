@@ -4,10 +4,20 @@ import ./book
 import ./cursor
 import ./layout { Line }
 
+pub table Tab | label: Str {
+  sheet       | "Daily sheet"
+  tests       | "Tests"
+}
+
+pub var tab = Tab.sheet
+
+pub fn show_tab(chosen: Tab) { @tab = chosen }
+
 // Goes to a cell of the sheet, from anywhere.
 pub action show_cell(line: Line, date: Date) {
   restart if running
 
+  @tab = :sheet
   book.show_month(date.year_month())
   cursor.jump_to(line, date)
   await next_draw()

@@ -14,6 +14,10 @@ pub fn whole_barrels(amount: Barrels) -> Text { amount.to_int(:half_up).with_com
 
 pub fn change(amount: Barrels) -> Text { "{if amount > 0 { "+" } else { "" }}{barrels(amount)}" }
 
+pub fn percent_change(percent: Int) -> Text {
+  "{if percent > 0 { "+" } else if percent < 0 { "−" } else { "" }}{percent.abs().with_commas()}%"
+}
+
 pub fn hours(count: HourCount) -> Text {
   text = barrels(Barrels.units(count.units))
   text.strip_suffix(".00") else text.strip_suffix("0") else text

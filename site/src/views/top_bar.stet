@@ -1,6 +1,8 @@
 import icons { Icon }
 import locale
+import widgets/tabs
 import ../book
+import ../screen { Tab }
 
 pub view TopBar() {
   <header class="top-bar">
@@ -11,7 +13,16 @@ pub view TopBar() {
         <p>"Well production allocation"</p>
       </hgroup>
     </div>
-    <MonthPicker/>
+    <tabs.Tabs
+      id="parts"
+      aria-label="Parts"
+      items={Tab.all}
+      selected={screen.tab}
+      on.select={screen.show_tab(value)}
+    >
+      view label(tab) { {tab.label} }
+    </tabs.Tabs>
+    if screen.tab != :tests { <MonthPicker/> }
     <div class="tools">
       <button
         class="ghost icon"
