@@ -37,6 +37,10 @@ body { background: var(--sidebar); }
 
 .panel h3 { margin: 0; font-size: 0.93rem; font-weight: 600; }
 
+.panel h3 small { font-weight: 400; color: var(--muted-foreground); }
+.headline { margin: 0 0 0.25rem; font-size: 1.6rem; font-weight: 650; line-height: 1.2; }
+.headline small { font-size: 0.85rem; font-weight: 400; color: var(--muted-foreground); }
+
 /* A panel that holds a data table, under a row of tools. */
 .listing { display: flex; flex-direction: column; gap: 0.75rem; min-height: 0; }
 .listing > :last-child { min-height: 0; }
@@ -56,6 +60,16 @@ body { background: var(--sidebar); }
 .figures .warning > * { color: var(--warning); }
 
 /* Each cause of downtime has one color, on the sheet and in the losses. */
+.swatch::before {
+  display: inline-block;
+  width: 0.7em;
+  height: 0.7em;
+  margin-right: 0.45em;
+  border-radius: 2px;
+  background: var(--cause);
+  content: "";
+}
+
 .cause-pump { --cause: #d9534f; }
 .cause-electrical { --cause: #c9a40a; }
 .cause-workover { --cause: #8b62d6; }

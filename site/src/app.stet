@@ -3,6 +3,7 @@ import widgets/toasts
 import widgets/tooltips
 import ./screen
 import ./views/day_panel { DayPanel }
+import ./views/losses_tab { LossesTab }
 import ./views/overview { Overview }
 import ./views/sheet { Sheet }
 import ./views/test_dialog { TestDialog }
@@ -20,6 +21,7 @@ view Page() {
             <div class="workspace"><Sheet/><DayPanel/></div>
           }
           :tests => <TestsTab/>
+          :losses => <LossesTab/>
         }
       </tabs.Panel>
     </main>

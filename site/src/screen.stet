@@ -7,6 +7,7 @@ import ./layout { Line }
 pub table Tab | label: Str {
   sheet       | "Daily sheet"
   tests       | "Tests"
+  losses      | "Losses"
 }
 
 pub var tab = Tab.sheet

@@ -1,4 +1,3 @@
-h3 small { font-weight: 400; color: var(--muted-foreground); }
 ol { margin: 0.3rem 0 0; padding: 0; list-style: none; }
 li { display: flex; align-items: center; gap: 0.65rem; margin: 0; padding: 0.45rem 0; }
 li + li { border-top: 1px solid var(--border); }
