@@ -42,7 +42,7 @@ body { background: var(--sidebar); }
 .headline small { font-size: 0.85rem; font-weight: 400; color: var(--muted-foreground); }
 
 /* A panel that holds a data table, under a row of tools. */
-.listing { display: flex; flex-direction: column; gap: 0.75rem; min-height: 0; }
+.listing { --background: var(--card); display: flex; flex-direction: column; gap: 0.75rem; min-height: 0; }
 .listing > :last-child { min-height: 0; }
 .listing-tools { display: flex; flex-wrap: wrap; align-items: center; gap: 0.5rem; }
 .listing-tools .end { margin-left: auto; }

@@ -1,3 +1,4 @@
+import widgets/dialog
 import widgets/tabs
 import widgets/toasts
 import widgets/tooltips
@@ -9,6 +10,8 @@ import ./views/sheet { Sheet }
 import ./views/test_dialog { TestDialog }
 import ./views/tests_tab { TestsTab }
 import ./views/top_bar { TopBar }
+import ./views/well_dialog { WellDialog }
+import ./views/wells_tab { WellsTab }
 
 view Page() {
   <div class="app">
@@ -22,10 +25,13 @@ view Page() {
           }
           :tests => <TestsTab/>
           :losses => <LossesTab/>
+          :wells => <WellsTab/>
         }
       </tabs.Panel>
     </main>
     <TestDialog/>
+    <WellDialog/>
+    <dialog.ConfirmDialog/>
     <toasts.ToastList/>
     <tooltips.Tooltips/>
   </div>

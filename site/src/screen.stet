@@ -8,6 +8,7 @@ pub table Tab | label: Str {
   sheet       | "Daily sheet"
   tests       | "Tests"
   losses      | "Losses"
+  wells       | "Wells"
 }
 
 pub var tab = Tab.sheet

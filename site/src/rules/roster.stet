@@ -1,0 +1,47 @@
+// Adds, renames, retires and removes wells.
+import time { Date }
+import unicode
+import ./field { Field }
+import ./well { Well }
+
+pub type Problem = no_name | name_taken(Text) | ends_before_start | gone
+
+pub fn Problem.message(self) -> Text {
+  match self {
+    :no_name => "Give the well a name."
+    :name_taken(name) => "There's already a well called {name}."
+    :ends_before_start => "The last day can't be before the first."
+    :gone => "That well has been deleted."
+  }
+}
+
+// All of a well that isn't a test or downtime.
+pub data Details { name: Text, first_day: Date, last_day: Date? = none }
+
+// `id` is the well that the details are for, which may keep its own name.
+fn checked(field: Field, id: Int, details: Details) -> Details {
+  name = unicode.trim(details.name)
+  if name.is_empty() { fail Problem.no_name }
+  for other in field.wells {
+    if other.id != id and unicode.name_key(other.name) == unicode.name_key(name) {
+      fail Problem.name_taken(other.name)
+    }
+  }
+
+  if details.last_day is some(last) and last < details.first_day { fail Problem.ends_before_start }
+  Details { ..details, name }
+}
+
+pub fn add_well(edit field: Field, details: Details) {
+  id = (field.wells.map(well => well.id).max() else 0) + 1
+  Details { name, first_day, last_day } = checked(field, id, details)
+  field.wells.push(Well { id, name, first_day, last_day })
+}
+
+pub fn change_well(edit field: Field, id: Int, details: Details) {
+  place = field.place_of(id) else fail Problem.gone
+  Details { name, first_day, last_day } = checked(field, id, details)
+  field.wells[place] = Well { ..field.wells[place], name, first_day, last_day }
+}
+
+pub fn remove_well(edit field: Field, id: Int) { field.wells.retain(well => well.id != id) }

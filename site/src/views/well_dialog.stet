@@ -1,0 +1,82 @@
+// The form that adds a well, or changes one.
+import time { Date }
+import widgets/dialog
+import ../book
+import ../rules/roster { Details, add_well, change_well, remove_well }
+
+// A new well has no id yet.
+data Form { id: Int?, name: Text, first_day: Date?, last_day: Date? }
+
+var form: Form? = none
+
+pub fn open_new_well() {
+  @form = Form { id: none, name: "", first_day: book.field.last_day(), last_day: none }
+}
+
+pub fn open_well(id: Int) {
+  well = book.field.wells.first_where(it => it.id == id) else return
+  @form = Form { id, name: well.name, first_day: well.first_day, last_day: well.last_day }
+}
+
+fn close() { @form = none }
+
+action ask_to_delete(id: Int) {
+  skip if running
+
+  is_sure = await dialog.confirm(
+    "Delete this well?",
+    detail: "Its oil on every past day goes to the other wells. To keep its history, give it a last day instead.",
+    accept: "Delete",
+    is_destructive: true,
+  )
+  if not is_sure { return }
+  book.change(field => remove_well(edit field, id))
+  close()
+}
+
+pub view WellDialog() {
+  if @form is some(open) { <WellForm form={edit open}/> }
+}
+
+view WellForm(edit form: Form) {
+  var problem = ""
+  live title = if @form.id is none { "Add a well" } else { "Change a well" }
+
+  fn save() {
+    first_day = @form.first_day else return
+    details = Details { name: @form.name, first_day, last_day: @form.last_day }
+    book.change(field => match @form.id {
+      some(id) => change_well(edit field, id, details)
+      none => add_well(edit field, details)
+    })
+
+    close()
+  }
+
+  <dialog.Dialog aria-label={@title} on.close={close()}>
+    <form
+      on.submit={save() catch refusal { @problem = refusal.message() }}
+      on.input={@problem = ""}
+    >
+      <h2>{@title}</h2>
+      <label>"Name" <input autofocus autocomplete="off" value={edit @form.name}/></label>
+      <div class="field-pair">
+        <label>
+          "First day in service" <input type="date" required value={edit @form.first_day}/>
+        </label>
+        <label>"Last day, if retired" <input type="date" value={edit @form.last_day}/></label>
+      </div>
+      <p class="muted">"Outside these days, the well gets no oil and counts no losses."</p>
+      if not @problem.is_empty() { <p class="alert danger" role="alert">{@problem}</p> }
+      <footer>
+        if @form.id is some(id) {
+          <button type="button" class="ghost danger apart" on.click={ask_to_delete(id)}>
+            "Delete well"
+          </button>
+        }
+        <button type="button" on.click={close()}>"Cancel"</button>
+        <button class="primary">"Save well"</button>
+      </footer>
+    </form>
+  </dialog.Dialog>
+}
