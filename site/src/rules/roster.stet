@@ -1,16 +1,18 @@
 // Adds, renames, retires and removes wells.
 import time { Date }
 import unicode
+import ./entry { read_volume }
 import ./field { Field }
-import ./well { Well }
+import ./well { Test, Well }
 
-pub type Problem = no_name | name_taken(Text) | ends_before_start | gone
+pub type Problem = no_name | name_taken(Text) | ends_before_start | bad_rate(line: Text) | gone
 
 pub fn Problem.message(self) -> Text {
   match self {
     :no_name => "Give the well a name."
     :name_taken(name) => "There's already a well called {name}."
     :ends_before_start => "The last day can't be before the first."
+    :bad_rate(line) => "“{line}” doesn't end in a test rate, such as 42.5."
     :gone => "That well has been deleted."
   }
 }
@@ -45,3 +47,18 @@ pub fn change_well(edit field: Field, id: Int, details: Details) {
 }
 
 pub fn remove_well(edit field: Field, id: Int) { field.wells.retain(well => well.id != id) }
+
+// Adds a well for each line, from the field's first day. A line is a name, which a comma or a tab
+// and a test rate may follow.
+pub fn add_listed_wells(edit field: Field, list: Str) {
+  for line in list.lines() {
+    if line.is_blank() { continue }
+    (name, rest) = line.cut(if line.has('\t') { '\t' } else { ',' })
+    add_well(edit field, Details { name, first_day: field.first_day })
+
+    typed = (rest else "").trim()
+    if typed.is_empty() { continue }
+    rate = read_volume(typed) else fail Problem.bad_rate(line.trim())
+    field.wells[field.wells.size - 1].tests[field.first_day] = Test { rate }
+  }
+}

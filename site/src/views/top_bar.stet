@@ -3,13 +3,16 @@ import locale
 import widgets/tabs
 import ../book
 import ../screen { Tab }
+import ./field_menu { FieldMenu }
 
 pub view TopBar() {
   <header class="top-bar">
     <div class="title">
       <span class="logo"><Icon name={icons.droplet}/></span>
       <hgroup>
-        <h1>{book.field.name}</h1>
+        <h1>
+          {book.field.name} if book.field.is_sample { " " <span class="badge">"Sample"</span> }
+        </h1>
         <p>"Well production allocation"</p>
       </hgroup>
     </div>
@@ -42,6 +45,7 @@ pub view TopBar() {
       >
         <Icon name={icons.redo_2}/>
       </button>
+      <FieldMenu/>
     </div>
   </header>
 }

@@ -1,0 +1,26 @@
+// Puts another field in place of the one that's open.
+import widgets/dialog
+import ./book
+import ./cursor
+import ./rules/field { Field }
+import ./rules/sample { sample_field }
+import ./screen
+
+// Asks first, unless there's only the untouched sample to lose. Returns whether it went ahead.
+pub fn replace_field(next: Field) -> Bool {
+  if book.field != sample_field() {
+    is_sure = await dialog.confirm(
+      "Replace {book.field.name}?",
+      detail: "This browser keeps one field. Once the page is closed, only a backup can bring it back.",
+      accept: "Replace",
+      is_destructive: true,
+    )
+    if not is_sure { return false }
+  }
+
+  book.save(next)
+  book.show_month(next.last_day().year_month())
+  cursor.jump_to(:level, next.last_day())
+  screen.show_tab(:sheet)
+  true
+}
