@@ -17,6 +17,7 @@ body { background: var(--sidebar); }
 .app { display: flex; flex-direction: column; height: 100dvh; min-height: 47rem; }
 
 .app > main { display: flex; flex: 1; min-height: 0; padding: var(--gutter) var(--page-margin); }
+.app > .alert { margin: var(--gutter) var(--page-margin) 0; }
 .part { display: flex; flex: 1; flex-direction: column; gap: var(--gutter); min-width: 0; margin: 0; padding: 0; }
 
 .workspace {

@@ -3,6 +3,7 @@ import widgets/tabs
 import widgets/toasts
 import widgets/tooltips
 import ./screen
+import ./views/backups { StorageWarning }
 import ./views/day_panel { DayPanel }
 import ./views/losses_tab { LossesTab }
 import ./views/overview { Overview }
@@ -16,6 +17,7 @@ import ./views/wells_tab { WellsTab }
 view Page() {
   <div class="app">
     <TopBar/>
+    <StorageWarning/>
     <main>
       <tabs.Panel id="parts" class="part">
         match screen.tab {

@@ -9,8 +9,13 @@ import ./rules/sample { sample_field }
 const undo_steps = 100
 
 // Undo would erase another tab's work, so the history ends when one saves.
-live saved =
-  storage.slot("field", sample_field(), area: :unsent, on.outside_change: @history.clear())
+live saved = storage.slot(
+  "field",
+  sample_field(),
+  area: :unsent,
+  shows_notice: false,
+  on.outside_change: @history.clear(),
+)
 
 var history = undo.History<Field>.new(max_steps: undo_steps)
 
@@ -19,6 +24,8 @@ var chosen_month: YearMonth? = none
 
 pub live field: Field = @saved.value
 pub live month = report_month(@field, @chosen_month else @field.last_day().year_month())
+pub live has_failed_to_save = @saved.has_failed
+pub live is_unreadable = @saved.is_unreadable
 pub live can_undo = @history.can_undo()
 pub live can_redo = @history.can_redo()
 

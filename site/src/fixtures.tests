@@ -52,3 +52,9 @@ pub fn enter_at(tab: BrowserTab, line: Int, column: Int, text: Str) {
 pub fn column_texts(tab: BrowserTab, column: Int) -> List<Text> {
   tab.texts(css(".listing tbody tr[aria-rowindex] > :nth-child({column})"))
 }
+
+// Picks an item from the Field menu.
+pub fn choose(tab: BrowserTab, item: Str) {
+  tab.click("Field")
+  tab.click(item)
+}

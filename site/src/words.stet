@@ -1,6 +1,6 @@
 // How numbers and dates are written on the page.
 import locale
-import time { Date }
+import time { Date, YearMonth }
 import ./rules/allocation { Factor }
 import ./rules/units { Barrels, HourCount }
 
@@ -26,6 +26,8 @@ pub fn hours(count: HourCount) -> Text {
 pub fn factor(scale: Factor?) -> Text { scale.map(it => it.text().replace("-", "−")) else "" }
 
 pub fn day(date: Date) -> Text { locale.date(date, :month_and_day) }
+
+pub fn month(name: YearMonth) -> Text { locale.date(name.first_day(), :month_and_year) }
 
 // A run of days, by its first and last.
 pub fn span(days: [Date]) -> Text {

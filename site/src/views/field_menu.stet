@@ -4,9 +4,11 @@ import widgets/menus
 import ../book
 import ../rules/sample { sample_field }
 import ../switching { replace_field }
+import ../words
+import ./backups { RestoreDialog, download_backup, download_month }
 import ./field_dialogs { NewFieldDialog, SettingsDialog }
 
-type Showing = new_field | settings
+type Showing = new_field | settings | restore
 
 action show_sample() {
   skip if running
@@ -24,6 +26,12 @@ pub view FieldMenu() {
     view label() { "Field" <Icon name={icons.chevron_down}/> }
     <menus.MenuItem on.click={@showing = :settings}>"Settings…"</menus.MenuItem>
     <hr/>
+    <menus.MenuItem on.click={download_month()}>
+      "Download {words.month(book.month.name)} as CSV"
+    </menus.MenuItem>
+    <menus.MenuItem on.click={download_backup()}>"Download a backup"</menus.MenuItem>
+    <menus.MenuItem on.click={@showing = :restore}>"Open a backup…"</menus.MenuItem>
+    <hr/>
     <menus.MenuItem on.click={@showing = :new_field}>"Start a new field…"</menus.MenuItem>
     <menus.MenuItem on.click={show_sample()}>"Load the sample"</menus.MenuItem>
   </menus.Menu>
@@ -32,6 +40,7 @@ pub view FieldMenu() {
 
   match shown {
     :new_field => <NewFieldDialog on.close={@showing = none}/>
+    :restore => <RestoreDialog on.close={@showing = none}/>
     :settings => <SettingsDialog on.close={@showing = none}/>
   }
 }

@@ -1,12 +1,7 @@
 import test_tabs { BrowserTab, css, open_tab }
-import ../fixtures { enter_at, line_texts, open_field, small_field }
+import ../fixtures { choose, enter_at, line_texts, open_field, small_field }
 
 with test_tabs
-
-fn choose(tab: BrowserTab, item: Str) {
-  tab.click("Field")
-  tab.click(item)
-}
 
 fn start_field(tab: BrowserTab, wells: Str) {
   tab.type("First day", "2025-02-28")

@@ -1,8 +1,8 @@
 import icons { Icon }
-import locale
 import widgets/tabs
 import ../book
 import ../screen { Tab }
+import ../words
 import ./field_menu { FieldMenu }
 
 pub view TopBar() {
@@ -64,7 +64,7 @@ view MonthPicker() {
     >
       <Icon name={icons.chevron_left}/>
     </button>
-    <h2 aria-live="polite">{locale.date(@name.first_day(), :month_and_year)}</h2>
+    <h2 aria-live="polite">{words.month(@name)}</h2>
     <button
       class="ghost icon"
       aria-label="Next month"

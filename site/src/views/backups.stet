@@ -1,0 +1,64 @@
+// Downloads the month's report or a backup, and opens a backup again.
+import browser
+import uploads
+import widgets/dialog
+import ../book
+import ../rules/files { month_csv, read_backup, write_backup }
+import ../switching { replace_field }
+
+pub fn download_month() {
+  Files.download(
+    File([month_csv(book.field, book.month)], "{book.field.name} {book.month.name}.csv")
+  )
+}
+
+pub fn download_backup() {
+  Files.download(
+    File([write_backup(book.field)], "{book.field.name} to {book.field.last_day()}.json")
+  )
+}
+
+pub view RestoreDialog(on.close) {
+  var problem = ""
+
+  action restore(chosen: List<File>) {
+    skip if running
+
+    file = chosen.first() else return
+    @problem = ""
+    field = read_backup(await Files.read_text(file) else "") else {
+      @problem =
+        "{Files.name(file)} isn't a backup from this page, or it's damaged. Nothing was changed."
+      return
+    }
+
+    if await replace_field(field) { await on.close() }
+  }
+
+  <dialog.Dialog aria-label="Open a backup" on.close={on.close()}>
+    <div class="stack">
+      <h2>"Open a backup"</h2>
+      <uploads.DropZone class="empty" on.files={restore(value)}>
+        <p>"Drop a backup's .json file here."</p>
+        <uploads.FileButton accept=".json" multiple={false} on.files={restore(value)}>
+          "Choose a file"
+        </uploads.FileButton>
+      </uploads.DropZone>
+      if not @problem.is_empty() { <p class="alert danger" role="alert">{@problem}</p> }
+      <div class="row"><button class="end" on.click={on.close()}>"Cancel"</button></div>
+    </div>
+  </dialog.Dialog>
+}
+
+// Says so if the field on screen isn't the one that's saved.
+pub view StorageWarning() {
+  if book.has_failed_to_save {
+    <p class="alert danger" role="alert">
+      "This browser couldn't save your changes. Download a backup from the Field menu before you leave."
+    </p>
+  } else if book.is_unreadable {
+    <p class="alert danger" role="alert">
+      "The field that was saved here can't be read, so this is the sample. Open a backup from the Field menu."
+    </p>
+  }
+}

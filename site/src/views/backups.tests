@@ -1,0 +1,51 @@
+import csv
+import test_tabs { BrowserTab, css, open_tab }
+import ../fixtures { choose, enter_at, line_texts, open_field, small_field }
+
+with test_tabs
+
+fn drop_backup(tab: BrowserTab, contents: [u8]) {
+  tab.add_file("backup.json", "application/json", contents)
+  choose(tab, "Open a backup…")
+  tab.drop_files(css(".drop-zone"), ["backup.json"])
+}
+
+test "the month's report has each well's day, and the unallocated oil" {
+  tab = open_field(small_field())
+  choose(tab, "Download March 2026 as CSV")
+  [file] = tab.downloads() else panic("one file was downloaded")
+  lines = csv.rows(file.text(), ',').map(cells => cells.join(","))
+  expect file.name == "Test field 2026-03.csv" and lines.size == 10
+  expect lines[4]
+    == "2026-03-02,Birch,12.00,Pump failure,2026-03-01,200.00,100.00,135.00,100.00,Scaled up too far"
+  expect lines[7] == "2026-03-03,(Unallocated),,,,,,12.00,,Oil with no open well"
+}
+
+test "a backup carries the field to another browser" {
+  tab = open_field(small_field())
+  choose(tab, "Download a backup")
+  other = open_tab("/", browser: "laptop")
+  drop_backup(other, tab.downloads()[0].body)
+  expect line_texts(other, 6) == ["200.00", "135.00", "0.00", "240.00", "575.00"]
+}
+
+test "a file that isn't a backup changes nothing" {
+  tab = open_field(small_field())
+  drop_backup(tab, `{"name": "Shopping"}`.bytes)
+  expect tab.has_text(css("dialog"), "backup.json isn't a backup") and tab.is_disabled("Undo")
+}
+
+test "a full disk is reported, and the entry stays on screen" {
+  tab = open_field(small_field())
+  tab.set_storage_full(true)
+  enter_at(tab, 1, 0, "200")
+  expect tab.has_text(css(".app"), "couldn't save your changes")
+    and line_texts(tab, 1)[0] == "200.00"
+}
+
+test "a saved field that can't be read is reported" {
+  tab = open_tab("/")
+  tab.store(:unsent, "field", "[1, 2")
+  tab.reload()
+  expect tab.has_text(css(".app"), "can't be read, so this is the sample")
+}
