@@ -5,6 +5,7 @@ import widgets/tooltips
 import ./screen
 import ./views/backups { StorageWarning }
 import ./views/day_panel { DayPanel }
+import ./views/help { HelpDialog, press_shortcut }
 import ./views/losses_tab { LossesTab }
 import ./views/overview { Overview }
 import ./views/sheet { Sheet }
@@ -15,7 +16,7 @@ import ./views/well_dialog { WellDialog }
 import ./views/wells_tab { WellsTab }
 
 view Page() {
-  <div class="app">
+  <div class="app" on.keydown={press_shortcut(event)}>
     <TopBar/>
     <StorageWarning/>
     <main>
@@ -33,6 +34,7 @@ view Page() {
     </main>
     <TestDialog/>
     <WellDialog/>
+    <HelpDialog/>
     <dialog.ConfirmDialog/>
     <toasts.ToastList/>
     <tooltips.Tooltips/>

@@ -5,6 +5,7 @@ import ../book
 import ../cursor
 import ../review { review_test }
 import ../rules/flags { Flag }
+import ../rules/losses { losses_by_cause }
 import ../rules/month { DayReport }
 import ../rules/suspects { suspect_for }
 import ../words
@@ -22,6 +23,7 @@ pub view DayPanel() {
       <Measurement day={@day}/>
     }
     <Flags day={@day}/>
+    <Legend/>
   </aside>
 }
 
@@ -110,4 +112,14 @@ view LikelyCause(day: DayReport) {
       </p>
     }
   }
+}
+
+view Legend() {
+  <ul class="legend" aria-label="Key to the sheet">
+    <li class="corner">"Test"</li>
+    <li class="corner rejected">"Rejected test"</li>
+    for loss in losses_by_cause(book.month.well_days()) {
+      <li class="swatch cause-{loss.cause.name}">{loss.cause.label}</li>
+    }
+  </ul>
 }

@@ -4,6 +4,7 @@ import ../book
 import ../screen { Tab }
 import ../words
 import ./field_menu { FieldMenu }
+import ./help { open_help }
 
 pub view TopBar() {
   <header class="top-bar">
@@ -27,27 +28,16 @@ pub view TopBar() {
     </tabs.Tabs>
     if screen.tab != :tests { <MonthPicker/> }
     <div class="tools">
-      <button
-        class="ghost icon"
-        aria-label="Undo"
-        data-tip="Undo"
-        disabled={not book.can_undo}
-        on.click={book.undo_last()}
-      >
-        <Icon name={icons.undo_2}/>
-      </button>
-      <button
-        class="ghost icon"
-        aria-label="Redo"
-        data-tip="Redo"
-        disabled={not book.can_redo}
-        on.click={book.redo_last()}
-      >
-        <Icon name={icons.redo_2}/>
-      </button>
+      <IconButton label="Undo" disabled={not book.can_undo} on.click={book.undo_last()}><Icon name={icons.undo_2}/></IconButton>
+      <IconButton label="Redo" disabled={not book.can_redo} on.click={book.redo_last()}><Icon name={icons.redo_2}/></IconButton>
+      <IconButton label="Help" on.click={open_help()}><Icon name={icons.circle_question_mark}/></IconButton>
       <FieldMenu/>
     </div>
   </header>
+}
+
+view IconButton(label: Str, children: view(), ...button) {
+  <button class="ghost icon" aria-label={label} data-tip={label} ...>children()</button>
 }
 
 view MonthPicker() {
