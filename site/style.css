@@ -43,7 +43,8 @@ body { background: var(--sidebar); }
 .headline small { font-size: 0.85rem; font-weight: 400; color: var(--muted-foreground); }
 
 /* A panel that holds a data table, under a row of tools. */
-.listing { --background: var(--card); display: flex; flex-direction: column; gap: 0.75rem; min-height: 0; }
+.listing { display: flex; flex-direction: column; gap: 0.75rem; min-height: 0; }
+.listing tr, .listing th { --row-background: var(--card); background-color: var(--card); }
 .listing > :last-child { min-height: 0; }
 .listing-tools { display: flex; flex-wrap: wrap; align-items: center; gap: 0.5rem; }
 .listing-tools .end { margin-left: auto; }
@@ -79,3 +80,12 @@ body { background: var(--sidebar); }
 .cause-tanks_full { --cause: #a06a3c; }
 .cause-maintenance { --cause: #5aa54a; }
 .cause-not_given { --cause: #85858a; }
+
+/* In a narrow window the panels stack, and the page scrolls. */
+@media (max-width: 62rem) {
+  :root { --page-margin: 0.75rem; }
+  .app { height: auto; min-height: 100dvh; }
+  .workspace { grid-template: min(34rem, 72dvh) auto / minmax(0, 1fr); }
+  .listing { max-height: 85dvh; }
+  .listing-tools > :first-child { flex: 1 1 9rem; }
+}

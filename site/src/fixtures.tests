@@ -8,7 +8,7 @@
 //   Birch (200)    24 h    12 h     0 h    24 h    The 12 h is the pump, and the 0 h a storm.
 //   estimated       300     200       0     400
 import json
-import test_tabs { BrowserTab, css, open_tab }
+import test_tabs { BrowserTab, css, open_blank_tab }
 import ./rules/field { Field }
 import ./rules/helpers { field_of, march, tested_well }
 
@@ -22,10 +22,15 @@ pub fn small_field() -> Field {
   field
 }
 
-pub fn open_field(field: Field) -> BrowserTab {
-  tab = open_tab("/")
+pub fn load_field(tab: BrowserTab, field: Field) {
+  tab.visit("/")
   tab.store(:unsent, "field", json.encode(field))
   tab.reload()
+}
+
+pub fn open_field(field: Field) -> BrowserTab {
+  tab = open_blank_tab()
+  load_field(tab, field)
   tab
 }
 

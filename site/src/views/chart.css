@@ -1,4 +1,4 @@
-.chart { display: flex; flex-direction: column; gap: 0.75rem; min-height: 13rem; }
+.chart { display: flex; flex-direction: column; gap: 0.80rem; min-height: 13rem; }
 .heading { display: flex; flex-wrap: wrap; align-items: center; gap: 0.25rem 1rem; margin-top: -0.2rem; }
 .verdict { margin-left: auto; }
 .to-check { border-color: transparent; background: var(--warning-soft); color: var(--warning); }
@@ -40,6 +40,6 @@ button.day:hover, .day[aria-current="true"] { background: color-mix(in oklab, va
   .bar, .band { transition: none; }
 }
 
-@media (max-width: 80rem) {
+@media (max-width: 75rem) {
   .day:nth-child(even) .date { display: none; }
 }

@@ -36,7 +36,8 @@ pub view NewFieldDialog(on.close) {
     field
   }
 
-  <dialog.Dialog aria-label="Start a new field" on.close={on.close()}>
+  // A stray click outside mustn't lose a long list of wells.
+  <dialog.AlertDialog aria-label="Start a new field" on.close={on.close()}>
     <form
       on.submit={
         if typed_field() is some(field) and await replace_field(field) { await on.close() }
@@ -72,7 +73,7 @@ pub view NewFieldDialog(on.close) {
         <button class="primary">"Start the field"</button>
       </footer>
     </form>
-  </dialog.Dialog>
+  </dialog.AlertDialog>
 }
 
 fn name_or_default(typed: Str) -> Text {

@@ -22,3 +22,7 @@
 .piece { flex: none; background: var(--cause); }
 .day small { position: absolute; inset: 100% -6px auto; font-size: 0.75rem; color: var(--muted-foreground); text-align: center; }
 .day:nth-child(even) small { display: none; }
+
+@media (max-width: 62rem) {
+  .losses { grid-template: auto / minmax(0, 1fr); }
+}

@@ -12,12 +12,13 @@
 .scroller {
   --name-width: 112px;
   --total-width: 84px;
+  container-type: inline-size;
+  scroll-snap-type: x proximity;
   position: relative;
   flex: 1;
   min-height: 0;
   overflow: auto;
   outline: none;
-  scroll-padding: 32px var(--total-width) 0 var(--name-width);
   user-select: none;
 }
 
@@ -36,7 +37,13 @@ th, td {
   white-space: nowrap;
 }
 
+/* The names take up the slack, so that no number is half hidden behind them and misread. */
+@supports (width: mod(2px, 1px)) {
+  table { --name-width: calc(112px + mod(100cqw - 112px - var(--total-width), 68px)); }
+}
+
 td { position: relative; cursor: cell; }
+td:not(.total) { scroll-margin: 32px var(--total-width) 0 var(--name-width); scroll-snap-align: none start; }
 
 thead th { position: sticky; top: 0; z-index: 2; height: 32px; font-weight: 600; color: var(--foreground); }
 thead th small { font-size: 11px; font-weight: 400; color: var(--muted-foreground); }
@@ -109,3 +116,12 @@ thead th.current { box-shadow: inset 0 -2px var(--ring); }
 }
 
 .status-line.refused { background: var(--destructive-soft); color: var(--destructive); }
+
+@media (max-width: 38rem) {
+  .scroller, table { --name-width: 92px; }
+  .name { max-width: 110px; }
+  td { height: 34px; }
+  .total { right: auto; }
+  .segmented { flex: 1 1 100%; }
+  .segmented button { flex: 1; padding-inline: 0.25rem; font-size: 0.85rem; }
+}

@@ -1,4 +1,5 @@
 // The sheet's keys and pointer, and the field that a cell is typed in.
+import browser
 import extra/data_table/cells { Cell, Move, move_for }
 import ../cursor
 import ../editing { Draft }
@@ -78,6 +79,11 @@ fn press_in_editor(event: KeyEvent) {
   Window.focus("grid")
 }
 
+// Looking up a number in another window mustn't save the half that's been typed.
+fn leave_unless_away() {
+  if browser.document.has_focus() { editing.leave() }
+}
+
 pub view CellEditor(draft: Draft, label: Str) {
   <input
     id="cell-editor"
@@ -90,6 +96,6 @@ pub view CellEditor(draft: Draft, label: Str) {
     on.input={editing.set_text(value)}
     on.keydown={press_in_editor(event)}
     on.pointerdown={event.stop_propagation()}
-    on.blur={editing.leave()}
+    on.blur={leave_unless_away()}
   />
 }

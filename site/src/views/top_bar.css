@@ -27,3 +27,17 @@
 .months { display: flex; align-items: center; }
 .months h2 { min-width: 9rem; margin: 0; font-size: 1rem; text-align: center; }
 .tools { display: flex; align-items: center; gap: 0.25rem; margin-left: auto; }
+
+@media (max-width: 62rem) {
+  .top-bar { column-gap: 0.75rem; }
+  .title { flex: 1 1 calc(100% - 14rem); }
+  .top-bar > :global([role="tablist"]), .months { order: 1; }
+  .months { margin-left: auto; }
+}
+
+@media (max-width: 38rem) {
+  .logo { display: none; }
+  .tools { gap: 0; }
+  .top-bar > :global([role="tablist"]) { flex: 1 0 100%; }
+  .months { flex: 1; justify-content: space-between; }
+}

@@ -28,9 +28,15 @@ pub view TopBar() {
     </tabs.Tabs>
     if screen.tab != :tests { <MonthPicker/> }
     <div class="tools">
-      <IconButton label="Undo" disabled={not book.can_undo} on.click={book.undo_last()}><Icon name={icons.undo_2}/></IconButton>
-      <IconButton label="Redo" disabled={not book.can_redo} on.click={book.redo_last()}><Icon name={icons.redo_2}/></IconButton>
-      <IconButton label="Help" on.click={open_help()}><Icon name={icons.circle_question_mark}/></IconButton>
+      <IconButton label="Undo" disabled={not book.can_undo} on.click={book.undo_last()}>
+        <Icon name={icons.undo_2}/>
+      </IconButton>
+      <IconButton label="Redo" disabled={not book.can_redo} on.click={book.redo_last()}>
+        <Icon name={icons.redo_2}/>
+      </IconButton>
+      <IconButton label="Help" on.click={open_help()}>
+        <Icon name={icons.circle_question_mark}/>
+      </IconButton>
       <FieldMenu/>
     </div>
   </header>
