@@ -1,5 +1,9 @@
-import test_tabs { browser_only, css, open_blank_tab, open_tab, role }
-import ./fixtures { cell, line_texts, load_field, open_field, small_field }
+import test_tabs { css, open_blank_tab, open_tab, role }
+import ./fixtures { cell, enter_at, line_texts, load_field, open_field, small_field }
+import ./rules/field { Field }
+import ./rules/helpers { field_of, tested_well }
+import ./rules/units { Volume }
+import ./rules/well { Test }
 
 with test_tabs
 
@@ -30,7 +34,6 @@ test "a tap on another day keeps what was typed for this one" {
 }
 
 test "a row of numbers can be typed key by key, without the mouse" {
-  browser_only()
   tab = open_field(small_field())
   tab.click(cell(1, 0))
   for key in ["1", "2", ".", "5", "right", "3", "4", "tab", "enter", "7", "enter"] {
@@ -38,4 +41,33 @@ test "a row of numbers can be typed key by key, without the mouse" {
   }
 
   expect line_texts(tab, 1)[..3] == ["12.50", "34.00", "7.00"]
+}
+
+test "clicking and typing at random never breaks the page" {
+  set_time_limit(120s)
+  open_field(small_field()).run_random_steps(150)
+}
+
+// Sixty wells for three years, each tested monthly and down one day in ten.
+fn large_field() -> Field {
+  var field = field_of([], List.filled(1096, (some(Volume(500)), Volume(6000))))
+  for id in 0..60 {
+    var well = tested_well(id, "Well {id}", [(1, 100)])
+    for day in id % 30..1096 by 30 { well.tests[field.date_of(day)] = Test { rate: 100 } }
+    for day in id % 10..1096 by 10 { well.set_hours(field.date_of(day), 12, cause: :pump) }
+    field.wells.push(well)
+  }
+
+  field
+}
+
+test "years of records for dozens of wells can be opened and changed" {
+  set_time_limit(120s)
+  tab = open_field(large_field())
+  tab.click("Previous month")
+  enter_at(tab, 1, 0, "5,700")
+  expect tab.is_visible("January 2029") and line_texts(tab, 4)[..2] == ["1.000", "1.053"]
+  for key in ["down", "down", "down", "down", "right", "right"] { tab.press(key) }
+  tab.click(role(:tab, "Tests"))
+  expect tab.is_visible("Used for")
 }

@@ -43,7 +43,8 @@ pub fn add_well(edit field: Field, details: Details) {
 pub fn change_well(edit field: Field, id: Int, details: Details) {
   place = field.place_of(id) else fail Problem.gone
   Details { name, first_day, last_day } = checked(field, id, details)
-  field.wells[place] = Well { ..field.wells[place], name, first_day, last_day }
+  edit well = field.wells[place]
+  (well.name, well.first_day, well.last_day) = (name, first_day, last_day)
 }
 
 pub fn remove_well(edit field: Field, id: Int) { field.wells.retain(well => well.id != id) }
