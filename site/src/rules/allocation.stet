@@ -94,6 +94,7 @@ pub fn allocate(field: Field, day: Size) -> Allocation {
   spec is_any_open = any well in field.wells { well.hours_open(date) > 0 }
   claim result.produced == field.produced(day)
   claim result.wells == field.wells.map(well => well_day(well, date))
+  claim result == divide(date, result.produced, result.wells)
 
   // The volumes add up exactly, and oil stays unallocated only if no well was open.
   claim if is_any_open {

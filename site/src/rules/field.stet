@@ -65,6 +65,12 @@ pub fn Field.produced(self, day: Size) -> Barrels {
 
 // The field with one of a well's tests accepted or rejected.
 pub fn Field.reviewed(self, well_id: Int, tested_on: Date, is_accepted: Bool) -> Field {
+  claim identical(result, Field { ..self, wells: result.wells })
+    and result.wells.size == @wells.size
+  claim every i, well in @wells {
+    result.wells[i] == if well.id == well_id { well.reviewed(tested_on, is_accepted) } else { well }
+  }
+
   wells = @wells.map(well => if well.id == well_id {
     well.reviewed(tested_on, is_accepted)
   } else {

@@ -94,6 +94,10 @@ pub fn Well.test_in_force(self, date: Date) -> DatedRate? {
 
 // Whether a day's figures for this well come from the test of `tested_on`.
 pub fn Well.relies_on(self, date: Date, tested_on: Date) -> Bool {
+  spec is_usable = tested_on <= date and @tests.get(tested_on)?.is_accepted == true
+  spec is_superseded = any later, test in @tests { test.is_accepted and tested_on < later <= date }
+  claim result == (@is_in_service(date) and is_usable and not is_superseded)
+
   @is_in_service(date) and @test_in_force(date)?.date == tested_on
 }
 
