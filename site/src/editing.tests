@@ -92,6 +92,17 @@ test "a paste goes in whole, or not at all" {
   expect status(tab).starts_with("Nothing was pasted") and tab.is_disabled("Undo")
 }
 
+test "a paste over allocated barrels is refused until the hours are shown" {
+  tab = open_field(small_field())
+  tab.click(cell(5, 0))
+  tab.paste(css("#grid"), "12")
+  expect status(tab).contains("Choose Hours open") and tab.is_disabled("Undo")
+  tab.click("Hours open")
+  expect status(tab).starts_with("Type the hours open.")
+  tab.paste(css("#grid"), "12")
+  expect line_texts(tab, 5)[0] == "12"
+}
+
 test "two tabs keep each other's entries, and Undo can't erase the other's" {
   first = open_field(small_field())
   second = open_tab("/")

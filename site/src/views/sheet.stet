@@ -22,7 +22,7 @@ pub view Sheet() {
           <button
             class="small"
             aria-pressed={cursor.layer == layer}
-            on.click={cursor.show_layer(layer)}
+            on.click={choose_layer(layer)}
           >
             {layer.label}
           </button>
@@ -40,6 +40,12 @@ pub view Sheet() {
       if editing.problem.is_empty() { {hint(cursor.layer, cursor.line)} } else { {editing.problem} }
     </p>
   </section>
+}
+
+// A refusal may have asked for this, so it goes.
+fn choose_layer(layer: Layer) {
+  editing.leave()
+  cursor.show_layer(layer)
 }
 
 table hint(layer: Layer, line: Line) -> Str {
