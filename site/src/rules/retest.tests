@@ -31,6 +31,12 @@ test "doubts come before age, and age is weighed by the oil at stake" {
   ]
 }
 
+test "a workover before the latest test is no reason to test again" {
+  var well = tested_well(1, "Ash", [(20, 100)])
+  well.set_hours(march(19), 0, cause: :workover)
+  expect advice_for([well]).is_empty()
+}
+
 test "a well that's shut, retired or freshly tested isn't suggested" {
   var shut = tested_well(1, "Shut", [])
   shut.set_hours(march(21), 0)

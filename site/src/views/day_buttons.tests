@@ -29,12 +29,13 @@ test "a shut well stays shut on a new day, and one that was partly open is open 
 
 test "a removed day takes its entries with it" {
   tab = open_field(small_field())
+  enter_at(tab, 5, 2, "24")
   enter_at(tab, 5, 3, "6")
   tab.click("More for days")
   tab.click("Remove Mar 4")
-  expect line_texts(tab, 5) == ["24", "24", "0", "48"]
+  expect line_texts(tab, 5) == ["24", "24", "24", "72"]
   tab.click("Add Mar 4")
-  expect line_texts(tab, 1)[3] == "0.00" and line_texts(tab, 5)[3] == "0"
+  expect line_texts(tab, 1)[3] == "0.00" and line_texts(tab, 5)[3] == "24"
 }
 
 test "the month can be filled, and the next day starts another" {

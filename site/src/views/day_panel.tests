@@ -15,6 +15,7 @@ test "a day shows how its production and factor were found" {
   ]
   tab.press("right")
   expect tab.texts(css("#flags li")) == ["Oil with no open well. 12.00 bbl stays unallocated."]
+  expect tab.is_visible("Estimated for 0 open wells")
   tab.press("home")
   expect tab.is_visible("Nothing to check on this day.")
 }
@@ -50,6 +51,7 @@ test "rejecting a test changes just its days, and accepting it brings them back"
   expect tab.is_visible("Rejected Ash's test of Mar 4. Only Mar 4 had to be worked out again.")
   expect line_texts(tab, 5) == ["100.00", "135.00", "0.00", "160.00", "395.00"]
   expect tab.texts(css("#well-tests small")) == ["Rejected", "Used for Mar 1 to Mar 4"]
+  expect tab.count(css("td.rejected")) == 1 and tab.count(css("#cell-5-3.rejected")) == 1
   tab.click("Accept the test of Mar 4")
   expect line_texts(tab, 5) == ["100.00", "135.00", "0.00", "240.00", "475.00"]
 }
@@ -67,4 +69,13 @@ test "a flagged day offers to reject the test that it suspects" {
   tab = open_field(field)
   tab.click("Reject Ash's test")
   expect line_texts(tab, 4)[3] == "1.000" and tab.is_visible("Nothing to check on this day.")
+}
+
+test "the day after a misread tank names the reading" {
+  var field = small_field()
+  field.days[0].level = 680
+  field.days[1].shipped = 280
+  tab = open_field(field)
+  tab.click(cell(4, 1))
+  expect tab.has_text(css("#suspect"), "The likely cause is the tank level of Mar 1.")
 }

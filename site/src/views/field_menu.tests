@@ -58,3 +58,11 @@ test "the settings change the opening level and what's flagged" {
   tab.click("Save settings")
   expect line_texts(tab, 2)[0] == "280.00" and tab.texts(css("th.flagged")) == ["Mon 2", "Tue 3"]
 }
+
+test "declining to replace the field keeps the new one's form" {
+  tab = open_field(small_field())
+  choose(tab, "Start a new field…")
+  start_field(tab, "North")
+  tab.press("escape")
+  expect tab.value(css("#well-list")) == "North" and tab.texts(css("h1")) == ["Test field"]
+}

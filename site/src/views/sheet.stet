@@ -19,11 +19,7 @@ pub view Sheet() {
     <div class="toolbar">
       <div class="segmented" role="group" aria-label="What the wells show">
         for layer in Layer.all {
-          <button
-            class="small"
-            aria-pressed={cursor.layer == layer}
-            on.click={choose_layer(layer)}
-          >
+          <button class="small" aria-pressed={cursor.layer == layer} on.click={choose_layer(layer)}>
             {layer.label}
           </button>
         }

@@ -15,6 +15,7 @@ test "each well has its month's barrels, uptime and latest test" {
   expect column_texts(tab, 3) == ["475.00", "575.00"]
     and column_texts(tab, 4) == ["100.00", "300.00"]
   expect column_texts(tab, 5) == ["75.0%", "62.5%"]
+  expect column_texts(tab, 6) == ["200.00", "200.00"]
   expect column_texts(tab, 7) == ["Mar 4, 2026", "Mar 1, 2026"]
   expect tab.attribute(css("tr[aria-rowindex='2'] rect:first-of-type"), "height") == "10"
 }
