@@ -44,9 +44,6 @@ pub fn Field.level_before(self, day: Size) -> Volume {
   claim result == last_reading(@days, day, @opening_level)
 
   for earlier in reverse 0..day {
-    invariant last_reading(@days, earlier, @opening_level)
-      == last_reading(@days, day, @opening_level)
-
     if @days[earlier].level is some(level) { return level }
   }
 

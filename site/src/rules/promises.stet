@@ -46,14 +46,5 @@ pub proof fn production_balances(field: Field, day_count: Size) {
       + field.level_before(day_count).units
       - field.opening_level.units
 
-  if day_count > 0 {
-    last = day_count - 1
-    production_balances(field, last)
-    prove field.produced(last).units
-      == field.days[last].shipped.units
-        + field.level_before(day_count).units
-        - field.level_before(last).units
-    prove range_list(0, day_count) == range_list(0, last) + [last]
-    prove field.days[..day_count] == field.days[..last] + [field.days[last]]
-  }
+  if day_count > 0 { production_balances(field, day_count - 1) }
 }
