@@ -65,7 +65,7 @@ thead .name, thead .total { z-index: 3; }
 }
 
 thead .name { font-weight: 400; color: var(--muted-foreground); }
-.total { right: 0; min-width: var(--total-width); border-width: 0 0 1px 1px; font-weight: 600; cursor: default; }
+.total { right: 0; min-width: var(--total-width); border-left-width: 1px; font-weight: 600; cursor: default; }
 
 .typed td:not(.total), .layer-hours .well td:not(.total) { color: var(--primary-text); }
 .derived > * { background-color: var(--muted); }
