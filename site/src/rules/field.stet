@@ -11,8 +11,43 @@ pub Day is Json
 pub type Percent = Int where 1 <= it <= 100, "must be from 1 to 100"
 
 // `days` has no gaps, and starts at `first_day`. A day is flagged if its estimates have to be
-// scaled by more than `tolerance`.
+// scaled by more than `tolerance`. An entry names its well by id, so no two wells share one.
 pub data Field {
+  name: Text,
+  first_day: Date,
+  opening_level: Volume,
+  days: List<Day>,
+  wells: List<Well>,
+  tolerance: Percent = 10,
+  is_sample: Bool = false,
+} where days.size >= 1 and first_day.plus_days(days.size - 1) is not none and ids_differ(wells)
+
+fn ids_differ(wells: [Well]) -> Bool {
+  every later in 0..wells.size {
+    every earlier in 0..later { wells[earlier].id != wells[later].id }
+  }
+}
+
+pub Field is Json {
+  is_saved = true
+  version = 2
+
+  // Nothing that's saved refers to an id, so the wells can be numbered afresh.
+  fn upgrade(take old: FieldV1) -> Field {
+    Field {
+      name: old.name,
+      first_day: old.first_day,
+      opening_level: old.opening_level,
+      days: old.days,
+      wells: List.filled_by(old.wells.size, place => Well { ..old.wells[place], id: place + 1 }),
+      tolerance: old.tolerance,
+      is_sample: old.is_sample,
+    }
+  }
+}
+
+// A Field as it was first saved, when nothing stopped two wells from sharing an id.
+data FieldV1 {
   name: Text,
   first_day: Date,
   opening_level: Volume,
@@ -22,7 +57,7 @@ pub data Field {
   is_sample: Bool = false,
 } where days.size >= 1 and first_day.plus_days(days.size - 1) is not none
 
-pub Field is Json
+pub FieldV1 is Json
 
 pub fn Field.date_of(self, day: Int) -> Date {
   @first_day.plus_days(day) else panic("each of a field's days has a date")
@@ -31,7 +66,12 @@ pub fn Field.date_of(self, day: Int) -> Date {
 pub fn Field.last_day(self) -> Date { @date_of(@days.size - 1) }
 
 // Where a well is among `wells`.
-pub fn Field.place_of(self, well_id: Int) -> Size? { @wells.find_where(well => well.id == well_id) }
+pub fn Field.place_of(self, well_id: Int) -> Size? {
+  claim every place, well in @wells { (well.id == well_id) == (result == place) }
+  claim if result is some(place) { place < @wells.size }
+
+  @wells.find_where(well => well.id == well_id)
+}
 
 spec fn last_reading(days: [Day], before: Size, opening_level: Volume) -> Volume {
   if before == 0 or before > days.size { return opening_level }

@@ -60,8 +60,5 @@ pub fn month_csv(field: Field, month: Month) -> Text {
 
 pub fn write_backup(field: Field) -> Text { json.encode(field) }
 
-// The page tells wells apart by their ids, so a file that repeats one is refused.
-pub fn read_backup(text: Str) -> Field? {
-  field = try json.try_decode<Field>(text)
-  if Set.of(field.wells.map(well => well.id)).size == field.wells.size { field } else { none }
-}
+// A file that breaks any of a Field's rules is refused.
+pub fn read_backup(text: Str) -> Field? { json.try_decode<Field>(text) }

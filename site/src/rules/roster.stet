@@ -34,8 +34,14 @@ fn checked(field: Field, id: Int, details: Details) -> Details {
   Details { ..details, name }
 }
 
+fn unused_id(field: Field) -> Int {
+  claim every well in field.wells { well.id != result }
+
+  (field.wells.map(well => well.id).max() else 0) + 1
+}
+
 pub fn add_well(edit field: Field, details: Details) {
-  id = (field.wells.map(well => well.id).max() else 0) + 1
+  id = unused_id(field)
   Details { name, first_day, last_day } = checked(field, id, details)
   field.wells.push(Well { id, name, first_day, last_day })
 }

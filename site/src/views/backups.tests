@@ -1,4 +1,5 @@
 import csv
+import json
 import test_tabs { BrowserTab, css, open_tab }
 import ../fixtures { choose, enter_at, line_texts, open_field, small_field }
 
@@ -46,6 +47,22 @@ test "a full disk is reported, and the entry stays on screen" {
 test "a saved field that can't be read is reported" {
   tab = open_tab("/")
   tab.store(:unsent, "field", "[1, 2")
+  tab.reload()
+  expect tab.has_text(css(".app"), "can't be read, so this is the sample")
+}
+
+test "wells that were saved with one id are told apart, so hours go to the well they're typed for" {
+  first_format = json.encode(small_field()).replace(`"stet_version":2,`, "")
+  tab = open_tab("/")
+  tab.store(:unsent, "field", first_format.replace(`"id":2`, `"id":1`))
+  tab.reload()
+  enter_at(tab, 6, 0, "6")
+  expect [line_texts(tab, 5)[0], line_texts(tab, 6)[0]] == ["24", "6"]
+}
+
+test "a saved field whose ids have been damaged since then is reported" {
+  tab = open_tab("/")
+  tab.store(:unsent, "field", json.encode(small_field()).replace(`"id":2`, `"id":1`))
   tab.reload()
   expect tab.has_text(css(".app"), "can't be read, so this is the sample")
 }
