@@ -103,6 +103,19 @@ test "a paste over allocated barrels is refused until the hours are shown" {
   expect line_texts(tab, 5)[0] == "12"
 }
 
+test "hours aren't kept for a day that another tab removed while they were being typed" {
+  first = open_field(small_field())
+  second = open_tab("/")
+  first.click(cell(5, 3))
+  type_over(first, "6")
+  second.click("More for days")
+  second.click("Remove Mar 4")
+  first.click(cell(1, 0))
+  first.click("Add Mar 4")
+  expect line_texts(first, 5) == ["24", "24", "0", "0", "48"]
+  expect first.has_text(css(".toast"), "That day or well isn't on the sheet any more.")
+}
+
 test "two tabs keep each other's entries, and Undo can't erase the other's" {
   first = open_field(small_field())
   second = open_tab("/")

@@ -1,6 +1,6 @@
 // Reads what's typed into a cell, and puts it in the field.
-import time { Date, days_between }
-import ./field { Field }
+import time { Date }
+import ./field { Day, Field }
 import ./units { Barrels, HourCount, Hours, Volume, whole_day }
 import ./well { Cause, Test, Well }
 
@@ -53,27 +53,68 @@ fn volume_in(text: Str) -> Volume? {
   some(read_volume(text) else fail Refusal.bad_volume)
 }
 
-fn day_at(field: Field, date: Date) -> Size {
-  day = days_between(field.first_day, date)
-  if not (0 <= day < field.days.size) { fail Refusal.gone }
-  day
-}
+fn day_at(field: Field, date: Date) -> Size { field.day_of(date) else fail Refusal.gone }
 
 fn well_at(field: Field, id: Int) -> Size { field.place_of(id) else fail Refusal.gone }
 
 // A new rate is a new test, so it's accepted even if the one that it replaces wasn't.
 fn set_rate(edit well: Well, date: Date, typed: Volume?) {
-  rate = typed else {
-    _ = well.tests.swap_remove(date)
-    return
-  }
+  if well.tests.get(date)?.rate != typed { well.set_test(date, typed.map(rate => Test { rate })) }
+}
 
-  if well.tests.get(date)?.rate != rate { well.tests[date] = Test { rate } }
+// Whether a spot is there to be typed in, and the text is of the kind that it takes.
+spec fn can_enter(field: Field, spot: Spot, text: Str) -> Bool {
+  is_volume = text.is_empty() or read_volume(text) is not none
+  match spot {
+    :level(date) | :shipped(date) => field.day_of(date) is not none and is_volume
+    :hours(well_id, date) => field.place_of(well_id) is not none
+      and field.day_of(date) is not none
+      and (text.is_empty() or read_hours(text) returns _)
+    :test(well_id, _) => field.place_of(well_id) is not none and is_volume
+  }
+}
+
+// Whether a spot now holds what the text says, and all else is as it was.
+spec fn is_entered(before: Field, after: Field, spot: Spot, text: Str) -> Bool {
+  volume = if text.is_empty() { none } else { read_volume(text) }
+  match spot {
+    :level(date) => before.day_of(date) is some(day)
+      and after.same_but_day(before, day)
+      and after.days[day] == Day { ..before.days[day], level: volume }
+    :shipped(date) => before.day_of(date) is some(day)
+      and after.same_but_day(before, day)
+      and after.days[day] == Day { ..before.days[day], shipped: volume else 0 }
+    :hours(well_id, date) => before.place_of(well_id) is some(place)
+      and after.same_but_well(before, place)
+      and has_hours(before.wells[place], after.wells[place], date, text)
+    :test(well_id, date) => before.place_of(well_id) is some(place)
+      and after.same_but_well(before, place)
+      and has_rate(before.wells[place], after.wells[place], date, volume)
+  }
+}
+
+spec fn has_hours(before: Well, after: Well, date: Date, text: Str) -> Bool {
+  if not after.same_but_downtime(before, date) { return false }
+  if not after.is_in_service(date) { return true }
+  if text.is_empty() { return after.hours_open(date) == 24 }
+  read_hours(text) returns (hours, cause)
+    and after.hours_open(date) == hours
+    and (hours == 24 or after.cause_on(date) == (cause else before.cause_on(date) else :not_given))
+}
+
+// Typing the rate that a test already has keeps its note, and doesn't accept it again.
+spec fn has_rate(before: Well, after: Well, date: Date, typed: Volume?) -> Bool {
+  was = before.tests.get(date)
+  after.same_but_test(before, date)
+    and after.tests.get(date)
+      == if was?.rate == typed { was } else { typed.map(rate => Test { rate }) }
 }
 
 // A blank entry clears the spot: no reading, no shipment, no downtime or no test.
 pub fn enter(edit field: Field, spot: Spot, typed: Str) {
+  claim succeeds == can_enter(old field, spot, typed.trim())
   claim if fails { identical(field, old field) }
+  claim if succeeds { is_entered(old field, field, spot, typed.trim()) }
 
   text = typed.trim()
   match spot {
@@ -86,12 +127,17 @@ pub fn enter(edit field: Field, spot: Spot, typed: Str) {
       field.days[day].shipped = shipped else 0
     }
     :hours(well_id, date) => {
+      if field.day_of(date) is none { fail Refusal.gone }
       place = well_at(field, well_id)
       (hours, cause) = if text.is_empty() { (whole_day, none) } else { read_hours(text) }
+
+      // allow(slow-guard): checking dozens of ids costs far less than working out the month again.
       field.wells[place].set_hours(date, hours, cause: cause)
     }
     :test(well_id, date) => {
       (place, rate) = (well_at(field, well_id), volume_in(text))
+
+      // allow(slow-guard): as for hours.
       set_rate(edit field.wells[place], date, rate)
     }
   }

@@ -45,5 +45,6 @@ test "a rejected test stays rejected until it's given another rate" {
 test "a day or a well that has gone takes no entry" {
   var field = one_well()
   expect enter(edit field, :level(march(2)), "5") fails Refusal.gone
+  expect enter(edit field, :hours(7, march(2)), "5") fails Refusal.gone
   expect enter(edit field, :hours(8, march(1)), "5") fails Refusal.gone
 }

@@ -1,6 +1,6 @@
 // Everything that the accountant has typed. All else is worked out from a Field.
 import json { Json }
-import time { Date }
+import time { Date, days_between }
 import ./units { Barrels, Volume }
 import ./well { Well }
 
@@ -17,10 +17,10 @@ pub data Field {
   first_day: Date,
   opening_level: Volume,
   days: List<Day>,
-  wells: List<Well>,
+  wells: List<Well> where ids_differ(it),
   tolerance: Percent = 10,
   is_sample: Bool = false,
-} where days.size >= 1 and first_day.plus_days(days.size - 1) is not none and ids_differ(wells)
+} where days.size >= 1 and first_day.plus_days(days.size - 1) is not none
 
 fn ids_differ(wells: [Well]) -> Bool {
   every later in 0..wells.size {
@@ -65,12 +65,35 @@ pub fn Field.date_of(self, day: Int) -> Date {
 
 pub fn Field.last_day(self) -> Date { @date_of(@days.size - 1) }
 
+// Where a date is among `days`.
+pub fn Field.day_of(self, date: Date) -> Size? {
+  claim (result is not none) == (@first_day <= date <= @last_day())
+  claim if result is some(day) { day < @days.size and @date_of(day) == date }
+
+  day = days_between(@first_day, date)
+  if 0 <= day < @days.size { day } else { none }
+}
+
 // Where a well is among `wells`.
 pub fn Field.place_of(self, well_id: Int) -> Size? {
   claim every place, well in @wells { (well.id == well_id) == (result == place) }
   claim if result is some(place) { place < @wells.size }
 
   @wells.find_where(well => well.id == well_id)
+}
+
+// Whether a field is as it was `before`, apart from one day's tank level and shipments.
+pub spec fn Field.same_but_day(self, before: Field, day: Int) -> Bool {
+  identical(self, Field { ..before, days: @days })
+    and @days.size == before.days.size
+    and every other, was in before.days { other == day or @days[other] == was }
+}
+
+// Whether a field is as it was `before`, apart from one well.
+pub spec fn Field.same_but_well(self, before: Field, place: Int) -> Bool {
+  identical(self, Field { ..before, wells: @wells })
+    and @wells.size == before.wells.size
+    and every other, was in before.wells { other == place or identical(@wells[other], was) }
 }
 
 spec fn last_reading(days: [Day], before: Size, opening_level: Volume) -> Volume {

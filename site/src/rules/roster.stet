@@ -66,6 +66,8 @@ pub fn add_listed_wells(edit field: Field, list: Str) {
     typed = (rest else "").trim()
     if typed.is_empty() { continue }
     rate = read_volume(typed) else fail Problem.bad_rate(line.trim())
-    field.wells[field.wells.size - 1].tests[field.first_day] = Test { rate }
+
+    // allow(slow-guard): add_well has just gone through the same wells.
+    field.wells[field.wells.size - 1].set_test(field.first_day, Test { rate })
   }
 }

@@ -40,18 +40,43 @@ pub data Well {
 pub Well is Json
 
 pub fn Well.is_in_service(self, date: Date) -> Bool {
+  claim result == not (date < @first_day or @last_day is some(last) and last < date)
+
   @first_day <= date and date <= (@last_day else date)
 }
 
 pub fn Well.hours_open(self, date: Date) -> Hours {
+  claim result == match (@is_in_service(date), @downtime.get(date)) {
+    (false, _) => 0
+    (true, some(down)) => down.hours_open
+    (true, none) => 24
+  }
+
   if not @is_in_service(date) { return 0 }
   @downtime.get(date)?.hours_open else whole_day
 }
 
 // Why the well was down. It's none if it ran all day, or wasn't in service.
 pub fn Well.cause_on(self, date: Date) -> Cause? {
+  claim (result is not none) == (@is_in_service(date) and @hours_open(date) < 24)
+  claim result is none or result == @downtime.get(date)?.cause
+
   if not @is_in_service(date) or @hours_open(date) == whole_day { return none }
   @downtime.get(date)?.cause
+}
+
+// Whether a well is as it was `before`, apart from one day's downtime.
+pub spec fn Well.same_but_downtime(self, before: Well, date: Date) -> Bool {
+  identical(self, Well { ..before, downtime: @downtime }) and every other: Date {
+    other == date or @downtime.get(other) == before.downtime.get(other)
+  }
+}
+
+// Whether a well is as it was `before`, apart from one day's test.
+pub spec fn Well.same_but_test(self, before: Well, date: Date) -> Bool {
+  identical(self, Well { ..before, tests: @tests }) and every other: Date {
+    other == date or @tests.get(other) == before.tests.get(other)
+  }
 }
 
 // If no cause is given, the day keeps the one that it had.
@@ -61,12 +86,24 @@ pub fn Well.set_hours(edit self, date: Date, hours: Hours, cause: Cause? = none)
     other == date or @hours_open(other) == old @hours_open(other)
   }
 
+  claim @same_but_downtime(old self, date)
+  claim if @is_in_service(date) and hours < 24 {
+    @cause_on(date) == (cause else old @cause_on(date) else :not_given)
+  }
+
   if hours == whole_day {
     _ = @downtime.swap_remove(date)
   } else {
     kept_cause = cause else @cause_on(date) else :not_given
     @downtime[date] = Downtime { hours_open: hours, cause: kept_cause }
   }
+}
+
+// Records a day's test, in place of any that it had. None deletes it.
+pub fn Well.set_test(edit self, date: Date, test: Test?) {
+  claim @tests.get(date) == test and @same_but_test(old self, date)
+
+  if test is some(made) { @tests[date] = made } else { _ = @tests.swap_remove(date) }
 }
 
 // The latest accepted test that was made on or before a date.

@@ -34,7 +34,7 @@ view TestForm(edit form: Form) {
     place = book.field.place_of(@form.well_id) else fail Refusal.gone
     rate = read_volume(@form.rate) else fail Refusal.bad_volume
     test = Test { rate, note: @form.note.trim() }
-    book.change(field => field.wells[place].tests[date] = copy test)
+    book.change(field => field.wells[place].set_test(date, test))
     toasts.show(
       "Recorded {book.field.wells[place].name}'s test of {words.day(date)}.",
       kind: :success,

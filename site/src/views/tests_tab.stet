@@ -55,7 +55,7 @@ fn used_for(row: TestRow) -> Text {
 fn delete_test(row: TestRow) {
   place = book.field.place_of(row.well_id) else return
   toasts.show("Deleted {row.well}'s test of {words.day(row.date)}. Undo brings it back.")
-  book.change(field => _ = field.wells[place].tests.swap_remove(row.date))
+  book.change(field => field.wells[place].set_test(row.date, none))
 }
 
 pub view TestsTab() {
