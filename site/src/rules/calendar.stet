@@ -1,28 +1,94 @@
 // Lengthens and shortens a field's run of days.
 import time { Date }
 import ./field { Day, Field }
+import ./well { Well }
 
 // The day that would be added next. It's none at the end of the calendar.
-pub fn next_day(field: Field) -> Date? { field.last_day().plus_days(1) }
+pub fn next_day(field: Field) -> Date? {
+  claim every date: Date {
+    (field.last_day() < date) == (result is some(next) and next <= date)
+  }
+
+  field.last_day().plus_days(1)
+}
+
+// Whether a field has the settings and the number of wells that it had `before`.
+spec fn keeps_settings(before: Field, after: Field) -> Bool {
+  (after.name, after.first_day, after.opening_level, after.tolerance, after.is_sample)
+      == (before.name, before.first_day, before.opening_level, before.tolerance, before.is_sample)
+    and after.wells.size == before.wells.size
+}
+
+spec fn is_carried_over(before: Well, after: Well, yesterday: Date, today: Date) -> Bool {
+  was_shut = before.is_in_service(yesterday) and before.hours_open(yesterday) == 0
+  after.same_but_downtime(before, today)
+    and after.downtime.get(today) == before.downtime.get(if was_shut { yesterday } else { today })
+}
 
 // A well that was shut all of yesterday stays shut, for the same cause, until someone opens it.
+fn carry_over(edit well: Well, yesterday: Date, today: Date) {
+  claim is_carried_over(old well, well, yesterday, today)
+
+  if well.hours_open(yesterday) == 0 and well.cause_on(yesterday) is some(cause) {
+    well.set_hours(today, 0, cause: cause)
+  }
+}
+
 pub fn add_day(edit field: Field) {
+  claim keeps_settings(old field, field)
+  claim if next_day(old field) is some(added) {
+    field.days == old field.days + [Day {}]
+      and field.last_day() == added
+      and every place, was in old field.wells {
+        is_carried_over(was, field.wells[place], old field.last_day(), added)
+      }
+  } else {
+    identical(field, old field)
+  }
+
   yesterday = field.last_day()
   today = next_day(field) else return
   field.days.push(Day {})
-  for edit well in field.wells {
-    if well.hours_open(yesterday) == 0 and well.cause_on(yesterday) is some(cause) {
-      well.set_hours(today, 0, cause: cause)
-    }
+  for edit well in field.wells { carry_over(edit well, yesterday, today) }
+}
+
+// Whether a well is as it was `before`, apart from its downtime after a date.
+spec fn keeps_past(before: Well, after: Well, last: Date) -> Bool {
+  identical(after, Well { ..before, downtime: after.downtime }) and every date: Date {
+    date > last or after.downtime.get(date) == before.downtime.get(date)
   }
 }
 
 pub fn add_days_through(edit field: Field, last: Date) {
-  while field.last_day() < last { add_day(edit field) }
+  claim field.last_day() == max(last, old field.last_day())
+  claim keeps_settings(old field, field) and field.days.starts_with(old field.days)
+  claim every place, was in old field.wells {
+    keeps_past(was, field.wells[place], old field.last_day())
+  }
+
+  while field.last_day() < last {
+    invariant old field.last_day() <= field.last_day() <= max(last, old field.last_day())
+    invariant keeps_settings(old field, field) and field.days.starts_with(old field.days)
+    invariant every place, was in old field.wells {
+      keeps_past(was, field.wells[place], old field.last_day())
+    }
+
+    add_day(edit field)
+  }
 }
 
 // The day's downtime goes with it. Its tests stay, since they stand by themselves.
 pub fn remove_last_day(edit field: Field) {
+  spec removed = old field.last_day()
+  claim keeps_settings(old field, field)
+  claim if old field.days.size > 1 {
+    field.days == (old field.days)[..old field.days.size - 1] and every place, well in field.wells {
+      well.same_but_downtime(old field.wells[place], removed) and not well.downtime.has(removed)
+    }
+  } else {
+    identical(field, old field)
+  }
+
   if field.days.size == 1 { return }
   date = field.last_day()
   _ = field.days.pop()

@@ -20,7 +20,17 @@ pub fn Problem.message(self) -> Text {
 // All of a well that isn't a test or downtime.
 pub data Details { name: Text, first_day: Date, last_day: Date? = none }
 
-// `id` is the well that the details are for, which may keep its own name.
+// Whether the well with this id may have these details. It may keep its own name.
+spec fn are_allowed(field: Field, id: Int?, details: Details) -> Bool {
+  name = unicode.trim(details.name)
+  not name.is_empty()
+    and details.first_day <= (details.last_day else details.first_day)
+    and every other in field.wells {
+      other.id == id or unicode.name_key(other.name) != unicode.name_key(name)
+    }
+}
+
+// `id` is the well that the details are for.
 fn checked(field: Field, id: Int, details: Details) -> Details {
   name = unicode.trim(details.name)
   if name.is_empty() { fail Problem.no_name }
@@ -41,19 +51,51 @@ fn unused_id(field: Field) -> Int {
 }
 
 pub fn add_well(edit field: Field, details: Details) {
+  spec count = old field.wells.size
+  claim succeeds == are_allowed(old field, none, details)
+  claim if fails { identical(field, old field) }
+  claim identical(field, Field { ..old field, wells: field.wells })
+  claim if succeeds {
+    field.wells.size == count + 1
+      and identical(field.wells[..count], old field.wells[..])
+      and field.wells[count] == Well {
+        id: field.wells[count].id,
+        name: unicode.trim(details.name),
+        first_day: details.first_day,
+        last_day: details.last_day,
+      }
+  }
+
   id = unused_id(field)
   Details { name, first_day, last_day } = checked(field, id, details)
   field.wells.push(Well { id, name, first_day, last_day })
 }
 
+// The well keeps all of its tests and downtime, even those outside its new dates of service.
 pub fn change_well(edit field: Field, id: Int, details: Details) {
+  claim succeeds == (old field.place_of(id) is not none and are_allowed(old field, id, details))
+  claim if fails { identical(field, old field) }
+  claim if succeeds and old field.place_of(id) is some(at) {
+    field.same_but_well(old field, at) and identical(field.wells[at], Well {
+      ..old field.wells[at],
+      name: unicode.trim(details.name),
+      first_day: details.first_day,
+      last_day: details.last_day,
+    })
+  }
+
   place = field.place_of(id) else fail Problem.gone
   Details { name, first_day, last_day } = checked(field, id, details)
   edit well = field.wells[place]
   (well.name, well.first_day, well.last_day) = (name, first_day, last_day)
 }
 
-pub fn remove_well(edit field: Field, id: Int) { field.wells.retain(well => well.id != id) }
+pub fn remove_well(edit field: Field, id: Int) {
+  claim identical(field, Field { ..old field, wells: field.wells })
+  claim identical(field.wells, old field.wells.filter(well => well.id != id))
+
+  field.wells.retain(well => well.id != id)
+}
 
 // Adds a well for each line, from the field's first day. A line is a name, which a comma or a tab
 // and a test rate may follow.
