@@ -22,6 +22,18 @@ pub fn small_field() -> Field {
   field
 }
 
+// The same, but the tank falls by more than is shipped on March 2, and on March 3 with no well
+// open.
+//
+//   tank (500)      620     230     218     432
+//   produced        300     -40     -12     814
+pub fn falling_field() -> Field {
+  var field = small_field()
+  field.days[1].level = 230
+  field.days[2].level = 218
+  field
+}
+
 pub fn load_field(tab: BrowserTab, field: Field) {
   tab.visit("/")
   tab.store(:unsent, "field", json.encode(field))

@@ -112,7 +112,11 @@ pub fn allocate(field: Field, day: Size) -> Allocation {
   divide(on, field.produced(day), field.wells.map(well => well_day(well, on)))
 }
 
-pub fn Allocation.estimated(self) -> Barrels { @wells.sum(well => well.estimate) }
+pub fn Allocation.estimated(self) -> Barrels {
+  claim result.units == @wells.sum(well => well.estimate.units)
+
+  @wells.sum(well => well.estimate)
+}
 
 pub type Factor = Decimal(3)
 

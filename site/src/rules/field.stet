@@ -1,6 +1,6 @@
 // Everything that the accountant has typed. All else is worked out from a Field.
 import json { Json }
-import time { Date, days_between }
+import time { Date, days_between, epoch_day }
 import ./units { Barrels, Volume }
 import ./well { Well }
 
@@ -60,10 +60,16 @@ data FieldV1 {
 pub FieldV1 is Json
 
 pub fn Field.date_of(self, day: Int) -> Date {
+  claim epoch_day(result) == epoch_day(@first_day) + day
+
   @first_day.plus_days(day) else panic("each of a field's days has a date")
 }
 
-pub fn Field.last_day(self) -> Date { @date_of(@days.size - 1) }
+pub fn Field.last_day(self) -> Date {
+  claim epoch_day(result) == epoch_day(@first_day) + @days.size - 1
+
+  @date_of(@days.size - 1)
+}
 
 // Where a date is among `days`.
 pub fn Field.day_of(self, date: Date) -> Size? {
@@ -117,6 +123,8 @@ pub fn Field.level_before(self, day: Size) -> Volume {
 // wasn't read counts as unchanged, so its oil is found at the next reading.
 pub fn Field.produced(self, day: Size) -> Barrels {
   require day < @days.size
+  claim result.units
+    == @days[day].shipped.units + @level_before(day + 1).units - @level_before(day).units
 
   opening = @level_before(day)
   closing = @days[day].level else opening

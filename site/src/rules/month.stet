@@ -1,5 +1,5 @@
 // A month of allocations, and their totals by well and by cause of downtime.
-import time { Date, YearMonth, days_between }
+import time { Date, YearMonth, days_between, epoch_day, epoch_day_is_monotonic }
 import ./allocation { Allocation, Factor, WellDay, allocate }
 import ./field { Day, Field }
 import ./flags { Flag, flags_for }
@@ -18,8 +18,37 @@ pub fn DayReport.date(self) -> Date { @allocation.date }
 
 pub fn DayReport.closing_level(self) -> Volume { @entered.level else @opening_level }
 
+// Whether every barrel of a day is unallocated, or has gone to a well at one of these places.
+pub spec fn DayReport.is_shared_among(self, wells: [Size]) -> Bool {
+  volumes = @allocation.volumes
+  allocated = volumes.sum(volume => volume.units)
+  wells.all(well => well < volumes.size)
+    and wells.sum(well => volumes[well].units) == allocated
+    and allocated + @allocation.unallocated.units == @allocation.produced.units
+}
+
+pub spec fn DayReport.matches_the_tank(self) -> Bool {
+  @allocation.produced.units
+    == @entered.shipped.units + @closing_level().units - @opening_level.units
+}
+
+// Whether every barrel of a day is unallocated, or has gone to a well that was in service.
+pub spec fn DayReport.is_balanced(self, field: Field) -> Bool {
+  volumes = @allocation.volumes
+  volumes.size == field.wells.size
+    and volumes.sum(volume => volume.units) + @allocation.unallocated.units
+      == @allocation.produced.units
+    and every place, well in field.wells { well.is_in_service(@date()) or volumes[place] == 0 }
+}
+
 pub fn report_day(field: Field, index: Size) -> DayReport {
   require index < field.days.size
+  claim result.index == index and result.date() == field.date_of(index)
+  claim result.entered == field.days[index] and result.opening_level == field.level_before(index)
+  claim result.allocation == allocate(field, index)
+  claim result.flags == flags_for(field, index, result.allocation)
+  claim result.is_balanced(field) and result.matches_the_tank()
+  claim result.closing_level() == field.level_before(index + 1)
 
   allocation = allocate(field, index)
   DayReport {
@@ -32,20 +61,78 @@ pub fn report_day(field: Field, index: Size) -> DayReport {
 }
 
 // `wells` has the places, among the field's, of those that were in service during the month.
-pub data Month { name: YearMonth, days: List<DayReport>, wells: List<Size> } where days.size >= 1
+pub type Month {
+  pub readonly name: YearMonth,
+  pub readonly days: List<DayReport>,
+  pub readonly wells: List<Size>,
+} where days.size >= 1
+  // Each day's oil is unallocated, or goes to the month's wells. promises.stet adds these up.
+  claim every day in @days { day.is_shared_among(@wells) and day.matches_the_tank() }
+  claim every later in 1..@days.size {
+    @days[later].opening_level == @days[later - 1].closing_level()
+  }
+
+fn wells_in_service(field: Field, days: [DayReport]) -> List<Size> {
+  proved require every day in days { day.is_balanced(field) }
+  claim result == range_list(0, field.wells.size)
+    .filter(place => days.any(day => field.wells[place].is_in_service(day.date())))
+
+  // So the wells that are left out had no oil.
+  claim every day in days { day.is_shared_among(result) }
+
+  var wells = List<Size>()
+  for place, well in field.wells {
+    invariant every day in days {
+      volumes = day.allocation.volumes
+      wells.all(listed => listed < place)
+        and wells.sum(listed => volumes[listed].units)
+          == volumes[..place].sum(volume => volume.units)
+    }
+
+    if days.any(day => well.is_in_service(day.date())) { wells.push(place) }
+  }
+
+  wells
+}
+
+proof fn month_has_its_days(name: YearMonth, date: Date) {
+  claim (date.year_month() == name)
+    == (epoch_day(name.first_day()) <= epoch_day(date) <= epoch_day(name.last_day()))
+
+  epoch_day_is_monotonic(date, name.first_day())
+  epoch_day_is_monotonic(name.last_day(), date)
+}
 
 // Reports on the field's days in a month, or in the nearest month that has any.
 pub fn report_month(field: Field, wanted: YearMonth) -> Month {
+  spec start = result.days[0].index
+  claim if field.first_day.year_month() <= wanted <= field.last_day().year_month() {
+    result.name == wanted
+  }
+
+  // It has each of the field's days in that month, once and in order, and no others.
+  claim start + result.days.size <= field.days.size
+  claim every offset, day in result.days { day == report_day(field, start + offset) }
+  claim every index in 0..field.days.size {
+    (field.date_of(index).year_month() == result.name)
+      == (start <= index < start + result.days.size)
+  }
+
+  // It has each well that was in service on any of them, once.
+  claim result.wells == range_list(0, field.wells.size)
+    .filter(place => result.days.any(day => field.wells[place].is_in_service(day.date())))
+
   name = min(max(wanted, field.first_day.year_month()), field.last_day().year_month())
   first = max(days_between(field.first_day, name.first_day()), 0)
   last = min(days_between(field.first_day, name.last_day()), field.days.size - 1)
   days = List.filled_by(last - first + 1, offset => report_day(field, first + offset))
-
-  var wells = List<Size>()
-  for place, well in field.wells {
-    if days.any(day => well.is_in_service(day.date())) { wells.push(place) }
+  prove every index in 0..field.days.size {
+    (field.date_of(index).year_month() == name) == (first <= index <= last)
+  } by {
+    month_has_its_days(name, field.date_of(index))
   }
 
+  wells = wells_in_service(field, days)
   Month { name, days, wells }
 }
 
@@ -77,5 +164,7 @@ pub fn Month.days_of(self, well: Size) -> List<WellDay> {
 }
 
 pub fn Month.allocated_to(self, well: Size) -> Barrels {
+  claim result.units == @days.sum(day => day.allocation.volumes[well].units)
+
   @days.sum(day => day.allocation.volumes[well])
 }

@@ -3,6 +3,7 @@
 import time { Date }
 import ./allocation { allocate, well_day }
 import ./field { Field }
+import ./month { DayReport, Month }
 import ./well { Well }
 
 // Rejecting a test changes nothing at all on a day that didn't rely on it.
@@ -47,4 +48,45 @@ pub proof fn production_balances(field: Field, day_count: Size) {
       - field.opening_level.units
 
   if day_count > 0 { production_balances(field, day_count - 1) }
+}
+
+// What an accountant books for a month: the wells' totals and the unallocated oil add up exactly to
+// what was produced.
+pub proof fn month_adds_up(month: Month) {
+  require every well in month.wells { month.allocated_to(well) returns _ }
+  claim month.wells.sum(well => month.allocated_to(well).units) == month.allocated().units
+  claim month.allocated().units + month.unallocated().units == month.produced().units
+
+  wells_add_up(month.days, month.wells)
+}
+
+// Adding up each well's days gives the same total as adding up each day's wells.
+proof fn wells_add_up(days: [DayReport], wells: [Size]) {
+  require every day in days { day.is_shared_among(wells) }
+  claim wells.sum(well => days.sum(day => day.allocation.volumes[well].units))
+    == days.sum(day => day.allocation.volumes.sum(volume => volume.units))
+
+  if days.size > 0 {
+    earlier = days[..days.size - 1]
+    volumes = days[days.size - 1].allocation.volumes
+    wells_add_up(earlier, wells)
+    prove every count in 0..=wells.size {
+      wells[..count].sum(well => days.sum(day => day.allocation.volumes[well].units))
+        == wells[..count].sum(well => earlier.sum(day => day.allocation.volumes[well].units))
+          + wells[..count].sum(well => volumes[well].units)
+    }
+  }
+}
+
+// A month's production is its shipments plus the tank's gain.
+pub proof fn month_matches_the_tank(month: Month) {
+  claim month.produced().units
+    == month.shipped().units + month.closing_level().units - month.opening_level().units
+
+  prove every count in 1..=month.days.size {
+    month.days[..count].sum(day => day.allocation.produced.units)
+      == month.days[..count].sum(day => day.entered.shipped.units)
+        + month.days[count - 1].closing_level().units
+        - month.days[0].opening_level.units
+  }
 }

@@ -1,5 +1,5 @@
 import test_tabs { BrowserTab, css, role }
-import ../fixtures { column_texts, open_field, small_field }
+import ../fixtures { column_texts, falling_field, open_field, small_field }
 
 with test_tabs
 
@@ -18,6 +18,12 @@ test "each well has its month's barrels, uptime and latest test" {
   expect column_texts(tab, 6) == ["200.00", "200.00"]
   expect column_texts(tab, 7) == ["Mar 4, 2026", "Mar 1, 2026"]
   expect tab.attribute(css("tr[aria-rowindex='2'] rect:first-of-type"), "height") == "10"
+}
+
+test "a negative day counts in a well's barrels" {
+  tab = open_field(falling_field())
+  tab.click(role(:tab, "Wells"))
+  expect column_texts(tab, 3) == ["487.00", "587.00"]
 }
 
 test "a new well needs a name of its own, and changes no other well's oil" {
