@@ -1,17 +1,34 @@
 // The files that the page writes and reads: a month's report, and a backup of the whole field.
 import csv
 import json
+import time { YearMonth }
 import ./field { Field }
-import ./month { DayReport, Month }
+import ./month { DayReport, Month, report_month }
+import ./units { Barrels }
 
 const headings: List<Text> = [
   "Date", "Well", "Hours open", "Cause", "Test date", "Test rate", "Estimate", "Barrels", "Lost",
   "Flags",
 ]
 
+// Whether a row, read back from its text, books so many barrels to a name on a day.
+spec fn books(row: [Text], day: DayReport, name: Str, barrels: Barrels) -> Bool {
+  row.size == headings.size
+    and row[0] == "{day.date()}"
+    and row[1] == name
+    and Barrels.read(row[7]) == barrels
+}
+
+// What a reader gets by adding up the column of barrels, in hundredths.
+spec fn column_total(rows: [List<Text>]) -> Int {
+  rows.sum(row => Barrels.read(row.get(7) else "")?.units else 0)
+}
+
 fn flags_text(day: DayReport) -> Text { day.flags.map(flag => Text(flag.label)).join("; ") }
 
 fn well_row(name: Str, place: Size, day: DayReport) -> List<Text> {
+  claim books(result, day, name, day.allocation.volumes[place])
+
   worked = day.allocation.wells[place]
   [
     "{day.date()}",
@@ -28,6 +45,8 @@ fn well_row(name: Str, place: Size, day: DayReport) -> List<Text> {
 }
 
 fn unallocated_row(day: DayReport) -> List<Text> {
+  claim books(result, day, "(Unallocated)", day.allocation.unallocated)
+
   [
     "{day.date()}",
     "(Unallocated)",
@@ -42,20 +61,76 @@ fn unallocated_row(day: DayReport) -> List<Text> {
   ]
 }
 
-// A row for each well in service on each day. Unallocated oil has a row too, so the column of
-// barrels adds up to what was produced.
-pub fn month_csv(field: Field, month: Month) -> Text {
-  var out = csv.Writer.for_people(',', columns: [:general, :words])
-  out.write_row(headings)
-  for day in month.days {
-    for place, well in field.wells {
-      if well.is_in_service(day.date()) { out.write_row(well_row(well.name, place, day)) }
+// A row for each well in service, and one for any unallocated oil.
+fn day_rows(field: Field, day: DayReport) -> List<List<Text>> {
+  proved require day.is_balanced(field)
+  spec listed =
+    range_list(0, field.wells.size).filter(place => field.wells[place].is_in_service(day.date()))
+  claim every at, place in listed {
+    at < result.size
+      and books(result[at], day, field.wells[place].name, day.allocation.volumes[place])
+  }
+
+  claim if day.allocation.unallocated == 0 {
+    result.size == listed.size
+  } else {
+    result.size == listed.size + 1
+      and books(result[listed.size], day, "(Unallocated)", day.allocation.unallocated)
+  }
+
+  claim column_total(result) == day.allocation.produced.units
+
+  var rows = List<List<Text>>()
+  for place, well in field.wells {
+    invariant column_total(rows) == day.allocation.volumes[..place].sum(volume => volume.units)
+    invariant rows.size
+      == range_list(0, place).count(it => field.wells[it].is_in_service(day.date()))
+    invariant every at, done in range_list(0, place)
+        .filter(it => field.wells[it].is_in_service(day.date())) {
+      books(rows[at], day, field.wells[done].name, day.allocation.volumes[done])
     }
 
-    if day.allocation.unallocated != 0 { out.write_row(unallocated_row(day)) }
+    if well.is_in_service(day.date()) { rows.push(well_row(well.name, place, day)) }
+  }
+
+  if day.allocation.unallocated != 0 { rows.push(unallocated_row(day)) }
+  rows
+}
+
+fn month_rows(field: Field, month: Month) -> List<List<Text>> {
+  proved require every day in month.days { day.is_balanced(field) }
+  claim result == month.days.flat_map(day => day_rows(field, day))
+  claim column_total(result) == month.produced().units
+
+  month.days.flat_map(day => day_rows(field, day))
+}
+
+// Writes the headings and then each row, once and in order.
+fn as_csv(rows: [List<Text>]) -> Text {
+  claim csv.Writer.write_row.calls.size == rows.size + 1
+  claim before csv.Writer.write_row(cells: written) {
+    count = csv.Writer.write_row.calls.size
+    written == if count == 0 { headings } else { rows[count - 1] }
+  }
+
+  var out = csv.Writer.for_people(',', columns: [:general, :words])
+  out.write_row(headings)
+  for at, row in rows {
+    invariant csv.Writer.write_row.calls.size == at + 1
+
+    out.write_row(row)
   }
 
   out.take_text()
+}
+
+// The month's report, whose column of barrels adds up to what was produced.
+pub fn month_csv(field: Field, name: YearMonth) -> Text {
+  claim before as_csv(rows) {
+    column_total(rows) == report_month(field, name).produced().units
+  }
+
+  as_csv(month_rows(field, report_month(field, name)))
 }
 
 pub fn write_backup(field: Field) -> Text { json.encode(field) }

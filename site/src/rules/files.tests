@@ -3,6 +3,34 @@ import ./sample { sample_field }
 
 expect read_backup(write_backup(sample_field())) == sample_field()
 
+test "the report has wells only while they're in service, and negative barrels as plain numbers" {
+  var field = field_of(
+    [tested_well(1, "Ash", [(1, 100)]), tested_well(2, "Birch", [(1, 50)])],
+    [(600, 0), (592.5, 0), (590, 0)],
+  )
+  field.wells[0].last_day = march(1)
+  field.wells[1].first_day = march(3)
+  rows = csv.rows(month_csv(field, march(1).year_month()), ',')
+  expect rows.map(cells => cells.join(",")) == [
+    "Date,Well,Hours open,Cause,Test date,Test rate,Estimate,Barrels,Lost,Flags",
+    "2026-03-01,Ash,24.00,,2026-03-01,100.00,100.00,100.00,0.00,",
+    "2026-03-02,(Unallocated),,,,,,-7.50,,Oil with no open well; Negative production",
+    "2026-03-03,Birch,24.00,,2026-03-01,50.00,50.00,-2.50,0.00,Negative production; Scaled down too far",
+  ]
+}
+
+test "a well's name can't move its barrels to another column, or run in a spreadsheet" {
+  (name, cell) = each(
+    (`South, "deep"`, `South, "deep"`),
+    ("Two\nlines", "Two\nlines"),
+    ("=1+1", "'=1+1"),
+    ("3-4", "'3-4"),
+  )
+  field = field_of([tested_well(1, name, [(1, 100)])], [(600, 0)])
+  [_, row] = csv.rows(month_csv(field, march(1).year_month()), ',') else panic("there's one well")
+  expect row[1] == cell and row[7] == "100.00"
+}
+
 test "a backup that breaks a rule is refused" {
   good = write_backup(
     field_of([tested_well(1, "Ash", [(1, 100)]), tested_well(2, "Birch", [])], [(600, 0)])

@@ -118,6 +118,8 @@ pub fn report_month(field: Field, wanted: YearMonth) -> Month {
       == (start <= index < start + result.days.size)
   }
 
+  claim every day in result.days { day.is_balanced(field) }
+
   // It has each well that was in service on any of them, once.
   claim result.wells == range_list(0, field.wells.size)
     .filter(place => result.days.any(day => field.wells[place].is_in_service(day.date())))

@@ -8,7 +8,7 @@ import ../switching { replace_field }
 
 pub fn download_month() {
   Files.download(
-    File([month_csv(book.field, book.month)], "{book.field.name} {book.month.name}.csv")
+    File([month_csv(book.field, book.month.name)], "{book.field.name} {book.month.name}.csv")
   )
 }
 

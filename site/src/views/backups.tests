@@ -2,6 +2,8 @@ import csv
 import json
 import test_tabs { BrowserTab, css, open_tab }
 import ../fixtures { choose, enter_at, line_texts, open_field, small_field }
+import ../rules/units { Barrels }
+import ../words
 
 with test_tabs
 
@@ -20,6 +22,16 @@ test "the month's report has each well's day, and the unallocated oil" {
   expect lines[4]
     == "2026-03-02,Birch,12.00,Pump failure,2026-03-01,200.00,100.00,135.00,100.00,Scaled up too far"
   expect lines[7] == "2026-03-03,(Unallocated),,,,,,12.00,,Oil with no open well"
+}
+
+test "the report is of the month that's showing" {
+  tab = open_tab("/")
+  tab.click("Previous month")
+  choose(tab, "Download November 2026 as CSV")
+  rows = csv.rows(tab.downloads()[0].text(), ',')[1..]
+  expect rows.size == 30 * 24 and rows.all(row => row[0].starts_with("2026-11-"))
+  total = rows.sum(row => Barrels.read(row[7]) else panic("barrels are a number"))
+  expect tab.texts(css("#produced")) == ["{words.barrels(total)} bbl"]
 }
 
 test "a backup carries the field to another browser" {
