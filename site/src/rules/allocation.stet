@@ -22,7 +22,8 @@ pub data Allocation {
 
 // A well with no accepted test has no estimate, and no known loss.
 pub fn well_day(well: Well, date: Date) -> WellDay {
-  claim result.hours == well.hours_open(date)
+  claim result.hours == well.hours_open(date) and result.cause == well.cause_on(date)
+  claim result.test == if well.is_in_service(date) { well.test_in_force(date) } else { none }
   claim if well.is_in_service(date) and well.test_in_force(date) is some(test) {
     result.estimate == output_in(result.hours, test.rate)
       and result.estimate + result.lost == test.rate
@@ -47,6 +48,8 @@ fn weights_of(wells: [WellDay]) -> List<Int> {
 
   claim if wells.sum(well => well.estimate.units) > 0 {
     result == wells.map(well => well.estimate.units)
+  } else {
+    result == wells.map(well => well.hours.units)
   }
 
   if wells.any(well => well.estimate > 0) {
@@ -58,6 +61,7 @@ fn weights_of(wells: [WellDay]) -> List<Int> {
 
 fn divide(date: Date, produced: Barrels, wells: [WellDay]) -> Allocation {
   spec estimated = wells.sum(well => well.estimate.units)
+  spec hours = wells.sum(well => well.hours.units)
   claim result.date == date and result.produced == produced and result.wells == wells
   claim if wells.any(well => well.hours > 0) {
     result.volumes.sum() == produced and result.unallocated == 0
@@ -75,6 +79,12 @@ fn divide(date: Date, produced: Barrels, wells: [WellDay]) -> Allocation {
     if estimated > 0 {
       (result.volumes[i].units * estimated - exact).abs() < estimated
     }
+  }
+
+  // With no estimate to go by, the oil goes by hours open, as closely.
+  claim every i, well in wells {
+    exact = produced.units * well.hours.units
+    if estimated == 0 and hours > 0 { (result.volumes[i].units * hours - exact).abs() < hours }
   }
 
   // Nobody is credited with more oil than there was, or charged for a day that made oil.

@@ -150,5 +150,9 @@ pub fn Field.reviewed(self, well_id: Int, tested_on: Date, is_accepted: Bool) ->
 
 // The days whose figures come from one of a well's tests.
 pub fn Field.days_relying_on(self, well: Well, tested_on: Date) -> List<Date> {
+  claim every date: Date {
+    result.has(date) == (@day_of(date) is not none and well.relies_on(date, tested_on))
+  }
+
   @first_day.through(@last_day()).filter(date => well.relies_on(date, tested_on))
 }

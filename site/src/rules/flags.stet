@@ -29,15 +29,18 @@ pub fn flags_for(field: Field, day: Size, allocation: Allocation) -> List<Flag> 
   spec estimated = allocation.estimated().units
   spec is_too_far = estimated > 0
     and (allocation.produced.units - estimated).abs() * 100 > estimated * field.tolerance
-  claim (result.has(:scaled_up) or result.has(:scaled_down)) == (is_read and is_too_far)
+  claim result.has(:scaled_up) == (is_read and is_too_far and allocation.produced.units > estimated)
+  claim result.has(:scaled_down)
+    == (is_read and is_too_far and allocation.produced.units < estimated)
 
-  // Oil never goes unallocated, or goes by a missing test or reading, without a flag.
-  claim if allocation.unallocated != 0 { result.has(:no_open_well) }
-  claim if allocation.wells.any(well => well.hours > 0 and well.test is none) {
-    result.has(:untested)
-  }
-
-  claim if not is_read { result.has(:not_read) }
+  // Oil never goes unallocated, or goes by a missing test or reading, without a flag. Nor is a day
+  // given any of these flags without its reason.
+  claim result.has(:no_open_well) == (allocation.unallocated != 0)
+  claim result.has(:untested) == allocation.wells.any(well => well.hours > 0 and well.test is none)
+  claim result.has(:by_hours) == (estimated == 0 and allocation.volumes.sum(it => it.units) != 0)
+  claim result.has(:negative) == (allocation.produced < 0)
+  claim result.has(:not_read) == not is_read
+  claim result.has(:after_gap) == (is_read and day > 0 and field.days[day - 1].level is none)
 
   var flags = List<Flag>()
   if field.days[day].level is none {

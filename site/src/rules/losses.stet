@@ -13,14 +13,46 @@ fn Loss.add(edit self, day: WellDay) {
   @hours += whole_day - day.hours
 }
 
+spec fn barrels_lost_to(cause: Cause, days: [WellDay]) -> Int {
+  days.sum(day => if day.cause == cause { day.lost.units } else { 0 })
+}
+
+spec fn hours_lost_to(cause: Cause, days: [WellDay]) -> Int {
+  days.sum(day => if day.cause == cause { 2400 - day.hours.units } else { 0 })
+}
+
+spec fn Loss.is_total_of(self, days: [WellDay]) -> Bool {
+  days.any(day => day.cause == @cause)
+    and @barrels.units == barrels_lost_to(@cause, days)
+    and @hours.units == hours_lost_to(@cause, days)
+}
+
 // The causes that closed a well on any of these days, with the costliest first.
 pub fn losses_by_cause(days: [WellDay]) -> List<Loss> {
   // Every lost barrel is counted, and only once.
   claim result.sum(loss => loss.barrels) == days.sum(day => day.lost)
 
+  // Each cause that closed a well is listed, with its own barrels and hours.
+  claim every day in days {
+    day.cause is none or result.any(loss => loss.cause == day.cause)
+  }
+
+  claim every loss in result { loss.is_total_of(days) }
+  claim every later in 1..result.size { result[later - 1].barrels >= result[later].barrels }
+
   var by_cause = Map<Cause, Loss>()
   for at, day in days {
     invariant by_cause.values().sum(loss => loss.barrels) == days[..at].sum(done => done.lost)
+    invariant every done in days[..at] {
+      if done.cause is some(known) { by_cause.has(known) }
+    }
+
+    invariant every known: Cause {
+      by_cause.has(known)
+        or barrels_lost_to(known, days[..at]) == 0 and hours_lost_to(known, days[..at]) == 0
+    }
+
+    invariant every known, loss in by_cause { loss.cause == known and loss.is_total_of(days[..at]) }
 
     cause = day.cause else continue
     by_cause.get_or_insert(cause, Loss { cause }).add(day)
@@ -33,8 +65,14 @@ pub fn losses_by_cause(days: [WellDay]) -> List<Loss> {
 pub data Outage { well: Size, first_day: Date, last_day: Date, loss: Loss }
 
 fn outages_of(month: Month, well: Size) -> List<Outage> {
+  claim result.sum(outage => outage.loss.barrels.units)
+    == month.days.sum(day => day.allocation.wells[well].lost.units)
+
   var outages = List<Outage>(), cause_yesterday: Cause? = none
-  for day in month.days {
+  for at, day in month.days {
+    invariant outages.sum(it => it.loss.barrels.units)
+      == month.days[..at].sum(done => done.allocation.wells[well].lost.units)
+
     worked = day.allocation.wells[well]
     is_new = worked.cause != cause_yesterday
     cause_yesterday = worked.cause

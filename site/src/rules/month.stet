@@ -145,7 +145,12 @@ pub fn Month.produced(self) -> Barrels { @days.sum(day => day.allocation.produce
 pub fn Month.estimated(self) -> Barrels { @days.sum(day => day.allocation.estimated()) }
 pub fn Month.allocated(self) -> Barrels { @days.sum(day => day.allocation.volumes.sum()) }
 pub fn Month.unallocated(self) -> Barrels { @days.sum(day => day.allocation.unallocated) }
-pub fn Month.lost(self) -> Barrels { @well_days().sum(day => day.lost) }
+
+pub fn Month.lost(self) -> Barrels {
+  claim result.units == @days.sum(day => day.allocation.wells.sum(well => well.lost.units))
+
+  @well_days().sum(day => day.lost)
+}
 
 // What the month's estimates were multiplied by, taken together.
 pub fn Month.factor(self) -> Factor? {
@@ -154,6 +159,10 @@ pub fn Month.factor(self) -> Factor? {
 }
 
 pub fn Month.flagged_days(self) -> List<Date> {
+  claim every date: Date {
+    result.has(date) == @days.any(day => day.date() == date and day.flags.size > 0)
+  }
+
   @days.filter(day => not day.flags.is_empty()).map(day => day.date())
 }
 

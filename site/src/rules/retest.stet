@@ -52,6 +52,8 @@ fn reason_to_test(well: Well, as_of: Date) -> Reason? {
 
 fn suggestion_for(well: Well, as_of: Date) -> Suggestion? {
   claim if result is some(found) { found.well_id == well.id and well.hours_open(as_of) > 0 }
+  claim (result?.reason == :untested)
+    == (well.hours_open(as_of) > 0 and well.tests.all((_, test) => not test.is_accepted))
 
   if well.hours_open(as_of) == 0 { return none }
   reason = try reason_to_test(well, as_of)
@@ -63,6 +65,22 @@ fn suggestion_for(well: Well, as_of: Date) -> Suggestion? {
 // The wells that are worth testing as of the field's last day, with the most pressing first. A
 // well that's shut can't be tested, so it's left out.
 pub fn suggestions(field: Field) -> List<Suggestion> {
+  spec today = field.last_day()
+  claim every it in result {
+    any well in field.wells { well.id == it.well_id and well.hours_open(today) > 0 }
+  }
+
+  // An open well with no accepted test is never left out, or put after one that has a test.
+  claim every well in field.wells {
+    if well.hours_open(today) > 0 and well.tests.all((_, test) => not test.is_accepted) {
+      result.any(it => it.well_id == well.id and it.reason == :untested)
+    }
+  }
+
+  claim every later in 1..result.size {
+    if result[later].reason == :untested { result[later - 1].reason == :untested }
+  }
+
   as_of = field.last_day()
   found = field.wells.filter_map(well => suggestion_for(well, as_of))
   found.sorted_by(it => (-urgency(it.reason), -it.at_stake))

@@ -159,4 +159,8 @@ pub fn Well.test_before(self, tested_on: Date) -> DatedRate? {
 }
 
 // The latest accepted test of all.
-pub fn Well.latest_test(self) -> DatedRate? { @test_in_force(try @tests.keys().max()) }
+pub fn Well.latest_test(self) -> DatedRate? {
+  claim (result is none) == @tests.all((_, test) => not test.is_accepted)
+
+  @test_in_force(try @tests.keys().max())
+}
