@@ -1,0 +1,107 @@
+// A plain model of the whole book, written from README.md. It calls none of the rules, so that one
+// slip can't be in both. Barrels and hours are in hundredths.
+import time { Date }
+import ./flags { Flag }
+import ./well { Cause }
+
+pub data PlainDay { date: Date, level: Int? = none, shipped: Int = 0 }
+pub data PlainTest { rate: Int, is_accepted: Bool }
+
+// `down` has the hours open and the cause, for each day of less than 24 hours.
+pub data PlainWell {
+  name: Text,
+  first_day: Date,
+  last_day: Date?,
+  tests: Map<Date, PlainTest> = Map(),
+  down: Map<Date, (Int, Cause)> = Map(),
+}
+
+pub data PlainBook {
+  opening_level: Int,
+  tolerance: Int,
+  days: List<PlainDay>,
+  wells: List<PlainWell> = [],
+}
+
+pub fn PlainWell.serves(self, date: Date) -> Bool {
+  if @last_day is some(last) and date > last { return false }
+  date >= @first_day
+}
+
+pub fn PlainWell.hours(self, date: Date) -> Int {
+  if not @serves(date) { return 0 }
+  if @down.get(date) is some((hours, _)) { hours } else { 2400 }
+}
+
+pub fn PlainWell.cause(self, date: Date) -> Cause? {
+  if @serves(date) and @down.get(date) is some((_, cause)) { cause } else { none }
+}
+
+pub fn PlainWell.tested_on(self, date: Date) -> Date? {
+  if not @serves(date) { return none }
+  @tests.keys().filter(on => on <= date and @tests[on].is_accepted).max()
+}
+
+pub fn PlainWell.rate(self, date: Date) -> Int {
+  @tested_on(date).map(on => @tests[on].rate) else 0
+}
+
+pub fn PlainWell.estimate(self, date: Date) -> Int { (@rate(date) * @hours(date) + 1200) / 2400 }
+
+pub fn PlainWell.lost(self, date: Date) -> Int { @rate(date) - @estimate(date) }
+
+pub fn PlainBook.opening(self, date: Date) -> Int {
+  @days.filter(day => day.date < date).filter_map(day => day.level).last() else @opening_level
+}
+
+pub fn PlainBook.closing(self, day: PlainDay) -> Int { day.level else @opening(day.date) }
+
+pub fn PlainBook.produced(self, day: PlainDay) -> Int {
+  day.shipped + @closing(day) - @opening(day.date)
+}
+
+pub fn PlainBook.estimated(self, date: Date) -> Int { @wells.sum(well => well.estimate(date)) }
+
+// What each well's share is in proportion to.
+pub fn PlainBook.weights(self, date: Date) -> List<Int> {
+  @wells.map(well => if @estimated(date) > 0 { well.estimate(date) } else { well.hours(date) })
+}
+
+pub fn PlainBook.unallocated(self, day: PlainDay) -> Int {
+  if @wells.all(well => well.hours(day.date) == 0) { @produced(day) } else { 0 }
+}
+
+pub fn PlainBook.flags(self, day: PlainDay) -> List<Flag> {
+  (date, produced, estimated) = (day.date, @produced(day), @estimated(day.date))
+  is_read = day.level is not none
+  is_too_far =
+    is_read and estimated > 0 and (produced - estimated).abs() * 100 > estimated * @tolerance
+  reasons: List<(Flag, Bool)> = [
+    (:not_read, not is_read),
+    (:after_gap, is_read and @days.any(it => it.date.plus_days(1) == date and it.level is none)),
+    (:no_open_well, @unallocated(day) != 0),
+    (:negative, produced < 0),
+    (:untested, @wells.any(well => well.hours(date) > 0 and well.tested_on(date) is none)),
+    (:by_hours, estimated == 0 and produced != @unallocated(day)),
+    (:scaled_up, is_too_far and produced > estimated),
+    (:scaled_down, is_too_far and produced < estimated),
+  ]
+  reasons.filter(((_, holds)) => holds).map(((flag, _)) => flag)
+}
+
+pub fn PlainBook.add_day(edit self) {
+  yesterday = @days[@days.size - 1].date
+  today = yesterday.plus_days(1) else panic("the tests are far from the year 9999")
+  @days.push(PlainDay { date: today })
+  for edit well in @wells {
+    if well.hours(yesterday) == 0 and well.cause(yesterday) is some(cause) {
+      well.down[today] = (0, cause)
+    }
+  }
+}
+
+pub fn PlainBook.remove_day(edit self) {
+  if @days.size == 1 { return }
+  removed = @days.remove(@days.size - 1).date
+  for edit well in @wells { well.down.retain((date, _) => date != removed) }
+}
