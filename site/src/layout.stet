@@ -18,6 +18,9 @@ pub table Layer | label: Str {
 pub type Line = level | shipped | produced | estimated | factor | well(Size) | unallocated
 
 pub fn lines_of(month: Month) -> List<Line> {
+  // The sheet has a line for each of the month's wells, so its last column leaves out no oil.
+  claim result[5..] == month.wells.map(place => Line.well(place)) + [Line.unallocated]
+
   var lines: List<Line> = [:level, :shipped, :produced, :estimated, :factor]
   for place in month.wells { lines.push(:well(place)) }
   lines.push(:unallocated)
@@ -94,6 +97,10 @@ pub fn total_text(month: Month, layer: Layer, line: Line) -> Text {
 
 // What typing into a cell changes. It's none for a cell that's worked out.
 pub fn spot_at(field: Field, layer: Layer, line: Line, date: Date) -> Spot? {
+  claim if result is some(:hours(id, on) | :test(id, on)) {
+    on == date and line is :well(place) and field.place_of(id) == place
+  }
+
   match line {
     :level => :level(date)
     :shipped => :shipped(date)
