@@ -34,6 +34,17 @@ test "a spot gives back what was entered, as text that means the same" (
   expect Barrels.read(text_at(field, spot)) == Barrels.read(number)
 }
 
+test "opening a cell and keeping what it shows changes nothing" {
+  var well = tested_well(7, "Ash", [(1, 100.5), (3, 80)]).reviewed(march(3), false)
+  well.set_hours(march(2), 7.25, cause: :pump)
+  before = field_of([well], [(600, 10), (none, 0), (0, 1_000_000)])
+  date = march(each(1, 2, 3))
+  spot = each(Spot.level(date), Spot.shipped(date), Spot.hours(7, date), Spot.test(7, date))
+  var field = copy before
+  enter(edit field, spot, text_at(before, spot))
+  expect field == before
+}
+
 test "a rejected test stays rejected until it's given another rate" {
   var field = one_well().reviewed(7, march(1), false)
   enter(edit field, :test(7, march(1)), "100")

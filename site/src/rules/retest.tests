@@ -1,5 +1,6 @@
 import ./helpers { field_of, march, tested_well }
 import ./units { Volume }
+import ./well { Cause }
 
 // The field's last day is March 21.
 fn advice_for(take wells: List<Well>) -> List<(Text, Reason)> {
@@ -44,4 +45,27 @@ test "a well that's shut, retired or freshly tested isn't suggested" {
   fresh = tested_well(3, "Fresh", [(1, 100), (15, 130)])
   tested_since = tested_well(4, "Tested after the last day", [(1, 100), (25, 100)])
   expect advice_for([shut, retired, fresh, tested_since]).is_empty()
+}
+
+test "a test is old at a week, and has jumped once it moves by over 30% either way" {
+  expect advice_for([tested_well(1, "Ash", [(14, 100)])]) == [("Ash", :aging(7))]
+  advice = advice_for([
+    tested_well(1, "Up by 30%", [(1, 100), (21, 130)]),
+    tested_well(2, "Up by more", [(1, 100), (21, 130.01)]),
+    tested_well(3, "Down by 30%", [(1, 100), (21, 70)]),
+    tested_well(4, "Down by more", [(1, 100), (21, 69.99)]),
+  ])
+  expect advice.map(it => it.0) == ["Up by more", "Down by more"]
+}
+
+test "only a workover between the latest test and the last day calls for another" {
+  (day, cause) = each((18, Cause.workover), (22, Cause.workover), (19, Cause.pump))
+  var well = tested_well(1, "Ash", [(18, 100)])
+  well.set_hours(march(day), 6, cause: cause)
+  expect advice_for([well]).is_empty()
+}
+
+test "no oil rests yet on a test from after the last day" {
+  field = field_of([tested_well(1, "Ash", [(1, 100), (9, 200)])], [(600, 0)])
+  expect suggestions(field).map(it => it.at_stake) == [0]
 }

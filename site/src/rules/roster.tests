@@ -9,3 +9,9 @@ test "a well that's added after another was deleted takes its own entries" {
   expect field.wells.map(well => (well.name, well.hours_open(march(1))))
     == [("Birch", 24), ("Cedar", 6)]
 }
+
+test "listed wells and their tests date from the field's first day" {
+  var field = field_of([], [(600, 0), (700, 0)])
+  add_listed_wells(edit field, "Ash, 1,170\n\nBirch")
+  expect field.wells == [tested_well(1, "Ash", [(1, 1170)]), tested_well(2, "Birch", [])]
+}

@@ -17,3 +17,20 @@ test "a test that jumped is blamed only if the one before it fits better" {
   )
   expect suspects_in(field) == [none, :test(1, "Ash", march(2)), none, none]
 }
+
+test "a test that moved only a little isn't blamed" {
+  field = field_of([tested_well(1, "Ash", [(1, 100), (2, 125)])], [(600, 0), (700, 0)])
+  expect report_day(field, 1).flags == [:scaled_down] and suspects_in(field) == [none, none]
+}
+
+test "a test is judged by the hours of the flagged day" {
+  var field =
+    field_of([tested_well(1, "Ash", [(1, 100), (2, 200)])], [(600, 0), (800, 0), (825, 0)])
+  field.wells[0].set_hours(march(3), 6)
+  expect suspects_in(field) == [none, none, :test(1, "Ash", march(2))]
+}
+
+test "nothing is blamed for a day that has a missed reading's oil" {
+  field = field_of([tested_well(1, "Ash", [(1, 200), (2, 100)])], [(none, 0), (700, 0)])
+  expect report_day(field, 1).flags.has(:scaled_up) and suspects_in(field) == [none, none]
+}
