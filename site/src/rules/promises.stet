@@ -1,8 +1,9 @@
 // The rules that compare two fields, or span several days. Those about one day are claims in
 // allocation.stet.
 import time { Date }
-import ./allocation { allocate, well_day }
+import ./allocation { Allocation, allocate, well_day }
 import ./field { Field }
+import ./flags { Flag, flags_for }
 import ./month { DayReport, Month }
 import ./well { Well }
 
@@ -26,6 +27,21 @@ pub proof fn rejection_spares_other_days(field: Field, well_id: Int, tested_on: 
   prove after.produced(day) == field.produced(day)
   prove after.wells.map(well => well_day(well, date))
     == field.wells.map(well => well_day(well, date))
+}
+
+// A day whose allocation is spared keeps its flags too.
+pub proof fn rejection_spares_flags(
+  field: Field,
+  well_id: Int,
+  tested_on: Date,
+  day: Size,
+  allocation: Allocation,
+) {
+  require day < field.days.size
+  claim every flag: Flag {
+    flags_for(field.reviewed(well_id, tested_on, false), day, allocation).has(flag)
+      == flags_for(field, day, allocation).has(flag)
+  }
 }
 
 proof fn rejection_spares_well(well: Well, tested_on: Date, date: Date) {
