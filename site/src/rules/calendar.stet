@@ -68,7 +68,6 @@ pub fn add_days_through(edit field: Field, last: Date) {
 
   while field.last_day() < last {
     invariant old field.last_day() <= field.last_day() <= max(last, old field.last_day())
-    invariant keeps_settings(old field, field) and field.days.starts_with(old field.days)
     invariant every place, was in old field.wells {
       keeps_past(was, field.wells[place], old field.last_day())
     }

@@ -47,11 +47,6 @@ pub fn losses_by_cause(days: [WellDay]) -> List<Loss> {
       if done.cause is some(known) { by_cause.has(known) }
     }
 
-    invariant every known: Cause {
-      by_cause.has(known)
-        or barrels_lost_to(known, days[..at]) == 0 and hours_lost_to(known, days[..at]) == 0
-    }
-
     invariant every known, loss in by_cause { loss.cause == known and loss.is_total_of(days[..at]) }
 
     cause = day.cause else continue

@@ -1,5 +1,5 @@
 // A month of allocations, and their totals by well and by cause of downtime.
-import time { Date, YearMonth, days_between, epoch_day, epoch_day_is_monotonic }
+import time { Date, YearMonth, days_between, epoch_day }
 import ./allocation { Allocation, Factor, WellDay, allocate }
 import ./field { Day, Field }
 import ./flags { Flag, flags_for }
@@ -98,9 +98,6 @@ fn wells_in_service(field: Field, days: [DayReport]) -> List<Size> {
 proof fn month_has_its_days(name: YearMonth, date: Date) {
   claim (date.year_month() == name)
     == (epoch_day(name.first_day()) <= epoch_day(date) <= epoch_day(name.last_day()))
-
-  epoch_day_is_monotonic(date, name.first_day())
-  epoch_day_is_monotonic(name.last_day(), date)
 }
 
 // Reports on the field's days in a month, or in the nearest month that has any.

@@ -1,5 +1,5 @@
 // The rules that compare two fields, or span several days. Those about one day are claims in
-// allocation.stet.
+// allocation.stet, and those about an edit are on the function that makes it.
 import time { Date }
 import ./allocation { Allocation, allocate, well_day }
 import ./field { Field }
@@ -82,16 +82,7 @@ proof fn wells_add_up(days: [DayReport], wells: [Size]) {
   claim wells.sum(well => days.sum(day => day.allocation.volumes[well].units))
     == days.sum(day => day.allocation.volumes.sum(volume => volume.units))
 
-  if days.size > 0 {
-    earlier = days[..days.size - 1]
-    volumes = days[days.size - 1].allocation.volumes
-    wells_add_up(earlier, wells)
-    prove every count in 0..=wells.size {
-      wells[..count].sum(well => days.sum(day => day.allocation.volumes[well].units))
-        == wells[..count].sum(well => earlier.sum(day => day.allocation.volumes[well].units))
-          + wells[..count].sum(well => volumes[well].units)
-    }
-  }
+  if days.size > 0 { wells_add_up(days[..days.size - 1], wells) }
 }
 
 // A month's production is its shipments plus the tank's gain.
