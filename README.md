@@ -26,25 +26,59 @@ the side panel suspects and watch five days come right. "Start your own field" t
 
 ## The rules
 
-These are proved for any field. The claims are in site/src/rules.
+These are proved for any field. The claims are in site/src/rules and site/src/layout.stet. They
+cover each calculation that ends, and not one that stops on a sum too large for 64 bits.
+
+**A day**
 
 - If any well was open, a day's allocated volumes add up exactly to its measured production.
-- Measured production is shipments plus the tank's gain, over any run of days from the first.
-- A well that was closed all day receives nothing. If no well was open, all the oil is unallocated.
-- Rejecting a test changes no estimate, share or loss on a day that didn't rely on it, and no day
-  uses it afterward. A day relies on a well's latest accepted test if the well is in service. That
-  includes a day when it was shut, since its loss comes from the test.
+- Measured production is shipments plus the tank's gain, for a day or any run of days from the first.
+- A well that was closed all day, or outside its dates of service, receives nothing. If no well was
+  open, all the oil is unallocated.
+- Rejecting a test changes no estimate, share, loss or flag on a day that didn't rely on it, and no
+  day uses it afterward. A day relies on a well's latest accepted test if the well is in service.
+  That includes a day when it was shut, since its loss comes from the test.
 - A well's estimate is that test's rate for its hours open, and its loss is the rest of the rate.
-- If there's any estimate, all are scaled by one factor, to within a hundredth of a barrel. No well
-  gets more than was produced, or a negative share of a day that made oil.
-- The losses by cause add up to all that was lost. Which cause each goes under is only tested.
-- A day with a tank level is flagged for scaling just when it's past the tolerance. A day is also
-  flagged if it has no tank level, unallocated oil, or an open well with no accepted test.
+- If there's any estimate, all are scaled by one factor, to within a hundredth of a barrel.
+  Otherwise the oil goes by hours open, as closely. No well gets more than was produced, or a
+  negative share of a day that made oil.
+- A day has each flag just when its reason holds. For scaling, that's a day with a tank level and an
+  estimate, whose production is past the tolerance.
 
-All else is only tested: a well's dates of service, sharing by hours, the other flags, a month's
-totals, the suggestions and likely causes, reading what's typed, saving, files, and all that the
-page draws. The tests read its figures back against answers worked out by hand, and compare the
-allocation with a plain model on generated entries.
+**A month**
+
+- It has each of its days on the sheet once, and just the wells that were in service on one of them.
+- The wells' totals and the unallocated oil add up exactly to the month's production, negative days
+  included. That's the month's shipments plus the tank's gain.
+- Each cause of downtime has its own barrels and hours, and the causes add up to all that was lost.
+- The CSV has a row for just the wells in service on each day, with their allocated barrels, and one
+  for any unallocated oil. Its column of barrels adds up exactly to the month's production. The
+  proof stops at the text of each row's date, name and barrels, as they're given to Stet's CSV
+  writer. The other columns and the finished file are only tested.
+- Test next ranks every open well that has no accepted test, ahead of the rest, and no shut well.
+  The panel shows the top three.
+
+**An edit**
+
+- An entry is taken just when it can be read, and its well and day are there. A test may be dated
+  off the sheet. An entry that's taken sets its own cell and leaves every other record alone, and one
+  that's refused changes nothing. Reading a number or a cause from the text is only tested.
+- Adding, changing or deleting a well leaves the other wells and the days alone. A changed well keeps
+  its tests and downtime, and a new one gets an id that no other has.
+- Adding or removing a day leaves the earlier days' records, and every test, alone.
+
+These proofs stop at the functions that make the edits. That each button and form calls the right
+one, for the right well, is tested by comparing the whole saved field afterward.
+
+**Checked as the page runs.** No two wells share an id, volumes and hours are in range, and a field
+has at least one day. A saved field or backup that breaks one of these is refused, and the page says
+so. One in the first format, which allowed a repeated id, has its wells numbered afresh instead.
+
+**Only tested.** That's the factor that's shown, a month's estimate, the list of outages, the other
+reasons to test a well and their order, the likely causes, a new field's list of wells, the
+settings, undo, saving, backups, and all that the page draws. The tests read its figures back against
+answers worked out by hand. They also make generated edits to a field and to a plain model, across
+month ends and dates of service, and compare every month's barrels, flags, losses and CSV.
 
 ## Where the brief was silent
 
@@ -71,8 +105,9 @@ A production accountant should check these.
 ## The code
 
 site/src/rules has the arithmetic, with no state or views. Start with allocation.stet and
-promises.stet. The state is in site/src, where book.stet holds the field. The views are in
-site/src/views, each beside its styles and tests.
+promises.stet. The plain model is plain.tests, and model.tests compares the rules with it. The state
+is in site/src, where book.stet holds the field. The views are in site/src/views, each beside its
+styles and tests.
 
 The tables, dialogs, menus, tabs, toasts, tooltips, shortcuts, file drop and undo are Stet's own
 parts. The daily sheet isn't extra/data_table's `Grid`, which edits the fixed fields of one type of
