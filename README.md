@@ -32,7 +32,8 @@ cover each calculation that ends, and not one that stops on a sum too large for 
 **A day**
 
 - If any well was open, a day's allocated volumes add up exactly to its measured production.
-- Measured production is shipments plus the tank's gain, for a day or any run of days from the first.
+- Measured production is shipments plus the tank's gain, for a day or any run of days from the
+  first.
 - A well that was closed all day, or outside its dates of service, receives nothing. If no well was
   open, all the oil is unallocated.
 - Rejecting a test changes no estimate, share, loss or flag on a day that didn't rely on it, and no
@@ -51,6 +52,7 @@ cover each calculation that ends, and not one that stops on a sum too large for 
 - The wells' totals and the unallocated oil add up exactly to the month's production, negative days
   included. That's the month's shipments plus the tank's gain.
 - Each cause of downtime has its own barrels and hours, and the causes add up to all that was lost.
+  Gathering the month's days for each cause's figures is only tested.
 - The CSV has a row for just the wells in service on each day, with their allocated barrels, and one
   for any unallocated oil. Its column of barrels adds up exactly to the month's production. The
   proof stops at the text of each row's date, name and barrels, as they're given to Stet's CSV
@@ -61,10 +63,10 @@ cover each calculation that ends, and not one that stops on a sum too large for 
 **An edit**
 
 - An entry is taken just when it can be read, and its well and day are there. A test may be dated
-  off the sheet. An entry that's taken sets its own cell and leaves every other record alone, and one
-  that's refused changes nothing. Reading a number or a cause from the text is only tested.
-- Adding, changing or deleting a well leaves the other wells and the days alone. A changed well keeps
-  its tests and downtime, and a new one gets an id that no other has.
+  off the sheet. An entry that's taken sets its own cell and leaves every other record alone, and
+  one that's refused changes nothing. Reading a number or a cause from the text is only tested.
+- Adding, changing or deleting a well leaves the other wells and the days alone. A changed well
+  keeps its tests and downtime, and a new one gets an id that no other has.
 - Adding or removing a day leaves the earlier days' records, and every test, alone.
 
 These proofs stop at the functions that make the edits. That each button and form calls the right
@@ -76,9 +78,9 @@ so. One in the first format, which allowed a repeated id, has its wells numbered
 
 **Only tested.** That's the factor that's shown, a month's estimate, the list of outages, the other
 reasons to test a well and their order, the likely causes, a new field's list of wells, the
-settings, undo, saving, backups, and all that the page draws. The tests read its figures back against
-answers worked out by hand. They also make generated edits to a field and to a plain model, across
-month ends and dates of service, and compare every month's barrels, flags, losses and CSV.
+settings, undo, saving, backups, and all that the page draws. The tests read its figures back
+against answers worked out by hand. They also make generated edits to a field and to a plain model,
+across month ends and dates of service, and compare every month's barrels, flags, losses and CSV.
 
 ## Where the brief was silent
 

@@ -126,8 +126,9 @@ fn as_csv(rows: [List<Text>]) -> Text {
 
 // The month's report, whose column of barrels adds up to what was produced.
 pub fn month_csv(field: Field, name: YearMonth) -> Text {
+  spec month = report_month(field, name)
   claim before as_csv(rows) {
-    column_total(rows) == report_month(field, name).produced().units
+    rows == month_rows(field, month) and column_total(rows) == month.produced().units
   }
 
   as_csv(month_rows(field, report_month(field, name)))
