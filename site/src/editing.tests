@@ -1,4 +1,4 @@
-import test_tabs { BrowserTab, css, open_tab }
+import test_tabs { BrowserTab, css, open_tab, role }
 import extra/data_table/clipboard_text
 import ./fixtures { cell, enter_at, line_texts, open_field, small_field, type_over }
 import ./rules/helpers { march }
@@ -126,4 +126,18 @@ test "two tabs keep each other's entries, and Undo can't erase the other's" {
   expect first.is_disabled("Undo")
   first.press("enter")
   expect line_texts(second, 1) == ["1.00", "2.00", "3.00", "600.00", "606.00"]
+}
+
+test "hours aren't kept for a well that another tab retired while they were being typed" {
+  first = open_field(small_field())
+  second = open_tab("/")
+  first.click(cell(5, 3))
+  type_over(first, "6")
+  second.click(role(:tab, "Wells"))
+  second.click("Change Ash")
+  second.type("Last day, if retired", "2026-03-02")
+  second.click("Save well")
+  first.click(cell(1, 0))
+  expect first.is_disabled("Undo")
+  expect first.has_text(css(".toast"), "“6” wasn't kept. That well isn't in service on that day.")
 }
