@@ -67,7 +67,8 @@ spec fn can_enter(field: Field, spot: Spot, text: Str) -> Bool {
   is_volume = text.is_empty() or read_volume(text) is not none
   match spot {
     :level(date) | :shipped(date) => field.day_of(date) is not none and is_volume
-    :hours(well_id, date) => field.place_of(well_id) is not none
+    :hours(well_id, date) => field.place_of(well_id) is some(place)
+      and field.wells[place].is_in_service(date)
       and field.day_of(date) is not none
       and (text.is_empty() or read_hours(text) returns _)
     :test(well_id, _) => field.place_of(well_id) is not none and is_volume
@@ -95,7 +96,6 @@ spec fn is_entered(before: Field, after: Field, spot: Spot, text: Str) -> Bool {
 
 spec fn has_hours(before: Well, after: Well, date: Date, text: Str) -> Bool {
   if not after.same_but_downtime(before, date) { return false }
-  if not after.is_in_service(date) { return true }
   if text.is_empty() { return after.hours_open(date) == 24 }
   read_hours(text) returns (hours, cause)
     and after.hours_open(date) == hours

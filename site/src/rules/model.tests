@@ -69,11 +69,9 @@ fn Books.enter(edit self, spot: Spot, text: Str) -> Bool {
 
 fn Books.open_for(edit self, name: Name, offset: Int, hours: Hours, cause: Cause?) {
   date = @date(offset)
-
-  // The sheet has no cell for the hours of a well that's out of service.
-  if @place(name) is some(place) and not @plain.wells[place].serves(date) { return }
+  is_serving = @place(name) is some(place) and @plain.wells[place].serves(date)
   was_kept = @enter(:hours(@id(name), date), "{hours} {cause?.label else ""}")
-  expect was_kept == (@place(name) is not none and @day(offset) is not none)
+  expect was_kept == (is_serving and @day(offset) is not none)
   if not was_kept { return }
 
   edit well = @plain.wells[@place(name) else never]
