@@ -5,7 +5,7 @@ import widgets/toasts
 import ./book
 import ./cursor
 import ./layout { cell_text, spot_at }
-import ./rules/entry { Spot, enter, text_at }
+import ./rules/entry { Refusal, Spot, enter, text_at }
 
 // An entry that hasn't been kept yet. It goes in all the `spots` that were selected when it began.
 // If it began by typing over the cell, the left and right arrows leave it, as in a spreadsheet.
@@ -33,7 +33,7 @@ fn selected_spots() -> List<Spot> {
 
 fn why_not_editable(cell: Cell) -> Str {
   match cursor.lines[cell.line] {
-    :well(_) if cursor.layer == :hours => "That well isn't in service on that day."
+    :well(_) if cursor.layer == :hours => Refusal.out_of_service.message
     :well(_) => "Barrels are worked out. Choose Hours open or Test rates to change a well."
     else => "That line is worked out from the others."
   }

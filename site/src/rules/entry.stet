@@ -16,6 +16,7 @@ pub table Refusal | message: Str {
   bad_volume      | "Barrels are a number from 0 to 1,000,000, with at most two decimals."
   bad_hours       | "Hours open are a number from 0 to 24, with at most two decimals."
   bad_cause       | "After the hours, a cause can be pump, electrical, workover, flowline, storm, tanks or maintenance."
+  out_of_service  | "That well isn't in service on that day."
   gone            | "That day or well isn't on the sheet any more."
 }
 
@@ -129,6 +130,7 @@ pub fn enter(edit field: Field, spot: Spot, typed: Str) {
     :hours(well_id, date) => {
       if field.day_of(date) is none { fail Refusal.gone }
       place = well_at(field, well_id)
+      if not field.wells[place].is_in_service(date) { fail Refusal.out_of_service }
       (hours, cause) = if text.is_empty() { (whole_day, none) } else { read_hours(text) }
 
       // allow(slow-guard): checking dozens of ids costs far less than working out the month again.
