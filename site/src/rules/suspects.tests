@@ -34,3 +34,13 @@ test "nothing is blamed for a day that has a missed reading's oil" {
   field = field_of([tested_well(1, "Ash", [(1, 200), (2, 100)])], [(none, 0), (700, 0)])
   expect report_day(field, 1).flags.has(:scaled_up) and suspects_in(field) == [none, none]
 }
+
+test "a good level isn't blamed because the next day has no reading yet" {
+  field = field_of([tested_well(1, "Ash", [(1, 100)])], [(600, 0), (700, 100), (none, 0)])
+  expect report_day(field, 1).flags == [:scaled_up] and suspects_in(field) == [none, none, none]
+}
+
+test "a good level isn't blamed because its day has a missed reading's oil" {
+  field = field_of([tested_well(1, "Ash", [(1, 100)])], [(none, 0), (700, 0), (700, 0)])
+  expect report_day(field, 2).flags == [:scaled_down] and suspects_in(field) == [none, none, none]
+}
