@@ -41,6 +41,13 @@ fn suspect_level(field: Field, day: Size, gap: Barrels) -> Suspect? {
 }
 
 pub fn suspect_for(field: Field, day: DayReport) -> Suspect? {
+  // A level is only blamed if the tank was also read on the days before and after it.
+  claim if result is some(:tank_level(read_on)) {
+    field.day_of(read_on) is some(blamed) and every near in max(blamed - 1, 0)..=blamed + 1 {
+      near < field.days.size and field.days[near].level is not none
+    }
+  }
+
   if not day.flags.any(flag => flag is :scaled_up | :scaled_down) { return none }
   if day.flags.has(:after_gap) { return none }
 
