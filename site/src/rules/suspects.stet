@@ -26,14 +26,17 @@ fn suspect_test(well: Well, date: Date, gap: Barrels) -> Suspect? {
   :test(well.id, well.name, test.date)
 }
 
+// Without a reading at each end of a day, its gap says nothing about what the wells made.
+fn is_measured(field: Field, day: Size) -> Bool {
+  field.days[day].level is not none and (day == 0 or field.days[day - 1].level is not none)
+}
+
 // A misread level adds to one day just what it takes from the next.
 fn suspect_level(field: Field, day: Size, gap: Barrels) -> Suspect? {
   for neighbor in [day - 1, day + 1] {
-    if not (0 <= neighbor < field.days.size) { continue }
-    read_on = min(day, neighbor)
-    if field.days[read_on].level is none { continue }
+    if not (0 <= neighbor < field.days.size and is_measured(field, neighbor)) { continue }
     if would_halve(gap, -gap_of(allocate(field, neighbor))) {
-      return :tank_level(field.date_of(read_on))
+      return :tank_level(field.date_of(min(day, neighbor)))
     }
   }
 
@@ -49,7 +52,7 @@ pub fn suspect_for(field: Field, day: DayReport) -> Suspect? {
   }
 
   if not day.flags.any(flag => flag is :scaled_up | :scaled_down) { return none }
-  if day.flags.has(:after_gap) { return none }
+  if not is_measured(field, day.index) { return none }
 
   gap = gap_of(day.allocation)
   tests = field.wells.filter_map(well => suspect_test(well, day.date(), gap))
