@@ -34,6 +34,15 @@ test "the report is of the month that's showing" {
   expect tab.texts(css("#produced")) == ["{words.barrels(total)} bbl"]
 }
 
+test "the report says that it's UTF-8, so that Excel keeps a name's accents" {
+  var field = small_field()
+  field.wells[0].name = "Peña 1"
+  tab = open_field(field)
+  choose(tab, "Download March 2026 as CSV")
+  file = tab.downloads()[0]
+  expect file.body[..4] == [0xef, 0xbb, 0xbf, 'D'] and csv.rows(file.text(), ',')[1][1] == "Peña 1"
+}
+
 test "a backup carries the field to another browser" {
   tab = open_field(small_field())
   choose(tab, "Download a backup")
