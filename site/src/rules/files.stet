@@ -11,6 +11,9 @@ const headings: List<Text> = [
   "Flags",
 ]
 
+// Without this at its start, Excel misreads a file's accented letters.
+const byte_order_mark = "\u{feff}"
+
 // Whether a row, read back from its text, books so many barrels to a name on a day.
 spec fn books(row: [Text], day: DayReport, name: Str, barrels: Barrels) -> Bool {
   row.size == headings.size
@@ -121,7 +124,7 @@ fn as_csv(rows: [List<Text>]) -> Text {
     out.write_row(row)
   }
 
-  out.take_text()
+  byte_order_mark + out.take_text()
 }
 
 // The month's report, whose column of barrels adds up to what was produced.
