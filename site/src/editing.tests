@@ -33,6 +33,13 @@ test "a refused entry stays open with its reason, and Escape drops it" {
   expect line_texts(tab, 5)[0] == "24" and tab.is_disabled("Undo")
 }
 
+test "a minus sign that's typed first isn't dropped" {
+  tab = open_field(small_field())
+  tab.click(cell(1, 0))
+  for key in ["-", "5", "0", "enter"] { tab.press(key) }
+  expect tab.is_disabled("Undo") and tab.value("Shipped on Mar 1") == "-50"
+}
+
 test "clicking away keeps a good entry in its own cell, and reports a bad one" {
   tab = open_field(small_field())
   tab.click(cell(1, 0))
