@@ -1,6 +1,7 @@
 import test_tabs { BrowserTab, css, open_tab, role }
 import extra/data_table/clipboard_text
-import ./fixtures { cell, enter_at, line_texts, open_field, small_field, type_over }
+import ./fixtures { cell, enter_at, line_texts, open_field, saved, small_field, type_over }
+import ./rules/entry { read_volume }
 import ./rules/helpers { march }
 
 with test_tabs
@@ -38,6 +39,23 @@ test "a minus sign that's typed first isn't dropped" {
   tab.click(cell(1, 0))
   for key in ["-", "5", "0", "enter"] { tab.press(key) }
   expect tab.is_disabled("Undo") and tab.value("Shipped on Mar 1") == "-50"
+}
+
+// The keys that people write numbers with, in any country or spreadsheet.
+const number_keys: List<Text> = ["1", ".", ",", "-", "−", "+", "(", "="]
+
+test "whatever is typed key by key is read as a whole" {
+  set_time_limit(120s)
+  tab = open_field(small_field())
+  var shipped = small_field().days[0].shipped
+  for first in number_keys {
+    for second in number_keys {
+      tab.click(cell(1, 0))
+      for key in [first, second, "5", "enter", "escape"] { tab.press(key) }
+      shipped = read_volume("{first}{second}5") else shipped
+      expect saved(tab)?.days[0].shipped == shipped
+    }
+  }
 }
 
 test "clicking away keeps a good entry in its own cell, and reports a bad one" {

@@ -46,6 +46,9 @@ pub fn open_field(field: Field) -> BrowserTab {
   tab
 }
 
+// The field as it's kept in the browser.
+pub fn saved(tab: BrowserTab) -> Field? { json.try_decode<Field>(try tab.stored(:unsent, "field")) }
+
 // The texts along one of the sheet's lines, ending with the month's. The wells start at line 5.
 pub fn line_texts(tab: BrowserTab, line: Int) -> List<Text> {
   tab.texts(css("#grid tbody tr:nth-child({line + 1}) td"))

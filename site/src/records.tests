@@ -1,9 +1,8 @@
 // Each control changes the record that it's about, and nothing else. These tests compare the whole
 // saved field, so they'd see damage to a record that isn't on screen.
-import json
 import test_tabs { BrowserTab, css, role }
 import time { Date }
-import ./fixtures { cell, choose, column_texts, enter_at, open_field, small_field }
+import ./fixtures { cell, choose, column_texts, enter_at, open_field, saved, small_field }
 import ./rules/field { Day, Field }
 import ./rules/helpers { march }
 import ./rules/well { Downtime, Test, Well }
@@ -35,8 +34,6 @@ fn used_field() -> Field {
   wells[ash].tests[march(2)] = Test { rate: 900, is_accepted: false, note: "Valve stuck" }
   Field { ..small, wells, tolerance: 25 }
 }
-
-fn saved(tab: BrowserTab) -> Field? { json.try_decode<Field>(try tab.stored(:unsent, "field")) }
 
 fn open_part(name: Str) -> BrowserTab {
   tab = open_field(used_field())
