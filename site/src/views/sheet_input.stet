@@ -32,6 +32,12 @@ pub fn drag_over(cell: Cell) {
   if @is_dragging and editing.draft is none { cursor.go_to(cell, extend: true) }
 }
 
+// Letters and "?" are left for the shortcuts. Any other sign begins an entry, even one that will be
+// refused, or else "-50" would be taken for 50.
+fn begins_entry(key: Str) -> Bool {
+  key.char_count() == 1 and not (key[0] is 'a'..='z' | 'A'..='Z' | '?' | ' ')
+}
+
 pub fn press_on_sheet(event: KeyEvent) {
   if event.in_text_field or event.alt { return }
   is_command = event.ctrl or event.meta
@@ -43,8 +49,7 @@ pub fn press_on_sheet(event: KeyEvent) {
       "Enter" | "F2" => editing.begin()
       "Delete" | "Backspace" => editing.clear_block()
       "c" if is_command => editing.copy_block()
-      key if key.size == 1 and not is_command and (key[0].is_digit() or key == ".") =>
-        editing.begin(typed: key)
+      key if not is_command and begins_entry(key) => editing.begin(typed: key)
       else => return
     }
   }
