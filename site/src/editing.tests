@@ -81,6 +81,23 @@ test "an entry fills the selected block, as one step to undo" {
   expect line_texts(tab, 6) == ["0", "0", "0", "24", "24"]
 }
 
+test "opening a cell of a block and leaving it doesn't fill the block" {
+  tab = open_field(small_field())
+  tab.click(cell(1, 0))
+  for key in ["shift+right", "shift+right", "enter"] { tab.press(key) }
+  tab.click(cell(2, 0))
+  expect line_texts(tab, 1)[..3] == ["180.00", "350.00", "0.00"]
+}
+
+test "a cell that was only opened doesn't put back what another tab has changed" {
+  first = open_field(small_field())
+  second = open_tab("/")
+  first.double_click(cell(1, 0))
+  enter_at(second, 1, 0, "190")
+  first.click(cell(2, 0))
+  expect line_texts(first, 1)[0] == "190.00"
+}
+
 test "a test can be typed in, and deleted" {
   tab = open_field(small_field())
   tab.click("Test rates")
