@@ -1,8 +1,10 @@
 // Each control changes the record that it's about, and nothing else. These tests compare the whole
 // saved field, so they'd see damage to a record that isn't on screen.
+import random
 import test_tabs { BrowserTab, css, role }
 import time { Date }
 import ./fixtures { cell, choose, column_texts, enter_at, open_field, saved, small_field }
+import ./layout { Layer }
 import ./rules/field { Day, Field }
 import ./rules/helpers { march }
 import ./rules/well { Downtime, Test, Well }
@@ -157,4 +159,24 @@ test "Undo goes back a hundred changes" {
   for barrels in 1..=100 { tab.paste(css("#grid"), "{barrels}") }
   for _ in 1..=100 { tab.click("Undo") }
   expect saved(tab) == used_field() and tab.is_disabled("Undo")
+}
+
+const selecting_keys: List<Text> = ["shift+left", "shift+right", "shift+up", "shift+down"]
+const opening_and_leaving_keys: List<Text> = ["enter", "shift+enter", "f2", "down", "escape"]
+
+// One tab and a seed try far more keys a second than a test's parameters would.
+test "no record changes unless something is typed" {
+  set_time_limit(120s)
+  tab = open_part("Daily sheet")
+  var rng = random.new(1)
+  for _ in 0..100 {
+    tab.click(Layer.all[rng.below(Layer.all.size)].label)
+    tab.click(cell(rng.below(8), rng.below(4)))
+    for keys in [selecting_keys, opening_and_leaving_keys] {
+      for _ in 0..3 { tab.press(keys[rng.below(keys.size)]) }
+    }
+
+    tab.click(role(:tab, "Daily sheet"))
+    expect saved(tab) == used_field()
+  }
 }
