@@ -9,7 +9,14 @@ import ./rules/entry { Refusal, Spot, enter, text_at }
 
 // An entry that hasn't been kept yet. It goes in all the `spots` that were selected when it began.
 // If it began by typing over the cell, the left and right arrows leave it, as in a spreadsheet.
-pub data Draft { spots: List<Spot>, shown_at: Spot, text: Text, was_typed_over: Bool }
+// Until something has been typed in it, there's nothing to keep.
+pub data Draft {
+  spots: List<Spot>,
+  shown_at: Spot,
+  text: Text,
+  was_typed_over: Bool,
+  is_typed_in: Bool,
+}
 
 pub var draft: Draft? = none
 
@@ -53,6 +60,7 @@ pub fn begin(typed: Str? = none) {
     shown_at: spot,
     text,
     was_typed_over: typed is not none,
+    is_typed_in: typed is not none,
   }
 
   @problem = ""
@@ -60,7 +68,7 @@ pub fn begin(typed: Str? = none) {
 }
 
 pub fn set_text(text: Str) {
-  if edit @draft is some(open) { open.text = text }
+  if edit @draft is some(open) { (open.text, open.is_typed_in) = (text, true) }
   @problem = ""
 }
 
@@ -85,7 +93,7 @@ fn enter_all(entries: [(Spot, Text)]) -> Bool {
 // Returns false, and leaves the draft open to be corrected, if it's refused.
 pub fn keep() -> Bool {
   open = @draft else return true
-  if not enter_all(open.spots.map(spot => (spot, open.text))) { return false }
+  if open.is_typed_in and not enter_all(open.spots.map(spot => (spot, open.text))) { return false }
   @draft = none
   true
 }
