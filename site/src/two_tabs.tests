@@ -1,6 +1,6 @@
 // The field is open in two tabs, and one changes it while the other is in the middle of something.
-import test_tabs { BrowserTab, open_tab, role }
-import ./fixtures { column_texts, open_field, small_field }
+import test_tabs { BrowserTab, css, open_tab, role }
+import ./fixtures { cell, choose, column_texts, open_field, saved, small_field, type_over }
 
 with test_tabs
 
@@ -31,4 +31,68 @@ test "agreeing to delete a well that has gone doesn't delete the one that was ad
   add_well(second, "Cedar")
   first.click("Delete")
   expect column_texts(first, 1) == ["Ash", "Cedar"]
+}
+
+// Each edit of a well that can be left open.
+type OpenEdit = hours | rate | test_form | well_form | deletion
+
+fn begin_edit(tab: BrowserTab, kind: OpenEdit, name: Str, line: Int) {
+  match kind {
+    :hours | :rate => {
+      tab.click(if kind == :hours { "Hours open" } else { "Test rates" })
+      tab.click(cell(line, 3))
+      type_over(tab, "6")
+    }
+    :test_form => {
+      tab.click(role(:tab, "Tests"))
+      tab.click("Record a test")
+      tab.type(css("dialog select"), name)
+      tab.type(css("dialog [inputmode]"), "6")
+    }
+    :well_form => {
+      open_well(tab, name)
+      tab.type("Last day, if retired", "2026-03-20")
+    }
+    :deletion => {
+      open_well(tab, name)
+      tab.click("Delete well")
+    }
+  }
+}
+
+fn finish_edit(tab: BrowserTab, kind: OpenEdit) {
+  match kind {
+    :hours | :rate => tab.click(cell(2, 0))
+    :test_form => tab.click("Save test")
+    :well_form => tab.click("Save well")
+    :deletion => tab.click("Delete")
+  }
+}
+
+// Each way that another well can take one's place.
+type Replacement = delete_and_add | undo_and_add | another_field
+
+test "an open edit goes to the well that it was begun for, or to none" {
+  (kind, replacement) = (each(OpenEdit.all), each(Replacement.all))
+  first = open_field(small_field())
+  second = open_tab("/")
+  add_well(second, "Cedar")
+  begin_edit(first, kind, "Cedar", 7)
+  match replacement {
+    :delete_and_add => delete_well(second, "Cedar")
+    :undo_and_add => second.click("Undo")
+    :another_field => {
+      choose(second, "Start a new field…")
+      second.type("First day", "2026-03-04")
+      second.type("Opening tank level, bbl", "0")
+      second.type(css("#well-list"), "North\nSouth")
+      second.click("Start the field")
+      second.click("Replace")
+    }
+  }
+
+  add_well(second, "Dogwood")
+  before = saved(second)
+  finish_edit(first, kind)
+  expect saved(second) == before
 }
