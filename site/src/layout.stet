@@ -97,16 +97,16 @@ pub fn total_text(month: Month, layer: Layer, line: Line) -> Text {
 
 // What typing into a cell changes. It's none for a cell that's worked out.
 pub fn spot_at(field: Field, layer: Layer, line: Line, date: Date) -> Spot? {
-  claim if result is some(:hours(id, on) | :test(id, on)) {
-    on == date and line is :well(place) and field.place_of(id) == place
+  claim if result is some(:hours(tag, on) | :test(tag, on)) {
+    on == date and line is :well(place) and field.place_of(tag) == place
   }
 
   match line {
     :level => :level(date)
     :shipped => :shipped(date)
-    :well(place) if layer == :tests => :test(field.wells[place].id, date)
+    :well(place) if layer == :tests => :test(field.wells[place].tag(), date)
     :well(place) if layer == :hours and field.wells[place].is_in_service(date) =>
-      :hours(field.wells[place].id, date)
+      :hours(field.wells[place].tag(), date)
     else => none
   }
 }

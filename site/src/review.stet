@@ -2,10 +2,11 @@
 import time { Date }
 import widgets/toasts
 import ./book
+import ./rules/well { WellTag }
 import ./words
 
-pub fn review_test(well_id: Int, tested_on: Date, is_accepted: Bool) {
-  place = book.field.place_of(well_id) else return
+pub fn review_test(tag: WellTag, tested_on: Date, is_accepted: Bool) {
+  place = book.field.place_of(tag) else return
   well = book.field.wells[place]
   days = book.field.days_relying_on(well.reviewed(tested_on, true), tested_on)
   verdict = if is_accepted { "Accepted" } else { "Rejected" }
@@ -16,5 +17,5 @@ pub fn review_test(well_id: Int, tested_on: Date, is_accepted: Bool) {
   }
 
   toasts.show("{verdict} {well.name}'s test of {words.day(tested_on)}. {effect}")
-  book.save(book.field.reviewed(well_id, tested_on, is_accepted))
+  book.save(book.field.reviewed(tag.id, tested_on, is_accepted))
 }

@@ -2,15 +2,15 @@
 import time { Date }
 import ./field { Day, Field }
 import ./units { Barrels, HourCount, Hours, Volume, whole_day }
-import ./well { Cause, Test, Well }
+import ./well { Cause, Test, Well, WellTag }
 
-// A place that can be typed into. It's named by a date and a well's id, so it means the same thing
+// A place that can be typed into. It's named by a date and a well's tag, so it means the same thing
 // however the sheet changes meanwhile.
 pub type Spot =
   | level(Date)
   | shipped(Date)
-  | hours(well_id: Int, date: Date)
-  | test(well_id: Int, date: Date)
+  | hours(well: WellTag, date: Date)
+  | test(well: WellTag, date: Date)
 
 pub table Refusal | message: Str {
   bad_volume      | "Barrels are a number from 0 to 1,000,000, with at most two decimals."
@@ -56,7 +56,7 @@ fn volume_in(text: Str) -> Volume? {
 
 fn day_at(field: Field, date: Date) -> Size { field.day_of(date) else fail Refusal.gone }
 
-fn well_at(field: Field, id: Int) -> Size { field.place_of(id) else fail Refusal.gone }
+fn well_at(field: Field, tag: WellTag) -> Size { field.place_of(tag) else fail Refusal.gone }
 
 // A new rate is a new test, so it's accepted even if the one that it replaces wasn't.
 fn set_rate(edit well: Well, date: Date, typed: Volume?) {
@@ -68,11 +68,11 @@ spec fn can_enter(field: Field, spot: Spot, text: Str) -> Bool {
   is_volume = text.is_empty() or read_volume(text) is not none
   match spot {
     :level(date) | :shipped(date) => field.day_of(date) is not none and is_volume
-    :hours(well_id, date) => field.place_of(well_id) is some(place)
+    :hours(well, date) => field.place_of(well) is some(place)
       and field.wells[place].is_in_service(date)
       and field.day_of(date) is not none
       and (text.is_empty() or read_hours(text) returns _)
-    :test(well_id, _) => field.place_of(well_id) is not none and is_volume
+    :test(well, _) => field.place_of(well) is not none and is_volume
   }
 }
 
@@ -86,10 +86,10 @@ spec fn is_entered(before: Field, after: Field, spot: Spot, text: Str) -> Bool {
     :shipped(date) => before.day_of(date) is some(day)
       and after.same_but_day(before, day)
       and after.days[day] == Day { ..before.days[day], shipped: volume else 0 }
-    :hours(well_id, date) => before.place_of(well_id) is some(place)
+    :hours(well, date) => before.place_of(well) is some(place)
       and after.same_but_well(before, place)
       and has_hours(before.wells[place], after.wells[place], date, text)
-    :test(well_id, date) => before.place_of(well_id) is some(place)
+    :test(well, date) => before.place_of(well) is some(place)
       and after.same_but_well(before, place)
       and has_rate(before.wells[place], after.wells[place], date, volume)
   }
@@ -127,17 +127,17 @@ pub fn enter(edit field: Field, spot: Spot, typed: Str) {
       (day, shipped) = (day_at(field, date), volume_in(text))
       field.days[day].shipped = shipped else 0
     }
-    :hours(well_id, date) => {
+    :hours(well, date) => {
       if field.day_of(date) is none { fail Refusal.gone }
-      place = well_at(field, well_id)
+      place = well_at(field, well)
       if not field.wells[place].is_in_service(date) { fail Refusal.out_of_service }
       (hours, cause) = if text.is_empty() { (whole_day, none) } else { read_hours(text) }
 
       // allow(slow-guard): checking dozens of ids costs far less than working out the month again.
       field.wells[place].set_hours(date, hours, cause: cause)
     }
-    :test(well_id, date) => {
-      (place, rate) = (well_at(field, well_id), volume_in(text))
+    :test(well, date) => {
+      (place, rate) = (well_at(field, well), volume_in(text))
 
       // allow(slow-guard): as for hours.
       set_rate(edit field.wells[place], date, rate)
@@ -154,8 +154,8 @@ pub fn text_at(field: Field, spot: Spot) -> Text {
   number = match spot {
     :level(date) => field.days[day_at(field, date)].level?.text()
     :shipped(date) => some(field.days[day_at(field, date)].shipped.text())
-    :hours(well_id, date) => some(field.wells[well_at(field, well_id)].hours_open(date).text())
-    :test(well_id, date) => field.wells[well_at(field, well_id)].tests.get(date)?.rate.text()
+    :hours(well, date) => some(field.wells[well_at(field, well)].hours_open(date).text())
+    :test(well, date) => field.wells[well_at(field, well)].tests.get(date)?.rate.text()
   } catch _ {
     none
   }

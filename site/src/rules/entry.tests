@@ -1,5 +1,7 @@
 import ./helpers { field_of, march, tested_well }
 
+const ash = WellTag { id: 7, name: "Ash" }
+
 fn one_well() -> Field { field_of([tested_well(7, "Ash", [(1, 100)])], [(600, 0)]) }
 
 test "a volume may have commas, but only between thousands" {
@@ -27,8 +29,8 @@ test "a spot gives back what was entered, as text that means the same" (
   (spot, number) = each(
     (Spot.level(march(1)), volume.text()),
     (Spot.shipped(march(1)), volume.text()),
-    (Spot.test(7, march(1)), volume.text()),
-    (Spot.hours(7, march(1)), hours.text()),
+    (Spot.test(ash, march(1)), volume.text()),
+    (Spot.hours(ash, march(1)), hours.text()),
   )
   enter(edit field, spot, number)
   expect Barrels.read(text_at(field, spot)) == Barrels.read(number)
@@ -39,7 +41,7 @@ test "opening a cell and keeping what it shows changes nothing" {
   well.set_hours(march(2), 7.25, cause: :pump)
   before = field_of([well], [(600, 10), (none, 0), (0, 1_000_000)])
   date = march(each(1, 2, 3))
-  spot = each(Spot.level(date), Spot.shipped(date), Spot.hours(7, date), Spot.test(7, date))
+  spot = each(Spot.level(date), Spot.shipped(date), Spot.hours(ash, date), Spot.test(ash, date))
   var field = copy before
   enter(edit field, spot, text_at(before, spot))
   expect field == before
@@ -47,15 +49,16 @@ test "opening a cell and keeping what it shows changes nothing" {
 
 test "a rejected test stays rejected until it's given another rate" {
   var field = one_well().reviewed(7, march(1), false)
-  enter(edit field, :test(7, march(1)), "100")
+  enter(edit field, :test(ash, march(1)), "100")
   expect field.wells[0].latest_test() is none
-  enter(edit field, :test(7, march(1)), "90")
+  enter(edit field, :test(ash, march(1)), "90")
   expect field.wells[0].latest_test()?.rate == 90
 }
 
 test "a day or a well that has gone takes no entry" {
   var field = one_well()
   expect enter(edit field, :level(march(2)), "5") fails Refusal.gone
-  expect enter(edit field, :hours(7, march(2)), "5") fails Refusal.gone
-  expect enter(edit field, :hours(8, march(1)), "5") fails Refusal.gone
+  expect enter(edit field, :hours(ash, march(2)), "5") fails Refusal.gone
+  other = each(WellTag { ..ash, id: 8 }, WellTag { ..ash, name: "Birch" })
+  expect enter(edit field, :hours(other, march(1)), "5") fails Refusal.gone
 }

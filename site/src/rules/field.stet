@@ -2,7 +2,7 @@
 import json { Json }
 import time { Date, days_between, epoch_day }
 import ./units { Barrels, Volume }
-import ./well { Well }
+import ./well { Well, WellTag }
 
 // `level` is what the tank held at the end of the day, or none if it hasn't been read.
 pub data Day { level: Volume? = none, shipped: Volume = 0 }
@@ -11,7 +11,7 @@ pub Day is Json
 pub type Percent = Int where 1 <= it <= 100, "must be from 1 to 100"
 
 // `days` has no gaps, and starts at `first_day`. A day is flagged if its estimates have to be
-// scaled by more than `tolerance`. An entry names its well by id, so no two wells share one.
+// scaled by more than `tolerance`. No two wells share an id, so a tag fits one at most.
 pub data Field {
   name: Text,
   first_day: Date,
@@ -81,11 +81,14 @@ pub fn Field.day_of(self, date: Date) -> Size? {
 }
 
 // Where a well is among `wells`.
-pub fn Field.place_of(self, well_id: Int) -> Size? {
-  claim every place, well in @wells { (well.id == well_id) == (result == place) }
+pub fn Field.place_of(self, tag: WellTag) -> Size? {
+  claim every place, well in @wells {
+    (well.id == tag.id and well.name == tag.name) == (result == place)
+  }
+
   claim if result is some(place) { place < @wells.size }
 
-  @wells.find_where(well => well.id == well_id)
+  @wells.find_where(well => well.id == tag.id and well.name == tag.name)
 }
 
 // Whether a field is as it was `before`, apart from one day's tank level and shipments.

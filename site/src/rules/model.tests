@@ -10,7 +10,7 @@ import ./month { DayReport, Month, report_month }
 import ./plain { PlainBook, PlainDay, PlainTest, PlainWell }
 import ./roster { Details, add_well, change_well, remove_well }
 import ./units { Barrels, Hours, Volume }
-import ./well { Cause }
+import ./well { Cause, WellTag }
 
 // Each start is three days before a month begins, so the first five days cross a month's end.
 table Start      | first_day: Str {
@@ -57,6 +57,8 @@ fn Books.place(self, name: Name) -> Size? {
 // The page finds a well's id from its line, as this does. No well has the id 0.
 fn Books.id(self, name: Name) -> Int { @place(name).map(place => @field.wells[place].id) else 0 }
 
+fn Books.tag(self, name: Name) -> WellTag { WellTag { id: @id(name), name: name.name } }
+
 fn Books.day(self, offset: Int) -> Size? {
   if 0 <= offset < @plain.days.size { offset } else { none }
 }
@@ -70,7 +72,7 @@ fn Books.enter(edit self, spot: Spot, text: Str) -> Bool {
 fn Books.open_for(edit self, name: Name, offset: Int, hours: Hours, cause: Cause?) {
   date = @date(offset)
   is_serving = @place(name) is some(place) and @plain.wells[place].serves(date)
-  was_kept = @enter(:hours(@id(name), date), "{hours} {cause?.label else ""}")
+  was_kept = @enter(:hours(@tag(name), date), "{hours} {cause?.label else ""}")
   expect was_kept == (is_serving and @day(offset) is not none)
   if not was_kept { return }
 
@@ -80,7 +82,7 @@ fn Books.open_for(edit self, name: Name, offset: Int, hours: Hours, cause: Cause
 }
 
 fn Books.test(edit self, name: Name, date: Date, typed: Volume?) {
-  expect @enter(:test(@id(name), date), typed?.text() else "") == (@place(name) is not none)
+  expect @enter(:test(@tag(name), date), typed?.text() else "") == (@place(name) is not none)
   edit well = @plain.wells[@place(name) else return]
   match typed {
     some(rate) if well.tests.get(date)?.rate == rate.units => {}
@@ -93,10 +95,10 @@ fn Books.test(edit self, name: Name, date: Date, typed: Volume?) {
 fn Books.save_well(edit self, from: Name?, to: Name, first: Int, last: Int?) {
   (first_day, last_day) = (@date(first), last.map(offset => @date(offset)))
   details = Details { name: to.name, first_day, last_day }
-  id = from.map(name => @id(name))
+  tag = from.map(name => @tag(name))
   var was_kept = true
   {
-    if id is some(known) {
+    if tag is some(known) {
       change_well(edit @field, known, details)
     } else {
       add_well(edit @field, details)
@@ -106,7 +108,7 @@ fn Books.save_well(edit self, from: Name?, to: Name, first: Int, last: Int?) {
   }
 
   is_name_free = from == to or @place(to) is none
-  expect was_kept == (id != 0 and is_name_free and first <= (last else first))
+  expect was_kept == (tag?.id != 0 and is_name_free and first <= (last else first))
   if not was_kept { return }
 
   if from is some(name) {
@@ -139,8 +141,8 @@ fn Books.take_step(edit self, step: Step) {
     :add_well(name, first, last) => @save_well(none, name, first, last)
     :change_well(name, to, first, last) => @save_well(name, to, first, last)
     :remove_well(name) => {
-      id = @id(name)
-      remove_well(edit @field, id)
+      tag = @tag(name)
+      remove_well(edit @field, tag) catch _ { expect @place(name) is none }
       @plain.wells.retain(well => well.name != name.name)
     }
     :add_days(count) => {

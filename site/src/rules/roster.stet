@@ -3,7 +3,7 @@ import time { Date }
 import unicode
 import ./entry { read_volume }
 import ./field { Field }
-import ./well { Test, Well }
+import ./well { Test, Well, WellTag }
 
 pub type Problem = no_name | name_taken(Text) | ends_before_start | bad_rate(line: Text) | gone
 
@@ -13,7 +13,7 @@ pub fn Problem.message(self) -> Text {
     :name_taken(name) => "There's already a well called {name}."
     :ends_before_start => "The last day can't be before the first."
     :bad_rate(line) => "“{line}” doesn't end in a test rate, such as 42.5."
-    :gone => "That well has been deleted."
+    :gone => "That well has been deleted or renamed."
   }
 }
 
@@ -72,10 +72,11 @@ pub fn add_well(edit field: Field, details: Details) {
 }
 
 // The well keeps all of its tests and downtime, even those outside its new dates of service.
-pub fn change_well(edit field: Field, id: Int, details: Details) {
-  claim succeeds == (old field.place_of(id) is not none and are_allowed(old field, id, details))
+pub fn change_well(edit field: Field, tag: WellTag, details: Details) {
+  claim succeeds
+    == (old field.place_of(tag) is not none and are_allowed(old field, tag.id, details))
   claim if fails { identical(field, old field) }
-  claim if succeeds and old field.place_of(id) is some(at) {
+  claim if succeeds and old field.place_of(tag) is some(at) {
     field.same_but_well(old field, at) and identical(field.wells[at], Well {
       ..old field.wells[at],
       name: unicode.trim(details.name),
@@ -84,17 +85,22 @@ pub fn change_well(edit field: Field, id: Int, details: Details) {
     })
   }
 
-  place = field.place_of(id) else fail Problem.gone
-  Details { name, first_day, last_day } = checked(field, id, details)
+  place = field.place_of(tag) else fail Problem.gone
+  Details { name, first_day, last_day } = checked(field, tag.id, details)
   edit well = field.wells[place]
   (well.name, well.first_day, well.last_day) = (name, first_day, last_day)
 }
 
-pub fn remove_well(edit field: Field, id: Int) {
+pub fn remove_well(edit field: Field, tag: WellTag) {
+  claim succeeds == (old field.place_of(tag) is not none)
+  claim if fails { identical(field, old field) }
   claim identical(field, Field { ..old field, wells: field.wells })
-  claim identical(field.wells, old field.wells.filter(well => well.id != id))
+  claim if succeeds {
+    identical(field.wells, old field.wells.filter(well => well.id != tag.id))
+  }
 
-  field.wells.retain(well => well.id != id)
+  if field.place_of(tag) is none { fail Problem.gone }
+  field.wells.retain(well => well.id != tag.id)
 }
 
 // Adds a well for each line, from the field's first day. A line is a name, which a comma or a tab

@@ -3,9 +3,9 @@ import ./helpers { field_of, march, tested_well }
 
 test "a well that's added after another was deleted takes its own entries" {
   var field = field_of([tested_well(1, "Ash", []), tested_well(2, "Birch", [])], [(600, 0)])
-  remove_well(edit field, 1)
+  remove_well(edit field, WellTag { id: 1, name: "Ash" })
   add_well(edit field, Details { name: "Cedar", first_day: march(1) })
-  enter(edit field, :hours(field.wells[1].id, march(1)), "6")
+  enter(edit field, :hours(field.wells[1].tag(), march(1)), "6")
   expect field.wells.map(well => (well.name, well.hours_open(march(1))))
     == [("Birch", 24), ("Cedar", 6)]
 }

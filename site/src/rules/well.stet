@@ -39,6 +39,12 @@ pub data Well {
 
 pub Well is Json
 
+// How an edit says which well it's for. An id alone won't do, since another tab may give it out
+// again while the edit is open, after a delete, an Undo or a change of field.
+pub data WellTag { id: Int, name: Text }
+
+pub fn Well.tag(self) -> WellTag { WellTag { id: @id, name: @name } }
+
 pub fn Well.is_in_service(self, date: Date) -> Bool {
   claim result == not (date < @first_day or @last_day is some(last) and last < date)
 

@@ -8,6 +8,7 @@ import ../rules/flags { Flag }
 import ../rules/losses { losses_by_cause }
 import ../rules/month { DayReport }
 import ../rules/suspects { suspect_for }
+import ../rules/well { WellTag }
 import ../words
 import ./entry_field { EntryField }
 import ./well_panel { WellPanel }
@@ -102,7 +103,7 @@ view LikelyCause(day: DayReport) {
       <p id="suspect">
         "The likely cause is {name}'s test of {words.day(tested_on)}. The one before it fits this day better."
       </p>
-      <button class="small" on.click={review_test(well_id, tested_on, false)}>
+      <button class="small" on.click={review_test(WellTag { id: well_id, name }, tested_on, false)}>
         "Reject {name}'s test"
       </button>
     }

@@ -5,18 +5,18 @@ import widgets/dialog
 import widgets/toasts
 import ../book
 import ../rules/entry { Refusal, read_volume }
-import ../rules/well { Test }
+import ../rules/well { Test, WellTag }
 import ../words
 
-data Form { well_id: Int, date: Date?, latest_date: Date, rate: Text = "", note: Text = "" }
+data Form { well: WellTag, date: Date?, latest_date: Date, rate: Text = "", note: Text = "" }
 
 var form: Form? = none
 
 // A test can't be from the future, where it would hide that its well needs another.
-pub fn open_test_dialog(well_id: Int) {
+pub fn open_test_dialog(well: WellTag) {
   last_day = book.field.last_day()
   today = locale.local_date(Clock.now()) else last_day
-  @form = Form { well_id, date: last_day, latest_date: max(today, last_day) }
+  @form = Form { well, date: last_day, latest_date: max(today, last_day) }
 }
 
 pub view TestDialog() {
@@ -27,11 +27,13 @@ fn close() { @form = none }
 
 view TestForm(edit form: Form) {
   var problem = ""
-  live well = book.field.wells.first_where(it => it.id == @form.well_id)
+  live chosen = book.field.place_of(@form.well)
+
+  fn choose(place: Size?) { @form.well = book.field.wells[place else return].tag() }
 
   fn record() {
     date = @form.date else return
-    place = book.field.place_of(@form.well_id) else fail Refusal.gone
+    place = book.field.place_of(@form.well) else fail Refusal.gone
     rate = read_volume(@form.rate) else fail Refusal.bad_volume
     test = Test { rate, note: @form.note.trim() }
     book.change(field => field.wells[place].set_test(date, test))
@@ -51,8 +53,9 @@ view TestForm(edit form: Form) {
       <div class="field-pair">
         <label>
           "Well"
-          <select value={edit @form.well_id}>
-            for option in book.field.wells { <option value={option.id}>{option.name}</option> }
+          <select value={@chosen} on.change={choose(value)}>
+            if @chosen is none { <option value="">"Choose a well"</option> }
+            for place, option in book.field.wells { <option value={place}>{option.name}</option> }
           </select>
         </label>
         <label>
@@ -63,7 +66,8 @@ view TestForm(edit form: Form) {
         "Barrels a day"
         <input autofocus inputmode="decimal" autocomplete="off" value={edit @form.rate}/>
       </label>
-      if @well is some(well) and @form.date is some(date) {
+      if @chosen is some(place) and @form.date is some(date) {
+        well = book.field.wells[place]
         if well.tests.get(date) is some(test) {
           <p class="alert warning">
             "This replaces that day's test of {words.barrels(test.rate)}."

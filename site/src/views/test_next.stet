@@ -1,6 +1,7 @@
 // The wells that most need another test.
 import ../book
 import ../rules/retest { Suggestion, suggestions }
+import ../rules/well { WellTag }
 import ../words
 import ./test_dialog { open_test_dialog }
 
@@ -30,7 +31,7 @@ pub view TestNext() {
           <button
             class="small"
             aria-label="Record a test of {suggestion.name}"
-            on.click={open_test_dialog(suggestion.well_id)}
+            on.click={open_test_dialog(WellTag { id: suggestion.well_id, name: suggestion.name })}
           >
             "Record"
           </button>

@@ -8,7 +8,7 @@ import widgets/toasts
 import ../book
 import ../review { review_test }
 import ../rules/units { Barrels }
-import ../rules/well { Test, Well }
+import ../rules/well { Test, Well, WellTag }
 import ../words
 import ./test_dialog { open_test_dialog }
 
@@ -26,6 +26,8 @@ data TestRow {
 }
 
 TestRow is fields.Fields
+
+fn TestRow.tag(self) -> WellTag { WellTag { id: @well_id, name: @well } }
 
 fn percent_change(from: Barrels, to: Barrels) -> Int? {
   Barrels.from_ratio((to - from).units, from.units, :half_up)?.units
@@ -48,12 +50,12 @@ fn row_for(well: Well, date: Date, test: Test) -> TestRow {
 }
 
 fn used_for(row: TestRow) -> Text {
-  place = book.field.place_of(row.well_id) else return ""
+  place = book.field.place_of(row.tag()) else return ""
   words.span(book.field.days_relying_on(book.field.wells[place], row.date))
 }
 
 fn delete_test(row: TestRow) {
-  place = book.field.place_of(row.well_id) else return
+  place = book.field.place_of(row.tag()) else return
   toasts.show("Deleted {row.well}'s test of {words.day(row.date)}. Undo brings it back.")
   book.change(field => field.wells[place].set_test(row.date, none))
 }
@@ -88,7 +90,7 @@ pub view TestsTab() {
       <data_table.Filter table={@table} field="well"/>
       <data_table.Filter table={@table} field="status"/>
       if book.field.wells.first() is some(well) {
-        <button class="primary end" on.click={open_test_dialog(well.id)}>
+        <button class="primary end" on.click={open_test_dialog(well.tag())}>
           <Icon name={icons.plus}/>"Record a test"
         </button>
       }
@@ -126,7 +128,7 @@ view Actions(row: TestRow) {
     <button
       class="small"
       aria-label="{verb} {name}"
-      on.click={review_test(row.well_id, row.date, row.status == :rejected)}
+      on.click={review_test(row.tag(), row.date, row.status == :rejected)}
     >
       {verb}
     </button>

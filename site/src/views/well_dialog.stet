@@ -1,26 +1,32 @@
 // The form that adds a well, or changes one.
 import time { Date }
 import widgets/dialog
+import widgets/toasts
 import ../book
 import ../rules/roster { Details, add_well, change_well, remove_well }
+import ../rules/well { Well, WellTag }
 
-// A new well has no id yet.
-data Form { id: Int?, name: Text, first_day: Date?, last_day: Date? }
+// A new well has no tag yet.
+data Form { well: WellTag?, name: Text, first_day: Date?, last_day: Date? }
 
 var form: Form? = none
 
 pub fn open_new_well() {
-  @form = Form { id: none, name: "", first_day: book.field.last_day(), last_day: none }
+  @form = Form { well: none, name: "", first_day: book.field.last_day(), last_day: none }
 }
 
-pub fn open_well(id: Int) {
-  well = book.field.wells.first_where(it => it.id == id) else return
-  @form = Form { id, name: well.name, first_day: well.first_day, last_day: well.last_day }
+pub fn open_well(well: Well) {
+  @form = Form {
+    well: well.tag(),
+    name: well.name,
+    first_day: well.first_day,
+    last_day: well.last_day,
+  }
 }
 
 fn close() { @form = none }
 
-action ask_to_delete(id: Int) {
+action ask_to_delete(tag: WellTag) {
   skip if running
 
   is_sure = await dialog.confirm(
@@ -30,7 +36,10 @@ action ask_to_delete(id: Int) {
     is_destructive: true,
   )
   if not is_sure { return }
-  book.change(field => remove_well(edit field, id))
+  book.change(field => remove_well(edit field, tag)) catch problem {
+    toasts.show(problem.message(), kind: :warning)
+  }
+
   close()
 }
 
@@ -40,13 +49,13 @@ pub view WellDialog() {
 
 view WellForm(edit form: Form) {
   var problem = ""
-  live title = if @form.id is none { "Add a well" } else { "Change a well" }
+  live title = if @form.well is none { "Add a well" } else { "Change a well" }
 
   fn save() {
     first_day = @form.first_day else return
     details = Details { name: @form.name, first_day, last_day: @form.last_day }
-    book.change(field => match @form.id {
-      some(id) => change_well(edit field, id, details)
+    book.change(field => match @form.well {
+      some(tag) => change_well(edit field, tag, details)
       none => add_well(edit field, details)
     })
 
@@ -69,8 +78,8 @@ view WellForm(edit form: Form) {
       <p class="muted">"Outside these days, the well gets no oil and counts no losses."</p>
       if not @problem.is_empty() { <p class="alert danger" role="alert">{@problem}</p> }
       <footer>
-        if @form.id is some(id) {
-          <button type="button" class="ghost danger apart" on.click={ask_to_delete(id)}>
+        if @form.well is some(tag) {
+          <button type="button" class="ghost danger apart" on.click={ask_to_delete(tag)}>
             "Delete well"
           </button>
         }

@@ -13,7 +13,7 @@ pub view WellPanel(place: Size, day: DayReport) {
   <h4>{@well.name}</h4>
   if @well.is_in_service(day.date()) {
     <div class="field-pair">
-      <EntryField label="Hours" spot={:hours(@well.id, day.date())}/>
+      <EntryField label="Hours" spot={:hours(@well.tag(), day.date())}/>
       <CausePicker place={place} date={day.date()}/>
     </div>
     <Working place={place} day={day}/>
@@ -95,7 +95,7 @@ view Tests(well: Well, date: Date) {
         <button
           class="small"
           aria-label="{verb} the test of {words.day(tested_on)}"
-          on.click={review_test(well.id, tested_on, not test.is_accepted)}
+          on.click={review_test(well.tag(), tested_on, not test.is_accepted)}
         >
           {verb}
         </button>

@@ -95,7 +95,7 @@ view WellCell(row: WellRow, field: Str) {
         class="small ghost icon"
         aria-label="Change {row.name}"
         data-tip="Change"
-        on.click={open_well(row.id)}
+        on.click={open_well(book.field.wells[row.place])}
       >
         <Icon name={icons.pencil}/>
       </button>
