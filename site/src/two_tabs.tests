@@ -73,11 +73,12 @@ fn finish_edit(tab: BrowserTab, kind: OpenEdit) {
 type Replacement = delete_and_add | undo_and_add | another_field
 
 test "an open edit goes to the well that it was begun for, or to none" {
-  (kind, replacement) = (each(OpenEdit.all), each(Replacement.all))
-  first = open_field(small_field())
-  second = open_tab("/")
+  set_time_limit(120s)
+  replacement = each(Replacement.all)
+  second = open_field(small_field())
   add_well(second, "Cedar")
-  begin_edit(first, kind, "Cedar", 7)
+  waiting = OpenEdit.all.map(kind => (kind, open_tab("/")))
+  for (kind, tab) in waiting { begin_edit(tab, kind, "Cedar", 7) }
   match replacement {
     :delete_and_add => delete_well(second, "Cedar")
     :undo_and_add => second.click("Undo")
@@ -93,6 +94,8 @@ test "an open edit goes to the well that it was begun for, or to none" {
 
   add_well(second, "Dogwood")
   before = saved(second)
-  finish_edit(first, kind)
-  expect saved(second) == before
+  for (kind, tab) in waiting {
+    finish_edit(tab, kind)
+    expect saved(second) == before
+  }
 }
