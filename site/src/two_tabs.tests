@@ -1,6 +1,9 @@
 // The field is open in two tabs, and one changes it while the other is in the middle of something.
+import json
 import test_tabs { BrowserTab, css, open_tab, role }
-import ./fixtures { cell, choose, column_texts, open_field, saved, small_field, type_over }
+import ./fixtures {
+  cell, choose, column_texts, enter_at, line_texts, open_field, saved, small_field, type_over,
+}
 
 with test_tabs
 
@@ -98,4 +101,13 @@ test "an open edit goes to the well that it was begun for, or to none" {
     finish_edit(tab, kind)
     expect saved(second) == before
   }
+}
+
+test "an entry keeps what another tab saved while this one was asleep" {
+  tab = open_field(small_field())
+  var newer = small_field()
+  newer.days[0].shipped = 190
+  tab.store(:unsent, "field", json.encode(newer), is_heard: false)
+  enter_at(tab, 1, 1, "360")
+  expect line_texts(tab, 1)[..2] == ["190.00", "360.00"]
 }
