@@ -1,9 +1,12 @@
 // Each control changes the record that it's about, and nothing else. These tests compare the whole
 // saved field, so they'd see damage to a record that isn't on screen.
+import json
 import random
-import test_tabs { BrowserTab, css, role }
+import test_tabs { BrowserTab, css, open_tab, role }
 import time { Date }
-import ./fixtures { cell, choose, column_texts, enter_at, open_field, saved, small_field }
+import ./fixtures {
+  cell, choose, column_texts, enter_at, load_field, open_field, saved, small_field,
+}
 import ./layout { Layer }
 import ./rules/field { Day, Field }
 import ./rules/helpers { march }
@@ -179,4 +182,129 @@ test "no record changes unless something is typed" {
     tab.click(role(:tab, "Daily sheet"))
     expect saved(tab) == used_field()
   }
+}
+
+// Each control that changes some of the field's records.
+type Control =
+  | typing
+  | pasting
+  | side_panel
+  | cause
+  | verdict
+  | new_day
+  | settings
+  | new_test
+  | test_deletion
+  | new_well
+  | well_change
+  | well_deletion
+
+fn use_control(tab: BrowserTab, control: Control) {
+  match control {
+    :typing => enter_at(tab, 5, 0, "6")
+    :pasting => {
+      tab.click(cell(1, 1))
+      tab.paste(css("#grid"), "7")
+    }
+    :side_panel => {
+      tab.click(cell(1, 1))
+      tab.type("Shipped, bbl", "7")
+      tab.press("enter")
+    }
+    :cause => {
+      tab.click(cell(5, 2))
+      tab.type("Cause of downtime", "flowline")
+    }
+    :verdict => {
+      tab.click(cell(5, 2))
+      tab.click("Accept the test of Mar 2")
+    }
+    :new_day => tab.click("Add Mar 5")
+    :settings => {
+      choose(tab, "Settings…")
+      tab.type("Name", "North lease")
+      tab.click("Save settings")
+    }
+    :new_test => {
+      tab.click("Record a test of Ash")
+      tab.type("Barrels a day", "150")
+      tab.click("Save test")
+    }
+    :test_deletion => {
+      tab.click(role(:tab, "Tests"))
+      tab.click("Delete Ash's test of Mar 1, 2026")
+    }
+    :new_well | :well_change => {
+      tab.click(role(:tab, "Wells"))
+      tab.click(if control == :new_well { "Add a well" } else { "Change Ash" })
+      tab.type("Name", "Cedar")
+      tab.click("Save well")
+    }
+    :well_deletion => {
+      tab.click(role(:tab, "Wells"))
+      tab.click("Change Ash")
+      tab.click("Delete well")
+      tab.click("Delete")
+    }
+  }
+}
+
+// What another tab has made of the used field. Its wells have other places.
+fn newer_field() -> Field {
+  var field = used_field()
+  _ = field.wells.remove(0)
+  field.days[0].shipped = 190
+  field
+}
+
+fn miss_save(tab: BrowserTab, field: Field) {
+  tab.store(:unsent, "field", json.encode(field), is_heard: false)
+}
+
+test "each control does the same to a field whose last save it missed" {
+  set_time_limit(120s)
+  control = each(Control.all)
+  tab = open_field(newer_field())
+  use_control(tab, control)
+  expected = saved(tab)
+  expect expected != newer_field()
+
+  load_field(tab, used_field())
+  miss_save(tab, newer_field())
+  use_control(tab, control)
+  expect saved(tab) == expected
+}
+
+test "Undo and Redo leave a save that was missed" {
+  tab = open_field(used_field())
+  for barrels in ["1", "2"] { enter_at(tab, 1, 1, barrels) }
+  tab.click("Undo")
+  miss_save(tab, newer_field())
+  tab.click(each("Undo", "Redo"))
+  expect saved(tab) == newer_field() and tab.is_disabled("Undo") and tab.is_disabled("Redo")
+}
+
+test "Undo stops at a save that was missed" {
+  tab = open_field(used_field())
+  enter_at(tab, 1, 1, "1")
+  miss_save(tab, newer_field())
+  enter_at(tab, 1, 1, "2")
+  tab.click("Undo")
+  expect saved(tab) == newer_field() and tab.is_disabled("Undo")
+}
+
+test "removing a day leaves one whose adding was missed" {
+  tab = open_field(used_field())
+  longer = Field { ..used_field(), days: used_field().days + [Day { shipped: 90 }] }
+  miss_save(tab, longer)
+  tab.click("More for days")
+  tab.click("Remove Mar 4")
+  expect saved(tab) == longer
+}
+
+test "a tab that still shows the sample asks before it replaces someone's field" {
+  tab = open_tab("/")
+  miss_save(tab, used_field())
+  choose(tab, "Load the sample")
+  expect tab.is_visible("Replace Test field?") and saved(tab) == used_field()
 }
