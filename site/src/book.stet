@@ -2,9 +2,11 @@
 import storage
 import time { YearMonth }
 import extra/undo
+import ./rules/entry { Refusal }
 import ./rules/field { Field }
 import ./rules/month { report_month }
 import ./rules/sample { sample_field }
+import ./rules/well { Well, WellTag }
 
 const undo_steps = 100
 
@@ -31,26 +33,36 @@ pub live can_redo = @history.can_redo()
 
 pub fn show_month(name: YearMonth) { @chosen_month = name }
 
-// Saves a new version of the field, as one step to undo.
-pub fn save(next: Field) {
+// A tab that was asleep may have missed another's save.
+pub fn catch_up() { @saved.read_again() }
+
+// Makes a change as one step to undo. If it fails partway, none of it is kept. It's made to the
+// newest saved field, which may not be the one on screen, so it has to find its own wells and days.
+pub fn change<E>(make_change: fn(edit Field) fails E) fails E {
+  catch_up()
+  var next = copy @field
+  make_change(edit next)
   if next == @field { return }
   @history.record(@field)
   @saved.set(next)
 }
 
-// If the change fails partway, none of it is kept.
-pub fn change<E>(make_change: fn(edit Field) fails E) fails E {
-  var next = copy @field
-  make_change(edit next)
-  save(next)
+// Changes one well's tests or downtime.
+pub fn change_records(tag: WellTag, make_change: fn(edit Well)) {
+  change(field => {
+    place = field.place_of(tag) else fail Refusal.gone
+    make_change(edit field.wells[place])
+  })
 }
 
 pub fn undo_last() {
+  catch_up()
   var restored = copy @field
   if @history.undo(edit restored) { @saved.set(restored) }
 }
 
 pub fn redo_last() {
+  catch_up()
   var restored = copy @field
   if @history.redo(edit restored) { @saved.set(restored) }
 }

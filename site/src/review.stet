@@ -6,6 +6,7 @@ import ./rules/well { WellTag }
 import ./words
 
 pub fn review_test(tag: WellTag, tested_on: Date, is_accepted: Bool) {
+  book.catch_up()
   place = book.field.place_of(tag) else return
   well = book.field.wells[place]
   days = book.field.days_relying_on(well.reviewed(tested_on, true), tested_on)
@@ -17,5 +18,5 @@ pub fn review_test(tag: WellTag, tested_on: Date, is_accepted: Bool) {
   }
 
   toasts.show("{verdict} {well.name}'s test of {words.day(tested_on)}. {effect}")
-  book.save(book.field.reviewed(tag.id, tested_on, is_accepted))
+  book.change(field => field = field.reviewed(tag.id, tested_on, is_accepted))
 }

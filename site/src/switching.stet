@@ -8,6 +8,7 @@ import ./screen
 
 // Asks first, unless there's only the untouched sample to lose. Returns whether it went ahead.
 pub fn replace_field(next: Field) -> Bool {
+  book.catch_up()
   if book.field != sample_field() {
     is_sure = await dialog.confirm(
       "Replace {book.field.name}?",
@@ -18,7 +19,7 @@ pub fn replace_field(next: Field) -> Bool {
     if not is_sure { return false }
   }
 
-  book.save(next)
+  book.change(field => field = next)
   book.show_month(next.last_day().year_month())
   cursor.jump_to(:level, next.last_day())
   screen.show_tab(:sheet)

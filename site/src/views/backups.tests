@@ -65,6 +65,19 @@ test "a full disk is reported, and the entry stays on screen" {
     and line_texts(tab, 1)[0] == "200.00"
 }
 
+test "entries that couldn't be saved add up, and are all saved once there's room" {
+  tab = open_field(small_field())
+  tab.set_storage_full(true)
+  enter_at(tab, 1, 0, "1")
+  enter_at(tab, 1, 1, "2")
+  enter_at(tab, 1, 2, "3")
+  tab.click("Undo")
+  tab.set_storage_full(false)
+  enter_at(tab, 1, 3, "4")
+  tab.reload()
+  expect line_texts(tab, 1) == ["1.00", "2.00", "0.00", "4.00", "7.00"]
+}
+
 test "a saved field that can't be read is reported" {
   tab = open_tab("/")
   tab.store(:unsent, "field", "[1, 2")

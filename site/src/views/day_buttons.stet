@@ -15,7 +15,14 @@ fn add_through(last: Date) {
 }
 
 fn remove_day() {
-  toasts.show("Removed {words.day(book.field.last_day())}. Undo brings it back.")
+  named = book.field.last_day()
+  book.catch_up()
+  if book.field.last_day() != named {
+    toasts.show("Nothing was removed, since another tab has changed the days.", kind: :warning)
+    return
+  }
+
+  toasts.show("Removed {words.day(named)}. Undo brings it back.")
   book.change(field => remove_last_day(edit field))
 }
 

@@ -89,8 +89,8 @@ pub view SettingsDialog(on.close) {
   fn save() {
     percent = @tolerance else return
     level = read_volume(@opening_level) else fail Refusal.bad_volume
-    book.save(Field {
-      ..book.field,
+    book.change(field => field = Field {
+      ..field,
       name: name_or_default(@name),
       opening_level: level,
       tolerance: percent,

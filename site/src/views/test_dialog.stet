@@ -33,12 +33,11 @@ view TestForm(edit form: Form) {
 
   fn record() {
     date = @form.date else return
-    place = book.field.place_of(@form.well) else fail Refusal.gone
     rate = read_volume(@form.rate) else fail Refusal.bad_volume
     test = Test { rate, note: @form.note.trim() }
-    book.change(field => field.wells[place].set_test(date, test))
+    book.change_records(@form.well, well => well.set_test(date, test))
     toasts.show(
-      "Recorded {book.field.wells[place].name}'s test of {words.day(date)}.",
+      "Recorded {@form.well.name}'s test of {words.day(date)}.",
       kind: :success,
     )
     close()

@@ -55,9 +55,12 @@ fn used_for(row: TestRow) -> Text {
 }
 
 fn delete_test(row: TestRow) {
-  place = book.field.place_of(row.tag()) else return
+  book.change_records(row.tag(), well => well.set_test(row.date, none)) catch refusal {
+    toasts.show(refusal.message, kind: :warning)
+    return
+  }
+
   toasts.show("Deleted {row.well}'s test of {words.day(row.date)}. Undo brings it back.")
-  book.change(field => field.wells[place].set_test(row.date, none))
 }
 
 pub view TestsTab() {

@@ -1,5 +1,6 @@
 // Shows how one well's barrels were worked out on one day.
 import time { Date }
+import widgets/toasts
 import ../book
 import ../review { review_test }
 import ../rules/month { DayReport }
@@ -27,8 +28,11 @@ view CausePicker(place: Size, date: Date) {
   live cause = book.field.wells[place].cause_on(date)
 
   fn choose(chosen: Cause?) {
-    hours = book.field.wells[place].hours_open(date)
-    book.change(field => field.wells[place].set_hours(date, hours, cause: chosen))
+    book.change_records(book.field.wells[place].tag(), well => {
+      if well.cause_on(date) is not none { well.set_hours(date, well.hours_open(date), cause: chosen) }
+    }) catch refusal {
+      toasts.show(refusal.message, kind: :warning)
+    }
   }
 
   <label>
