@@ -111,3 +111,14 @@ test "an entry keeps what another tab saved while this one was asleep" {
   enter_at(tab, 1, 1, "360")
   expect line_texts(tab, 1)[..2] == ["190.00", "360.00"]
 }
+
+test "renaming the field keeps the opening level that another tab has just corrected" {
+  first = open_field(small_field())
+  second = open_tab("/")
+  for tab in [first, second] { choose(tab, "Settings…") }
+  second.type("Tank level at the start of Mar 1, 2026, bbl", "520")
+  second.click("Save settings")
+  first.type("Name", "North lease")
+  first.click("Save settings")
+  expect line_texts(first, 2)[0] == "280.00"
+}
