@@ -4,6 +4,8 @@ import test_tabs { BrowserTab, css, open_tab, role }
 import ./fixtures {
   cell, choose, column_texts, enter_at, line_texts, open_field, saved, small_field, type_over,
 }
+import ./rules/field { Field }
+import ./rules/helpers { march }
 
 with test_tabs
 
@@ -121,4 +123,33 @@ test "renaming the field keeps the opening level that another tab has just corre
   first.type("Name", "North lease")
   first.click("Save settings")
   expect line_texts(first, 2)[0] == "280.00"
+}
+
+// Each input of the forms that change a record, and something new to type in it.
+table Input     | is_for_well: Bool | label: Str                                    | text: Str {
+  field_name    | false             | "Name"                                        | "North lease"
+  opening_level | false             | "Tank level at the start of Mar 1, 2026, bbl" | "520"
+  tolerance     | false             | "Flag a day that's scaled by more than, %"    | "20"
+  first_day     | true              | "First day in service"                        | "2026-03-02"
+  last_day      | true              | "Last day, if retired"                        | "2026-03-03"
+}
+
+test "forms that are open at once each save just what was changed in them" {
+  set_time_limit(120s)
+  direction = each(1, -1)
+  inputs = Input.all.sorted_by(input => direction * Int(input))
+  reader = open_field(small_field())
+  waiting = inputs.map(input => (input, open_tab("/")))
+  for (input, tab) in waiting {
+    if input.is_for_well { open_well(tab, "Ash") } else { choose(tab, "Settings…") }
+    tab.type(input.label, input.text)
+  }
+
+  for (input, tab) in waiting {
+    tab.click(if input.is_for_well { "Save well" } else { "Save settings" })
+  }
+
+  var field = Field { ..small_field(), name: "North lease", opening_level: 520, tolerance: 20 }
+  (field.wells[0].first_day, field.wells[0].last_day) = (march(2), march(3))
+  expect saved(reader) == field
 }
