@@ -55,6 +55,12 @@ pub fn change_records(tag: WellTag, make_change: fn(edit Well)) {
   })
 }
 
+// What a form saves for one of its inputs. One that's as it was first shown mustn't undo a change
+// that another tab has made since.
+pub fn merged<T: Equal + Copy>(shown: T, typed: T, current: T) -> T {
+  if typed == shown { current } else { typed }
+}
+
 pub fn undo_last() {
   catch_up()
   var restored = copy @field

@@ -1,7 +1,7 @@
 // The forms that start a new field, and change the settings of this one.
 import locale
 import widgets/dialog
-import ../book
+import ../book { merged }
 import ../rules/entry { Refusal, read_volume }
 import ../rules/field { Day, Field, Percent }
 import ../rules/roster { add_listed_wells }
@@ -81,6 +81,7 @@ fn name_or_default(typed: Str) -> Text {
 }
 
 pub view SettingsDialog(on.close) {
+  var shown = book.field
   var name = book.field.name
   var opening_level = book.field.opening_level.text()
   var tolerance: Percent? = book.field.tolerance
@@ -89,11 +90,10 @@ pub view SettingsDialog(on.close) {
   fn save() {
     percent = @tolerance else return
     level = read_volume(@opening_level) else fail Refusal.bad_volume
-    book.change(field => field = Field {
-      ..field,
-      name: name_or_default(@name),
-      opening_level: level,
-      tolerance: percent,
+    book.change(field => {
+      field.name = merged(@shown.name, name_or_default(@name), field.name)
+      field.opening_level = merged(@shown.opening_level, level, field.opening_level)
+      field.tolerance = merged(@shown.tolerance, percent, field.tolerance)
     })
 
     on.close()

@@ -2,22 +2,23 @@
 import time { Date }
 import widgets/dialog
 import widgets/toasts
-import ../book
-import ../rules/roster { Details, add_well, change_well, remove_well }
+import ../book { merged }
+import ../rules/field { Field }
+import ../rules/roster { Details, Problem, add_well, change_well, remove_well }
 import ../rules/well { Well, WellTag }
 
-// A new well has no tag yet.
-data Form { well: WellTag?, name: Text, first_day: Date?, last_day: Date? }
+// `shown` is the well as it was when the form opened, or none for a new one.
+data Form { shown: Well?, name: Text, first_day: Date?, last_day: Date? }
 
 var form: Form? = none
 
 pub fn open_new_well() {
-  @form = Form { well: none, name: "", first_day: book.field.last_day(), last_day: none }
+  @form = Form { shown: none, name: "", first_day: book.field.last_day(), last_day: none }
 }
 
 pub fn open_well(well: Well) {
   @form = Form {
-    well: well.tag(),
+    shown: well,
     name: well.name,
     first_day: well.first_day,
     last_day: well.last_day,
@@ -43,19 +44,30 @@ action ask_to_delete(tag: WellTag) {
   close()
 }
 
+fn apply_changes(edit field: Field, shown: Well, typed: Details) {
+  current = field.wells[field.place_of(shown.tag()) else fail Problem.gone]
+  details = Details {
+    name: typed.name,
+    first_day: merged(shown.first_day, typed.first_day, current.first_day),
+    last_day: merged(shown.last_day, typed.last_day, current.last_day),
+  }
+
+  change_well(edit field, shown.tag(), details)
+}
+
 pub view WellDialog() {
   if @form is some(open) { <WellForm form={edit open}/> }
 }
 
 view WellForm(edit form: Form) {
   var problem = ""
-  live title = if @form.well is none { "Add a well" } else { "Change a well" }
+  live title = if @form.shown is none { "Add a well" } else { "Change a well" }
 
   fn save() {
     first_day = @form.first_day else return
     details = Details { name: @form.name, first_day, last_day: @form.last_day }
-    book.change(field => match @form.well {
-      some(tag) => change_well(edit field, tag, details)
+    book.change(field => match @form.shown {
+      some(shown) => apply_changes(edit field, shown, details)
       none => add_well(edit field, details)
     })
 
@@ -78,8 +90,8 @@ view WellForm(edit form: Form) {
       <p class="muted">"Outside these days, the well gets no oil and counts no losses."</p>
       if not @problem.is_empty() { <p class="alert danger" role="alert">{@problem}</p> }
       <footer>
-        if @form.well is some(tag) {
-          <button type="button" class="ghost danger apart" on.click={ask_to_delete(tag)}>
+        if @form.shown is some(shown) {
+          <button type="button" class="ghost danger apart" on.click={ask_to_delete(shown.tag())}>
             "Delete well"
           </button>
         }
