@@ -1,7 +1,7 @@
 import json
 import test_tabs { BrowserTab, css, open_tab }
 import ./fixtures { cell, open_field, saved, small_field, type_over }
-import ./rules/calendar { add_days_through }
+import ./rules/calendar { add_days_through, remove_last_day }
 import ./rules/field { Field }
 import ./rules/helpers { march, tested_well }
 
@@ -75,4 +75,48 @@ test "Shift selects in one month after a block was left in another" {
   tab.click("Previous month")
   tab.press_in(css("#grid"), "shift+left")
   expect tab.count(css("td[aria-selected=true]")) == 2
+}
+
+// The selected cells, each by its line's name and its day's heading.
+fn selection(tab: BrowserTab) -> List<(Text, Text)> {
+  (names, days) = (tab.texts(css("#grid tbody .name")), tab.texts(css("#grid thead th"))[1..])
+  var found = List<(Text, Text)>()
+  for line, name in names {
+    for column in 0..4 {
+      if tab.count(css("#cell-{line}-{column}[aria-selected=true]")) == 1 {
+        found.push((name, days[column]))
+      }
+    }
+  }
+
+  found
+}
+
+test "whatever else changes, a block keeps to its own cells or shrinks to the cursor" {
+  set_time_limit(120s)
+  var shorter = three_wells()
+  remove_last_day(edit shorter)
+  changed = each(without("Ash"), without("Birch"), without("Cedar"), into_april(), shorter)
+  tab = open_field(three_wells())
+  for from in [1, 5, 6, 7] {
+    for to in [1, 5, 6, 7] {
+      save_elsewhere(tab, three_wells())
+      tab.click(cell(from, 3))
+      for _ in 0..(to - from).abs() {
+        tab.press(if to > from { "shift+down" } else { "shift+up" })
+      }
+
+      tab.press("shift+left")
+      before = selection(tab)
+      at_cursor = (tab.texts(css(".name.current"))[0], "Tue 3")
+
+      save_elsewhere(tab, changed)
+      after = selection(tab)
+      if tab.texts(css("#grid tbody .name")).has(at_cursor.0) {
+        expect after.has(at_cursor) and after.all(it => before.has(it))
+      } else {
+        expect after.size == 1
+      }
+    }
+  }
 }
