@@ -48,6 +48,8 @@ fn why_not_editable(cell: Cell) -> Str {
 
 // A well's barrels can't be typed, so the sheet turns to the hours that they come from.
 pub fn begin(typed: Str? = none) {
+  leave()
+  cursor.stay()
   if cursor.line is :well(_) and cursor.layer is :allocated | :lost { cursor.show_layer(:hours) }
   spot = spot_of(cursor.cell) else {
     @problem = why_not_editable(cursor.cell)

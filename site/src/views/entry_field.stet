@@ -1,5 +1,6 @@
 import widgets/toasts
 import ../book
+import ../cursor
 import ../rules/entry { Spot, enter, text_at }
 
 // A labeled field for one of the sheet's cells, which is easier to use on a touch screen.
@@ -17,6 +18,7 @@ pub view EntryField(label: Str, spot: Spot) {
       inputmode="decimal"
       autocomplete="off"
       value={text_at(book.field, spot)}
+      on.focus={cursor.stay()}
       on.change={keep(value)}
     />
   </label>

@@ -42,7 +42,7 @@ pub fn press_on_sheet(event: KeyEvent) {
   if event.in_text_field or event.alt { return }
   is_command = event.ctrl or event.meta
   if move_for(event.key, is_command, false) is some(step) {
-    editing.cancel()
+    editing.leave()
     cursor.move(step, extend: event.shift)
   } else {
     match event.key {

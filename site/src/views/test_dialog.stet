@@ -36,10 +36,7 @@ view TestForm(edit form: Form) {
     rate = read_volume(@form.rate) else fail Refusal.bad_volume
     test = Test { rate, note: @form.note.trim() }
     book.change_records(@form.well, well => well.set_test(date, test))
-    toasts.show(
-      "Recorded {@form.well.name}'s test of {words.day(date)}.",
-      kind: :success,
-    )
+    toasts.show("Recorded {@form.well.name}'s test of {words.day(date)}.", kind: :success)
     close()
   }
 

@@ -17,12 +17,7 @@ pub fn open_new_well() {
 }
 
 pub fn open_well(well: Well) {
-  @form = Form {
-    shown: well,
-    name: well.name,
-    first_day: well.first_day,
-    last_day: well.last_day,
-  }
+  @form = Form { shown: well, name: well.name, first_day: well.first_day, last_day: well.last_day }
 }
 
 fn close() { @form = none }

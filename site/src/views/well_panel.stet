@@ -29,7 +29,9 @@ view CausePicker(place: Size, date: Date) {
 
   fn choose(chosen: Cause?) {
     book.change_records(book.field.wells[place].tag(), well => {
-      if well.cause_on(date) is not none { well.set_hours(date, well.hours_open(date), cause: chosen) }
+      if well.cause_on(date) is not none {
+        well.set_hours(date, well.hours_open(date), cause: chosen)
+      }
     }) catch refusal {
       toasts.show(refusal.message, kind: :warning)
     }
