@@ -65,6 +65,14 @@ test "a full disk is reported, and the entry stays on screen" {
     and line_texts(tab, 1)[0] == "200.00"
 }
 
+test "the browser asks before a tab with entries that couldn't be saved is left" {
+  tab = open_field(small_field())
+  tab.set_storage_full(true)
+  enter_at(tab, 1, 0, "200")
+  tab.reload()
+  expect tab.browser_messages() == ["Leave site?"]
+}
+
 test "entries that couldn't be saved add up, and are all saved once there's room" {
   tab = open_field(small_field())
   tab.set_storage_full(true)
