@@ -1,5 +1,5 @@
 import test_tabs { css, open_blank_tab, open_tab, role }
-import ./fixtures { cell, enter_at, line_texts, load_field, open_field, small_field }
+import ./fixtures { cell, enter_at, line_texts, load_field, open_field, small_field, type_over }
 import ./rules/field { Field }
 import ./rules/helpers { field_of, tested_well }
 import ./rules/units { Volume }
@@ -70,4 +70,34 @@ test "years of records for dozens of wells can be opened and changed" {
   for key in ["down", "down", "down", "down", "right", "right"] { tab.press(key) }
   tab.click(role(:tab, "Tests"))
   expect tab.is_visible("Used for")
+}
+
+// Each place where a number can be, short of the browser's storage, and some ways out of them.
+type Typed =
+  | in_cell
+  | in_panel
+  | on_full_disk
+  | kept_in_cell
+  | kept_in_panel
+  | dropped
+  | refused_in_panel
+
+test "a reload asks just when it would lose a number that's been typed" {
+  typed = each(Typed.all)
+  tab = open_field(small_field())
+  tab.set_storage_full(typed == :on_full_disk)
+  tab.click(cell(1, 0))
+  match typed {
+    :in_panel | :kept_in_panel => tab.type("Shipped, bbl", "77")
+    :refused_in_panel => tab.type("Shipped, bbl", "lots")
+    else => type_over(tab, "77")
+  }
+
+  if typed is not :in_cell | :in_panel {
+    tab.press(if typed == :dropped { "escape" } else { "enter" })
+  }
+
+  tab.reload()
+  was_lost = line_texts(tab, 1)[0] != "77.00" and typed is not :dropped | :refused_in_panel
+  expect tab.browser_messages() == if was_lost { ["Leave site?"] } else { [] }
 }
