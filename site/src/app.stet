@@ -1,7 +1,10 @@
+import router
 import widgets/dialog
 import widgets/tabs
 import widgets/toasts
 import widgets/tooltips
+import ./book
+import ./editing
 import ./screen
 import ./views/backups { StorageWarning }
 import ./views/day_panel { DayPanel }
@@ -14,6 +17,13 @@ import ./views/tests_tab { TestsTab }
 import ./views/top_bar { TopBar }
 import ./views/well_dialog { WellDialog }
 import ./views/wells_tab { WellsTab }
+import ./words
+
+task guard_unsaved_work {
+  run while book.has_failed_to_save or editing.draft?.is_typed_in == true
+
+  await router.ask_before_leaving(words.unsaved_question)
+}
 
 view Page() {
   <div class="app" on.keydown={press_shortcut(event)}>

@@ -4,6 +4,8 @@ import time { Date, YearMonth }
 import ./rules/allocation { Factor }
 import ./rules/units { Barrels, HourCount }
 
+pub const unsaved_question = "Leave without saving what you typed?"
+
 // Numbers are always written the English way, since that's how the sheet reads them.
 pub fn barrels(amount: Barrels) -> Text {
   size = amount.units.abs()

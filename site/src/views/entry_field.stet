@@ -1,16 +1,28 @@
+import router
 import widgets/toasts
 import ../book
 import ../cursor
 import ../rules/entry { Spot, enter, text_at }
+import ../words
 
 // A labeled field for one of the sheet's cells, which is easier to use on a touch screen.
 pub view EntryField(label: Str, spot: Spot) {
+  var typed_at: Spot? = none
+
+  task guard_entry {
+    run while @typed_at == spot
+
+    await router.ask_before_leaving(words.unsaved_question)
+  }
+
   fn keep(text: Str) {
+    @typed_at = none
     book.change(field => enter(edit field, spot, text)) catch refusal {
       toasts.show("“{text}” wasn't kept. {refusal.message}", kind: :warning)
     }
   }
 
+  // With on.input, the field would lose its on.change when a press on the sheet replaces it.
   <label>
     {label}
     <input
@@ -19,7 +31,9 @@ pub view EntryField(label: Str, spot: Spot) {
       autocomplete="off"
       value={text_at(book.field, spot)}
       on.focus={cursor.stay()}
+      on.beforeinput={@typed_at = spot}
       on.change={keep(value)}
+      on.blur={@typed_at = none}
     />
   </label>
 }
