@@ -148,6 +148,7 @@ pub fn Field.reviewed(self, well_id: Int, tested_on: Date, is_accepted: Bool) ->
     well
   })
 
+  // allow(repeated-copy): this runs once for each press of Accept or Reject.
   Field { ..self, wells }
 }
 
