@@ -1,4 +1,4 @@
-import test_tabs { BrowserTab, css, role }
+import test_tabs { BrowserTab, becomes_true, css, role }
 import ../fixtures { column_texts, open_field, small_field }
 import ../rules/field { Field }
 import ../rules/helpers { field_of, march, tested_well }
@@ -25,6 +25,12 @@ test "losses are totaled by cause and by day, at the tests' rates" {
   expect style_of(tab, ".cause-pump .track span") == "width:25%;"
   expect style_of(tab, ".day:nth-child(2) .cause-pump") == "height:33.3%;"
   expect tab.attribute(css(".day:nth-child(3)"), "aria-label") == "Mar 3: 300.00 bbl lost"
+}
+
+test "the keyboard reaches the barrels that were lost on each day" {
+  tab = open_losses(small_field())
+  tab.press_in(css(".stacks .day:nth-child(2)"), "tab")
+  expect becomes_true(2s, () => tab.texts(role(:tooltip)) == ["Mar 3: 300.00 bbl lost"])
 }
 
 test "an outage runs for as long as its cause does, and leads to the sheet" {
