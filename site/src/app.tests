@@ -23,6 +23,15 @@ test "every part fits a phone" {
   }
 }
 
+test "each tooltip is on something that the keyboard can reach" {
+  tab = open_field(small_field())
+  for name in ["Daily sheet", "Tests", "Losses", "Wells"] {
+    tab.click(role(:tab, name))
+    expect tab.count(css("[data-tip]")) > 0
+    expect tab.count(css("[data-tip]:not(button):not([tabindex='0'])")) == 0
+  }
+}
+
 test "a tap on another day keeps what was typed for this one" {
   tab = open_blank_tab()
   tab.add_touch_screen()
