@@ -18,7 +18,7 @@
 .by-day { display: flex; flex: 1; flex-direction: column; gap: 0.75rem; min-height: 10rem; }
 .stacks { display: flex; flex: 1; gap: 2px; margin-bottom: 1.1rem; border-bottom: 1px solid var(--input); }
 .day { position: relative; display: flex; flex: 1; flex-direction: column-reverse; max-width: 2.5rem; }
-.day:hover { background: var(--muted); }
+.day:hover, .day:focus-visible { background: var(--muted); }
 .piece { flex: none; background: var(--cause); }
 .day small { position: absolute; inset: 100% -6px auto; font-size: 0.75rem; color: var(--muted-foreground); text-align: center; }
 .day:nth-child(even) small { display: none; }

@@ -57,7 +57,7 @@ view ByDay() {
     <div class="stacks">
       for day in book.month.days {
         summary = "{words.day(day.date())}: {words.barrels(lost_on(day))} bbl lost"
-        <div class="day" role="img" aria-label={summary} data-tip={summary}>
+        <div class="day" role="img" tabindex="0" aria-label={summary} data-tip={summary}>
           for loss in losses_by_cause(day.allocation.wells) {
             <span
               class="piece cause-{loss.cause.name}"
