@@ -15,3 +15,9 @@ test "listed wells and their tests date from the field's first day" {
   add_listed_wells(edit field, "Ash, 1,170\n\nBirch")
   expect field.wells == [tested_well(1, "Ash", [(1, 1170)]), tested_well(2, "Birch", [])]
 }
+
+test "a well can be added to a field whose backup had the largest id" {
+  var field = field_of([tested_well(Int.max_value(), "Ash", [])], [(600, 0)])
+  add_well(edit field, Details { name: "Birch", first_day: march(1) })
+  expect field.wells.map(well => well.name) == ["Ash", "Birch"]
+}
