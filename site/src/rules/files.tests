@@ -1,5 +1,9 @@
 import ./helpers { field_of, march, tested_well }
+import ./losses { outages_in }
+import ./retest { suggestions }
+import ./roster { Details, add_well }
 import ./sample { sample_field }
+import ./suspects { suspect_for }
 
 expect read_backup(write_backup(sample_field())) == sample_field()
 
@@ -57,4 +61,18 @@ test "a backup in the first format keeps every record" {
   well.set_hours(march(1), 6, cause: :pump)
   expect read_backup(backup)
     == Field { ..field_of([well], [(600, 7.5)]), tolerance: 25, is_sample: true }
+}
+
+test "any field that a backup can hold can be shown, reported and added to" (drawn: Field) {
+  var field = read_backup(write_backup(drawn)) else panic("a field's own backup can be read")
+  month = report_month(field, field.last_day().year_month())
+  expect csv.rows(month_csv(field, month.name), ',').all(row => row.size == headings.size)
+  expect outages_in(month).sum(outage => outage.loss.barrels) == month.lost()
+  expect suggestions(field).size <= field.wells.size
+  for day in month.days {
+    expect suspect_for(field, day) is none or not day.flags.is_empty()
+  }
+
+  add_well(edit field, Details { name: "A name that's too long to be drawn", first_day: march(1) })
+  expect field.wells.size == drawn.wells.size + 1
 }
