@@ -73,6 +73,7 @@ test "any field that a backup can hold can be shown, reported and added to" (dra
     expect suspect_for(field, day) is none or not day.flags.is_empty()
   }
 
-  add_well(edit field, Details { name: "A name that's too long to be drawn", first_day: march(1) })
+  unused_name = "Not {field.wells.map(well => well.name).join(" or ")}."
+  add_well(edit field, Details { name: unused_name, first_day: march(1) })
   expect field.wells.size == drawn.wells.size + 1
 }

@@ -47,7 +47,10 @@ fn checked(field: Field, id: Int, details: Details) -> Details {
 fn unused_id(field: Field) -> Int {
   claim every well in field.wells { well.id != result }
 
-  (field.wells.map(well => well.id).max() else 0) + 1
+  // A backup may have the largest id there is.
+  var id = (field.wells.map(well => well.id).max() else 0).checked_add(1) else 1
+  while field.wells.any(well => well.id == id) { id += 1 }
+  id
 }
 
 pub fn add_well(edit field: Field, details: Details) {
