@@ -127,6 +127,16 @@ test "a block is copied and pasted as a spreadsheet has it" {
   expect copied == [["600", "1000.5"], ["10", "0"], ["-10.00", "400.50"]]
 }
 
+test "copying works with Caps Lock on" {
+  tab = open_field(small_field())
+  tab.set_clipboard("last week's figures")
+  tab.click(cell(1, 0))
+
+  // A test has no Caps Lock, but Shift sends the same capital.
+  tab.press("ctrl+shift+c")
+  expect clipboard_text.read(tab.copied() else "") == [["180"]]
+}
+
 test "a paste goes in whole, or not at all" {
   tab = open_field(small_field())
   tab.click(cell(0, 2))
