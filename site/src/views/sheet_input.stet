@@ -48,7 +48,7 @@ pub fn press_on_sheet(event: KeyEvent) {
     match event.key {
       "Enter" | "F2" => editing.begin()
       "Delete" | "Backspace" => editing.clear_block()
-      "c" if is_command => editing.copy_block()
+      "c" | "C" if is_command => editing.copy_block()
       key if not is_command and begins_entry(key) => editing.begin(typed: key)
       else => return
     }
