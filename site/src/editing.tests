@@ -41,6 +41,15 @@ test "a minus sign that's typed first isn't dropped" {
   expect tab.is_disabled("Undo") and tab.value("Shipped on Mar 1") == "-50"
 }
 
+test "a letter of any alphabet is left for the shortcuts" {
+  tab = open_field(small_field())
+  tab.click(cell(1, 0))
+  tab.press(each("x", "é", "р"))
+  expect tab.count(css("#cell-editor")) == 0
+  tab.press("5")
+  expect tab.value(css("#cell-editor")) == "5"
+}
+
 // The keys that people write numbers with, in any country or spreadsheet.
 const number_keys: List<Text> = ["1", ".", ",", "-", "−", "+", "(", "="]
 
