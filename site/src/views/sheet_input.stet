@@ -1,5 +1,6 @@
 // The sheet's keys and pointer, and the field that a cell is typed in.
 import browser
+import unicode
 import extra/data_table/cells { Cell, Move, move_for }
 import ../cursor
 import ../editing { Draft }
@@ -35,7 +36,7 @@ pub fn drag_over(cell: Cell) {
 // Letters and "?" are left for the shortcuts. Any other sign begins an entry, even one that will be
 // refused, or else "-50" would be taken for 50.
 fn begins_entry(key: Str) -> Bool {
-  key.char_count() == 1 and not (key[0] is 'a'..='z' | 'A'..='Z' | '?' | ' ')
+  key.char_count() == 1 and key.chars.all(sign => not unicode.is_letter(sign) and sign is not '?' | ' ')
 }
 
 pub fn press_on_sheet(event: KeyEvent) {
