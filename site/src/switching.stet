@@ -12,7 +12,7 @@ pub fn replace_field(next: Field) -> Bool {
   if book.field != sample_field() {
     is_sure = await dialog.confirm(
       "Replace {book.field.name}?",
-      detail: "This browser keeps one field. Once the page is closed, only a backup can bring it back.",
+      detail: "This browser keeps one field. After a reload, or a save in another tab, only a backup can bring it back.",
       accept: "Replace",
       is_destructive: true,
     )
