@@ -12,6 +12,27 @@ with a screen reader.
     stet prove          # proves the claims
     stet release        # writes the site to site/dist
 
+## Questions for the owner
+
+The first three let a day add up exactly while the wrong well is credited. Such days are flagged.
+
+1. **Should oil from an unread tank be spread over the days that it came from?** It all goes to the
+   wells that were open on the day of the next reading. If A made 100 barrels on the unread day, and
+   B made 100 on the next with A shut, B gets 200.
+2. **Should an open well with no accepted test get a share?** It gets none, so rejecting a well's
+   only test gives its oil to the others. And if no open well has an estimate, even one that tested
+   at zero gets its share by hours. The alternative is to hold that oil as unallocated.
+3. **Should a negative day be charged to the wells?** It is, so a level that's read 300 barrels too
+   high can leave one well's month at 400 and another's at −200. It could stay unallocated instead.
+4. **Should a month be locked once it's been reported?** None is. A late test, a rejection or a
+   deleted well changes earlier months, and nothing says that their CSV is out of date.
+5. **Should the page offer a saved field that it can't read as a download?** It warns, and shows the
+   sample. At the next change the warning goes, and the old text is kept only under the storage key
+   `field.unread`. That would happen to everyone after a rollback to a build that knows only the
+   first format.
+6. **Should copying hours copy their cause?** Only the number is copied, so that a spreadsheet can
+   add it up. Pasted on a day that had no downtime, it counts under "No cause given".
+
 ## Using it
 
 It opens on a sample field with mistakes to find. Press "8 days to check", or reject the test that
@@ -23,6 +44,12 @@ the side panel suspects and watch five days come right. "Start your own field" t
 - **Tests, Losses and Wells** list those. A test can be rejected, and accepted again.
 - **The Field menu** has the settings, a month's CSV, and backups. Undo goes back 100 changes, until
   the page is reloaded or another tab saves.
+- **Several tabs** can be open. Each change is made to the newest saved field, and a form saves only
+  what was changed in it. An edit whose well was deleted or renamed meanwhile is refused. A field
+  has no identity of its own, so if another tab replaces it, an open edit goes to the new field's
+  day of that date, its settings, or its well with the same id and name.
+- **Leaving the page** asks first if a number is still being typed in the sheet or the side panel,
+  or if a save failed. What's typed in a dialog is dropped without asking.
 
 ## The rules
 
@@ -45,6 +72,8 @@ cover each calculation that ends, and not one that stops on a sum too large for 
   negative share of a day that made oil.
 - A day has each flag just when its reason holds. For scaling, that's a day with a tank level and an
   estimate, whose production is past the tolerance.
+- A tank level is named as a flag's likely cause only if the tank was also read the day before and
+  the day after. The opening level counts as a reading.
 
 **A month**
 
@@ -62,11 +91,13 @@ cover each calculation that ends, and not one that stops on a sum too large for 
 
 **An edit**
 
-- An entry is taken just when it can be read, and its well and day are there. A test may be dated
-  off the sheet. An entry that's taken sets its own cell and leaves every other record alone, and
-  one that's refused changes nothing. Reading a number or a cause from the text is only tested.
+- An entry is taken just when it can be read, and its well and day are there. Hours also need the
+  well to be in service, and a test may be dated off the sheet. An entry that's taken sets its own
+  cell and leaves every other record alone, and one that's refused changes nothing. Reading a number
+  or a cause from the text is only tested.
 - Adding, changing or deleting a well leaves the other wells and the days alone. A changed well
   keeps its tests and downtime, and a new one gets an id that no other has.
+- An entry, a change or a deletion only reaches a well with both the id and the name that it's for.
 - Adding or removing a day leaves the earlier days' records, and every test, alone.
 
 These proofs stop at the functions that make the edits. That each button and form calls the right
@@ -77,10 +108,11 @@ has at least one day. A saved field or backup that breaks one of these is refuse
 so. One in the first format, which allowed a repeated id, has its wells numbered afresh instead.
 
 **Only tested.** That's the factor that's shown, a month's estimate, the list of outages, the other
-reasons to test a well and their order, the likely causes, a new field's list of wells, the
-settings, undo, saving, backups, and all that the page draws. The tests read its figures back
-against answers worked out by hand. They also make generated edits to a field and to a plain model,
-across month ends and dates of service, and compare every month's barrels, flags, losses and CSV.
+reasons to test a well and their order, the rest of the likely causes, a new field's list of wells,
+the settings, the selection, undo, saving, sharing a field between tabs, backups, and all that the
+page draws. The tests read its figures back against answers worked out by hand. They also make
+generated edits to a field and to a plain model, across month ends and dates of service, and compare
+every month's barrels, flags, losses and CSV. The CSV hasn't been opened in Excel.
 
 ## Where the brief was silent
 
@@ -89,7 +121,7 @@ A production accountant should check these.
 - **An open well with no accepted test** gets nothing. If no open well has an estimate, the oil goes
   by hours open, so that the day still adds up. Both are flagged.
 - **A tank that fell by more than was shipped** gives negative volumes, and a flag. So a misread
-  level and its correction on the next day cancel out in the month's production.
+  level and its correction on the next day cancel out in the two days' production.
 - **A tank that wasn't read** counts as unchanged, and its gain lands on the day of the next
   reading. Both days are flagged.
 - **Losses** are at the test's rate, and aren't scaled to the meter.
