@@ -36,7 +36,8 @@ pub fn drag_over(cell: Cell) {
 // Letters and "?" are left for the shortcuts. Any other sign begins an entry, even one that will be
 // refused, or else "-50" would be taken for 50.
 fn begins_entry(key: Str) -> Bool {
-  key.char_count() == 1 and key.chars.all(sign => not unicode.is_letter(sign) and sign is not '?' | ' ')
+  key.char_count() == 1
+    and key.chars.all(sign => not unicode.is_letter(sign) and sign is not '?' | ' ')
 }
 
 pub fn press_on_sheet(event: KeyEvent) {
