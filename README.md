@@ -97,7 +97,8 @@ cover each calculation that ends, and not one that stops on a sum too large for 
   or a cause from the text is only tested.
 - Adding, changing or deleting a well leaves the other wells and the days alone. A changed well
   keeps its tests and downtime, and a new one gets an id that no other has.
-- An entry, a change or a deletion only reaches a well with both the id and the name that it's for.
+- Typing a well's hours or rate, changing it or deleting it only reaches a well with both the id and
+  the name that the edit is for.
 - Adding or removing a day leaves the earlier days' records, and every test, alone.
 
 These proofs stop at the functions that make the edits. That each button and form calls the right
