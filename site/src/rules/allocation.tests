@@ -47,3 +47,11 @@ test "the largest volumes don't overflow" {
   day = allocate(field_of(wells, [(0, 0), (1_000_000, 1_000_000)]), 1)
   expect day.volumes.all(volume => volume == 10_000) and day.factor() == 0.01
 }
+
+test "oil from an unread day goes to the well that was open on it" {
+  wells = [tested_well(1, "Ash", [(1, 100)]), tested_well(2, "Birch", [(1, 100)])]
+  var field = field_of(wells, [(none, 0), (700, 0)])
+  field.wells[1].set_hours(march(1), 0)
+  field.wells[0].set_hours(march(2), 0)
+  expect [0, 1].map(day => allocate(field, day).volumes) == [[100, 0], [0, 100]]
+}
