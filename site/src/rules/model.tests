@@ -180,6 +180,15 @@ const working: List<Step> = blank + [
   :level(3, 770), :level(4, 930),
 ]
 
+// The same, with the tank unread on both sides of the month's end.
+const unread: List<Step> = working + [:level(1, none), :level(2, none), :level(3, none)]
+
+table Records | steps: List<Step> {
+  nothing     | blank
+  all_read    | working
+  with_gap    | unread
+}
+
 fn expect_same_day(plain: PlainBook, day: PlainDay, found: DayReport) {
   (date, produced, weights) = (day.date, plain.produced(day), plain.weights(day.date))
   allocation = found.allocation
@@ -298,12 +307,12 @@ fn expect_same_books(books: Books) {
 
 test "whatever is edited, every month matches a plain model" (
   start: Start,
-  is_blank: Bool,
+  records: Records,
   steps: List<Step>,
 ) {
   set_time_limit(120s)
   var books = empty_books(start)
-  for step in (if is_blank { blank } else { working }) { books.take_step(step) }
+  for step in records.steps { books.take_step(step) }
   for at, step in steps {
     // A long list adds many months, which are too slow to compare at every step.
     if at < 10 { expect_same_books(books) }

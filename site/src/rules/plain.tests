@@ -50,14 +50,40 @@ pub fn PlainWell.estimate(self, date: Date) -> Int { (@rate(date) * @hours(date)
 
 pub fn PlainWell.lost(self, date: Date) -> Int { @rate(date) - @estimate(date) }
 
-pub fn PlainBook.opening(self, date: Date) -> Int {
-  @days.filter(day => day.date < date).filter_map(day => day.level).last() else @opening_level
+fn PlainBook.last_reading(self, before: Date) -> Int {
+  @days.filter(day => day.date < before).filter_map(day => day.level).last() else @opening_level
 }
 
-pub fn PlainBook.closing(self, day: PlainDay) -> Int { day.level else @opening(day.date) }
+fn PlainBook.hours(self, date: Date) -> Int { @wells.sum(well => well.hours(date)) }
+
+// The days that this one's oil is spread among. It's empty if it isn't spread.
+pub fn PlainBook.stretch(self, date: Date) -> List<PlainDay> {
+  read_on = @days.filter(day => day.level is not none).map(day => day.date)
+  last = read_on.first_where(on => on >= date) else return []
+  before = read_on.last_where(on => on < date)
+  days = @days.filter(day => day.date <= last and (before.map(on => on < day.date) else true))
+  if days.size > 1 and days.any(day => @hours(day.date) > 0) { days } else { [] }
+}
 
 pub fn PlainBook.produced(self, day: PlainDay) -> Int {
-  day.shipped + @closing(day) - @opening(day.date)
+  (stretch, opening) = (@stretch(day.date), @last_reading(day.date))
+  last = stretch.last() else return day.shipped + (day.level else opening) - opening
+  oil = stretch.sum(it => it.shipped) + (last.level else never) - opening
+  whole = stretch.sum(it => @hours(it.date))
+  exact = Map.of(stretch, it => (it.date, oil.abs() * @hours(it.date)))
+  spare = oil.abs() - exact.values().sum(it => it / whole)
+  in_line = exact.keys().sorted_by(on => (-(exact[on] % whole), on))
+  share = exact[day.date] / whole + (if in_line[..spare].has(day.date) { 1 } else { 0 })
+  if oil < 0 { -share } else { share }
+}
+
+pub fn PlainBook.opening(self, date: Date) -> Int {
+  earlier = @stretch(date).filter(day => day.date < date)
+  @last_reading(date) + earlier.sum(day => @produced(day) - day.shipped)
+}
+
+pub fn PlainBook.closing(self, day: PlainDay) -> Int {
+  day.level else (@opening(day.date) + @produced(day) - day.shipped)
 }
 
 pub fn PlainBook.estimated(self, date: Date) -> Int { @wells.sum(well => well.estimate(date)) }
@@ -73,12 +99,13 @@ pub fn PlainBook.unallocated(self, day: PlainDay) -> Int {
 
 pub fn PlainBook.flags(self, day: PlainDay) -> List<Flag> {
   (date, produced, estimated) = (day.date, @produced(day), @estimated(day.date))
-  is_read = day.level is not none
+  (is_read, is_spread) = (day.level is not none, not @stretch(date).is_empty())
+  follows_gap = @days.any(it => it.date.plus_days(1) == date and it.level is none)
   is_too_far =
-    is_read and estimated > 0 and (produced - estimated).abs() * 100 > estimated * @tolerance
+    (is_read or is_spread) and estimated > 0 and (produced - estimated).abs() * 100 > estimated * @tolerance
   reasons: List<(Flag, Bool)> = [
-    (:not_read, not is_read),
-    (:after_gap, is_read and @days.any(it => it.date.plus_days(1) == date and it.level is none)),
+    (:not_read, not is_read and not is_spread),
+    (:after_gap, is_read and follows_gap and not is_spread),
     (:no_open_well, @unallocated(day) != 0),
     (:negative, produced < 0),
     (:untested, @wells.any(well => well.hours(date) > 0 and well.tested_on(date) is none)),
