@@ -1,6 +1,7 @@
 // Divides one day's measured production among the wells.
 import time { Date }
 import ./field { Field }
+import ./tank { measure }
 import ./units { Barrels, Hours, output_in, whole_day }
 import ./well { Cause, DatedRate, Well }
 
@@ -98,11 +99,11 @@ fn divide(date: Date, produced: Barrels, wells: [WellDay]) -> Allocation {
   Allocation { date, produced, wells, volumes, unallocated: produced }
 }
 
-pub fn allocate(field: Field, day: Size) -> Allocation {
+pub fn allocate_oil(field: Field, day: Size, produced: Barrels) -> Allocation {
   require day < field.days.size
   spec date = field.date_of(day)
   spec is_any_open = any well in field.wells { well.hours_open(date) > 0 }
-  claim result.produced == field.produced(day)
+  claim result.produced == produced
   claim result.wells == field.wells.map(well => well_day(well, date))
   claim result == divide(date, result.produced, result.wells)
 
@@ -119,7 +120,14 @@ pub fn allocate(field: Field, day: Size) -> Allocation {
   }
 
   on = field.date_of(day)
-  divide(on, field.produced(day), field.wells.map(well => well_day(well, on)))
+  divide(on, produced, field.wells.map(well => well_day(well, on)))
+}
+
+pub fn allocate(field: Field, day: Size) -> Allocation {
+  require day < field.days.size
+  claim result == allocate_oil(field, day, measure(field, day).produced)
+
+  allocate_oil(field, day, measure(field, day).produced)
 }
 
 pub fn Allocation.estimated(self) -> Barrels {

@@ -37,9 +37,9 @@ test "a tank that fell by more than was shipped gives negative volumes, which st
   expect allocate(field_of(ash_and_birch(), [(460, 10)]), 0).volumes == [-10, -20]
 }
 
-test "a tank that wasn't read gives up its oil at the next reading" {
+test "a day that wasn't read shares its oil with the next reading's" {
   field = field_of(ash_and_birch(), [(600, 0), (none, 180), (700, 50)])
-  expect [0, 1, 2].map(day => allocate(field, day).produced) == [100, 180, 150]
+  expect [0, 1, 2].map(day => allocate(field, day).produced) == [100, 165, 165]
 }
 
 test "the largest volumes don't overflow" {

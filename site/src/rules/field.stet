@@ -1,7 +1,7 @@
 // Everything that the accountant has typed. All else is worked out from a Field.
 import json { Json }
 import time { Date, days_between, epoch_day }
-import ./units { Barrels, Volume }
+import ./units { Volume }
 import ./well { Well, WellTag }
 
 // `level` is what the tank held at the end of the day, or none if it hasn't been read.
@@ -110,7 +110,7 @@ spec fn last_reading(days: [Day], before: Size, opening_level: Volume) -> Volume
   days[before - 1].level else last_reading(days, before - 1, opening_level)
 }
 
-// What the tank held as a day began, which is the latest reading before it.
+// The latest reading before a day.
 pub fn Field.level_before(self, day: Size) -> Volume {
   require day <= @days.size
   claim result == last_reading(@days, day, @opening_level)
@@ -120,18 +120,6 @@ pub fn Field.level_before(self, day: Size) -> Volume {
   }
 
   @opening_level
-}
-
-// The oil that came out of the ground is what was shipped, plus what the tank gained. A tank that
-// wasn't read counts as unchanged, so its oil is found at the next reading.
-pub fn Field.produced(self, day: Size) -> Barrels {
-  require day < @days.size
-  claim result.units
-    == @days[day].shipped.units + @level_before(day + 1).units - @level_before(day).units
-
-  opening = @level_before(day)
-  closing = @days[day].level else opening
-  @days[day].shipped + closing - opening
 }
 
 // The field with one of a well's tests accepted or rejected.

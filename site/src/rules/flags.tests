@@ -1,8 +1,8 @@
-import ./allocation { allocate }
 import ./helpers { field_of, march, tested_well }
+import ./month { report_day }
 
 fn all_flags(field: Field) -> List<List<Flag>> {
-  List.filled_by(field.days.size, day => flags_for(field, day, allocate(field, day)))
+  List.filled_by(field.days.size, day => report_day(field, day).flags)
 }
 
 test "a day is flagged only once it's past the tolerance" {
@@ -15,9 +15,11 @@ test "a day is flagged only once it's past the tolerance" {
   expect all_flags(field) == [[], [], [], []]
 }
 
-test "a missed reading flags its day and the next" {
-  field = field_of([tested_well(1, "Ash", [(1, 100)])], [(none, 0), (700, 0), (800, 0)])
-  expect all_flags(field) == [[:not_read], [:after_gap, :scaled_up], []]
+test "days that are spread are flagged by their shares, and not for the missed reading" {
+  var field = field_of([tested_well(1, "Ash", [(1, 100)])], [(none, 0), (700, 0), (800, 0)])
+  expect all_flags(field) == [[], [], []]
+  field.days[0].shipped = 30
+  expect all_flags(field) == [[:scaled_up], [:scaled_up], []]
 }
 
 test "a shut field is flagged only if it made or lost oil" {

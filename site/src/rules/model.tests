@@ -195,6 +195,8 @@ fn expect_same_day(plain: PlainBook, day: PlainDay, found: DayReport) {
   expect allocation.produced.units == produced
   expect allocation.unallocated.units == plain.unallocated(day)
   expect allocation.volumes.sum().units == produced - plain.unallocated(day)
+  expect found.is_spread() == not plain.stretch(date).is_empty()
+  expect found.measured.closing_level.units == plain.closing(day)
   expect found.flags == plain.flags(day)
   expect allocation.wells.map(it => (it.hours.units, it.cause, it.test?.date))
     == plain.wells.map(well => (well.hours(date), well.cause(date), well.tested_on(date)))

@@ -1,22 +1,23 @@
 // A month of allocations, and their totals by well and by cause of downtime.
 import time { Date, YearMonth, days_between, epoch_day }
-import ./allocation { Allocation, Factor, WellDay, allocate }
+import ./allocation { Allocation, Factor, WellDay, allocate, allocate_oil }
 import ./field { Day, Field }
 import ./flags { Flag, flags_for }
-import ./units { Barrels, Volume }
+import ./tank { Measurement, measure, measure_days }
+import ./units { Barrels }
 
 // `index` is the day's place among the field's.
 pub data DayReport {
   key index: Size,
-  opening_level: Volume,
   entered: Day,
+  measured: Measurement,
   allocation: Allocation,
   flags: List<Flag>,
 }
 
 pub fn DayReport.date(self) -> Date { @allocation.date }
 
-pub fn DayReport.closing_level(self) -> Volume { @entered.level else @opening_level }
+pub fn DayReport.is_spread(self) -> Bool { @measured.stretch is not none }
 
 // Whether every barrel of a day is unallocated, or has gone to a well at one of these places.
 pub spec fn DayReport.is_shared_among(self, wells: [Size]) -> Bool {
@@ -29,7 +30,7 @@ pub spec fn DayReport.is_shared_among(self, wells: [Size]) -> Bool {
 
 pub spec fn DayReport.matches_the_tank(self) -> Bool {
   @allocation.produced.units
-    == @entered.shipped.units + @closing_level().units - @opening_level.units
+    == @entered.shipped.units + @measured.closing_level.units - @measured.opening_level.units
 }
 
 // Whether every barrel of a day is unallocated, or has gone to a well that was in service.
@@ -41,23 +42,28 @@ pub spec fn DayReport.is_balanced(self, field: Field) -> Bool {
     and every place, well in field.wells { well.is_in_service(@date()) or volumes[place] == 0 }
 }
 
+fn report(field: Field, index: Size, measured: Measurement) -> DayReport {
+  require index < field.days.size
+
+  allocation = allocate_oil(field, index, measured.produced)
+  DayReport {
+    index,
+    entered: field.days[index],
+    measured,
+    flags: flags_for(field, index, measured.stretch is not none, allocation),
+    allocation,
+  }
+}
+
 pub fn report_day(field: Field, index: Size) -> DayReport {
   require index < field.days.size
   claim result.index == index and result.date() == field.date_of(index)
-  claim result.entered == field.days[index] and result.opening_level == field.level_before(index)
+  claim result.entered == field.days[index] and result.measured == measure(field, index)
   claim result.allocation == allocate(field, index)
-  claim result.flags == flags_for(field, index, result.allocation)
+  claim result.flags == flags_for(field, index, result.is_spread(), result.allocation)
   claim result.is_balanced(field) and result.matches_the_tank()
-  claim result.closing_level() == field.level_before(index + 1)
 
-  allocation = allocate(field, index)
-  DayReport {
-    index,
-    opening_level: field.level_before(index),
-    entered: field.days[index],
-    flags: flags_for(field, index, allocation),
-    allocation,
-  }
+  report(field, index, measure(field, index))
 }
 
 // `wells` has the places, among the field's, of those that were in service during the month.
@@ -69,7 +75,7 @@ pub type Month {
   // Each day's oil is unallocated, or goes to the month's wells. promises.stet adds these up.
   claim every day in @days { day.is_shared_among(@wells) and day.matches_the_tank() }
   claim every later in 1..@days.size {
-    @days[later].opening_level == @days[later - 1].closing_level()
+    @days[later].measured.opening_level == @days[later - 1].measured.closing_level
   }
 
 fn wells_in_service(field: Field, days: [DayReport]) -> List<Size> {
@@ -124,7 +130,8 @@ pub fn report_month(field: Field, wanted: YearMonth) -> Month {
   name = min(max(wanted, field.first_day.year_month()), field.last_day().year_month())
   first = max(days_between(field.first_day, name.first_day()), 0)
   last = min(days_between(field.first_day, name.last_day()), field.days.size - 1)
-  days = List.filled_by(last - first + 1, offset => report_day(field, first + offset))
+  measured = measure_days(field, first, last - first + 1)
+  days = List.filled_by(measured.size, offset => report(field, first + offset, measured[offset]))
   prove every index in 0..field.days.size {
     (field.date_of(index).year_month() == name) == (first <= index <= last)
   } by {
@@ -135,8 +142,8 @@ pub fn report_month(field: Field, wanted: YearMonth) -> Month {
   Month { name, days, wells }
 }
 
-pub fn Month.opening_level(self) -> Volume { @days[0].opening_level }
-pub fn Month.closing_level(self) -> Volume { @days[@days.size - 1].closing_level() }
+pub fn Month.opening_level(self) -> Barrels { @days[0].measured.opening_level }
+pub fn Month.closing_level(self) -> Barrels { @days[@days.size - 1].measured.closing_level }
 pub fn Month.shipped(self) -> Barrels { @days.sum(day => Barrels(day.entered.shipped)) }
 pub fn Month.produced(self) -> Barrels { @days.sum(day => day.allocation.produced) }
 pub fn Month.estimated(self) -> Barrels { @days.sum(day => day.allocation.estimated()) }

@@ -101,8 +101,9 @@ pub fn PlainBook.flags(self, day: PlainDay) -> List<Flag> {
   (date, produced, estimated) = (day.date, @produced(day), @estimated(day.date))
   (is_read, is_spread) = (day.level is not none, not @stretch(date).is_empty())
   follows_gap = @days.any(it => it.date.plus_days(1) == date and it.level is none)
-  is_too_far =
-    (is_read or is_spread) and estimated > 0 and (produced - estimated).abs() * 100 > estimated * @tolerance
+  is_too_far = (is_read or is_spread)
+    and estimated > 0
+    and (produced - estimated).abs() * 100 > estimated * @tolerance
   reasons: List<(Flag, Bool)> = [
     (:not_read, not is_read and not is_spread),
     (:after_gap, is_read and follows_gap and not is_spread),

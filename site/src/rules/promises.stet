@@ -5,6 +5,7 @@ import ./allocation { Allocation, allocate, well_day }
 import ./field { Field }
 import ./flags { Flag, flags_for }
 import ./month { DayReport, Month }
+import ./tank { measure }
 import ./well { Well }
 
 // Rejecting a test changes nothing at all on a day that didn't rely on it.
@@ -24,7 +25,7 @@ pub proof fn rejection_spares_other_days(field: Field, well_id: Int, tested_on: 
     if well.id == well_id { rejection_spares_well(well, tested_on, date) }
   }
 
-  prove after.produced(day) == field.produced(day)
+  prove measure(after, day) == measure(field, day)
   prove after.wells.map(well => well_day(well, date))
     == field.wells.map(well => well_day(well, date))
 }
@@ -35,12 +36,13 @@ pub proof fn rejection_spares_flags(
   well_id: Int,
   tested_on: Date,
   day: Size,
+  is_spread: Bool,
   allocation: Allocation,
 ) {
   require day < field.days.size
   claim every flag: Flag {
-    flags_for(field.reviewed(well_id, tested_on, false), day, allocation).has(flag)
-      == flags_for(field, day, allocation).has(flag)
+    flags_for(field.reviewed(well_id, tested_on, false), day, is_spread, allocation).has(flag)
+      == flags_for(field, day, is_spread, allocation).has(flag)
   }
 }
 
@@ -58,7 +60,7 @@ pub proof fn rejected_test_is_unused(well: Well, tested_on: Date, date: Date) {
 // So a missed or mistaken reading can move oil between days, but can't make or lose any.
 pub proof fn production_balances(field: Field, day_count: Size) {
   require day_count <= field.days.size
-  claim range_list(0, day_count).sum(day => field.produced(day).units)
+  claim range_list(0, day_count).sum(day => measure(field, day).produced.units)
     == field.days[..day_count].sum(day => day.shipped.units)
       + field.level_before(day_count).units
       - field.opening_level.units
@@ -93,7 +95,7 @@ pub proof fn month_matches_the_tank(month: Month) {
   prove every count in 1..=month.days.size {
     month.days[..count].sum(day => day.allocation.produced.units)
       == month.days[..count].sum(day => day.entered.shipped.units)
-        + month.days[count - 1].closing_level().units
-        - month.days[0].opening_level.units
+        + month.days[count - 1].measured.closing_level.units
+        - month.days[0].measured.opening_level.units
   }
 }

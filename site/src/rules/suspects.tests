@@ -31,7 +31,7 @@ test "a test is judged by the hours of the flagged day" {
 }
 
 test "nothing is blamed for a day that has a missed reading's oil" {
-  field = field_of([tested_well(1, "Ash", [(1, 200), (2, 100)])], [(none, 0), (700, 0)])
+  field = field_of([tested_well(1, "Ash", [(1, 200), (2, 100)])], [(none, 0), (900, 0)])
   expect report_day(field, 1).flags.has(:scaled_up) and suspects_in(field) == [none, none]
 }
 

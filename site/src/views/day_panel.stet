@@ -38,8 +38,8 @@ view Measurement(day: DayReport) {
   <dl class="figures" id="measurement">
     <div><dt>"Shipped"</dt><dd>{words.barrels(day.entered.shipped)}</dd></div>
     <div>
-      <dt>"Tank change, from {words.barrels(day.opening_level)}"</dt>
-      <dd>{words.change(day.closing_level() - day.opening_level)}</dd>
+      <dt>"Tank change, from {words.barrels(day.measured.opening_level)}"</dt>
+      <dd>{words.change(day.measured.closing_level - day.measured.opening_level)}</dd>
     </div>
     <div class="ruled total"><dt>"Produced"</dt><dd>{words.barrels(@allocation.produced)}</dd></div>
     <div>
