@@ -11,6 +11,7 @@ import json
 import test_tabs { BrowserTab, css, open_blank_tab }
 import ./rules/field { Field }
 import ./rules/helpers { field_of, march, tested_well }
+import ./rules/units { Volume }
 
 pub fn small_field() -> Field {
   var field = field_of(
@@ -32,6 +33,11 @@ pub fn falling_field() -> Field {
   field.days[1].level = 230
   field.days[2].level = 218
   field
+}
+
+// Ash and Birch were each tested at 100, and the tank holds 500 as March 1 begins.
+pub fn even_field(days: [(Volume?, Volume)]) -> Field {
+  field_of([tested_well(1, "Ash", [(1, 100)]), tested_well(2, "Birch", [(1, 100)])], days)
 }
 
 pub fn load_field(tab: BrowserTab, field: Field) {

@@ -27,7 +27,11 @@ spec fn column_total(rows: [List<Text>]) -> Int {
   rows.sum(row => Barrels.read(row.get(7) else "")?.units else 0)
 }
 
-fn flags_text(day: DayReport) -> Text { day.flags.map(flag => Text(flag.label)).join("; ") }
+fn flags_text(day: DayReport) -> Text {
+  var labels = day.flags.map(flag => Text(flag.label))
+  if day.is_spread() { labels.insert(0, "Spread") }
+  labels.join("; ")
+}
 
 fn well_row(name: Str, place: Size, day: DayReport) -> List<Text> {
   claim books(result, day, name, day.allocation.volumes[place])

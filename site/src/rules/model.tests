@@ -215,6 +215,10 @@ fn expect_same_totals(plain: PlainBook, days: [PlainDay], month: Month) {
     == plain.wells.filter(well => days.any(day => well.serves(day.date))).map(well => well.name)
   expect month.opening_level().units == plain.opening(days[0].date)
   expect month.closing_level().units == plain.closing(days[days.size - 1])
+  expect month.is_opening_worked_out()
+    == plain.stretch(days[0].date).any(day => day.date < days[0].date)
+  expect month.is_closing_worked_out()
+    == plain.stretch(days[days.size - 1].date).any(day => day.date > days[days.size - 1].date)
   expect month.shipped().units == days.sum(day => day.shipped)
   expect month.flagged_days() == days.filter(day => plain.flags(day).size > 0).map(day => day.date)
 
@@ -264,7 +268,8 @@ fn expect_same_report(plain: PlainBook, days: [PlainDay], month: Month, report: 
   var rows = List<List<Text>>()
   for at, day in days {
     date = day.date
-    flags = plain.flags(day).map(flag => Text(flag.label)).join("; ")
+    marks: List<Text> = if plain.stretch(date).is_empty() { [] } else { ["Spread"] }
+    flags = (marks + plain.flags(day).map(flag => Text(flag.label))).join("; ")
     for place, well in plain.wells {
       if not well.serves(date) { continue }
       tested_on = well.tested_on(date)

@@ -144,6 +144,17 @@ pub fn report_month(field: Field, wanted: YearMonth) -> Month {
 
 pub fn Month.opening_level(self) -> Barrels { @days[0].measured.opening_level }
 pub fn Month.closing_level(self) -> Barrels { @days[@days.size - 1].measured.closing_level }
+
+// Whether the month opens or closes inside a stretch, on a level that nobody read.
+pub fn Month.is_opening_worked_out(self) -> Bool {
+  @days[0].measured.stretch is some(stretch) and stretch.first < @days[0].index
+}
+
+pub fn Month.is_closing_worked_out(self) -> Bool {
+  last = @days[@days.size - 1]
+  last.measured.stretch is some(stretch) and last.index < stretch.last
+}
+
 pub fn Month.shipped(self) -> Barrels { @days.sum(day => Barrels(day.entered.shipped)) }
 pub fn Month.produced(self) -> Barrels { @days.sum(day => day.allocation.produced) }
 pub fn Month.estimated(self) -> Barrels { @days.sum(day => day.allocation.estimated()) }

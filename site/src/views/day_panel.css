@@ -1,5 +1,7 @@
 .inspector { display: flex; flex-direction: column; gap: 0.7rem; min-height: 0; overflow-y: auto; }
 
+#spread { margin: 0; font-size: 0.9rem; }
+
 .all-clear { display: flex; align-items: center; gap: 0.4rem; margin: 0; font-size: 0.9rem; color: var(--success); }
 
 .flags {

@@ -8,6 +8,8 @@ import ../rules/flags { Flag }
 import ../rules/losses { losses_by_cause }
 import ../rules/month { DayReport }
 import ../rules/suspects { suspect_for }
+import ../rules/tank { Stretch, hours_on }
+import ../rules/units { Barrels }
 import ../rules/well { WellTag }
 import ../words
 import ./entry_field { EntryField }
@@ -23,9 +25,19 @@ pub view DayPanel() {
     } else {
       <Measurement day={@day}/>
     }
+    if @day.measured.stretch is some(stretch) {
+      <p id="spread" class="muted">
+        <strong>"Spread."</strong>
+        " The oil of {stretch_span(stretch)} was measured together, and is divided among those days by their hours open."
+      </p>
+    }
     <Flags day={@day}/>
     <Legend/>
   </aside>
+}
+
+fn stretch_span(stretch: Stretch) -> Text {
+  words.span([book.field.date_of(stretch.first), book.field.date_of(stretch.last)])
 }
 
 view Measurement(day: DayReport) {
@@ -36,11 +48,18 @@ view Measurement(day: DayReport) {
     <EntryField label="Shipped, bbl" spot={:shipped(day.date())}/>
   </div>
   <dl class="figures" id="measurement">
-    <div><dt>"Shipped"</dt><dd>{words.barrels(day.entered.shipped)}</dd></div>
-    <div>
-      <dt>"Tank change, from {words.barrels(day.measured.opening_level)}"</dt>
-      <dd>{words.change(day.measured.closing_level - day.measured.opening_level)}</dd>
-    </div>
+    if day.measured.stretch is some(stretch) {
+      <div><dt>"Shipped, {stretch_span(stretch)}"</dt><dd>{words.barrels(stretch.shipped)}</dd></div>
+      <TankChange from={stretch.opening_level} to={stretch.closing_level}/>
+      <div class="ruled"><dt>"Oil to spread"</dt><dd>{words.barrels(stretch.oil())}</dd></div>
+      <div>
+        <dt>"× this day's part of the hours open"</dt>
+        <dd>"{words.hours(hours_on(book.field, day.index))} ÷ {words.hours(stretch.hours)}"</dd>
+      </div>
+    } else {
+      <div><dt>"Shipped"</dt><dd>{words.barrels(day.entered.shipped)}</dd></div>
+      <TankChange from={day.measured.opening_level} to={day.measured.closing_level}/>
+    }
     <div class="ruled total"><dt>"Produced"</dt><dd>{words.barrels(@allocation.produced)}</dd></div>
     <div>
       <dt>
@@ -52,6 +71,10 @@ view Measurement(day: DayReport) {
       <div class="ruled total"><dt>"Factor"</dt><dd>{words.factor(factor)}</dd></div>
     }
   </dl>
+}
+
+view TankChange(from: Barrels, to: Barrels) {
+  <div><dt>"Tank change, from {words.barrels(from)}"</dt><dd>{words.change(to - from)}</dd></div>
 }
 
 fn untested_names(day: DayReport) -> Text {

@@ -44,7 +44,8 @@ pub view HelpDialog() {
       <p>"All the wells feed one meter, so each one's oil has to be worked out. For each day:"</p>
       <ol>
         <li>
-          <strong>"Measure."</strong> " Production is what was shipped, plus what the tank gained."
+          <strong>"Measure."</strong>
+          " Production is what was shipped, plus what the tank gained. If a reading was missed, the oil up to the next one is spread over its days by their hours open."
         </li>
         <li>
           <strong>"Estimate."</strong>

@@ -1,5 +1,6 @@
 // The month at a glance.
 import ../book
+import ../rules/units { Barrels }
 import ../words
 import ./chart { Chart }
 import ./test_next { TestNext }
@@ -33,5 +34,11 @@ view Balance() {
       </div>
       <div class="ruled"><dt>"Lost to downtime"</dt><dd>{words.barrels(@month.lost())}</dd></div>
     </dl>
+    if @month.is_opening_worked_out() { <WorkedOut verb="opens" level={@month.opening_level()}/> }
+    if @month.is_closing_worked_out() { <WorkedOut verb="ends" level={@month.closing_level()}/> }
   </section>
+}
+
+view WorkedOut(verb: Str, level: Barrels) {
+  <p class="worked-out muted">"The tank {verb} at {words.barrels(level)}, worked out and not read."</p>
 }

@@ -49,6 +49,11 @@ thead th { position: sticky; top: 0; z-index: 2; height: 32px; font-weight: 600;
 thead th small { font-size: 11px; font-weight: 400; color: var(--muted-foreground); }
 thead th :global(svg) { margin-right: 3px; font-size: 11px; }
 
+
+/* A note goes under a date or a number, without making its line any taller. */
+thead th:has(.note), td:has(.note) { line-height: 1; }
+table .note { display: block; font-size: 10px; font-style: italic; font-weight: 400; line-height: 1; color: var(--muted-foreground); }
+
 .name, .total { position: sticky; z-index: 1; }
 thead .name, thead .total { z-index: 3; }
 
@@ -70,6 +75,7 @@ thead .name { font-weight: 400; color: var(--muted-foreground); }
 .typed td:not(.total), .layer-hours .well td:not(.total) { color: var(--primary-text); }
 .derived > * { background-color: var(--muted); }
 .produced > * { font-weight: 600; }
+.produced .spread { font-style: italic; }
 .estimated td { color: var(--muted-foreground); }
 .factor > * { border-bottom: 2px solid var(--input); }
 

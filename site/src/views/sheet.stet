@@ -99,6 +99,7 @@ view DayHeading(day: DayReport) {
     }
     <small>{locale.date(day.date(), :short_weekday)}</small>
     " {day.date().day}"
+    if day.is_spread() { <small class="note">"spread"</small> }
   </th>
 }
 
@@ -120,7 +121,12 @@ view SheetRow(index: Size, line: Line) {
     for column, day in book.month.days {
       <SheetCell cell={Cell { line: index, column }} line={line} day={day}/>
     }
-    <td role="gridcell" class="total">{total_text(book.month, cursor.layer, line)}</td>
+    <td role="gridcell" class="total">
+      {total_text(book.month, cursor.layer, line)}
+      if line == :level and book.month.is_closing_worked_out() {
+        <small class="note">"worked out"</small>
+      }
+    </td>
   </tr>
 }
 
@@ -155,6 +161,7 @@ view SheetCell(cell: Cell, line: Line, day: DayReport) {
     id={cursor.id_of(cell)}
     class={if line is :well(place) { well_class(place, day) } else { "" }}
     class.flagged={not day.flags.is_empty()}
+    class.spread={day.is_spread()}
     class.current={@is_current}
     aria-selected={@is_selected}
     on.pointerdown={point_at(cell, event)}
