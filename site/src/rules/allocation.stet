@@ -125,7 +125,6 @@ pub fn allocate_oil(field: Field, day: Size, produced: Barrels) -> Allocation {
 
 pub fn allocate(field: Field, day: Size) -> Allocation {
   require day < field.days.size
-  claim result == allocate_oil(field, day, measure(field, day).produced)
 
   allocate_oil(field, day, measure(field, day).produced)
 }

@@ -132,6 +132,7 @@ pub fn report_month(field: Field, wanted: YearMonth) -> Month {
   last = min(days_between(field.first_day, name.last_day()), field.days.size - 1)
   measured = measure_days(field, first, last - first + 1)
   days = List.filled_by(measured.size, offset => report(field, first + offset, measured[offset]))
+  prove every offset, day in days { day == report_day(field, first + offset) }
   prove every index in 0..field.days.size {
     (field.date_of(index).year_month() == name) == (first <= index <= last)
   } by {

@@ -5,7 +5,7 @@ import ./allocation { Allocation, allocate, well_day }
 import ./field { Field }
 import ./flags { Flag, flags_for }
 import ./month { DayReport, Month }
-import ./tank { measure }
+import ./tank { hours_on, is_run, measure, measure_days, only_hours_count }
 import ./well { Well }
 
 // Rejecting a test changes nothing at all on a day that didn't rely on it.
@@ -25,7 +25,7 @@ pub proof fn rejection_spares_other_days(field: Field, well_id: Int, tested_on: 
     if well.id == well_id { rejection_spares_well(well, tested_on, date) }
   }
 
-  prove measure(after, day) == measure(field, day)
+  only_hours_count(field, after, day)
   prove after.wells.map(well => well_day(well, date))
     == field.wells.map(well => well_day(well, date))
 }
@@ -56,16 +56,47 @@ pub proof fn rejected_test_is_unused(well: Well, tested_on: Date, date: Date) {
   claim well_day(well.reviewed(tested_on, false), date).test?.date != tested_on
 }
 
-// Over any run of days from the first, production is what was shipped plus what the tank gained.
-// So a missed or mistaken reading can move oil between days, but can't make or lose any.
-pub proof fn production_balances(field: Field, day_count: Size) {
-  require day_count <= field.days.size
-  claim range_list(0, day_count).sum(day => measure(field, day).produced.units)
-    == field.days[..day_count].sum(day => day.shipped.units)
-      + field.level_before(day_count).units
-      - field.opening_level.units
+// Over any run of days, production is what was shipped plus what the tank gained. So a missed or
+// mistaken reading can move oil between days, but can't make or lose any.
+pub proof fn production_balances(field: Field, first: Size, last: Size) {
+  require first <= last < field.days.size
 
-  if day_count > 0 { production_balances(field, day_count - 1) }
+  spec days = measure_days(field, first, last - first + 1)
+  claim days.sum(day => day.produced.units)
+    == field.days[first..=last].sum(day => day.shipped.units)
+      + days[last - first].closing_level.units
+      - days[0].opening_level.units
+
+  prove every count in 1..=days.size {
+    days[..count].sum(day => day.produced.units)
+      == field.days[first..first + count].sum(day => day.shipped.units)
+        + days[count - 1].closing_level.units
+        - days[0].opening_level.units
+  }
+}
+
+// A stretch's days add up exactly to its shipments, plus the tank's gain since the reading before.
+pub proof fn stretch_adds_up(field: Field, first: Size, last: Size) {
+  require is_run(field, first, last) and field.days[last].level is not none
+  claim measure_days(field, first, last - first + 1).sum(day => day.produced.units)
+    == field.days[first..=last].sum(day => day.shipped.units)
+      + field.level_before(last + 1).units
+      - field.level_before(first).units
+
+  production_balances(field, first, last)
+}
+
+// Spreading never leaves oil on a day when no well could have made it.
+pub proof fn spread_oil_has_a_well(field: Field, day: Size) {
+  require day < field.days.size and measure(field, day).stretch is not none
+  claim allocate(field, day).unallocated == 0
+
+  measured = measure(field, day)
+  prove if hours_on(field, day) == 0 and measured.stretch is some(stretch) {
+    (measured.produced.units * stretch.hours.units).abs() < stretch.hours.units
+  }
+
+  prove hours_on(field, day) > 0 or measured.produced == 0
 }
 
 // What an accountant books for a month: the wells' totals and the unallocated oil add up exactly to

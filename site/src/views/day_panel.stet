@@ -49,7 +49,9 @@ view Measurement(day: DayReport) {
   </div>
   <dl class="figures" id="measurement">
     if day.measured.stretch is some(stretch) {
-      <div><dt>"Shipped, {stretch_span(stretch)}"</dt><dd>{words.barrels(stretch.shipped)}</dd></div>
+      <div>
+        <dt>"Shipped, {stretch_span(stretch)}"</dt><dd>{words.barrels(stretch.shipped)}</dd>
+      </div>
       <TankChange from={stretch.opening_level} to={stretch.closing_level}/>
       <div class="ruled"><dt>"Oil to spread"</dt><dd>{words.barrels(stretch.oil())}</dd></div>
       <div>

@@ -40,5 +40,7 @@ view Balance() {
 }
 
 view WorkedOut(verb: Str, level: Barrels) {
-  <p class="worked-out muted">"The tank {verb} at {words.barrels(level)}, worked out and not read."</p>
+  <p class="worked-out muted">
+    "The tank {verb} at {words.barrels(level)}, worked out and not read."
+  </p>
 }
