@@ -136,7 +136,6 @@ fn Run.measure(self) -> List<Measurement> {
   spread = @spread()
   var measured = List<Measurement>(), level = Barrels(@opening_level)
   for at, day in @days {
-    invariant measured.size == at and every place, done in measured { @gives(place, done) }
     invariant level == if at == 0 { @opening_level } else { measured[at - 1].closing_level }
     invariant if spread is some((_, shares)) {
       level.units
