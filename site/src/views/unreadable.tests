@@ -1,7 +1,8 @@
 // A saved field that can't be read stays on offer until its user discards it.
 import json
+import random
 import test_tabs { BrowserTab, css, open_tab }
-import ../fixtures { enter_at, small_field }
+import ../fixtures { choose, enter_at, small_field }
 
 with test_tabs
 
@@ -30,4 +31,68 @@ test "a field in a later format is offered through edits and reloads, until it's
   tab.click("Discard")
   tab.reload()
   expect not is_warned(tab) and tab.texts(css("#cell-1-27")) == ["777.00"]
+}
+
+// What each warning's button downloads.
+fn offered(tab: BrowserTab) -> List<Text> {
+  List.filled_by(tab.count(css(".unreadable")), at => {
+    tab.click(css(".unreadable:nth-of-type({at + 1}) button", text: "Download its text"))
+    file = tab.downloads().last() else panic("a file was downloaded")
+    file.text()
+  })
+}
+
+// Each thing that can happen while there's such a text. Another may arrive too, from a later build.
+type Event =
+  | arrives
+  | arrives_unheard
+  | entry
+  | entry_on_full_disk
+  | undo
+  | replacement
+  | reload
+  | discard_declined
+  | discard
+
+test "whatever happens, every tab offers just the texts that haven't been discarded" {
+  set_time_limit(120s)
+  var rng = random.new(each(1, 2)), kept: List<Text> = [later_format()]
+  (tab, other) = (open_with(later_format()), open_tab("/"))
+  var events = Event.all[..] + Event.all
+  rng.shuffle(edit events)
+  for count, event in events {
+    match event {
+      :arrives | :arrives_unheard => {
+        // A build that wrote over a text would first have set it aside, as an entry here does.
+        enter_at(tab, 1, 0, "{count}.5")
+        text = " \{\"name\": \"Peña {count}\"\r\n"
+        tab.store(:unsent, "field", text, is_heard: event == :arrives)
+        kept.push(text)
+        if event == :arrives_unheard {
+          enter_at(tab, 1, 0, "{count}")
+          tab.press("escape")
+          other.reload()
+        }
+      }
+      :entry | :entry_on_full_disk => {
+        tab.set_storage_full(event == :entry_on_full_disk)
+        enter_at(tab, 1, 0, "{count}")
+        tab.set_storage_full(false)
+      }
+      :undo => if tab.is_enabled("Undo") { tab.click("Undo") }
+      :replacement => {
+        choose(tab, "Load the sample")
+        if tab.is_visible("Replace") { tab.click("Replace") }
+      }
+      :reload => tab.reload()
+      :discard_declined | :discard => if offered(tab).first() is some(first) {
+        tab.click(css(".unreadable:nth-of-type(1) button", text: "Discard its text"))
+        tab.click(if event == :discard { "Discard" } else { "Cancel" })
+        if event == :discard { kept.retain(text => text != first) }
+      }
+    }
+
+    expect offered(tab).sorted() == kept.sorted() and is_warned(tab) == (kept.size > 0)
+    expect other.count(css(".unreadable")) == kept.size
+  }
 }
