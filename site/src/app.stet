@@ -15,9 +15,13 @@ import ./views/sheet { Sheet }
 import ./views/test_dialog { TestDialog }
 import ./views/tests_tab { TestsTab }
 import ./views/top_bar { TopBar }
+import ./views/unreadable { UnreadableWarnings }
 import ./views/well_dialog { WellDialog }
 import ./views/wells_tab { WellsTab }
 import ./words
+
+// Nothing but the user's own yes erases a saved field that couldn't be read.
+claim before book.discard_unreadable(_) { dialog.confirm returned true }
 
 task guard_unsaved_work {
   run while book.has_failed_to_save or editing.draft?.is_typed_in == true
@@ -29,6 +33,7 @@ view Page() {
   <div class="app" on.keydown={press_shortcut(event)}>
     <TopBar/>
     <StorageWarning/>
+    <UnreadableWarnings/>
     <main>
       <tabs.Panel id="parts" class="part">
         match screen.tab {

@@ -56,9 +56,5 @@ pub view StorageWarning() {
     <p class="alert danger" role="alert">
       "This browser couldn't save your changes. Download a backup from the Field menu before you leave."
     </p>
-  } else if book.is_unreadable {
-    <p class="alert danger" role="alert">
-      "The field that was saved here can't be read, so this is the sample. Open a backup from the Field menu."
-    </p>
   }
 }

@@ -1,7 +1,7 @@
 // A saved field that can't be read stays on offer until its user discards it.
 import json
 import random
-import test_tabs { BrowserTab, css, open_tab }
+import test_tabs { BrowserTab, css, open_tab, wait }
 import ../fixtures { choose, enter_at, small_field }
 
 with test_tabs
@@ -36,6 +36,8 @@ test "a field in a later format is offered through edits and reloads, until it's
 // What each warning's button downloads.
 fn offered(tab: BrowserTab) -> List<Text> {
   List.filled_by(tab.count(css(".unreadable")), at => {
+    // A browser drops any download past ten in one second.
+    wait(1s)
     tab.click(css(".unreadable:nth-of-type({at + 1}) button", text: "Download its text"))
     file = tab.downloads().last() else panic("a file was downloaded")
     file.text()
@@ -95,4 +97,39 @@ test "whatever happens, every tab offers just the texts that haven't been discar
     expect offered(tab).sorted() == kept.sorted() and is_warned(tab) == (kept.size > 0)
     expect other.count(css(".unreadable")) == kept.size
   }
+}
+
+test "a text can be discarded before anything is typed, and stays gone" {
+  tab = open_with("[1, 2")
+  tab.click("Discard its text")
+  tab.click("Discard")
+  expect not is_warned(tab)
+  tab.reload()
+  expect not is_warned(tab) and tab.stored_keys(:unsent).is_empty()
+}
+
+test "a text that an earlier build set aside is offered, and discarding it spares the open field" {
+  text = json.encode(small_field())
+  tab = open_with(text)
+  tab.store(:unsent, "field.unread", text)
+  tab.reload()
+  expect offered(tab) == [text] and not tab.has_text(css(".app"), "this is the sample")
+  tab.click("Discard its text")
+  tab.click("Discard")
+  expect not is_warned(tab) and tab.stored(:unsent, "field") == text
+}
+
+test "a text that's too large to set aside isn't saved over, and discarding it keeps the entries" {
+  set_time_limit(120s)
+  text = "x".repeat(3_000_000)
+  tab = open_with(text)
+
+  // This takes the test to Chromium, whose storage has a real limit.
+  expect not tab.overflows_horizontally(css("html"))
+  enter_at(tab, 1, 27, "777")
+  expect tab.has_text(css(".app"), "couldn't save your changes") and offered(tab) == [text]
+  tab.click("Discard its text")
+  tab.click("Discard")
+  tab.reload()
+  expect not is_warned(tab) and tab.texts(css("#cell-1-27")) == ["777.00"]
 }
