@@ -275,6 +275,23 @@ test "each control does the same to a field whose last save it missed" {
   expect saved(tab) == expected
 }
 
+test "each control is refused, and says why, if its tab missed the field's being replaced" {
+  set_time_limit(120s)
+  tab = open_field(used_field())
+  tab.add_file("backup.json", "application/json", json.encode(used_field()).bytes)
+  choose(tab, "Open a backup…")
+  tab.drop_files(css(".drop-zone"), ["backup.json"])
+  tab.click("Replace")
+  replaced = tab.stored(:unsent, "field")
+  for control in Control.all {
+    load_field(tab, used_field())
+    tab.store(:unsent, "field", replaced, is_heard: false)
+    use_control(tab, control)
+    expect tab.stored(:unsent, "field") == replaced
+    expect tab.has_text(css("body"), "The field has been replaced")
+  }
+}
+
 test "Undo and Redo leave a save that was missed" {
   tab = open_field(used_field())
   for barrels in ["1", "2"] { enter_at(tab, 1, 1, barrels) }
