@@ -21,7 +21,7 @@ import ./views/wells_tab { WellsTab }
 import ./words
 
 // Nothing but the user's own yes erases a saved field that couldn't be read.
-claim before book.discard_unreadable(_) { dialog.confirm returned true }
+claim before book.discard_unreadable(_, _) { dialog.confirm returned true }
 
 task guard_unsaved_work {
   run while book.has_failed_to_save or editing.draft?.is_typed_in == true

@@ -1,9 +1,10 @@
 // The field that's open, its history, and the month of it that's being looked at.
+import page
 import storage
 import time { YearMonth }
 import extra/undo
 import ./rules/entry { Refusal }
-import ./rules/field { Field }
+import ./rules/field { Field, Stamp }
 import ./rules/files { read_backup }
 import ./rules/month { report_month }
 import ./rules/sample { sample_field }
@@ -21,7 +22,11 @@ live saved = storage.slot(
   on.outside_change: @history.clear(),
 )
 
-var history = undo.History<Field>.new(max_steps: undo_steps)
+// `replacements` counts those that led to a step, so that Undo and Redo know when they cross one.
+data Step { field: Field, replacements: Int }
+
+var history = undo.History<Step>.new(max_steps: undo_steps)
+var replacements = 0
 
 // Each saved field that couldn't be read, and that hasn't been discarded.
 pub var unreadable_texts = Set<Text>()
@@ -34,6 +39,7 @@ task find_at_start { find_unreadable() }
 var chosen_month: YearMonth? = none
 
 pub live field: Field = @saved.value
+pub live stamp: Stamp = @field.stamp
 pub live month = report_month(@field, @chosen_month else @field.last_day().year_month())
 pub live has_failed_to_save = @saved.has_failed
 pub live can_undo = @history.can_undo()
@@ -45,6 +51,12 @@ pub fn show_month(name: YearMonth) { @chosen_month = name }
 pub fn catch_up() {
   @saved.read_again()
   find_unreadable()
+}
+
+// Catches up, and fails if the field isn't the one that an edit was begun in.
+pub fn resume(begun_in: Stamp) {
+  catch_up()
+  if @stamp != begun_in { fail Refusal.replaced }
 }
 
 // A text that can't be read stays in the slot until the next save, which first copies it to a key
@@ -63,8 +75,8 @@ fn unreadable_by_key() -> Map<Text, Text> {
 
 fn find_unreadable() { @unreadable_texts = Set.of(unreadable_by_key().values()) }
 
-pub fn discard_unreadable(text: Str) {
-  catch_up()
+pub fn discard_unreadable(begun_in: Stamp, text: Str) {
+  resume(begun_in)
   unsaved = if @saved.has_failed { some(copy @field) } else { none }
   for key, kept in unreadable_by_key() {
     if kept == text { _ = Storage.set(:unsent, key, none) }
@@ -77,18 +89,29 @@ pub fn discard_unreadable(text: Str) {
 
 // Makes a change as one step to undo. If it fails partway, none of it is kept. It's made to the
 // newest saved field, which may not be the one on screen, so it has to find its own wells and days.
-pub fn change<E>(make_change: fn(edit Field) fails E) fails E {
-  catch_up()
+pub fn change<E>(begun_in: Stamp, make_change: fn(edit Field) fails E | Refusal) fails E | Refusal {
+  resume(begun_in)
   var next = copy @field
   make_change(edit next)
   if next == @field { return }
-  @history.record(@field)
+  @history.record(current_step())
   @saved.set(next)
 }
 
+// A field with the same records leaves nothing to undo, but it's a replacement all the same.
+pub fn replace(begun_in: Stamp, next: Field) {
+  resume(begun_in)
+  if not next.same_but_stamp(@field) {
+    @history.record(current_step())
+    @replacements += 1
+  }
+
+  @saved.set(Field { ..next, stamp: page.uuid() })
+}
+
 // Changes one well's tests or downtime.
-pub fn change_records(tag: WellTag, make_change: fn(edit Well)) {
-  change(field => {
+pub fn change_records(begun_in: Stamp, tag: WellTag, make_change: fn(edit Well)) {
+  change(begun_in, field => {
     place = field.place_of(tag) else fail Refusal.gone
     make_change(edit field.wells[place])
   })
@@ -100,14 +123,22 @@ pub fn merged<T: Equal + Copy>(shown: T, typed: T, current: T) -> T {
   if typed == shown { current } else { typed }
 }
 
+fn current_step() -> Step { Step { field: @field, replacements: @replacements } }
+
+fn restore(step: Step) {
+  next_stamp = if step.replacements == @replacements { @stamp } else { page.uuid() }
+  @replacements = step.replacements
+  @saved.set(Field { ..step.field, stamp: next_stamp })
+}
+
 pub fn undo_last() {
   catch_up()
-  var restored = copy @field
-  if @history.undo(edit restored) { @saved.set(restored) }
+  var step = current_step()
+  if @history.undo(edit step) { restore(step) }
 }
 
 pub fn redo_last() {
   catch_up()
-  var restored = copy @field
-  if @history.redo(edit restored) { @saved.set(restored) }
+  var step = current_step()
+  if @history.redo(edit step) { restore(step) }
 }

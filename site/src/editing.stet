@@ -6,11 +6,13 @@ import ./book
 import ./cursor
 import ./layout { cell_text, spot_at }
 import ./rules/entry { Refusal, Spot, enter, text_at }
+import ./rules/field { Stamp }
 
 // An entry that hasn't been kept yet. It goes in all the `spots` that were selected when it began.
 // If it began by typing over the cell, the left and right arrows leave it, as in a spreadsheet.
 // Until something has been typed in it, there's nothing to keep.
 pub data Draft {
+  begun_in: Stamp,
   spots: List<Spot>,
   shown_at: Spot,
   text: Text,
@@ -58,6 +60,7 @@ pub fn begin(typed: Str? = none) {
 
   text = if typed is some(key) { Text(key) } else { text_at(book.field, spot) }
   @draft = Draft {
+    begun_in: book.stamp,
     spots: selected_spots(),
     shown_at: spot,
     text,
@@ -80,9 +83,10 @@ pub fn cancel() {
 }
 
 // Makes all of the entries or none, and returns whether it did.
-fn enter_all(entries: [(Spot, Text)]) -> Bool {
+fn enter_all(begun_in: Stamp, entries: [(Spot, Text)]) -> Bool {
   book.change(
-    field => for (spot, text) in entries { enter(edit field, spot, text) }
+    begun_in,
+    field => for (spot, text) in entries { enter(edit field, spot, text) },
   ) catch refusal {
     @problem = refusal.message
     return false
@@ -95,7 +99,10 @@ fn enter_all(entries: [(Spot, Text)]) -> Bool {
 // Returns false, and leaves the draft open to be corrected, if it's refused.
 pub fn keep() -> Bool {
   open = @draft else return true
-  if open.is_typed_in and not enter_all(open.spots.map(spot => (spot, open.text))) { return false }
+  if open.is_typed_in and not enter_all(open.begun_in, open.spots.map(spot => (spot, open.text))) {
+    return false
+  }
+
   @draft = none
   true
 }
@@ -116,7 +123,7 @@ pub fn clear_block() {
     return
   }
 
-  _ = enter_all(spots.map(spot => (spot, "")))
+  _ = enter_all(book.stamp, spots.map(spot => (spot, "")))
 }
 
 fn copied_text(cell: Cell) -> Text {
@@ -171,5 +178,5 @@ pub fn paste(text: Str) {
     }
   }
 
-  if not enter_all(entries) { @problem = "Nothing was pasted. {@problem}" }
+  if not enter_all(book.stamp, entries) { @problem = "Nothing was pasted. {@problem}" }
 }

@@ -6,7 +6,11 @@ import ./rules/well { WellTag }
 import ./words
 
 pub fn review_test(tag: WellTag, tested_on: Date, is_accepted: Bool) {
-  book.catch_up()
+  book.resume(book.stamp) catch refusal {
+    toasts.show(refusal.message, kind: :warning)
+    return
+  }
+
   place = book.field.place_of(tag) else return
   well = book.field.wells[place]
   days = book.field.days_relying_on(well.reviewed(tested_on, true), tested_on)
@@ -18,5 +22,5 @@ pub fn review_test(tag: WellTag, tested_on: Date, is_accepted: Bool) {
   }
 
   toasts.show("{verdict} {well.name}'s test of {words.day(tested_on)}. {effect}")
-  book.change(field => field = field.reviewed(tag.id, tested_on, is_accepted))
+  book.change(book.stamp, field => field = field.reviewed(tag.id, tested_on, is_accepted))
 }

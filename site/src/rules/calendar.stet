@@ -16,6 +16,7 @@ pub fn next_day(field: Field) -> Date? {
 spec fn keeps_settings(before: Field, after: Field) -> Bool {
   (after.name, after.first_day, after.opening_level, after.tolerance, after.is_sample)
       == (before.name, before.first_day, before.opening_level, before.tolerance, before.is_sample)
+    and after.stamp == before.stamp
     and after.wells.size == before.wells.size
 }
 

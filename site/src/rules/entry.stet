@@ -18,6 +18,7 @@ pub table Refusal | message: Str {
   bad_cause       | "After the hours, a cause can be pump, electrical, workover, flowline, storm, tanks or maintenance."
   out_of_service  | "That well isn't in service on that day."
   gone            | "That day or well isn't on the sheet any more."
+  replaced        | "The field has been replaced since you began this, so nothing was changed. Please start again."
 }
 
 // A comma may only separate thousands, so that "12,5" is refused and isn't taken for 125.

@@ -10,6 +10,10 @@ pub Day is Json
 
 pub type Percent = Int where 1 <= it <= 100, "must be from 1 to 100"
 
+// Tells a field from those that it replaced, or that replace it. Each replacement gets a new one,
+// even if it's an Undo, and no other change touches it.
+pub type Stamp = Text
+
 // `days` has no gaps, and starts at `first_day`. A day is flagged if its estimates have to be
 // scaled by more than `tolerance`. No two wells share an id, so a tag fits one at most.
 pub data Field {
@@ -20,6 +24,7 @@ pub data Field {
   wells: List<Well> where ids_differ(it),
   tolerance: Percent = 10,
   is_sample: Bool = false,
+  stamp: Stamp = "",
 } where days.size >= 1 and first_day.plus_days(days.size - 1) is not none
 
 fn ids_differ(wells: [Well]) -> Bool {
@@ -58,6 +63,8 @@ data FieldV1 {
 } where days.size >= 1 and first_day.plus_days(days.size - 1) is not none
 
 pub FieldV1 is Json
+
+pub fn Field.same_but_stamp(self, other: Field) -> Bool { self == Field { ..other, stamp: @stamp } }
 
 pub fn Field.date_of(self, day: Int) -> Date {
   claim epoch_day(result) == epoch_day(@first_day) + day

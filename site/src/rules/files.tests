@@ -63,6 +63,12 @@ test "a backup in the first format keeps every record" {
     == Field { ..field_of([well], [(600, 7.5)]), tolerance: 25, is_sample: true }
 }
 
+test "a backup from before fields had stamps keeps every record" {
+  field = Field { ..sample_field(), stamp: "" }
+  backup = write_backup(field).replace(`,"stamp":""`, "")
+  expect not backup.contains("stamp") and read_backup(backup) == field
+}
+
 test "any field that a backup can hold can be shown, reported and added to" (drawn: Field) {
   var field = read_backup(write_backup(drawn)) else panic("a field's own backup can be read")
   month = report_month(field, field.last_day().year_month())

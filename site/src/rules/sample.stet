@@ -115,5 +115,13 @@ pub fn sample_field() -> Field {
   }
 
   wells[4].tests[date_of(53)] = Test { rate: 342, note: "Two-hour test" }
-  Field { name: "Heron Creek", first_day, opening_level, days, wells, is_sample: true }
+  Field {
+    name: "Heron Creek",
+    first_day,
+    opening_level,
+    days,
+    wells,
+    is_sample: true,
+    stamp: "sample",
+  }
 }

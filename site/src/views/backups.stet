@@ -19,6 +19,7 @@ pub fn download_backup() {
 }
 
 pub view RestoreDialog(on.close) {
+  var begun_in = book.stamp
   var problem = ""
 
   action restore(chosen: List<File>) {
@@ -32,7 +33,7 @@ pub view RestoreDialog(on.close) {
       return
     }
 
-    if await replace_field(field) { await on.close() }
+    if await replace_field(@begun_in, field) { await on.close() }
   }
 
   <dialog.Dialog aria-label="Open a backup" on.close={on.close()}>

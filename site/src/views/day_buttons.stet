@@ -10,20 +10,28 @@ import ../words
 
 fn add_through(last: Date) {
   first = next_day(book.field) else return
-  book.change(field => add_days_through(edit field, last))
+  book.change(book.stamp, field => add_days_through(edit field, last)) catch refusal {
+    toasts.show(refusal.message, kind: :warning)
+    return
+  }
+
   screen.show_cell(:level, first)
 }
 
 fn remove_day() {
   named = book.field.last_day()
-  book.catch_up()
+  book.resume(book.stamp) catch refusal {
+    toasts.show(refusal.message, kind: :warning)
+    return
+  }
+
   if book.field.last_day() != named {
     toasts.show("Nothing was removed, since another tab has changed the days.", kind: :warning)
     return
   }
 
   toasts.show("Removed {words.day(named)}. Undo brings it back.")
-  book.change(field => remove_last_day(edit field))
+  book.change(book.stamp, field => remove_last_day(edit field))
 }
 
 pub view DayButtons() {

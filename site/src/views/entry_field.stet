@@ -2,13 +2,22 @@ import router
 import widgets/toasts
 import ../book
 import ../cursor
-import ../rules/entry { Spot, enter, text_at }
+import ../rules/entry { Refusal, Spot, enter, text_at }
 import ../words
+
+var typed_at: Spot? = none
+
+// The inputs start over when the field is replaced. The notice stays, since this tab may be hidden.
+task refuse_if_replaced {
+  restart on book.stamp
+
+  if @typed_at is none { return }
+  @typed_at = none
+  toasts.show(Refusal.replaced.message, kind: :warning, duration: 0s)
+}
 
 // A labeled field for one of the sheet's cells, which is easier to use on a touch screen.
 pub view EntryField(label: Str, spot: Spot) {
-  var typed_at: Spot? = none
-
   task guard_entry {
     run while @typed_at == spot
 
@@ -17,7 +26,7 @@ pub view EntryField(label: Str, spot: Spot) {
 
   fn keep(text: Str) {
     @typed_at = none
-    book.change(field => enter(edit field, spot, text)) catch refusal {
+    book.change(book.stamp, field => enter(edit field, spot, text)) catch refusal {
       toasts.show("“{text}” wasn't kept. {refusal.message}", kind: :warning)
     }
   }
@@ -26,7 +35,7 @@ pub view EntryField(label: Str, spot: Spot) {
   <label>
     {label}
     <input
-      key={spot}
+      key={(book.stamp, spot)}
       inputmode="decimal"
       autocomplete="off"
       value={text_at(book.field, spot)}

@@ -8,6 +8,7 @@ import ../rules/roster { add_listed_wells }
 import ../switching { replace_field }
 
 pub view NewFieldDialog(on.close) {
+  var begun_in = book.stamp
   var name = ""
   var first_day = locale.local_date(Clock.now())
   var opening_level = ""
@@ -40,7 +41,9 @@ pub view NewFieldDialog(on.close) {
   <dialog.AlertDialog aria-label="Start a new field" on.close={on.close()}>
     <form
       on.submit={
-        if typed_field() is some(field) and await replace_field(field) { await on.close() }
+        if typed_field() is some(field) and await replace_field(@begun_in, field) {
+          await on.close()
+        }
       }
       on.input={@problem = ""}
     >
@@ -90,7 +93,7 @@ pub view SettingsDialog(on.close) {
   fn save() {
     percent = @tolerance else return
     level = read_volume(@opening_level) else fail Refusal.bad_volume
-    book.change(field => {
+    book.change(@shown.stamp, field => {
       field.name = merged(@shown.name, name_or_default(@name), field.name)
       field.opening_level = merged(@shown.opening_level, level, field.opening_level)
       field.tolerance = merged(@shown.tolerance, percent, field.tolerance)

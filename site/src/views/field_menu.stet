@@ -13,14 +13,21 @@ type Showing = new_field | settings | restore
 action show_sample() {
   skip if running
 
-  _ = await replace_field(sample_field())
+  book.catch_up()
+  _ = await replace_field(book.stamp, sample_field())
 }
 
 pub view FieldMenu() {
   var showing: Showing? = none
 
+  // These don't depend on what's on screen, so a replacement that was missed mustn't refuse them.
+  fn begin_replacing(form: Showing) {
+    book.catch_up()
+    @showing = form
+  }
+
   if book.field.is_sample {
-    <button class="wide-only" on.click={@showing = :new_field}>"Start your own field"</button>
+    <button class="wide-only" on.click={begin_replacing(:new_field)}>"Start your own field"</button>
   }
   <menus.Menu class="ghost">
     view label() { "Field" <Icon name={icons.chevron_down}/> }
@@ -30,9 +37,9 @@ pub view FieldMenu() {
       "Download {words.month(book.month.name)} as CSV"
     </menus.MenuItem>
     <menus.MenuItem on.click={download_backup()}>"Download a backup"</menus.MenuItem>
-    <menus.MenuItem on.click={@showing = :restore}>"Open a backup…"</menus.MenuItem>
+    <menus.MenuItem on.click={begin_replacing(:restore)}>"Open a backup…"</menus.MenuItem>
     <hr/>
-    <menus.MenuItem on.click={@showing = :new_field}>"Start a new field…"</menus.MenuItem>
+    <menus.MenuItem on.click={begin_replacing(:new_field)}>"Start a new field…"</menus.MenuItem>
     <menus.MenuItem on.click={show_sample()}>"Load the sample"</menus.MenuItem>
   </menus.Menu>
 

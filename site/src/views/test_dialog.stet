@@ -5,10 +5,18 @@ import widgets/dialog
 import widgets/toasts
 import ../book
 import ../rules/entry { Refusal, read_volume }
+import ../rules/field { Stamp }
 import ../rules/well { Test, WellTag }
 import ../words
 
-data Form { well: WellTag, date: Date?, latest_date: Date, rate: Text = "", note: Text = "" }
+data Form {
+  begun_in: Stamp,
+  well: WellTag,
+  date: Date?,
+  latest_date: Date,
+  rate: Text = "",
+  note: Text = "",
+}
 
 var form: Form? = none
 
@@ -16,7 +24,7 @@ var form: Form? = none
 pub fn open_test_dialog(well: WellTag) {
   last_day = book.field.last_day()
   today = locale.local_date(Clock.now()) else last_day
-  @form = Form { well, date: last_day, latest_date: max(today, last_day) }
+  @form = Form { begun_in: book.stamp, well, date: last_day, latest_date: max(today, last_day) }
 }
 
 pub view TestDialog() {
@@ -35,7 +43,7 @@ view TestForm(edit form: Form) {
     date = @form.date else return
     rate = read_volume(@form.rate) else fail Refusal.bad_volume
     test = Test { rate, note: @form.note.trim() }
-    book.change_records(@form.well, well => well.set_test(date, test))
+    book.change_records(@form.begun_in, @form.well, well => well.set_test(date, test))
     toasts.show("Recorded {@form.well.name}'s test of {words.day(date)}.", kind: :success)
     close()
   }

@@ -55,7 +55,7 @@ fn used_for(row: TestRow) -> Text {
 }
 
 fn delete_test(row: TestRow) {
-  book.change_records(row.tag(), well => well.set_test(row.date, none)) catch refusal {
+  book.change_records(book.stamp, row.tag(), well => well.set_test(row.date, none)) catch refusal {
     toasts.show(refusal.message, kind: :warning)
     return
   }

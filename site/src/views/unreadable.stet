@@ -1,18 +1,23 @@
 // Warns of each saved field that can't be read, and offers its text until that's discarded.
 import browser
 import widgets/dialog
+import widgets/toasts
 import ../book
 
 action ask_to_discard(text: Text) {
   skip if running
 
+  begun_in = book.stamp
   is_sure = await dialog.confirm(
     "Discard the saved text?",
     detail: "Its records will be gone for good, unless you've downloaded it or have a backup.",
     accept: "Discard",
     is_destructive: true,
   )
-  if is_sure { book.discard_unreadable(text) }
+  if not is_sure { return }
+  book.discard_unreadable(begun_in, text) catch refusal {
+    toasts.show(refusal.message, kind: :warning)
+  }
 }
 
 pub view UnreadableWarnings() {

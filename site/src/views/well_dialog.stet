@@ -3,26 +3,51 @@ import time { Date }
 import widgets/dialog
 import widgets/toasts
 import ../book { merged }
-import ../rules/field { Field }
+import ../rules/entry { Refusal }
+import ../rules/field { Field, Stamp }
 import ../rules/roster { Details, Problem, add_well, change_well, remove_well }
 import ../rules/well { Well, WellTag }
 
 // `shown` is the well as it was when the form opened, or none for a new one.
-data Form { shown: Well?, name: Text, first_day: Date?, last_day: Date? }
+data Form { begun_in: Stamp, shown: Well?, name: Text, first_day: Date?, last_day: Date? }
 
 var form: Form? = none
 
 pub fn open_new_well() {
-  @form = Form { shown: none, name: "", first_day: book.field.last_day(), last_day: none }
+  @form = Form {
+    begun_in: book.stamp,
+    shown: none,
+    name: "",
+    first_day: book.field.last_day(),
+    last_day: none,
+  }
 }
 
 pub fn open_well(well: Well) {
-  @form = Form { shown: well, name: well.name, first_day: well.first_day, last_day: well.last_day }
+  @form = Form {
+    begun_in: book.stamp,
+    shown: well,
+    name: well.name,
+    first_day: well.first_day,
+    last_day: well.last_day,
+  }
 }
 
 fn close() { @form = none }
 
-action ask_to_delete(tag: WellTag) {
+// Makes a change, or says why it was refused.
+fn refusal_of(begun_in: Stamp, make_change: fn(edit Field) fails Problem) -> Text? {
+  book.change(begun_in, make_change) catch failure {
+    return match failure {
+      Problem(problem) => problem.message()
+      Refusal(refusal) => Text(refusal.message)
+    }
+  }
+
+  none
+}
+
+action ask_to_delete(begun_in: Stamp, tag: WellTag) {
   skip if running
 
   is_sure = await dialog.confirm(
@@ -32,8 +57,8 @@ action ask_to_delete(tag: WellTag) {
     is_destructive: true,
   )
   if not is_sure { return }
-  book.change(field => remove_well(edit field, tag)) catch problem {
-    toasts.show(problem.message(), kind: :warning)
+  if refusal_of(begun_in, field => remove_well(edit field, tag)) is some(why) {
+    toasts.show(why, kind: :warning)
   }
 
   close()
@@ -61,19 +86,16 @@ view WellForm(edit form: Form) {
   fn save() {
     first_day = @form.first_day else return
     details = Details { name: @form.name, first_day, last_day: @form.last_day }
-    book.change(field => match @form.shown {
+    refusal = refusal_of(@form.begun_in, field => match @form.shown {
       some(shown) => apply_changes(edit field, shown, details)
       none => add_well(edit field, details)
     })
 
-    close()
+    if refusal is some(why) { @problem = why } else { close() }
   }
 
   <dialog.Dialog aria-label={@title} on.close={close()}>
-    <form
-      on.submit={save() catch refusal { @problem = refusal.message() }}
-      on.input={@problem = ""}
-    >
+    <form on.submit={save()} on.input={@problem = ""}>
       <h2>{@title}</h2>
       <label>"Name" <input autofocus autocomplete="off" value={edit @form.name}/></label>
       <div class="field-pair">
@@ -86,7 +108,11 @@ view WellForm(edit form: Form) {
       if not @problem.is_empty() { <p class="alert danger" role="alert">{@problem}</p> }
       <footer>
         if @form.shown is some(shown) {
-          <button type="button" class="ghost danger apart" on.click={ask_to_delete(shown.tag())}>
+          <button
+            type="button"
+            class="ghost danger apart"
+            on.click={ask_to_delete(@form.begun_in, shown.tag())}
+          >
             "Delete well"
           </button>
         }

@@ -28,7 +28,7 @@ view CausePicker(place: Size, date: Date) {
   live cause = book.field.wells[place].cause_on(date)
 
   fn choose(chosen: Cause?) {
-    book.change_records(book.field.wells[place].tag(), well => {
+    book.change_records(book.stamp, book.field.wells[place].tag(), well => {
       if well.cause_on(date) is not none {
         well.set_hours(date, well.hours_open(date), cause: chosen)
       }
