@@ -1,6 +1,8 @@
 import test_tabs { BrowserTab, css, open_tab, role }
 import extra/data_table/clipboard_text
-import ./fixtures { cell, enter_at, line_texts, open_field, saved, small_field, type_over }
+import ./fixtures {
+  cell, enter_at, even_field, line_texts, open_field, saved, small_field, type_over,
+}
 import ./rules/entry { read_volume }
 import ./rules/helpers { march }
 
@@ -201,4 +203,26 @@ test "hours aren't kept for a well that another tab retired while they were bein
   first.click(cell(1, 0))
   expect first.is_disabled("Undo")
   expect first.has_text(css(".toast"), "“6” wasn't kept. That well isn't in service on that day.")
+}
+
+fn copy_cells(tab: BrowserTab) -> Text {
+  tab.press("ctrl+c")
+  tab.copied() else panic("the cells were copied")
+}
+
+test "hours that are copied bring their cause, and a spreadsheet gets the number alone" {
+  var field = even_field([(700, 0), (900, 0), (1100, 0)])
+  field.wells[0].set_hours(march(1), 6, cause: :pump)
+  field.wells[0].set_hours(march(3), 12, cause: :storm)
+  tab = open_field(field)
+  tab.click("Hours open")
+  tab.click(cell(5, 0))
+  copied = copy_cells(tab)
+  expect clipboard_text.read(copied) == [["6"]]
+  for key in ["right", "shift+right"] { tab.press(key) }
+  tab.paste(css("#grid"), copied)
+  tab.click(role(:tab, "Losses"))
+  expect tab.texts(css(".causes li > :not(.track)")) == ["Pump failure", "54 h", "225.00"]
+  tab.click("Undo")
+  expect saved(tab) == field and tab.is_disabled("Undo")
 }
