@@ -1,10 +1,15 @@
+import json
+import random
 import test_tabs { BrowserTab, css, open_tab, role }
 import extra/data_table/clipboard_text
 import ./fixtures {
   cell, enter_at, even_field, line_texts, open_field, saved, small_field, type_over,
 }
 import ./rules/entry { read_volume }
+import ./rules/field { Field }
 import ./rules/helpers { march }
+import ./rules/units { Hours }
+import ./rules/well { Cause, Downtime }
 
 with test_tabs
 
@@ -225,4 +230,100 @@ test "hours that are copied bring their cause, and a spreadsheet gets the number
   expect tab.texts(css(".causes li > :not(.track)")) == ["Pump failure", "54 h", "225.00"]
   tab.click("Undo")
   expect saved(tab) == field and tab.is_disabled("Undo")
+}
+
+const some_hours: List<Hours> = [0, 7.5, 12]
+
+// The small field, with a drawn cause for most of its wells' days.
+fn with_drawn_downtime(edit rng: random.Rng) -> Field {
+  var field = small_field()
+  for edit well in field.wells {
+    well.downtime = Map()
+    for day in 1..=4 {
+      hours_open = some_hours.get(rng.below(some_hours.size + 1)) else continue
+      well.downtime[march(day)] = Downtime {
+        hours_open,
+        cause: Cause.all[rng.below(Cause.all.size)],
+      }
+    }
+  }
+
+  field
+}
+
+test "a block of hours is pasted with its causes, unless it comes from a spreadsheet" {
+  set_time_limit(120s)
+  var rng = random.new(1)
+  tab = open_field(small_field())
+  tab.click("Hours open")
+  for round in 0..24 {
+    (source, target) = (with_drawn_downtime(edit rng), with_drawn_downtime(edit rng))
+    (height, width) = (1 + rng.below(2), 1 + rng.below(3))
+    (from_well, from_day) = (rng.below(3 - height), rng.below(5 - width))
+    (to_well, to_day) = (rng.below(3 - height), rng.below(5 - width))
+    tab.store(:unsent, "field", json.encode(source))
+    tab.click(cell(5 + from_well, from_day))
+    for _ in 1..height { tab.press("shift+down") }
+    for _ in 1..width { tab.press("shift+right") }
+    copied = copy_cells(tab)
+
+    // The causes are those that were copied, whatever has become of their cells since.
+    tab.store(:unsent, "field", json.encode(target))
+    tab.click(cell(5 + to_well, to_day))
+    is_from_spreadsheet = round % 3 == 2
+    tab.paste(css("#grid"), copied, html: if is_from_spreadsheet { "<table></table>" } else { "" })
+
+    var expected = target
+    for down in 0..height {
+      edit downtime = expected.wells[to_well + down].downtime
+      for across in 0..width {
+        date = march(1 + to_day + across)
+        had = downtime.swap_remove(date)?.cause else :not_given
+        brought =
+          source.wells[from_well + down].downtime.get(march(1 + from_day + across)) else continue
+        downtime[date] = if is_from_spreadsheet {
+          Downtime { ..brought, cause: had }
+        } else {
+          brought
+        }
+      }
+    }
+
+    expect saved(tab) == expected
+  }
+}
+
+test "a number that's been copied since the hours doesn't bring their cause" {
+  tab = open_field(small_field())
+  tab.click("Hours open")
+  tab.click(cell(6, 1))
+  hours = copy_cells(tab)
+  pasted = match each("in a field", "on the sheet", "elsewhere") {
+    "in a field" => {
+      tab.fire_event("Hours", each("copy", "cut"))
+      hours
+    }
+    "on the sheet" => {
+      tab.click(cell(2, 2))
+      copy_cells(tab)
+    }
+    else => "12\r\n12\r\n"
+  }
+
+  tab.click(cell(5, 2))
+  tab.paste(css("#grid"), pasted)
+  expect saved(tab)?.wells[0].downtime.get(march(3)) == Downtime { hours_open: 12, cause: :storm }
+}
+
+test "copied hours are a plain number on a line that has no causes" {
+  tab = open_field(small_field())
+  tab.click("Hours open")
+  tab.click(cell(6, 1))
+  hours = copy_cells(tab)
+  tab.click("Test rates")
+  for line in [1, 5] {
+    tab.click(cell(line, 0))
+    tab.paste(css("#grid"), hours)
+    expect line_texts(tab, line)[0] == "12.00"
+  }
 }
