@@ -25,6 +25,12 @@ pub var draft: Draft? = none
 // Why the last entry was refused.
 pub var problem = ""
 
+// The clipboard has only numbers, for a spreadsheet's sake, so their causes are kept here. A cell
+// that has no cause is blank.
+data Copied { text: Text, causes: List<List<Text>> }
+
+var last_copy: Copied? = none
+
 fn spot_of(cell: Cell) -> Spot? {
   spot_at(book.field, cursor.layer, cursor.lines[cell.line], book.month.days[cell.column].date())
 }
@@ -132,25 +138,40 @@ fn copied_text(cell: Cell) -> Text {
   shown.replace(",", "").replace("−", "-")
 }
 
+fn copied_cause(cell: Cell) -> Text {
+  some(:hours(tag, date)) = spot_of(cell) else return ""
+  place = book.field.place_of(tag) else return ""
+  book.field.wells[place].cause_on(date)?.label else ""
+}
+
+fn map_block(text_of: fn(Cell) -> Text) -> List<List<Text>> {
+  block = cursor.block
+  List.filled_by(block.bottom - block.top + 1, down => {
+    List.filled_by(block.right - block.left + 1, across => {
+      text_of(Cell { line: block.top + down, column: block.left + across })
+    })
+  })
+}
+
 pub action copy_block() {
   restart if running
 
-  block = cursor.block
-  rows = List.filled_by(block.bottom - block.top + 1, down => {
-    List.filled_by(block.right - block.left + 1, across => {
-      copied_text(Cell { line: block.top + down, column: block.left + across })
-    })
-  })
-
-  if not await Clipboard.write(clipboard_text.write(rows)) {
+  text = clipboard_text.write(map_block(copied_text))
+  causes = map_block(copied_cause)
+  if await Clipboard.write(text) {
+    @last_copy = Copied { text, causes }
+  } else {
     @problem = "This browser wouldn't copy it."
   }
 }
 
-fn lay_over_sheet(text: Str) -> List<cells.Pasted>? {
+// Something else has been copied, which may read the same.
+pub fn forget_causes() { @last_copy = none }
+
+fn lay_over_sheet(values: [List<Text>]) -> List<cells.Pasted>? {
   block = cursor.block
   cells.paste(
-    clipboard_text.read(text),
+    values,
     List.filled_by(cursor.lines.size - block.top, down => Size(block.top + down)),
     book.month.days.size - block.left,
     block.bottom - block.top + 1,
@@ -158,19 +179,34 @@ fn lay_over_sheet(text: Str) -> List<cells.Pasted>? {
   )
 }
 
-pub fn paste(text: Str) {
+// A browser may change the line endings on the way through the clipboard.
+fn causes_copied_with(text: Str) -> List<cells.Pasted>? {
+  own = try @last_copy
+  if own.text.replace("\r", "") != text.replace("\r", "") { return none }
+  lay_over_sheet(own.causes)
+}
+
+// `html` is the clipboard's other form, which a spreadsheet gives and this page doesn't.
+pub fn paste(text: Str, html: Str) {
   if text.is_empty() { return }
-  rows = lay_over_sheet(text) else {
+  rows = lay_over_sheet(clipboard_text.read(text)) else {
     @problem = "Nothing was pasted, since it runs past the edge of the sheet."
     return
   }
 
+  causes = if html.is_empty() { causes_copied_with(text) } else { none }
   var entries = List<(Spot, Text)>()
-  for row in rows {
+  for down, row in rows {
     for across, typed in row.texts {
       cell = Cell { line: row.row, column: cursor.block.left + across }
       if spot_of(cell) is some(spot) {
-        entries.push((spot, typed))
+        cause = if spot is :hours(_, _) and causes is some(laid) {
+          laid[down].texts[across]
+        } else {
+          ""
+        }
+
+        entries.push((spot, "{typed} {cause}"))
       } else if not typed.is_blank() {
         @problem = "Nothing was pasted. {why_not_editable(cell)}"
         return

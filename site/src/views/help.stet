@@ -62,7 +62,9 @@ pub view HelpDialog() {
         <li>
           "Drag, or hold Shift with the arrows, to select a block. What you type fills it, and Delete clears it."
         </li>
-        <li>"Copy and paste work with a spreadsheet."</li>
+        <li>
+          "Copy and paste work with a spreadsheet. Within this tab, hours bring their causes."
+        </li>
       </ul>
       <shortcuts.Sheet commands={commands}/>
       <p class="muted">

@@ -71,7 +71,7 @@ view Grid() {
     aria-multiselectable="true"
     aria-activedescendant={cursor.id_of(cursor.cell)}
     on.keydown={press_on_sheet(event)}
-    on.paste={if not event.in_text_field { editing.paste(event.text) }}
+    on.paste={if not event.in_text_field { editing.paste(event.text, event.html) }}
   >
     <table role="presentation" class="layer-{cursor.layer.name}">
       <thead>
