@@ -12,44 +12,50 @@ with a screen reader.
     stet prove          # proves the claims
     stet release        # writes the site to site/dist
 
-## Questions for the owner
-
-The first three let a day add up exactly while the wrong well is credited. Such days are flagged.
-
-1. **Should oil from an unread tank be spread over the days that it came from?** It all goes to the
-   wells that were open on the day of the next reading. If A made 100 barrels on the unread day, and
-   B made 100 on the next with A shut, B gets 200.
-2. **Should an open well with no accepted test get a share?** It gets none, so rejecting a well's
-   only test gives its oil to the others. And if no open well has an estimate, even one that tested
-   at zero gets its share by hours. The alternative is to hold that oil as unallocated.
-3. **Should a negative day be charged to the wells?** It is, so a level that's read 300 barrels too
-   high can leave one well's month at 400 and another's at −200. It could stay unallocated instead.
-4. **Should a month be locked once it's been reported?** None is. A late test, a rejection or a
-   deleted well changes earlier months, and nothing says that their CSV is out of date.
-5. **Should the page offer a saved field that it can't read as a download?** It warns, and shows the
-   sample. At the next change the warning goes, and the old text is kept only under the storage key
-   `field.unread`. That would happen to everyone after a rollback to a build that knows only the
-   first format.
-6. **Should copying hours copy their cause?** Only the number is copied, so that a spreadsheet can
-   add it up. Pasted on a day that had no downtime, it counts under "No cause given".
-
 ## Using it
 
 It opens on a sample field with mistakes to find. Press "8 days to check", or reject the test that
-the side panel suspects and watch five days come right. "Start your own field" takes a list of wells.
+the side panel suspects and watch five days come right. "Start your own field" takes a list of
+wells.
 
 - **Daily sheet.** Add a day, and type its tank level and shipments. A well is open for 24 hours
   unless you type otherwise, and `18 p` is 18 hours after a pump failure. What you type fills the
-  selected block, and copy and paste work with a spreadsheet. The side panel shows the working.
+  selected block. The side panel shows the working.
+- **Copy and paste** work with a spreadsheet, which gets plain numbers. Hours that are copied and
+  pasted within one tab bring their causes, in place of any that were there. The tab knows its own
+  copy by its text, so the very same text from another tab or a plain editor gets those causes too.
 - **Tests, Losses and Wells** list those. A test can be rejected, and accepted again.
 - **The Field menu** has the settings, a month's CSV, and backups. Undo goes back 100 changes, until
   the page is reloaded or another tab saves.
 - **Several tabs** can be open. Each change is made to the newest saved field, and a form saves only
-  what was changed in it. An edit whose well was deleted or renamed meanwhile is refused. A field
-  has no identity of its own, so if another tab replaces it, an open edit goes to the new field's
-  day of that date, its settings, or its well with the same id and name.
+  what was changed in it. An edit whose well was deleted or renamed meanwhile is refused.
+- **Replacing the field** refuses any entry, form or confirmation that was begun before, in any tab,
+  and says why. That's a new field, a backup or the sample, even with the same records, or an Undo
+  or Redo of one. Renaming the field is an ordinary edit.
+- **A saved field that can't be read** gets a warning, which offers its text as a download. Both
+  stay, through edits and reloads, until you discard the text and confirm. If there's no room to
+  keep it beside a new field, nothing is saved over it, and the page says that the save failed.
 - **Leaving the page** asks first if a number is still being typed in the sheet or the side panel,
-  or if a save failed. What's typed in a dialog is dropped without asking.
+  or if a save failed.
+
+## When the tank wasn't read
+
+A stretch is one or more unread days and the read day that ends them. Its oil is all its shipments,
+plus the tank's gain since the reading before. That's spread over its days by the total hours that
+wells were open on each, and each day's share then goes to its wells as usual. Spare hundredths go
+to the largest remainders, and then to the earliest day. A negative total is divided as its positive
+would be.
+
+**This is a guess, and it's poorest when wells differ greatly in size,** since an hour of a small
+well counts as much as an hour of a large one.
+
+- The sheet, the side panel and the CSV's Flags column mark these days as spread. That doesn't make
+  one a day to check, but the other flags apply to its share. No likely cause is offered for them.
+- A stretch may cross a month's end. Each month takes its own days' shares, and its balance uses the
+  level that they imply, even below zero. That's shown as worked out. So a month's figures can
+  change when the next month's first reading is typed.
+- A stretch with no well open, and unread days after the last reading, aren't spread. There the tank
+  counts as unchanged until it's read, and the days are flagged.
 
 ## The rules
 
@@ -59,8 +65,11 @@ cover each calculation that ends, and not one that stops on a sum too large for 
 **A day**
 
 - If any well was open, a day's allocated volumes add up exactly to its measured production.
-- Measured production is shipments plus the tank's gain, for a day or any run of days from the
-  first.
+- Measured production is shipments plus the tank's gain, for a day or any run of days. The level is
+  the reading wherever there is one, so a stretch's days add up exactly to its oil.
+- A day is spread just when it's in a stretch that had a well open. Its share follows its hours to
+  within a hundredth of a barrel, and none of it is unallocated. Which day gets a spare hundredth is
+  only tested.
 - A well that was closed all day, or outside its dates of service, receives nothing. If no well was
   open, all the oil is unallocated.
 - Rejecting a test changes no estimate, share, loss or flag on a day that didn't rely on it, and no
@@ -70,8 +79,8 @@ cover each calculation that ends, and not one that stops on a sum too large for 
 - If there's any estimate, all are scaled by one factor, to within a hundredth of a barrel.
   Otherwise the oil goes by hours open, as closely. No well gets more than was produced, or a
   negative share of a day that made oil.
-- A day has each flag just when its reason holds. For scaling, that's a day with a tank level and an
-  estimate, whose production is past the tolerance.
+- A day has each flag just when its reason holds. For scaling, that's a day that was read or spread
+  and has an estimate, whose production is past the tolerance.
 - A tank level is named as a flag's likely cause only if the tank was also read the day before and
   the day after. The opening level counts as a reading.
 
@@ -79,7 +88,7 @@ cover each calculation that ends, and not one that stops on a sum too large for 
 
 - It has each of its days on the sheet once, and just the wells that were in service on one of them.
 - The wells' totals and the unallocated oil add up exactly to the month's production, negative days
-  included. That's the month's shipments plus the tank's gain.
+  included. That's the month's shipments plus the tank's gain, by levels that are read or implied.
 - Each cause of downtime has its own barrels and hours, and the causes add up to all that was lost.
   Gathering the month's days for each cause's figures is only tested.
 - The CSV has a row for just the wells in service on each day, with their allocated barrels, and one
@@ -100,6 +109,7 @@ cover each calculation that ends, and not one that stops on a sum too large for 
 - Typing a well's hours or rate, changing it or deleting it only reaches a well with both the id and
   the name that the edit is for.
 - Adding or removing a day leaves the earlier days' records, and every test, alone.
+- The page calls the function that discards an unreadable text only after a question was confirmed.
 
 These proofs stop at the functions that make the edits. That each button and form calls the right
 one, for the right well, is tested by comparing the whole saved field afterward.
@@ -110,21 +120,22 @@ so. One in the first format, which allowed a repeated id, has its wells numbered
 
 **Only tested.** That's the factor that's shown, a month's estimate, the list of outages, the other
 reasons to test a well and their order, the rest of the likely causes, a new field's list of wells,
-the settings, the selection, undo, saving, sharing a field between tabs, backups, and all that the
-page draws. The tests read its figures back against answers worked out by hand. They also make
-generated edits to a field and to a plain model, across month ends and dates of service, and compare
-every month's barrels, flags, losses and CSV. The CSV hasn't been opened in Excel.
+the settings, the selection, undo, saving, sharing a field between tabs, refusing an edit after a
+replacement, keeping an unreadable text, copied causes, backups, and all that the page draws. The
+tests read its figures back against answers worked out by hand. They also make generated edits to a
+field and to a plain model, across month ends and dates of service, and compare every month's
+barrels, flags, losses and CSV. The CSV hasn't been opened in Excel, and pasting hasn't been tried
+with a real clipboard.
 
 ## Where the brief was silent
 
-A production accountant should check these.
+The owner has settled all of these.
 
 - **An open well with no accepted test** gets nothing. If no open well has an estimate, the oil goes
   by hours open, so that the day still adds up. Both are flagged.
-- **A tank that fell by more than was shipped** gives negative volumes, and a flag. So a misread
-  level and its correction on the next day cancel out in the two days' production.
-- **A tank that wasn't read** counts as unchanged, and its gain lands on the day of the next
-  reading. Both days are flagged.
+- **A tank that fell by more than was shipped** makes a negative day, which is charged to its open
+  wells, and flagged. So a misread level and its correction on the next day cancel out in the two
+  days' production.
 - **Losses** are at the test's rate, and aren't scaled to the meter.
 - **A test** counts from its own day. A well has one a day at most, so a second replaces the first.
   The form refuses one that's dated after both today and the sheet's last day.
@@ -133,13 +144,16 @@ A production accountant should check these.
   rejected, or came before a workover. Then come tests a week old or more, by rate times age. It
   leaves out wells that were shut on the sheet's last day.
 - **A new day** keeps a well shut if it was shut all of the day before. Days are added and removed
-  only at the end, and earlier months are never locked.
+  only at the end.
+- **Months aren't locked,** for now. A late test, a rejection or a deleted well changes
+  earlier ones.
+- **A reload** may drop what's typed in a dialog.
 - **Volumes** are barrels of oil to two decimals, up to 1,000,000, written as in 1,234.50. All the
   tanks are one level. There's no water, gas or temperature correction.
 
 ## The code
 
-site/src/rules has the arithmetic, with no state or views. Start with allocation.stet and
+site/src/rules has the arithmetic, with no state or views. Start with tank.stet, allocation.stet and
 promises.stet. The plain model is plain.tests, and model.tests compares the rules with it. The state
 is in site/src, where book.stet holds the field. The views are in site/src/views, each beside its
 styles and tests.
