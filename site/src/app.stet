@@ -30,7 +30,12 @@ task guard_unsaved_work {
 }
 
 view Page() {
-  <div class="app" on.keydown={press_shortcut(event)} on.copy={editing.forget_causes()} on.cut={editing.forget_causes()}>
+  <div
+    class="app"
+    on.keydown={press_shortcut(event)}
+    on.copy={editing.forget_causes()}
+    on.cut={editing.forget_causes()}
+  >
     <TopBar/>
     <StorageWarning/>
     <UnreadableWarnings/>
