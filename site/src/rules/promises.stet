@@ -16,6 +16,7 @@ pub proof fn rejection_spares_other_days(field: Field, well_id: Int, tested_on: 
   }
 
   claim allocate(field.reviewed(well_id, tested_on, false), day) == allocate(field, day)
+  claim measure(field.reviewed(well_id, tested_on, false), day) == measure(field, day)
 
   date = field.date_of(day)
   after = field.reviewed(well_id, tested_on, false)
@@ -30,7 +31,7 @@ pub proof fn rejection_spares_other_days(field: Field, well_id: Int, tested_on: 
     == field.wells.map(well => well_day(well, date))
 }
 
-// A day whose allocation is spared keeps its flags too.
+// A day whose allocation and measurement are spared keeps its flags too.
 pub proof fn rejection_spares_flags(
   field: Field,
   well_id: Int,
