@@ -57,6 +57,27 @@ well counts as much as an hour of a large one.
 - A stretch with no well open, and unread days after the last reading, aren't spread. There the tank
   counts as unchanged until it's read, and the days are flagged.
 
+## Closing a month
+
+Each month has a statement, on screen and as a CSV. Its own rows are the month's totals for each well
+in service, and then any unallocated oil. Adjustments follow. It's a draft until the month is closed.
+
+- **Closing** fixes the statement, and closes any earlier open months with it. It's refused unless
+  the tank was read on the month's last day or later, or if another tab has changed those statements
+  since the confirmation opened.
+- **Reopening** is only for the latest closed month, whose statement becomes a draft again. Closing
+  and reopening are each one step of Undo, and change no day's figures.
+- **No edit changes a closed statement,** names included. A closed month's days can't be removed, and
+  a well that's on a closed statement can't be deleted.
+- **Every other record can still be changed.** The sheet, Losses and the daily CSV always show
+  today's working. An edit that changes a closed month's barrels says so at once, and names it.
+- **What's waiting** for a closed month is what the sheet now gives each well, or leaves
+  unallocated, less what closed statements have booked for that month. It shows beside that month's
+  statement. It goes on the first open month's statement as adjustments, and closing that month
+  books it. Hours and losses are never adjusted.
+- **Statements are saved** with the field and in its backups. Earlier fields and backups open with no
+  month closed, and an older copy of the page mustn't silently drop statements.
+
 ## The rules
 
 These are proved for any field. The claims are in site/src/rules and site/src/layout.stet. They
@@ -145,8 +166,6 @@ The owner has settled all of these.
   leaves out wells that were shut on the sheet's last day.
 - **A new day** keeps a well shut if it was shut all of the day before. Days are added and removed
   only at the end.
-- **Months aren't locked,** for now. A late test, a rejection or a deleted well changes
-  earlier ones.
 - **A reload** may drop what's typed in a dialog.
 - **Volumes** are barrels of oil to two decimals, up to 1,000,000, written as in 1,234.50. All the
   tanks are one level. There's no water, gas or temperature correction.
