@@ -69,7 +69,7 @@ thead .name, thead .total { z-index: 3; }
   text-overflow: ellipsis;
 }
 
-thead .name { font-weight: 400; color: var(--muted-foreground); }
+thead .name { font-weight: 400; line-height: 1.1; color: var(--muted-foreground); white-space: normal; }
 .total { right: 0; min-width: var(--total-width); border-left-width: 1px; font-weight: 600; cursor: default; }
 
 .typed td:not(.total), .layer-hours .well td:not(.total) { color: var(--primary-text); }

@@ -76,7 +76,7 @@ view Grid() {
     <table role="presentation" class="layer-{cursor.layer.name}">
       <thead>
         <tr role="row">
-          <th role="columnheader" class="name">"Barrels"</th>
+          <th role="columnheader" class="name">{cursor.layer.label}</th>
           for day in book.month.days { <DayHeading day={day}/> }
           <th role="columnheader" class="total">"Month"</th>
         </tr>

@@ -31,6 +31,14 @@ test "the wells can show their hours, tests or losses" {
   expect line_texts(tab, 6) == ["", "100.00", "200.00", "", "300.00"]
 }
 
+test "the corner names what the wells show" {
+  tab = open_field(small_field())
+  for name in ["Hours open", "Test rates", "Lost barrels", "Allocated barrels"] {
+    tab.click(name)
+    expect tab.texts(css("thead .name")) == [name]
+  }
+}
+
 test "a well's cells are blank before it's in service" {
   var field = small_field()
   field.wells[0].first_day = march(4)
