@@ -11,7 +11,7 @@ import json
 import test_tabs { BrowserTab, css, open_blank_tab }
 import ./rules/field { Field }
 import ./rules/helpers { field_of, march, tested_well }
-import ./rules/units { Volume }
+import ./rules/units { Barrels, Volume }
 
 pub fn small_field() -> Field {
   var field = field_of(
@@ -83,4 +83,12 @@ pub fn column_texts(tab: BrowserTab, column: Int) -> List<Text> {
 pub fn choose(tab: BrowserTab, item: Str) {
   tab.click("Field")
   tab.click(item)
+}
+
+// Henderson 1 to 24 from March 1, for so many days. The last one makes up the month's barrels.
+pub fn henderson_field(days: Size, barrels: Barrels) -> Field {
+  wells = List.filled_by(24, at => tested_well(at + 1, "Henderson {at + 1}", [(1, 75)]))
+  var field = field_of(wells, List.filled(days, (some(Volume(500)), Volume(1800))))
+  field.days[days - 1].shipped = barrels - Barrels(1800) * (days - 1)
+  field
 }

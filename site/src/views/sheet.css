@@ -10,10 +10,15 @@
 }
 
 .scroller {
-  --name-width: 112px;
-  --total-width: 84px;
-  container-type: inline-size;
-  scroll-snap-type: x proximity;
+  --least-name-width: clamp(112px, var(--widest-name), 180px);
+  --name-width: var(--least-name-width);
+  --day-width: var(--widest-day);
+  --total-width: max(84px, var(--widest-total));
+  --pinned-width: var(--total-width);
+  --heading-height: 32px;
+  --line-height: 25px;
+  container-type: size;
+  scroll-snap-type: x mandatory;
   position: relative;
   flex: 1;
   min-height: 0;
@@ -22,13 +27,20 @@
   user-select: none;
 }
 
-table { width: max-content; margin: 0; border-collapse: separate; border-spacing: 0; font-size: 12.5px; }
+table {
+  width: calc(var(--name-width) + var(--days) * var(--day-width) + var(--total-width));
+  margin: 0;
+  table-layout: fixed;
+  border-collapse: separate;
+  border-spacing: 0;
+  font-size: 12.5px;
+}
 
 th, td {
   box-sizing: border-box;
-  min-width: 68px;
-  height: 25px;
-  padding: 0 7px;
+  width: var(--day-width);
+  height: var(--line-height);
+  padding: 0 7px 0 0;
   border: solid var(--border);
   border-width: 0 1px 1px 0;
   background-color: var(--card);
@@ -39,13 +51,13 @@ th, td {
 
 /* The names take up the slack, so that no number is half hidden behind them and misread. */
 @supports (width: mod(2px, 1px)) {
-  table { --name-width: calc(112px + mod(100cqw - 112px - var(--total-width), 68px)); }
+  table { --name-width: calc(var(--least-name-width) + mod(100cqw - var(--least-name-width) - var(--pinned-width), var(--day-width))); }
 }
 
 td { position: relative; cursor: cell; }
-td:not(.total) { scroll-margin: 32px var(--total-width) 0 var(--name-width); scroll-snap-align: none start; }
+td:not(.total) { scroll-margin: var(--heading-height) var(--pinned-width) 0 var(--name-width); scroll-snap-align: none start; }
 
-thead th { position: sticky; top: 0; z-index: 2; height: 32px; font-weight: 600; color: var(--foreground); }
+thead th { position: sticky; top: 0; z-index: 2; height: var(--heading-height); font-weight: 600; color: var(--foreground); }
 thead th small { font-size: 11px; font-weight: 400; color: var(--muted-foreground); }
 thead th :global(svg) { margin-right: 3px; font-size: 11px; }
 
@@ -59,8 +71,7 @@ thead .name, thead .total { z-index: 3; }
 
 .name {
   left: 0;
-  min-width: var(--name-width);
-  max-width: 180px;
+  width: var(--name-width);
   padding-left: 12px;
   overflow: hidden;
   font-weight: 500;
@@ -70,7 +81,7 @@ thead .name, thead .total { z-index: 3; }
 }
 
 thead .name { font-weight: 400; line-height: 1.1; color: var(--muted-foreground); white-space: normal; }
-.total { right: 0; min-width: var(--total-width); border-left-width: 1px; font-weight: 600; cursor: default; }
+.total { right: 0; width: var(--total-width); border-left-width: 1px; font-weight: 600; cursor: default; }
 
 .typed td:not(.total), .layer-hours .well td:not(.total) { color: var(--primary-text); }
 .derived > * { background-color: var(--muted); }
@@ -124,9 +135,27 @@ thead th.current { box-shadow: inset 0 -2px var(--ring); }
 .status-line.refused { background: var(--destructive-soft); color: var(--destructive); }
 
 @media (max-width: 38rem) {
-  .scroller, table { --name-width: 92px; }
-  .name { max-width: 110px; }
-  td { height: 34px; }
+  .scroller {
+    --least-name-width: min(var(--widest-name), 110px);
+    --day-width: max(var(--widest-day), var(--widest-total));
+    --total-width: var(--day-width);
+    --pinned-width: 0px;
+    --line-height: 34px;
+    scroll-snap-type: both mandatory;
+  }
+
+  /* This covers the slack at the bottom, where a line would be cut in half. */
+  .scroller::after {
+    position: sticky;
+    inset: auto auto 0 0;
+    z-index: 2;
+    display: block;
+    height: mod(100cqh - var(--heading-height), var(--line-height));
+    background: var(--card);
+    content: "";
+  }
+
+  td:not(.total) { scroll-margin-bottom: mod(100cqh - var(--heading-height), var(--line-height)); scroll-snap-align: start; }
   .total { right: auto; }
   .segmented { flex: 1 1 100%; }
   .segmented button { flex: 1; padding-inline: 0.25rem; font-size: 0.85rem; }

@@ -11,8 +11,27 @@ import ../words
 import ./day_buttons { DayButtons }
 import ./sheet_input { CellEditor, drag_over, point_at, press_on_sheet, tap }
 
-// This is the width of a day's column in sheet.css.
-const column_pixels = 68
+// Under this width, sheet.css scrolls the month's totals with the days, and makes them as wide.
+const on_phone = "(max-width: 38rem)"
+
+// The room that a number needs, with its padding. Digits are all one width, and the rest are marks.
+fn number_pixels(text: Str) -> Int {
+  digits = text.bytes.count(byte => byte.is_digit())
+  15 + (digits * 15).ceil_div(2) + (text.char_count() - digits) * 4
+}
+
+expect number_pixels("1,380.80") == 68 and number_pixels("55,317.11") == 76
+
+fn widest_day(line: Line) -> Int {
+  book.month.days.map(day => number_pixels(cell_text(book.field, cursor.layer, line, day))).max()
+    else panic("a month has a day")
+}
+
+fn widest_of_lines(least: Int, pixels_for: fn(Line) -> Int) -> Int {
+  var widest = least
+  for line in cursor.lines { widest = max(widest, pixels_for(line)) }
+  widest
+}
 
 pub view Sheet() {
   <section class="panel sheet" aria-label="Daily sheet">
@@ -56,10 +75,24 @@ table hint(layer: Layer, line: Line) -> Str {
 }
 
 view Grid() {
+  // The columns get their widths from here and not from the browser, so that sheet.css can fit a
+  // whole number of them beside the names.
+  live name_pixels = widest_of_lines(0, line => 20 + line_label(book.field, line).char_count() * 7)
+  live day_pixels = widest_of_lines(68, widest_day)
+  live total_pixels =
+    widest_of_lines(68, line => number_pixels(total_text(book.month, cursor.layer, line)))
+
   // Only the grid scrolls to the cursor here, since a phone would lose the top of the page.
   task start_at_cursor {
     restart on book.month.name
-    Window.scroll("grid", max(cursor.cell.column - 2, 0) * column_pixels, 0)
+
+    left = if Window.matches_media(on_phone) {
+      (cursor.cell.column - 1) * max(@day_pixels, @total_pixels)
+    } else {
+      (cursor.cell.column - 2) * @day_pixels
+    }
+
+    Window.scroll("grid", max(left, 0), 0)
   }
 
   <div
@@ -70,6 +103,10 @@ view Grid() {
     aria-label="Wells by day"
     aria-multiselectable="true"
     aria-activedescendant={cursor.id_of(cursor.cell)}
+    style.--widest-name="{@name_pixels}px"
+    style.--widest-day="{@day_pixels}px"
+    style.--widest-total="{@total_pixels}px"
+    style.--days={book.month.days.size}
     on.keydown={press_on_sheet(event)}
     on.paste={if not event.in_text_field { editing.paste(event.text, event.html) }}
   >

@@ -1,6 +1,7 @@
-import test_tabs { css }
-import ../fixtures { cell, line_texts, open_field, small_field }
+import test_tabs { BrowserTab, css, open_blank_tab, wait }
+import ../fixtures { cell, henderson_field, line_texts, load_field, open_field, small_field }
 import ../rules/helpers { march }
+import ../rules/units { Barrels }
 
 with test_tabs
 
@@ -51,4 +52,41 @@ test "the arrows move the cursor within the grid, and select a block with Shift"
   for key in ["right", "right", "shift+down", "shift+left"] { tab.press(key) }
   expect tab.attribute(css("#grid"), "aria-activedescendant") == "cell-6-2"
   expect tab.texts(css("td[aria-selected=true]")) == ["0.00", "240.00", "0.00", "240.00"]
+}
+
+// No cell may lie across the edge of the names, of the headings or of the grid, or outgrow its box.
+fn expect_whole_numbers(tab: BrowserTab) {
+  wait(1s)
+  (grid, corner) = (tab.bounding_box(css("#grid")), tab.bounding_box(css("thead .name")))
+  for box in tab.bounding_boxes(css(".produced td")) {
+    for edge in [corner.x + corner.width, grid.x + grid.width] {
+      expect not (box.x + 1.0 < edge < box.x + box.width - 1.0)
+    }
+  }
+
+  for box in tab.bounding_boxes(css("td.total")) {
+    expect not (box.y + 1.0 < corner.y + corner.height < box.y + box.height - 1.0)
+  }
+
+  for part in [".produced .total", ".produced td:nth-last-child(2)", "tr:nth-child(29) .name"] {
+    expect not tab.overflows_horizontally(css(part))
+  }
+}
+
+test "a phone shows each number whole or not at all, as the sheet opens and wherever it scrolls" {
+  set_time_limit(120s)
+  (days, barrels) = each((31, Barrels(55_317.11)), (2, Barrels(55_317.11)), (9, Barrels(1_000_000)))
+  tab = open_blank_tab()
+  tab.resize(390, 800)
+  load_field(tab, henderson_field(days, barrels))
+  expect_whole_numbers(tab)
+
+  // The day that the cursor is on is in view.
+  (corner, current) = (tab.bounding_box(css("thead .name")), tab.bounding_box(css("td.current")))
+  expect corner.x + corner.width <= current.x + 1.0 and current.x + current.width <= 390.0
+
+  for pixels in [-100.0, 45.0, 5000.0] {
+    tab.scroll_by(css("#grid"), pixels, pixels.abs())
+    expect_whole_numbers(tab)
+  }
 }
