@@ -12,6 +12,7 @@ import ./views/help { HelpDialog, press_shortcut }
 import ./views/losses_tab { LossesTab }
 import ./views/overview { Overview }
 import ./views/sheet { Sheet }
+import ./views/statement_tab { StatementTab }
 import ./views/test_dialog { TestDialog }
 import ./views/tests_tab { TestsTab }
 import ./views/top_bar { TopBar }
@@ -49,6 +50,7 @@ view Page() {
           :tests => <TestsTab/>
           :losses => <LossesTab/>
           :wells => <WellsTab/>
+          :statement => <StatementTab/>
         }
       </tabs.Panel>
     </main>

@@ -17,7 +17,7 @@ test "the first visit shows the sample's latest month, and can go back" {
 test "every part fits a phone" {
   tab = open_tab("/")
   tab.resize(390, 800)
-  for name in ["Daily sheet", "Tests", "Losses", "Wells"] {
+  for name in ["Daily sheet", "Tests", "Losses", "Wells", "Statement"] {
     tab.click(role(:tab, name))
     expect not tab.overflows_horizontally(css("html"))
   }
@@ -25,7 +25,7 @@ test "every part fits a phone" {
 
 test "each tooltip is on something that the keyboard can reach" {
   tab = open_field(small_field())
-  for name in ["Daily sheet", "Tests", "Losses", "Wells"] {
+  for name in ["Daily sheet", "Tests", "Losses", "Wells", "Statement"] {
     tab.click(role(:tab, name))
     expect tab.count(css("[data-tip]")) > 0
     expect tab.count(css("[data-tip]:not(button):not([tabindex='0'])")) == 0

@@ -7,8 +7,9 @@
 //   Ash   (100)    24 h    24 h     0 h    24 h    It's tested at 200 on March 4.
 //   Birch (200)    24 h    12 h     0 h    24 h    The 12 h is the pump, and the 0 h a storm.
 //   estimated       300     200       0     400
+import csv
 import json
-import test_tabs { BrowserTab, css, open_blank_tab }
+import test_tabs { BrowserTab, TestFile, css, open_blank_tab, role, wait }
 import ./rules/field { Field }
 import ./rules/helpers { field_of, march, tested_well }
 import ./rules/units { Barrels, Volume }
@@ -91,4 +92,30 @@ pub fn henderson_field(days: Size, barrels: Barrels) -> Field {
   var field = field_of(wells, List.filled(days, (some(Volume(500)), Volume(1800))))
   field.days[days - 1].shipped = barrels - Barrels(1800) * (days - 1)
   field
+}
+
+pub fn open_statement(field: Field) -> BrowserTab {
+  tab = open_field(field)
+  tab.click(role(:tab, "Statement"))
+  tab
+}
+
+// Each of the statement's rows on screen, with commas between its cells.
+pub fn shown_rows(tab: BrowserTab) -> List<Text> {
+  tab.texts(css(".listing tbody tr[aria-rowindex] > *")).chunks(5).map(cells => cells.join(","))
+}
+
+// The statement's own barrels, its adjustments, and both.
+pub fn totals(tab: BrowserTab) -> List<Text> { tab.texts(css("#statement-totals dd")) }
+
+pub fn download_statement(tab: BrowserTab) -> TestFile {
+  // A browser drops any download past ten in one second.
+  wait(200ms)
+  tab.click("Download the statement")
+  tab.downloads().last() else panic("a file was downloaded")
+}
+
+// The rows of the statement's file, after its headings.
+pub fn downloaded_rows(tab: BrowserTab) -> List<Text> {
+  csv.rows(download_statement(tab).text(), ',')[1..].map(cells => cells.join(","))
 }

@@ -9,6 +9,7 @@ pub table Tab | label: Str {
   tests       | "Tests"
   losses      | "Losses"
   wells       | "Wells"
+  statement   | "Statement"
 }
 
 pub var tab = Tab.sheet

@@ -1,9 +1,11 @@
-// The files that the page writes and reads: a month's report, and a backup of the whole field.
+// The files that the page writes and reads: a month's report, its statement, and a backup of the
+// whole field.
 import csv
 import json
 import time { YearMonth }
 import ./field { Field }
 import ./month { DayReport, Month, report_month }
+import ./statement { Row, Statement }
 import ./units { Barrels }
 
 const headings: List<Text> = [
@@ -113,15 +115,15 @@ fn month_rows(field: Field, month: Month) -> List<List<Text>> {
 }
 
 // Writes the headings and then each row, once and in order.
-fn as_csv(rows: [List<Text>]) -> Text {
+fn as_csv(first_row: [Text], rows: [List<Text>]) -> Text {
   claim csv.Writer.write_row.calls.size == rows.size + 1
   claim before csv.Writer.write_row(cells: written) {
     count = csv.Writer.write_row.calls.size
-    written == if count == 0 { headings } else { rows[count - 1] }
+    written == if count == 0 { first_row } else { rows[count - 1] }
   }
 
   var out = csv.Writer.for_people(',', columns: [:general, :words])
-  out.write_row(headings)
+  out.write_row(first_row)
   for at, row in rows {
     invariant csv.Writer.write_row.calls.size == at + 1
 
@@ -134,11 +136,24 @@ fn as_csv(rows: [List<Text>]) -> Text {
 // The month's report, whose column of barrels adds up to what was produced.
 pub fn month_csv(field: Field, name: YearMonth) -> Text {
   spec month = report_month(field, name)
-  claim before as_csv(rows) {
-    rows == month_rows(field, month) and column_total(rows) == month.produced().units
+  claim before as_csv(first_row, rows) {
+    first_row == headings
+      and rows == month_rows(field, month)
+      and column_total(rows) == month.produced().units
   }
 
-  as_csv(month_rows(field, report_month(field, name)))
+  as_csv(headings, month_rows(field, report_month(field, name)))
+}
+
+const statement_headings: List<Text> = ["Month", "Well", "Hours open", "Lost", "Barrels"]
+
+fn statement_cells(row: Row) -> List<Text> {
+  ["{row.month}", row.name, row.hours?.text() else "", row.lost?.text() else "", row.barrels.text()]
+}
+
+// It reads nothing but the statement, so a closed one's file is always the same.
+pub fn statement_csv(statement: Statement) -> Text {
+  as_csv(statement_headings, statement.rows.map(row => statement_cells(row)))
 }
 
 pub fn write_backup(field: Field) -> Text { json.encode(field) }

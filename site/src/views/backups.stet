@@ -1,15 +1,21 @@
-// Downloads the month's report or a backup, and opens a backup again.
+// Downloads the month's report, its statement or a backup, and opens a backup again.
 import browser
 import uploads
 import widgets/dialog
 import ../book
-import ../rules/files { month_csv, read_backup, write_backup }
+import ../rules/files { month_csv, read_backup, statement_csv, write_backup }
+import ../rules/statement { Statement }
 import ../switching { replace_field }
 
 pub fn download_month() {
   Files.download(
     File([month_csv(book.field, book.month.name)], "{book.field.name} {book.month.name}.csv")
   )
+}
+
+pub fn download_statement(statement: Statement) {
+  name = "{statement.field_name} statement {statement.month} draft.csv"
+  Files.download(File([statement_csv(statement)], name))
 }
 
 pub fn download_backup() {

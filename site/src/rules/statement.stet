@@ -1,0 +1,26 @@
+// What's reported for a month, and paid on.
+import time { YearMonth }
+import ./units { Barrels, HourCount }
+
+// Barrels that are booked for a month, to the well with this id, or as unallocated if it's none.
+pub data Row {
+  month: YearMonth,
+  well: Int?,
+  name: Text,
+  hours: HourCount? = none,
+  lost: Barrels? = none,
+  barrels: Barrels,
+}
+
+// The month's own rows come first. Any row for an earlier month is an adjustment.
+pub data Statement { month: YearMonth, field_name: Text, rows: List<Row> }
+
+pub fn Statement.own_barrels(self) -> Barrels {
+  @rows.filter(row => row.month == @month).sum(row => row.barrels)
+}
+
+pub fn Statement.adjustments(self) -> List<Row> { @rows.filter(row => row.month != @month) }
+
+pub fn Statement.adjusted_barrels(self) -> Barrels { @adjustments().sum(row => row.barrels) }
+
+pub fn Statement.barrels(self) -> Barrels { @rows.sum(row => row.barrels) }

@@ -1,0 +1,13 @@
+.statement {
+  display: grid;
+  flex: 1;
+  grid-template: minmax(0, 1fr) / var(--side-width) minmax(0, 1fr);
+  gap: var(--gutter);
+  min-height: 0;
+}
+
+.summary { align-self: start; }
+
+@media (max-width: 62rem) {
+  .statement { grid-template: auto / minmax(0, 1fr); align-content: start; }
+}

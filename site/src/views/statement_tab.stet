@@ -1,0 +1,73 @@
+// The month's statement and its totals.
+import fields
+import icons { Icon }
+import extra/data_table { Column, column }
+import ../book
+import ../rules/ledger { statement_for }
+import ../rules/statement { Row, Statement }
+import ../words
+import ./backups { download_statement }
+
+// A row as it's shown.
+data ShownRow { id: Text, month: Text, well: Text, hours: Text, lost: Text, barrels: Text }
+
+ShownRow is fields.Fields
+
+fn shown(row: Row, is_adjustment: Bool) -> ShownRow {
+  ShownRow {
+    id: "{row.month} {row.well.map(id => "{id}") else ""}",
+    month: "{row.month}",
+    well: row.name,
+    hours: row.hours?.text() else "",
+    lost: row.lost.map(lost => words.barrels(lost)) else "",
+    barrels: if is_adjustment { words.change(row.barrels) } else { words.barrels(row.barrels) },
+  }
+}
+
+// A statement's order is part of it, so no column sorts.
+fn figures(field: Str, label: Str) -> Column {
+  column(field, label, sortable: false, numeric: true)
+}
+
+pub view StatementTab() {
+  live statement = statement_for(book.field, book.month.name)
+
+  <div class="statement">
+    <Summary statement={@statement}/>
+    <Rows statement={@statement}/>
+  </div>
+}
+
+view Summary(statement: Statement) {
+  <section class="panel stack summary" aria-label="The statement's totals">
+    <h3 id="statement-title">
+      "Statement for {words.month(statement.month)} " <span class="badge warning">"Draft"</span>
+    </h3>
+    <dl class="figures" id="statement-totals">
+      <div><dt>"This month's barrels"</dt><dd>{words.barrels(statement.own_barrels())}</dd></div>
+      <div><dt>"Adjustments"</dt><dd>{words.change(statement.adjusted_barrels())}</dd></div>
+      <div class="ruled total"><dt>"Total"</dt><dd>{words.barrels(statement.barrels())}</dd></div>
+    </dl>
+    <div class="row">
+      <button on.click={download_statement(statement)}>
+        <Icon name={icons.download}/>"Download the statement"
+      </button>
+    </div>
+  </section>
+}
+
+view Rows(statement: Statement) {
+  live rows = statement.rows.map(row => shown(row, row.month != statement.month))
+  live columns = [
+    column("month", "Month", sortable: false),
+    column("well", "Well", sortable: false),
+    figures("hours", "Hours open"),
+    figures("lost", "Lost"),
+    figures("barrels", "Barrels"),
+  ]
+  live table = data_table.table(@rows, row => row.id, @columns, is_paged: false)
+
+  <section class="panel listing" aria-label="The statement's rows">
+    <data_table.Table table={@table} label="Statement" empty="No well was in service this month."/>
+  </section>
+}
