@@ -17,6 +17,7 @@ const field_key = "field"
 live saved = storage.slot(
   field_key,
   sample_field(),
+  from_text: read_backup,
   area: :unsent,
   shows_notice: false,
   on.outside_change: @history.clear(),

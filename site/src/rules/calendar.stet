@@ -1,5 +1,6 @@
 // Lengthens and shortens a field's run of days.
 import time { Date }
+import ./entry { Refusal }
 import ./field { Day, Field }
 import ./well { Well }
 
@@ -17,6 +18,7 @@ spec fn keeps_settings(before: Field, after: Field) -> Bool {
   (after.name, after.first_day, after.opening_level, after.tolerance, after.is_sample)
       == (before.name, before.first_day, before.opening_level, before.tolerance, before.is_sample)
     and after.stamp == before.stamp
+    and identical(after.statements, before.statements)
     and after.wells.size == before.wells.size
 }
 
@@ -81,7 +83,8 @@ pub fn add_days_through(edit field: Field, last: Date) {
 pub fn remove_last_day(edit field: Field) {
   spec removed = old field.last_day()
   claim keeps_settings(old field, field)
-  claim if old field.days.size > 1 {
+  claim fails == (old field).is_closed(removed.year_month())
+  claim if succeeds and old field.days.size > 1 {
     field.days == (old field.days)[..old field.days.size - 1] and every place, well in field.wells {
       well.same_but_downtime(old field.wells[place], removed) and not well.downtime.has(removed)
     }
@@ -89,8 +92,9 @@ pub fn remove_last_day(edit field: Field) {
     identical(field, old field)
   }
 
-  if field.days.size == 1 { return }
   date = field.last_day()
+  if field.is_closed(date.year_month()) { fail Refusal.day_closed }
+  if field.days.size == 1 { return }
   _ = field.days.pop()
   for edit well in field.wells { _ = well.downtime.swap_remove(date) }
 }

@@ -19,6 +19,9 @@ pub table Refusal | message: Str {
   out_of_service  | "That well isn't in service on that day."
   gone            | "That day or well isn't on the sheet any more."
   replaced        | "The field has been replaced since you began this, so nothing was changed. Please start again."
+  day_closed      | "That day's month is closed, so the day can't be removed. Reopen the month first."
+  not_read        | "A month can't be closed until the tank has been read on its last day or later."
+  not_as_shown    | "Another tab has changed the statements since you were asked, so nothing was closed or reopened. Please look again."
 }
 
 // A comma may only separate thousands, so that "12,5" is refused and isn't taken for 125.

@@ -1,6 +1,7 @@
 // Everything that the accountant has typed. All else is worked out from a Field.
 import json { Json }
-import time { Date, days_between, epoch_day }
+import time { Date, YearMonth, days_between, epoch_day }
+import ./statement { Statement }
 import ./units { Volume }
 import ./well { Well, WellTag }
 
@@ -16,7 +17,46 @@ pub type Stamp = Text
 
 // `days` has no gaps, and starts at `first_day`. A day is flagged if its estimates have to be
 // scaled by more than `tolerance`. No two wells share an id, so a tag fits one at most.
+// `statements` has those of the closed months.
 pub data Field {
+  name: Text,
+  first_day: Date,
+  opening_level: Volume,
+  days: List<Day>,
+  wells: List<Well> where ids_differ(it),
+  tolerance: Percent = 10,
+  is_sample: Bool = false,
+  stamp: Stamp = "",
+  statements: List<Statement> = [],
+} where days.size >= 1 and first_day.plus_days(days.size - 1) is not none
+
+fn ids_differ(wells: [Well]) -> Bool {
+  every later in 0..wells.size {
+    every earlier in 0..later { wells[earlier].id != wells[later].id }
+  }
+}
+
+// Statements needed a new version, since an older page would skip them, and save without them.
+pub Field is Json {
+  is_saved = true
+  version = 3
+
+  fn upgrade(take old: FieldV2) -> Field {
+    Field {
+      name: old.name,
+      first_day: old.first_day,
+      opening_level: old.opening_level,
+      days: old.days,
+      wells: old.wells,
+      tolerance: old.tolerance,
+      is_sample: old.is_sample,
+      stamp: old.stamp,
+    }
+  }
+}
+
+// A Field as it was saved before a month could be closed.
+data FieldV2 {
   name: Text,
   first_day: Date,
   opening_level: Volume,
@@ -27,19 +67,12 @@ pub data Field {
   stamp: Stamp = "",
 } where days.size >= 1 and first_day.plus_days(days.size - 1) is not none
 
-fn ids_differ(wells: [Well]) -> Bool {
-  every later in 0..wells.size {
-    every earlier in 0..later { wells[earlier].id != wells[later].id }
-  }
-}
-
-pub Field is Json {
-  is_saved = true
+pub FieldV2 is Json {
   version = 2
 
-  // Nothing that's saved refers to an id, so the wells can be numbered afresh.
-  fn upgrade(take old: FieldV1) -> Field {
-    Field {
+  // Nothing that was saved then refers to an id, so the wells can be numbered afresh.
+  fn upgrade(take old: FieldV1) -> FieldV2 {
+    FieldV2 {
       name: old.name,
       first_day: old.first_day,
       opening_level: old.opening_level,
@@ -85,6 +118,27 @@ pub fn Field.day_of(self, date: Date) -> Size? {
 
   day = days_between(@first_day, date)
   if 0 <= day < @days.size { day } else { none }
+}
+
+pub fn Field.is_closed(self, name: YearMonth) -> Bool {
+  @statements.any(statement => statement.month == name)
+}
+
+// This is checked when a field is read. As a `where`, it would be checked again for each cell
+// that's typed.
+pub fn Field.fits_its_statements(self) -> Bool {
+  first = @first_day.year_month()
+  ids = Set.of(@wells.map(well => well.id))
+
+  // Months are closed in order from the first, and all their days are on the sheet. Nothing is
+  // booked to a well that isn't there, or for a month that wasn't closed by then.
+  every at, statement in @statements {
+    first.months_until(statement.month) == at
+      and statement.month.last_day() <= @last_day()
+      and statement.rows.all(row => {
+        first <= row.month <= statement.month and (row.well.map(id => ids.has(id)) else true)
+      })
+  }
 }
 
 // Where a well is among `wells`.

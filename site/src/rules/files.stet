@@ -159,4 +159,7 @@ pub fn statement_csv(statement: Statement) -> Text {
 pub fn write_backup(field: Field) -> Text { json.encode(field) }
 
 // A file that breaks any of a Field's rules is refused.
-pub fn read_backup(text: Str) -> Field? { json.try_decode<Field>(text) }
+pub fn read_backup(text: Str) -> Field? {
+  field = try json.try_decode<Field>(text)
+  if field.fits_its_statements() { field } else { none }
+}

@@ -1,4 +1,4 @@
-import ./helpers { field_of, march, tested_well }
+import ./helpers { april, closed, field_of, march, month_end_field, tested_well }
 import ./losses { outages_in }
 import ./retest { suggestions }
 import ./roster { Details, add_well }
@@ -65,12 +65,41 @@ test "a backup in the first format keeps every record" {
 
 test "a backup from before fields had stamps keeps every record" {
   field = Field { ..sample_field(), stamp: "" }
-  backup = write_backup(field).replace(`,"stamp":""`, "")
+  backup = in_second_format(field).replace(`,"stamp":""`, "")
   expect not backup.contains("stamp") and read_backup(backup) == field
 }
 
+fn in_second_format(field: Field) -> Text {
+  write_backup(field)
+    .replace(`"stet_version":3`, `"stet_version":2`)
+    .replace(`,"statements":[]`, "")
+}
+
+test "a backup from before months were closed keeps every record, and has none closed" {
+  field = Field { ..sample_field(), stamp: "kept", tolerance: 25 }
+  backup = in_second_format(field)
+  expect backup.contains(`"stet_version":2`) and not backup.contains("statements")
+  expect read_backup(backup) == field and field.statements.is_empty()
+}
+
+test "a backup keeps its statements, and is refused if they don't fit its days and wells" {
+  field = closed(month_end_field(last_day: april(30)), april(1))
+  good = write_backup(field)
+  (part, damaged) = each(
+    (`"well":2`, `"well":3`),
+    (`"month":"2026-04","field_name"`, `"month":"2026-03","field_name"`),
+    (`"month":"2026-03","well"`, `"month":"2026-04","well"`),
+    (`"month":"2026-03","well"`, `"month":"2026-02","well"`),
+    (`,{"level":500.00,"shipped":200.00}]`, "]"),
+  )
+  expect good.contains(part) and read_backup(good) == field
+  expect read_backup(good.replace(part, damaged)) is none
+}
+
 test "any field that a backup can hold can be shown, reported and added to" (drawn: Field) {
-  var field = read_backup(write_backup(drawn)) else panic("a field's own backup can be read")
+  expect (read_backup(write_backup(drawn)) is not none) == drawn.fits_its_statements()
+  held = if drawn.fits_its_statements() { drawn } else { Field { ..drawn, statements: [] } }
+  var field = read_backup(write_backup(held)) else panic("a field's own backup can be read")
   month = report_month(field, field.last_day().year_month())
   expect csv.rows(month_csv(field, month.name), ',').all(row => row.size == headings.size)
   expect outages_in(month).sum(outage => outage.loss.barrels) == month.lost()

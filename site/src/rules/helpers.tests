@@ -1,9 +1,12 @@
-import time { Date }
+import time { Date, days_between }
 import ./field { Day, Field }
+import ./ledger { close_through, drafts_through }
 import ./units { Volume }
 import ./well { Test, Well }
 
 pub fn march(day: Int) -> Date { Date.of(2026, 3, day) else panic("March has 31 days") }
+
+pub fn april(day: Int) -> Date { Date.of(2026, 4, day) else panic("April has 30 days") }
 
 // A well that's in service from March 1. Each test is a day of March and a rate.
 pub fn tested_well(id: Int, name: Str, tests: [(Int, Volume)]) -> Well {
@@ -24,4 +27,22 @@ pub fn field_of(take wells: List<Well>, days: [(Volume?, Volume)]) -> Field {
     days: days.map(((level, shipped)) => Day { level, shipped }),
     wells,
   }
+}
+
+// A field from March 30, whose tank stays at 500 and ships 200 a day. A and B were tested at 100.
+pub fn month_end_field(last_day: Date = april(1)) -> Field {
+  var wells: List<Well> = [tested_well(1, "A", [(30, 100)]), tested_well(2, "B", [(30, 100)])]
+  for edit well in wells { well.first_day = march(30) }
+  days = List.filled(days_between(march(30), last_day) + 1, (some(Volume(500)), Volume(200)))
+  Field { ..field_of(wells, days), first_day: march(30) }
+}
+
+// The field with its months closed, up to the one that a date is in.
+pub fn closed(take field: Field, date: Date) -> Field {
+  var result = field
+  close_through(edit result, date.year_month(), drafts_through(result, date.year_month())) catch _ {
+    panic("the month can be closed")
+  }
+
+  result
 }

@@ -1,5 +1,6 @@
-// Draws up the months' statements.
+// Draws up the months' statements, and closes and reopens them.
 import time { YearMonth }
+import ./entry { Refusal }
 import ./field { Field }
 import ./month { Month, report_month }
 import ./statement { Row, Statement }
@@ -28,6 +29,40 @@ fn own_rows(field: Field, month: Month) -> List<Row> {
   rows
 }
 
+fn draft(field: Field, name: YearMonth) -> Statement {
+  Statement {
+    month: name,
+    field_name: field.name,
+    rows: own_rows(field, report_month(field, name)),
+  }
+}
+
+// It's a draft unless the month is closed.
 pub fn statement_for(field: Field, name: YearMonth) -> Statement {
-  Statement { month: name, field_name: field.name, rows: own_rows(field, report_month(field, name)) }
+  field.statements.first_where(statement => statement.month == name) else draft(field, name)
+}
+
+// The statements that closing a month would fix: its own, and those of any open months before it.
+pub fn drafts_through(field: Field, last: YearMonth) -> List<Statement> {
+  last_read = field.days.find_last_where(day => day.level is not none) else fail Refusal.not_read
+  if field.date_of(last_read) < last.last_day() { fail Refusal.not_read }
+
+  first = field.first_day.year_month()
+  first.through(last).filter(name => not field.is_closed(name)).map(name => draft(field, name))
+}
+
+// `shown` has the drafts that were confirmed. The field may have been renamed since.
+pub fn close_through(edit field: Field, last: YearMonth, shown: [Statement]) {
+  drafts = drafts_through(field, last)
+  if drafts != shown.map(statement => Statement { ..statement, field_name: field.name }) {
+    fail Refusal.not_as_shown
+  }
+
+  field.statements.extend(drafts)
+}
+
+// `shown` is the statement that was confirmed, which has to be the latest.
+pub fn reopen(edit field: Field, shown: Statement) {
+  if field.statements.last() != shown { fail Refusal.not_as_shown }
+  _ = field.statements.pop()
 }

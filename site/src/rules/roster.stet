@@ -5,7 +5,7 @@ import ./entry { read_volume }
 import ./field { Field }
 import ./well { Test, Well, WellTag }
 
-pub type Problem = no_name | name_taken(Text) | ends_before_start | bad_rate(line: Text) | gone
+pub type Problem = no_name | name_taken(Text) | ends_before_start | bad_rate(line: Text) | gone | on_statement(Text)
 
 pub fn Problem.message(self) -> Text {
   match self {
@@ -14,6 +14,8 @@ pub fn Problem.message(self) -> Text {
     :ends_before_start => "The last day can't be before the first."
     :bad_rate(line) => "“{line}” doesn't end in a test rate, such as 42.5."
     :gone => "That well has been deleted or renamed."
+    :on_statement(name) =>
+      "{name} is on a closed statement, so it can't be deleted. Give it a last day instead."
   }
 }
 
@@ -94,15 +96,24 @@ pub fn change_well(edit field: Field, tag: WellTag, details: Details) {
   (well.name, well.first_day, well.last_day) = (name, first_day, last_day)
 }
 
+pub fn check_removal(field: Field, tag: WellTag) {
+  if field.place_of(tag) is none { fail Problem.gone }
+  if field.statements.any(it => it.has_well(tag.id)) { fail Problem.on_statement(tag.name) }
+}
+
 pub fn remove_well(edit field: Field, tag: WellTag) {
-  claim succeeds == (old field.place_of(tag) is not none)
+  spec is_booked = any statement in old field.statements {
+    any row in statement.rows { row.well == tag.id }
+  }
+
+  claim succeeds == (old field.place_of(tag) is not none and not is_booked)
   claim if fails { identical(field, old field) }
   claim identical(field, Field { ..old field, wells: field.wells })
   claim if succeeds {
     identical(field.wells, old field.wells.filter(well => well.id != tag.id))
   }
 
-  if field.place_of(tag) is none { fail Problem.gone }
+  check_removal(field, tag)
   field.wells.retain(well => well.id != tag.id)
 }
 

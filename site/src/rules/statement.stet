@@ -1,4 +1,5 @@
 // What's reported for a month, and paid on.
+import json { Json }
 import time { YearMonth }
 import ./units { Barrels, HourCount }
 
@@ -12,8 +13,11 @@ pub data Row {
   barrels: Barrels,
 }
 
+pub Row is Json
+
 // The month's own rows come first. Any row for an earlier month is an adjustment.
 pub data Statement { month: YearMonth, field_name: Text, rows: List<Row> }
+pub Statement is Json
 
 pub fn Statement.own_barrels(self) -> Barrels {
   @rows.filter(row => row.month == @month).sum(row => row.barrels)
@@ -24,3 +28,5 @@ pub fn Statement.adjustments(self) -> List<Row> { @rows.filter(row => row.month 
 pub fn Statement.adjusted_barrels(self) -> Barrels { @adjustments().sum(row => row.barrels) }
 
 pub fn Statement.barrels(self) -> Barrels { @rows.sum(row => row.barrels) }
+
+pub fn Statement.has_well(self, id: Int) -> Bool { @rows.any(row => row.well == id) }

@@ -94,7 +94,7 @@ test "a saved field that can't be read is reported" {
 }
 
 test "wells that were saved with one id are told apart, so hours go to the well they're typed for" {
-  first_format = json.encode(small_field()).replace(`"stet_version":2,`, "")
+  first_format = json.encode(small_field()).replace(`"stet_version":3,`, "")
   tab = open_tab("/")
   tab.store(:unsent, "field", first_format.replace(`"id":2`, `"id":1`))
   tab.reload()

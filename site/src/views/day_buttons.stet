@@ -30,8 +30,12 @@ fn remove_day() {
     return
   }
 
+  book.change(book.stamp, field => remove_last_day(edit field)) catch refusal {
+    toasts.show(refusal.message, kind: :warning)
+    return
+  }
+
   toasts.show("Removed {words.day(named)}. Undo brings it back.")
-  book.change(book.stamp, field => remove_last_day(edit field))
 }
 
 pub view DayButtons() {

@@ -7,7 +7,7 @@ import ../fixtures { choose, enter_at, small_field }
 with test_tabs
 
 fn later_format() -> Text {
-  json.encode(small_field()).replace(`"stet_version":2`, `"stet_version":99`)
+  json.encode(small_field()).replace(`"stet_version":3`, `"stet_version":99`)
 }
 
 fn open_with(text: Str) -> BrowserTab {

@@ -1,0 +1,69 @@
+import time { Date }
+import ./calendar { add_days_through, remove_last_day }
+import ./files { statement_csv }
+import ./helpers { april, closed, march, month_end_field }
+import ./roster { Details, Problem, add_well, change_well, remove_well }
+
+// The lines of the file for the month that a date is in, after its headings.
+fn lines(field: Field, date: Date) -> List<Text> {
+  statement_csv(statement_for(field, date.year_month())).lines()[1..].map(line => Text(line))
+}
+
+test "a closed statement stays as its draft was, whatever is changed or renamed" {
+  var field = month_end_field()
+  field.wells[1].set_hours(march(31), 12, cause: :pump)
+  drafted = statement_for(field, march(1).year_month())
+  expect lines(field, march(1)) == ["2026-03,A,48.00,0.00,233.33", "2026-03,B,36.00,50.00,166.67"]
+
+  field = closed(field, march(1))
+  field.name = "Renamed"
+  field.days[0].shipped = 10
+  change_well(edit field, field.wells[0].tag(), Details { name: "Ash", first_day: april(1) })
+  expect statement_for(field, march(1).year_month()) == drafted
+}
+
+test "a month can't be closed until the tank is read on its last day or later" {
+  var field = month_end_field(last_day: march(30))
+  name = march(1).year_month()
+  expect drafts_through(field, name) fails Refusal.not_read
+  add_days_through(edit field, april(2))
+  expect drafts_through(field, name) fails Refusal.not_read
+  field.days[each(1, 2, 3)].level = 500
+  expect drafts_through(field, name).map(it => it.month) == [name]
+  expect drafts_through(field, april(1).year_month()) fails Refusal.not_read
+}
+
+test "earlier months close too, and only the latest can be reopened" {
+  open = month_end_field(last_day: april(30))
+  var field = closed(open, april(1))
+  [first, second] = copy field.statements else panic("two months were closed")
+  expect (first.barrels(), second.barrels()) == (400, 6000)
+  expect reopen(edit field, first) fails Refusal.not_as_shown
+  reopen(edit field, second)
+  reopen(edit field, first)
+  expect field == open
+}
+
+test "closing is refused if the statements aren't those that were shown" {
+  var field = month_end_field(last_day: april(30))
+  name = april(1).year_month()
+  shown = drafts_through(field, name)
+  match each("shipment", "well's name", "closed") {
+    "shipment" => field.days[0].shipped = 210
+    "well's name" => field.wells[0].name = "Ash"
+    else => field = closed(field, march(1))
+  }
+
+  expect close_through(edit field, name, shown) fails Refusal.not_as_shown
+}
+
+test "a closed month keeps its days, and a closed statement its wells" {
+  var field = closed(month_end_field(), march(1))
+  remove_last_day(edit field)
+  expect remove_last_day(edit field) fails Refusal.day_closed
+  expect remove_well(edit field, field.wells[1].tag()) fails Problem.on_statement("B")
+
+  add_well(edit field, Details { name: "C", first_day: march(31) })
+  remove_well(edit field, field.wells[2].tag())
+  expect field == closed(month_end_field(last_day: march(31)), march(1))
+}
