@@ -7,7 +7,6 @@
 //   Ash   (100)    24 h    24 h     0 h    24 h    It's tested at 200 on March 4.
 //   Birch (200)    24 h    12 h     0 h    24 h    The 12 h is the pump, and the 0 h a storm.
 //   estimated       300     200       0     400
-import csv
 import json
 import test_tabs { BrowserTab, TestFile, css, open_blank_tab, role, wait }
 import ./rules/field { Field }
@@ -115,7 +114,7 @@ pub fn download_statement(tab: BrowserTab) -> TestFile {
   tab.downloads().last() else panic("a file was downloaded")
 }
 
-// The rows of the statement's file, after its headings.
+// The lines of the statement's file, after its headings.
 pub fn downloaded_rows(tab: BrowserTab) -> List<Text> {
-  csv.rows(download_statement(tab).text(), ',')[1..].map(cells => cells.join(","))
+  download_statement(tab).text().lines()[1..].map(line => Text(line))
 }

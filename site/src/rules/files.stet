@@ -5,7 +5,7 @@ import json
 import time { YearMonth }
 import ./field { Field }
 import ./month { DayReport, Month, report_month }
-import ./statement { Row, Statement }
+import ./statement { Row, Statement, unallocated_name }
 import ./units { Barrels }
 
 const headings: List<Text> = [
@@ -115,15 +115,15 @@ fn month_rows(field: Field, month: Month) -> List<List<Text>> {
 }
 
 // Writes the headings and then each row, once and in order.
-fn as_csv(first_row: [Text], rows: [List<Text>]) -> Text {
+fn as_csv(rows: [List<Text>]) -> Text {
   claim csv.Writer.write_row.calls.size == rows.size + 1
   claim before csv.Writer.write_row(cells: written) {
     count = csv.Writer.write_row.calls.size
-    written == if count == 0 { first_row } else { rows[count - 1] }
+    written == if count == 0 { headings } else { rows[count - 1] }
   }
 
   var out = csv.Writer.for_people(',', columns: [:general, :words])
-  out.write_row(first_row)
+  out.write_row(headings)
   for at, row in rows {
     invariant csv.Writer.write_row.calls.size == at + 1
 
@@ -136,24 +136,36 @@ fn as_csv(first_row: [Text], rows: [List<Text>]) -> Text {
 // The month's report, whose column of barrels adds up to what was produced.
 pub fn month_csv(field: Field, name: YearMonth) -> Text {
   spec month = report_month(field, name)
-  claim before as_csv(first_row, rows) {
-    first_row == headings
-      and rows == month_rows(field, month)
-      and column_total(rows) == month.produced().units
+  claim before as_csv(rows) {
+    rows == month_rows(field, month) and column_total(rows) == month.produced().units
   }
 
-  as_csv(headings, month_rows(field, report_month(field, name)))
+  as_csv(month_rows(field, report_month(field, name)))
 }
 
-const statement_headings: List<Text> = ["Month", "Well", "Hours open", "Lost", "Barrels"]
+fn line_for_people(cells: [Text]) -> Text {
+  var out = csv.Writer.for_people(',', columns: [:general, :words])
+  out.write_row(cells)
+  out.take_text()
+}
 
-fn statement_cells(row: Row) -> List<Text> {
-  ["{row.month}", row.name, row.hours?.text() else "", row.lost?.text() else "", row.barrels.text()]
+// That writer quotes every cell in a row that has a minus sign, and only a well's name can need it.
+fn statement_line(row: Row) -> Text {
+  cells: List<Text> = [
+    "{row.month}",
+    row.name,
+    row.hours?.text() else "",
+    row.lost?.text() else "",
+    row.barrels.text(),
+  ]
+  is_plain = row.name == unallocated_name or line_for_people(["0", row.name]) == "0,{row.name}\r\n"
+  if is_plain { "{cells.join(",")}\r\n" } else { line_for_people(cells) }
 }
 
 // It reads nothing but the statement, so a closed one's file is always the same.
 pub fn statement_csv(statement: Statement) -> Text {
-  as_csv(statement_headings, statement.rows.map(row => statement_cells(row)))
+  lines = statement.rows.map(row => statement_line(row))
+  "{byte_order_mark}Month,Well,Hours open,Lost,Barrels\r\n{lines.join("")}"
 }
 
 pub fn write_backup(field: Field) -> Text { json.encode(field) }

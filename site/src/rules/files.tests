@@ -1,4 +1,5 @@
 import ./helpers { april, closed, field_of, march, month_end_field, tested_well }
+import ./ledger { statement_for }
 import ./losses { outages_in }
 import ./retest { suggestions }
 import ./roster { Details, add_well }
@@ -33,6 +34,17 @@ test "a well's name can't move its barrels to another column, or run in a spread
   field = field_of([tested_well(1, name, [(1, 100)])], [(600, 0)])
   [_, row] = csv.rows(month_csv(field, march(1).year_month()), ',') else panic("there's one well")
   expect row[1] == cell and row[7] == "100.00"
+
+  statement = statement_csv(statement_for(field, march(1).year_month()))
+  expect csv.rows(statement, ',')[1..] == [["2026-03", cell, "24.00", "0.00", "100.00"]]
+}
+
+test "any row of a statement reads back as Stet's writer for spreadsheets would have it" (
+  row: Row,
+) {
+  (hours, lost) = (row.hours?.text() else "", row.lost?.text() else "")
+  expected = line_for_people(["{row.month}", row.name, hours, lost, row.barrels.text()])
+  expect csv.rows(statement_line(row), ',') == csv.rows(expected, ',')
 }
 
 test "a backup that breaks a rule is refused" {

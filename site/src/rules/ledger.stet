@@ -3,11 +3,11 @@ import time { YearMonth }
 import ./entry { Refusal }
 import ./field { Field }
 import ./month { Month, report_month }
-import ./statement { Row, Statement }
+import ./statement { Row, Statement, booked_in, unallocated_name }
 import ./units { Barrels, HourCount }
 
 fn unallocated_row(name: YearMonth, barrels: Barrels) -> Row {
-  Row { month: name, well: none, name: "(Unallocated)", barrels }
+  Row { month: name, well: none, name: unallocated_name, barrels }
 }
 
 fn well_row(field: Field, month: Month, place: Size) -> Row {
@@ -29,12 +29,37 @@ fn own_rows(field: Field, month: Month) -> List<Row> {
   rows
 }
 
-fn draft(field: Field, name: YearMonth) -> Statement {
-  Statement {
-    month: name,
-    field_name: field.name,
-    rows: own_rows(field, report_month(field, name)),
+// What the sheet now gives for a closed month, less what closed statements have booked for it.
+pub fn waiting_for(field: Field, month: Month) -> List<Row> {
+  name = month.name
+  booked = field.statements.flat_map(statement => statement.rows.filter(row => row.month == name))
+
+  var rows = List<Row>()
+  for place, well in field.wells {
+    barrels = month.allocated_to(place) - booked_in(booked, name, well.id)
+    if barrels != 0 {
+      rows.push(Row { month: name, well: well.id, name: well.name, barrels })
+    }
   }
+
+  unallocated = month.unallocated() - booked_in(booked, name, none)
+  if unallocated != 0 { rows.push(unallocated_row(name, unallocated)) }
+  rows
+}
+
+// All that's waiting to be booked, oldest month first.
+fn waiting(field: Field) -> List<Row> {
+  field.statements.flat_map(statement => waiting_for(field, report_month(field, statement.month)))
+}
+
+// Only the first open month takes what's waiting.
+fn draft(field: Field, name: YearMonth) -> Statement {
+  var rows = own_rows(field, report_month(field, name))
+  if field.first_day.year_month().months_until(name) == field.statements.size {
+    rows.append(waiting(field))
+  }
+
+  Statement { month: name, field_name: field.name, rows }
 }
 
 // It's a draft unless the month is closed.

@@ -3,6 +3,7 @@ import ./calendar { add_days_through, remove_last_day }
 import ./files { statement_csv }
 import ./helpers { april, closed, march, month_end_field }
 import ./roster { Details, Problem, add_well, change_well, remove_well }
+import ./well { Test }
 
 // The lines of the file for the month that a date is in, after its headings.
 fn lines(field: Field, date: Date) -> List<Text> {
@@ -66,4 +67,74 @@ test "a closed month keeps its days, and a closed statement its wells" {
   add_well(edit field, Details { name: "C", first_day: march(31) })
   remove_well(edit field, field.wells[2].tag())
   expect field == closed(month_end_field(last_day: march(31)), march(1))
+}
+
+fn adjustments(field: Field, date: Date) -> List<Text> {
+  lines(field, date).filter(line => not line.starts_with("{date.year_month()}"))
+}
+
+fn may(day: Int) -> Date { Date.of(2026, 5, day) else panic("May has 31 days") }
+
+test "a late test is adjusted on the next statement, until it's rejected" {
+  var field = closed(month_end_field(), march(1))
+  field.wells[1].set_test(march(31), Test { rate: 300 })
+  expect lines(field, march(1)) == ["2026-03,A,48.00,0.00,200.00", "2026-03,B,48.00,0.00,200.00"]
+  expect lines(field, april(1)) == [
+    "2026-04,A,24.00,0.00,50.00",
+    "2026-04,B,24.00,0.00,150.00",
+    "2026-03,A,,,-50.00",
+    "2026-03,B,,,50.00",
+  ]
+  expect lines(field.reviewed(2, march(31), false), april(1))
+    == ["2026-04,A,24.00,0.00,100.00", "2026-04,B,24.00,0.00,100.00"]
+}
+
+test "an adjustment is booked once, and is itself adjusted if the test is then rejected" {
+  var field = closed(month_end_field(last_day: may(1)), march(1))
+  field.wells[1].set_test(march(31), Test { rate: 300 })
+  expect adjustments(field, may(1)).is_empty()
+
+  field = closed(field, april(1))
+  expect lines(field, april(1)) == [
+    "2026-04,A,720.00,0.00,1500.00",
+    "2026-04,B,720.00,0.00,4500.00",
+    "2026-03,A,,,-50.00",
+    "2026-03,B,,,50.00",
+  ]
+  expect adjustments(field, may(1)).is_empty()
+
+  field = field.reviewed(2, march(31), false)
+  expect lines(field, may(1)) == [
+    "2026-05,A,24.00,0.00,100.00",
+    "2026-05,B,24.00,0.00,100.00",
+    "2026-03,A,,,50.00",
+    "2026-03,B,,,-50.00",
+    "2026-04,A,,,1500.00",
+    "2026-04,B,,,-1500.00",
+  ]
+
+  reopen(edit field, copy field.statements[1])
+  expect lines(field, april(1))
+    == ["2026-04,A,720.00,0.00,3000.00", "2026-04,B,720.00,0.00,3000.00"]
+  expect adjustments(field, may(1)).is_empty()
+}
+
+test "when several months close at once, only the first books what's waiting" {
+  var field = closed(month_end_field(last_day: may(31)), march(1))
+  field.days[0].shipped = 210
+  expect closed(field, may(1)).statements.map(it => it.adjusted_barrels()) == [0, 10, 0]
+}
+
+test "a well that's no longer in service in a closed month gives its barrels back" {
+  var field = closed(month_end_field(), march(1))
+  field.wells[0].first_day = april(1)
+  expect adjustments(field, april(1)) == ["2026-03,A,,,-200.00", "2026-03,B,,,200.00"]
+}
+
+test "a well that's only on a closed statement as an adjustment can't be deleted either" {
+  var field = closed(month_end_field(last_day: april(30)), march(1))
+  add_well(edit field, Details { name: "C", first_day: march(31), last_day: march(31) })
+  field.wells[2].set_test(march(31), Test { rate: 200 })
+  field = closed(field, april(1))
+  expect remove_well(edit field, field.wells[2].tag()) fails Problem.on_statement("C")
 }
