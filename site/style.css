@@ -50,6 +50,9 @@ body { background: var(--sidebar); }
 .listing-tools .end { margin-left: auto; }
 .row-buttons { display: flex; justify-content: end; gap: 0.25rem; }
 
+/* A question may have a line for each of many months. */
+dialog.confirm p { max-height: 55dvh; overflow-y: auto; white-space: pre-line; }
+
 .field-pair { display: grid; grid-template-columns: repeat(2, minmax(0, 1fr)); align-items: start; gap: 0.75rem; }
 
 /* A column of labeled numbers, as in a ledger. */

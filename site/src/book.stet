@@ -42,6 +42,7 @@ var chosen_month: YearMonth? = none
 pub live field: Field = @saved.value
 pub live stamp: Stamp = @field.stamp
 pub live month = report_month(@field, @chosen_month else @field.last_day().year_month())
+pub live is_month_closed = @field.is_closed(@month.name)
 pub live has_failed_to_save = @saved.has_failed
 pub live can_undo = @history.can_undo()
 pub live can_redo = @history.can_redo()

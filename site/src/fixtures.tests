@@ -118,3 +118,9 @@ pub fn download_statement(tab: BrowserTab) -> TestFile {
 pub fn downloaded_rows(tab: BrowserTab) -> List<Text> {
   download_statement(tab).text().lines()[1..].map(line => Text(line))
 }
+
+// Closes the month whose statement is showing, which has to be the first that's open.
+pub fn close_month(tab: BrowserTab, month: Str) {
+  tab.click("Close {month} 2026…")
+  tab.click("Close the month")
+}

@@ -31,6 +31,23 @@ pub fn day(date: Date) -> Text { locale.date(date, :month_and_day) }
 
 pub fn month(name: YearMonth) -> Text { locale.date(name.first_day(), :month_and_year) }
 
+// Names each month, but gives a run of more than three by its first and last.
+pub fn months(names: [YearMonth]) -> Text {
+  var parts = List<Text>(), start = 0
+  for at, name in names {
+    if names.get(at + 1) is some(next) and name.months_until(next) == 1 { continue }
+    if at - start >= 3 {
+      parts.push("{month(names[start])} to {month(name)}")
+    } else {
+      parts.append(names[start..=at].map(month))
+    }
+
+    start = at + 1
+  }
+
+  locale.list(parts)
+}
+
 // A run of days, by its first and last.
 pub fn span(days: [Date]) -> Text {
   (some(first), some(last)) = (days.first(), days.last()) else return ""

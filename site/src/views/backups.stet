@@ -14,7 +14,8 @@ pub fn download_month() {
 }
 
 pub fn download_statement(statement: Statement) {
-  name = "{statement.field_name} statement {statement.month} draft.csv"
+  mark = if book.field.is_closed(statement.month) { "" } else { " draft" }
+  name = "{statement.field_name} statement {statement.month}{mark}.csv"
   Files.download(File([statement_csv(statement)], name))
 }
 

@@ -7,6 +7,7 @@
 }
 
 .summary { align-self: start; }
+.summary p { margin: 0; font-size: 0.9rem; }
 
 @media (max-width: 62rem) {
   .statement { grid-template: auto / minmax(0, 1fr); align-content: start; }

@@ -1,8 +1,9 @@
-// The month's statement and its totals.
+// The month's statement and its totals, and the way to close or reopen it.
 import fields
 import icons { Icon }
 import extra/data_table { Column, column }
 import ../book
+import ../closing
 import ../rules/ledger { statement_for }
 import ../rules/statement { Row, Statement }
 import ../words
@@ -39,9 +40,17 @@ pub view StatementTab() {
 }
 
 view Summary(statement: Statement) {
+  live name = words.month(statement.month)
+  live later = book.field.statements.last_where(other => other.month > statement.month)?.month
+
   <section class="panel stack summary" aria-label="The statement's totals">
     <h3 id="statement-title">
-      "Statement for {words.month(statement.month)} " <span class="badge warning">"Draft"</span>
+      "Statement for {@name} "
+      if book.is_month_closed {
+        <span class="badge">"Closed"</span>
+      } else {
+        <span class="badge warning">"Draft"</span>
+      }
     </h3>
     <dl class="figures" id="statement-totals">
       <div><dt>"This month's barrels"</dt><dd>{words.barrels(statement.own_barrels())}</dd></div>
@@ -52,7 +61,19 @@ view Summary(statement: Statement) {
       <button on.click={download_statement(statement)}>
         <Icon name={icons.download}/>"Download the statement"
       </button>
+      <button
+        class.primary={not book.is_month_closed}
+        disabled={@later is not none}
+        on.click={
+          if book.is_month_closed { closing.ask_to_reopen(statement) } else { closing.ask_to_close(statement.month) }
+        }
+      >
+        if book.is_month_closed { "Reopen {@name}…" } else { "Close {@name}…" }
+      </button>
     </div>
+    if @later is some(latest) {
+      <p class="muted">"Only the latest closed month, {words.month(latest)}, can be reopened."</p>
+    }
   </section>
 }
 

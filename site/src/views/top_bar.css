@@ -25,7 +25,11 @@
 }
 
 .months { display: flex; align-items: center; }
-.months h2 { min-width: 9rem; margin: 0; font-size: 1rem; text-align: center; }
+
+/* It has room for the badge, so that the arrows stay put from one month to the next. */
+.showing { display: flex; align-items: center; justify-content: center; gap: 0.4rem; min-width: 13.5rem; }
+.showing h2 { margin: 0; font-size: 1rem; }
+
 .tools { display: flex; align-items: center; gap: 0.25rem; margin-left: auto; }
 
 @media (max-width: 62rem) {

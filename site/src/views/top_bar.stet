@@ -60,7 +60,10 @@ view MonthPicker() {
     >
       <Icon name={icons.chevron_left}/>
     </button>
-    <h2 aria-live="polite">{words.month(@name)}</h2>
+    <div class="showing" aria-live="polite">
+      <h2>{words.month(@name)}</h2>
+      if book.is_month_closed { <span class="badge"><Icon name={icons.lock}/>"Closed"</span> }
+    </div>
     <button
       class="ghost icon"
       aria-label="Next month"
