@@ -124,6 +124,10 @@ pub fn Field.is_closed(self, name: YearMonth) -> Bool {
   @statements.any(statement => statement.month == name)
 }
 
+pub fn Field.is_on_statement(self, well_id: Int) -> Bool {
+  @statements.any(statement => statement.rows.any(row => row.well == well_id))
+}
+
 // This is checked when a field is read. As a `where`, it would be checked again for each cell
 // that's typed.
 pub fn Field.fits_its_statements(self) -> Bool {

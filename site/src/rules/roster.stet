@@ -96,11 +96,6 @@ pub fn change_well(edit field: Field, tag: WellTag, details: Details) {
   (well.name, well.first_day, well.last_day) = (name, first_day, last_day)
 }
 
-pub fn check_removal(field: Field, tag: WellTag) {
-  if field.place_of(tag) is none { fail Problem.gone }
-  if field.statements.any(it => it.has_well(tag.id)) { fail Problem.on_statement(tag.name) }
-}
-
 pub fn remove_well(edit field: Field, tag: WellTag) {
   spec is_booked = any statement in old field.statements {
     any row in statement.rows { row.well == tag.id }
@@ -113,7 +108,8 @@ pub fn remove_well(edit field: Field, tag: WellTag) {
     identical(field.wells, old field.wells.filter(well => well.id != tag.id))
   }
 
-  check_removal(field, tag)
+  if field.place_of(tag) is none { fail Problem.gone }
+  if field.is_on_statement(tag.id) { fail Problem.on_statement(tag.name) }
   field.wells.retain(well => well.id != tag.id)
 }
 

@@ -31,8 +31,6 @@ pub fn Statement.adjusted_barrels(self) -> Barrels { @adjustments().sum(row => r
 
 pub fn Statement.barrels(self) -> Barrels { @rows.sum(row => row.barrels) }
 
-pub fn Statement.has_well(self, id: Int) -> Bool { @rows.any(row => row.well == id) }
-
 // What these rows book for a month, to one well or as unallocated.
 pub fn booked_in(rows: [Row], name: YearMonth, well: Int?) -> Barrels {
   rows.sum(row => if row.month == name and row.well == well { row.barrels } else { 0 })

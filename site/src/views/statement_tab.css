@@ -6,8 +6,11 @@
   min-height: 0;
 }
 
-.summary { align-self: start; }
-.summary p { margin: 0; font-size: 0.9rem; }
+.side { display: flex; flex-direction: column; gap: var(--gutter); min-height: 0; }
+.side .panel { --gap: 0.6rem; }
+.side p { margin: 0; font-size: 0.9rem; }
+.waiting { min-height: 0; }
+.waiting dl { overflow-y: auto; }
 
 @media (max-width: 62rem) {
   .statement { grid-template: auto / minmax(0, 1fr); align-content: start; }

@@ -4,7 +4,7 @@ import icons { Icon }
 import extra/data_table { Column, column }
 import ../book
 import ../closing
-import ../rules/ledger { statement_for }
+import ../rules/ledger { statement_for, waiting_for }
 import ../rules/statement { Row, Statement }
 import ../words
 import ./backups { download_statement }
@@ -34,7 +34,10 @@ pub view StatementTab() {
   live statement = statement_for(book.field, book.month.name)
 
   <div class="statement">
-    <Summary statement={@statement}/>
+    <div class="side">
+      <Summary statement={@statement}/>
+      if book.is_month_closed { <Waiting/> }
+    </div>
     <Rows statement={@statement}/>
   </div>
 }
@@ -73,6 +76,24 @@ view Summary(statement: Statement) {
     </div>
     if @later is some(latest) {
       <p class="muted">"Only the latest closed month, {words.month(latest)}, can be reopened."</p>
+    }
+  </section>
+}
+
+view Waiting() {
+  live rows = waiting_for(book.field, book.month)
+
+  <section id="waiting" class="panel stack waiting" aria-label="Waiting to be booked">
+    <h3>"Waiting to be booked"</h3>
+    if @rows.is_empty() {
+      <p class="muted">"Nothing. What's been booked for this month is what the sheet now gives."</p>
+    } else {
+      <p class="muted">"These go on the first open month's statement, as adjustments."</p>
+      <dl class="figures" tabindex="0">
+        for row in @rows key row.well {
+          <div><dt>{row.name}</dt><dd>{words.change(row.barrels)}</dd></div>
+        }
+      </dl>
     }
   </section>
 }

@@ -94,6 +94,16 @@ view WellForm(edit form: Form) {
     if refusal is some(why) { @problem = why } else { close() }
   }
 
+  // There's no point in asking about a well that can't go.
+  fn delete(tag: WellTag) {
+    book.catch_up()
+    if book.stamp == @form.begun_in and book.field.is_on_statement(tag.id) {
+      @problem = Problem.on_statement(tag.name).message()
+    } else {
+      ask_to_delete(@form.begun_in, tag)
+    }
+  }
+
   <dialog.Dialog aria-label={@title} on.close={close()}>
     <form on.submit={save()} on.input={@problem = ""}>
       <h2>{@title}</h2>
@@ -111,7 +121,7 @@ view WellForm(edit form: Form) {
           <button
             type="button"
             class="ghost danger apart"
-            on.click={ask_to_delete(@form.begun_in, shown.tag())}
+            on.click={delete(shown.tag())}
           >
             "Delete well"
           </button>
