@@ -3,6 +3,8 @@ import page
 import storage
 import time { YearMonth }
 import extra/undo
+import ./closing
+import ./rules/changes { changed_months }
 import ./rules/entry { Refusal }
 import ./rules/field { Field, Stamp }
 import ./rules/files { read_backup }
@@ -97,7 +99,14 @@ pub fn change<E>(begun_in: Stamp, make_change: fn(edit Field) fails E | Refusal)
   make_change(edit next)
   if next == @field { return }
   @history.record(current_step())
+  save_edited(next)
+}
+
+// Every edit is saved here, so that none can change a closed month unnoticed.
+fn save_edited(next: Field) {
+  changed = changed_months(@field, next)
   @saved.set(next)
+  if not changed.is_empty() { closing.warn_of_change(changed) }
 }
 
 // A field with the same records leaves nothing to undo, but it's a replacement all the same.
@@ -128,9 +137,9 @@ pub fn merged<T: Equal + Copy>(shown: T, typed: T, current: T) -> T {
 fn current_step() -> Step { Step { field: @field, replacements: @replacements } }
 
 fn restore(step: Step) {
-  next_stamp = if step.replacements == @replacements { @stamp } else { page.uuid() }
+  if step.replacements == @replacements { return save_edited(Field { ..step.field, stamp: @stamp }) }
   @replacements = step.replacements
-  @saved.set(Field { ..step.field, stamp: next_stamp })
+  @saved.set(Field { ..step.field, stamp: page.uuid() })
 }
 
 pub fn undo_last() {

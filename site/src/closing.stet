@@ -1,4 +1,4 @@
-// Closing and reopening a month, each after a confirmation.
+// Closing and reopening a month, each after a confirmation, and the warning that one has changed.
 import time { YearMonth }
 import widgets/dialog
 import widgets/toasts
@@ -7,6 +7,7 @@ import ./rules/entry { Refusal }
 import ./rules/ledger { close_through, drafts_through, reopen }
 import ./rules/month { report_month }
 import ./rules/statement { Statement }
+import ./screen
 import ./words
 
 fn summary(draft: Statement) -> Text {
@@ -61,4 +62,21 @@ pub action ask_to_reopen(shown: Statement) {
   }
 
   toasts.show("Reopened {month}.")
+}
+
+// Each warning takes the place of the last, so that a run of entries doesn't bury the sheet.
+pub action warn_of_change(names: List<YearMonth>) {
+  restart if running
+
+  months = words.months(names)
+  text = if names.size == 1 {
+    "{months} has changed. It's closed, so its statement stays as issued."
+  } else {
+    "{months} have changed. They're closed, so their statements stay as issued."
+  }
+
+  if await toasts.show_with_button(text, "See what's waiting", kind: :warning) {
+    book.show_month(names[0])
+    screen.show_tab(:statement)
+  }
 }

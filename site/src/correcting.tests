@@ -1,16 +1,16 @@
 // The ticket's cases of correcting a closed month, on the page.
 import json
-import test_tabs { BrowserTab, css, role }
+import test_tabs { BrowserTab, css, role, wait }
 import ./fixtures {
   close_month, downloaded_rows, enter_at, line_texts, open_field, saved, shown_rows, totals,
 }
-import ./rules/helpers { closed, march, month_end_field }
+import ./rules/helpers { april, closed, march, month_end_field }
 
 with test_tabs
 
 fn show(tab: BrowserTab, part: Str, month: Str) {
   tab.click(role(:tab, part))
-  if not tab.is_visible("{month} 2026") {
+  if tab.texts(css(".months h2")) != ["{month} 2026"] {
     tab.click(if month == "March" { "Previous month" } else { "Next month" })
   }
 }
@@ -34,12 +34,17 @@ fn record_test(tab: BrowserTab, well: Str, rate: Str) {
   tab.click("Save test")
 }
 
+fn is_warned(tab: BrowserTab, months: Str) -> Bool {
+  tab.count(css(".toast"), showing: "{months} changed.") == 1
+}
+
 const as_issued: List<Text> = ["2026-03,A,48.00,0.00,200.00", "2026-03,B,48.00,0.00,200.00"]
 
 test "a late test changes the sheet and the next statement, but not the closed one" {
   set_time_limit(120s)
   tab = open_field(closed(month_end_field(), march(1)))
   record_test(tab, "B", "300")
+  expect is_warned(tab, "March 2026 has")
   show(tab, "Daily sheet", "March")
   expect [line_texts(tab, 5)[2], line_texts(tab, 6)[2]] == ["150.00", "250.00"]
   expect rows(tab, "March") == as_issued and waiting(tab) == ["A −50.00", "B +50.00"]
@@ -88,6 +93,7 @@ test "hours in an open month correct a closed one, if a stretch crosses between 
 
   show(tab, "Daily sheet", "April")
   enter_at(tab, 5, 0, "0")
+  expect is_warned(tab, "March 2026 has")
   expect rows(tab, "April") == [
     "2026-04,A,0.00,100.00,0.00",
     "2026-04,B,24.00,0.00,100.00",
@@ -144,4 +150,33 @@ test "deleting a well is refused if another tab has put it on a closed statement
   tab.store(:unsent, "field", json.encode(closed(month_end_field(), march(1))), is_heard: false)
   tab.click("Delete")
   expect tab.has_text(css(".toasts"), "B is on a closed statement") and saved(tab)?.wells.size == 2
+}
+
+test "an edit, an Undo or a Redo that changes a closed month says so, and no other does" {
+  tab = open_field(closed(month_end_field(), march(1)))
+  enter_at(tab, 1, 0, "210")
+  tab.click("Previous month")
+  enter_at(tab, 0, 0, "520")
+  expect tab.count(css(".toast")) == 0
+
+  for barrels in ["210", "220"] { enter_at(tab, 1, 0, barrels) }
+  expect is_warned(tab, "March 2026 has")
+  for button in ["Undo", "Redo"] {
+    wait(1m)
+    expect tab.count(css(".toast")) == 0
+    tab.click(button)
+    expect is_warned(tab, "March 2026 has")
+  }
+}
+
+test "the warning names each month that changed, and leads to what's waiting" {
+  (last, months) = each(
+    (april(30), "March 2026 and April 2026 have"),
+    (april(30).plus_days(61) else never, "March 2026 to June 2026 have"),
+  )
+  tab = open_field(closed(month_end_field(last_day: last), last))
+  record_test(tab, "B", "300")
+  expect is_warned(tab, months)
+  tab.click("See what's waiting")
+  expect tab.texts(css("#waiting dd")) == ["−50.00", "+50.00"]
 }
