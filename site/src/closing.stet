@@ -75,7 +75,7 @@ pub action warn_of_change(names: List<YearMonth>) {
     "{months} have changed. They're closed, so their statements stay as issued."
   }
 
-  if await toasts.show_with_button(text, "See what's waiting", kind: :warning) {
+  if await toasts.show_with_button(text, "Show", kind: :warning) {
     book.show_month(names[0])
     screen.show_tab(:statement)
   }

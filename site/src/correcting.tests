@@ -177,6 +177,6 @@ test "the warning names each month that changed, and leads to what's waiting" {
   tab = open_field(closed(month_end_field(last_day: last), last))
   record_test(tab, "B", "300")
   expect is_warned(tab, months)
-  tab.click("See what's waiting")
+  tab.click("Show")
   expect tab.texts(css("#waiting dd")) == ["−50.00", "+50.00"]
 }

@@ -66,6 +66,10 @@ pub view HelpDialog() {
           "Copy and paste work with a spreadsheet. Within this tab, hours bring their causes."
         </li>
       </ul>
+      <h3>"Closing a month"</h3>
+      <p>
+        "Closing fixes the month's statement. You can still correct its records, and any difference goes on the next statement as an adjustment."
+      </p>
       <shortcuts.Sheet commands={commands}/>
       <p class="muted">
         "Your field is saved in this browser and goes nowhere else, so download a backup now and then."

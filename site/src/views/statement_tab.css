@@ -9,6 +9,7 @@
 .side { display: flex; flex-direction: column; gap: var(--gutter); min-height: 0; }
 .side .panel { --gap: 0.6rem; }
 .side p { margin: 0; font-size: 0.9rem; }
+.summary button { flex: 1 1 auto; }
 .waiting { min-height: 0; }
 .waiting dl { overflow-y: auto; }
 

@@ -102,7 +102,7 @@ view Rows(statement: Statement) {
   live rows = statement.rows.map(row => shown(row, row.month != statement.month))
   live columns = [
     column("month", "Month", sortable: false),
-    column("well", "Well", sortable: false),
+    column("well", "Well", sortable: false, cell_class: "card-top"),
     figures("hours", "Hours open"),
     figures("lost", "Lost"),
     figures("barrels", "Barrels"),
