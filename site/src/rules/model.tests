@@ -2,12 +2,14 @@
 import csv
 import time { Date, YearMonth }
 import ./calendar { add_days_through, remove_last_day }
+import ./changes { changed_months }
 import ./entry { Spot, enter }
 import ./field { Day, Field, Percent }
-import ./files { month_csv, read_backup, write_backup }
+import ./files { month_csv, read_backup, statement_csv, write_backup }
+import ./ledger { close_through, drafts_through, reopen, statement_for, waiting_for }
 import ./losses { losses_by_cause, outages_in }
 import ./month { DayReport, Month, report_month }
-import ./plain { PlainBook, PlainDay, PlainTest, PlainWell }
+import ./plain { PlainBook, PlainDay, PlainRow, PlainSheet, PlainTest, PlainWell }
 import ./roster { Details, add_well, change_well, remove_well }
 import ./units { Barrels, Hours, Volume }
 import ./well { Cause, WellTag }
@@ -24,8 +26,11 @@ table Start      | first_day: Str {
 type Name = ash | birch | cedar | dogwood
 type Offset = Int where -1 <= it <= 6
 
+type MonthOffset = Int where 0 <= it <= 2
+
 type Step =
   | level(Offset, Volume?)
+  | read_last(Volume)
   | ship(Offset, Volume)
   | open_for(Name, Offset, Hours, Cause?)
   | shut_all(Offset, Cause)
@@ -37,6 +42,8 @@ type Step =
   | add_days(count: DayCount)
   | remove_day
   | tolerate(Percent)
+  | close(MonthOffset)
+  | reopen
 
 table DayCount | days: Int {
   one          | 1
@@ -44,7 +51,7 @@ table DayCount | days: Int {
   month        | 31
 }
 
-type Books { field: Field, plain: PlainBook }
+type Books { field: Field, plain: PlainBook, wells_added: Int = 0 }
 
 fn Books.date(self, offset: Int) -> Date {
   @plain.days[0].date.plus_days(offset) else panic("the tests are far from the year 9999")
@@ -115,8 +122,31 @@ fn Books.save_well(edit self, from: Name?, to: Name, first: Int, last: Int?) {
     edit well = @plain.wells[@place(name) else never]
     (well.name, well.first_day, well.last_day) = (to.name, first_day, last_day)
   } else {
-    @plain.wells.push(PlainWell { name: to.name, first_day, last_day })
+    @wells_added += 1
+    @plain.wells.push(PlainWell { serial: @wells_added, name: to.name, first_day, last_day })
   }
+}
+
+fn Books.sheet(self) -> PlainSheet {
+  @plain.months().map(days => {
+    var barrels = Map<Int?, Int>()
+    for day in report_month(@field, days[0].date.year_month()).days {
+      barrels.get_or_insert(none, 0) += day.allocation.unallocated.units
+      for place, well in @plain.wells {
+        barrels.get_or_insert(well.serial, 0) += day.allocation.volumes[place].units
+      }
+    }
+
+    barrels.retain((_, total) => total != 0)
+    barrels
+  })
+}
+
+fn Books.close(edit self, offset: Int) {
+  name = @date(0).year_month().plus_months(offset) else never
+  var was_kept = true
+  close_through(edit @field, name, drafts_through(@field, name)) catch _ { was_kept = false }
+  expect was_kept == @plain.close(@sheet(), name)
 }
 
 fn Books.take_step(edit self, step: Step) {
@@ -124,6 +154,10 @@ fn Books.take_step(edit self, step: Step) {
     :level(offset, level) => {
       expect @enter(:level(@date(offset)), level?.text() else "") == (@day(offset) is not none)
       @plain.days[@day(offset) else return].level = level?.units
+    }
+    :read_last(level) => {
+      expect @enter(:level(@date(@plain.days.size - 1)), level.text())
+      @plain.days[@plain.days.size - 1].level = level.units
     }
     :ship(offset, barrels) => {
       expect @enter(:shipped(@date(offset)), barrels.text()) == (@day(offset) is not none)
@@ -142,8 +176,11 @@ fn Books.take_step(edit self, step: Step) {
     :change_well(name, to, first, last) => @save_well(name, to, first, last)
     :remove_well(name) => {
       tag = @tag(name)
-      remove_well(edit @field, tag) catch _ { expect @place(name) is none }
-      @plain.wells.retain(well => well.name != name.name)
+      serial = @place(name).map(place => @plain.wells[place].serial)
+      is_booked =
+        serial is not none and @plain.closed.any(rows => rows.any(it => it.serial == serial))
+      remove_well(edit @field, tag) catch _ { expect serial is none or is_booked }
+      if not is_booked { @plain.wells.retain(well => well.name != name.name) }
     }
     :add_days(count) => {
       last = @date(@plain.days.size - 1 + count.days)
@@ -151,10 +188,14 @@ fn Books.take_step(edit self, step: Step) {
       for _ in 0..count.days { @plain.add_day() }
     }
     :remove_day => {
-      remove_last_day(edit @field)
+      remove_last_day(edit @field) catch _ { expect @plain.closed.size == @plain.months().size }
       @plain.remove_day()
     }
     :tolerate(percent) => (@field.tolerance, @plain.tolerance) = (percent, percent)
+    :close(offset) => @close(offset)
+    :reopen => if @plain.closed.pop() is not none {
+      reopen(edit @field, copy @field.statements[@plain.closed.size])
+    }
   }
 }
 
@@ -183,10 +224,17 @@ const working: List<Step> = blank + [
 // The same, with the tank unread on both sides of the month's end.
 const unread: List<Step> = working + [:level(1, none), :level(2, none), :level(3, none)]
 
+// The first month is closed, and a correction of it has been booked on the second's statement.
+const adjusted: List<Step> =
+  unread + [:close(0), :test(:birch, 1, 80), :add_days(:month), :read_last(900), :close(1)]
+
 table Records | steps: List<Step> {
   nothing     | blank
   all_read    | working
   with_gap    | unread
+  one_closed  | working + [:close(0)]
+  gap_closed  | unread + [:close(0)]
+  two_closed  | adjusted
 }
 
 fn expect_same_day(plain: PlainBook, day: PlainDay, found: DayReport) {
@@ -296,8 +344,41 @@ fn expect_same_report(plain: PlainBook, days: [PlainDay], month: Month, report: 
   expect csv.rows(report, ',')[1..] == rows
 }
 
+fn cells(row: PlainRow) -> List<Text> {
+  (hours, lost) = (row.hours.map(figure) else "", row.lost.map(figure) else "")
+  ["{row.month}", row.name, hours, lost, figure(row.barrels)]
+}
+
+fn expect_same_statements(books: Books) {
+  (field, plain, sheet) = (books.field, books.plain, books.sheet())
+  for at, days in plain.months() {
+    name = days[0].date.year_month()
+    (statement, rows) = (statement_for(field, name), plain.statement(sheet, at))
+    expect field.is_closed(name) == (at < plain.closed.size)
+    expect csv.rows(statement_csv(statement), ',')[1..] == rows.map(cells)
+
+    (own, both) =
+      (rows.filter(it => it.month == name).sum(it => it.barrels), rows.sum(it => it.barrels))
+    expect [statement.own_barrels(), statement.adjusted_barrels(), statement.barrels()].map(
+      it => it.units
+    ) == [own, both - own, both]
+    if at < plain.closed.size {
+      expect waiting_for(field, report_month(field, name)).map(it => (it.name, it.barrels.units))
+        == plain.waiting(sheet, at).map(it => (it.name, it.barrels))
+    }
+  }
+
+  // However it got there, all the statements together have just the oil that was produced.
+  if plain.closed.size < plain.months().size {
+    expect plain.months()
+        .sum(days => statement_for(field, days[0].date.year_month()).barrels()).units
+      == plain.days.sum(day => plain.produced(day))
+  }
+}
+
 fn expect_same_books(books: Books) {
-  Books { field, plain } = books
+  Books { field, plain, .. } = books
+  expect_same_statements(books)
   expect field.wells.map(well => well.name) == plain.wells.map(well => well.name)
   expect field.days.size == plain.days.size and read_backup(write_backup(field)) == field
   for days in plain.days.chunks_by(day => day.date.month) {
@@ -322,8 +403,18 @@ test "whatever is edited, every month matches a plain model" (
   for step in records.steps { books.take_step(step) }
   for at, step in steps {
     // A long list adds many months, which are too slow to compare at every step.
-    if at < 10 { expect_same_books(books) }
+    if at >= 10 {
+      books.take_step(step)
+      continue
+    }
+
+    expect_same_books(books)
+    (before, sheet_before) = (copy books.field, books.sheet())
     books.take_step(step)
+    (months, sheet) = (books.plain.months(), books.sheet())
+    changed =
+      List.filled_by(books.plain.closed.size, it => it).filter(it => sheet[it] != sheet_before[it])
+    expect changed_months(before, books.field) == changed.map(it => months[it][0].date.year_month())
   }
 
   expect_same_books(books)

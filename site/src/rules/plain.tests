@@ -1,14 +1,16 @@
 // A plain model of the whole book, written from README.md. It calls none of the rules, so that one
 // slip can't be in both. Barrels and hours are in hundredths.
-import time { Date }
+import time { Date, YearMonth }
 import ./flags { Flag }
 import ./well { Cause }
 
 pub data PlainDay { date: Date, level: Int? = none, shipped: Int = 0 }
 pub data PlainTest { rate: Int, is_accepted: Bool }
 
-// `down` has the hours open and the cause, for each day of less than 24 hours.
+// `down` has the hours open and the cause, for each day of less than 24 hours. No other well ever has
+// the same `serial`.
 pub data PlainWell {
+  serial: Int,
   name: Text,
   first_day: Date,
   last_day: Date?,
@@ -16,11 +18,23 @@ pub data PlainWell {
   down: Map<Date, (Int, Cause)> = Map(),
 }
 
+// A row with no `serial` is for unallocated oil.
+pub data PlainRow {
+  month: YearMonth,
+  serial: Int?,
+  name: Text,
+  hours: Int? = none,
+  lost: Int? = none,
+  barrels: Int,
+}
+
+// `closed` has the rows of each closed month's statement, in order.
 pub data PlainBook {
   opening_level: Int,
   tolerance: Int,
   days: List<PlainDay>,
   wells: List<PlainWell> = [],
+  closed: List<List<PlainRow>> = [],
 }
 
 pub fn PlainWell.serves(self, date: Date) -> Bool {
@@ -129,7 +143,65 @@ pub fn PlainBook.add_day(edit self) {
 }
 
 pub fn PlainBook.remove_day(edit self) {
-  if @days.size == 1 { return }
+  if @days.size == 1 or @closed.size == @months().size { return }
   removed = @days.remove(@days.size - 1).date
   for edit well in @wells { well.down.retain((date, _) => date != removed) }
+}
+
+pub fn PlainBook.months(self) -> List<[PlainDay]> { @days.chunks_by(day => day.date.month) }
+
+// Each month's barrels that aren't zero, by serial. They're taken from the sheet, since no rule says
+// which well gets an odd hundredth.
+pub type PlainSheet = List<Map<Int?, Int>>
+
+pub fn PlainBook.booked(self, month: YearMonth, serial: Int?) -> Int {
+  @closed.sum(rows => rows.filter(it => (it.month, it.serial) == (month, serial)).sum(it => it.barrels))
+}
+
+pub fn PlainBook.waiting(self, sheet: PlainSheet, at: Size) -> List<PlainRow> {
+  month = @months()[at][0].date.year_month()
+  var owners = @wells.map(well => (some(well.serial), Text(well.name)))
+  owners.push((none, "(Unallocated)"))
+  rows = owners.map(((serial, name)) => PlainRow {
+    month,
+    serial,
+    name,
+    barrels: (sheet[at].get(serial) else 0) - @booked(month, serial),
+  })
+
+  rows.filter(row => row.barrels != 0)
+}
+
+pub fn PlainBook.statement(self, sheet: PlainSheet, at: Size) -> List<PlainRow> {
+  if at < @closed.size { return @closed[at] }
+  days = @months()[at]
+  month = days[0].date.year_month()
+  var rows = @wells.filter(well => days.any(day => well.serves(day.date))).map(well => PlainRow {
+    month,
+    serial: well.serial,
+    name: well.name,
+    hours: days.sum(day => well.hours(day.date)),
+    lost: days.sum(day => well.lost(day.date)),
+    barrels: sheet[at].get(well.serial) else 0,
+  })
+
+  if sheet[at].get(none) is some(barrels) {
+    rows.push(PlainRow { month, serial: none, name: "(Unallocated)", barrels })
+  }
+
+  if at == @closed.size {
+    for earlier in 0..at { rows.append(@waiting(sheet, earlier)) }
+  }
+
+  rows
+}
+
+// Returns false if it's refused. The months are closed one at a time.
+pub fn PlainBook.close(edit self, sheet: PlainSheet, month: YearMonth) -> Bool {
+  if not @days.any(day => day.level is not none and day.date >= month.last_day()) { return false }
+  while @months().get(@closed.size) is some(days) and days[0].date <= month.last_day() {
+    @closed.push(@statement(sheet, @closed.size))
+  }
+
+  true
 }
