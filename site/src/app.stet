@@ -5,6 +5,7 @@ import widgets/toasts
 import widgets/tooltips
 import ./book
 import ./editing
+import ./rules/ledger
 import ./screen
 import ./views/backups { StorageWarning }
 import ./views/day_panel { DayPanel }
@@ -23,6 +24,10 @@ import ./words
 
 // Nothing but the user's own yes erases a saved field that couldn't be read.
 claim before book.discard_unreadable(_, _) { dialog.confirm returned true }
+
+// Nor does anything else close or reopen a month.
+claim before ledger.close_through(_, _, _) { dialog.confirm returned true }
+claim before ledger.reopen(_, _) { dialog.confirm returned true }
 
 task guard_unsaved_work {
   run while book.has_failed_to_save or editing.draft?.is_typed_in == true

@@ -137,7 +137,10 @@ pub fn merged<T: Equal + Copy>(shown: T, typed: T, current: T) -> T {
 fn current_step() -> Step { Step { field: @field, replacements: @replacements } }
 
 fn restore(step: Step) {
-  if step.replacements == @replacements { return save_edited(Field { ..step.field, stamp: @stamp }) }
+  if step.replacements == @replacements {
+    return save_edited(Field { ..step.field, stamp: @stamp })
+  }
+
   @replacements = step.replacements
   @saved.set(Field { ..step.field, stamp: page.uuid() })
 }

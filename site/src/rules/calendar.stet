@@ -84,6 +84,10 @@ pub fn remove_last_day(edit field: Field) {
   spec removed = old field.last_day()
   claim keeps_settings(old field, field)
   claim fails == (old field).is_closed(removed.year_month())
+  claim if (old field).fits_its_statements() {
+    every statement in field.statements { statement.month.last_day() <= field.last_day() }
+  }
+
   claim if succeeds and old field.days.size > 1 {
     field.days == (old field.days)[..old field.days.size - 1] and every place, well in field.wells {
       well.same_but_downtime(old field.wells[place], removed) and not well.downtime.has(removed)

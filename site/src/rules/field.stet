@@ -120,6 +120,9 @@ pub fn Field.day_of(self, date: Date) -> Size? {
   if 0 <= day < @days.size { day } else { none }
 }
 
+// The field's first month is number 0.
+pub fn Field.number_of(self, name: YearMonth) -> Int { @first_day.year_month().months_until(name) }
+
 pub fn Field.is_closed(self, name: YearMonth) -> Bool {
   @statements.any(statement => statement.month == name)
 }
@@ -131,16 +134,14 @@ pub fn Field.is_on_statement(self, well_id: Int) -> Bool {
 // This is checked when a field is read. As a `where`, it would be checked again for each cell
 // that's typed.
 pub fn Field.fits_its_statements(self) -> Bool {
-  first = @first_day.year_month()
-  ids = Set.of(@wells.map(well => well.id))
-
   // Months are closed in order from the first, and all their days are on the sheet. Nothing is
   // booked to a well that isn't there, or for a month that wasn't closed by then.
   every at, statement in @statements {
-    first.months_until(statement.month) == at
+    @number_of(statement.month) == at
       and statement.month.last_day() <= @last_day()
       and statement.rows.all(row => {
-        first <= row.month <= statement.month and (row.well.map(id => ids.has(id)) else true)
+        0 <= @number_of(row.month) <= at
+          and (row.well is none or @wells.any(well => well.id == row.well))
       })
   }
 }

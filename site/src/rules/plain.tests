@@ -7,8 +7,8 @@ import ./well { Cause }
 pub data PlainDay { date: Date, level: Int? = none, shipped: Int = 0 }
 pub data PlainTest { rate: Int, is_accepted: Bool }
 
-// `down` has the hours open and the cause, for each day of less than 24 hours. No other well ever has
-// the same `serial`.
+// `down` has the hours open and the cause, for each day of less than 24 hours. No other well ever
+// has the same `serial`.
 pub data PlainWell {
   serial: Int,
   name: Text,
@@ -150,12 +150,14 @@ pub fn PlainBook.remove_day(edit self) {
 
 pub fn PlainBook.months(self) -> List<[PlainDay]> { @days.chunks_by(day => day.date.month) }
 
-// Each month's barrels that aren't zero, by serial. They're taken from the sheet, since no rule says
-// which well gets an odd hundredth.
+// Each month's barrels that aren't zero, by serial. They're taken from the sheet, since no rule
+// says which well gets an odd hundredth.
 pub type PlainSheet = List<Map<Int?, Int>>
 
 pub fn PlainBook.booked(self, month: YearMonth, serial: Int?) -> Int {
-  @closed.sum(rows => rows.filter(it => (it.month, it.serial) == (month, serial)).sum(it => it.barrels))
+  @closed.sum(
+    rows => rows.filter(it => (it.month, it.serial) == (month, serial)).sum(it => it.barrels)
+  )
 }
 
 pub fn PlainBook.waiting(self, sheet: PlainSheet, at: Size) -> List<PlainRow> {

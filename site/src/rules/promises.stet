@@ -4,7 +4,7 @@ import time { Date }
 import ./allocation { Allocation, allocate, well_day }
 import ./field { Field }
 import ./flags { Flag, flags_for }
-import ./month { DayReport, Month }
+import ./month { DayReport, Month, report_day }
 import ./tank { hours_on, is_run, measure, measure_days, only_hours_count }
 import ./well { Well }
 
@@ -130,4 +130,13 @@ pub proof fn month_matches_the_tank(month: Month) {
         + month.days[count - 1].measured.closing_level.units
         - month.days[0].measured.opening_level.units
   }
+}
+
+// Closing and reopening change only the statements, and those have no say in any day's figures.
+pub proof fn statements_move_no_oil(field: Field, other: Field, day: Size) {
+  require day < field.days.size
+    and identical(other, Field { ..field, statements: other.statements })
+  claim report_day(other, day) == report_day(field, day)
+
+  only_hours_count(field, other, day)
 }

@@ -5,7 +5,13 @@ import ./entry { read_volume }
 import ./field { Field }
 import ./well { Test, Well, WellTag }
 
-pub type Problem = no_name | name_taken(Text) | ends_before_start | bad_rate(line: Text) | gone | on_statement(Text)
+pub type Problem =
+  | no_name
+  | name_taken(Text)
+  | ends_before_start
+  | bad_rate(line: Text)
+  | gone
+  | on_statement(Text)
 
 pub fn Problem.message(self) -> Text {
   match self {
@@ -104,6 +110,7 @@ pub fn remove_well(edit field: Field, tag: WellTag) {
   claim succeeds == (old field.place_of(tag) is not none and not is_booked)
   claim if fails { identical(field, old field) }
   claim identical(field, Field { ..old field, wells: field.wells })
+  claim if (old field).fits_its_statements() { field.fits_its_statements() }
   claim if succeeds {
     identical(field.wells, old field.wells.filter(well => well.id != tag.id))
   }

@@ -31,7 +31,17 @@ pub fn Statement.adjusted_barrels(self) -> Barrels { @adjustments().sum(row => r
 
 pub fn Statement.barrels(self) -> Barrels { @rows.sum(row => row.barrels) }
 
-// What these rows book for a month, to one well or as unallocated.
+// The hundredths that these rows have for a month, for one well or as unallocated.
+pub spec fn amount(rows: [Row], name: YearMonth, well: Int?) -> Int {
+  rows.sum(row => if row.month == name and row.well == well { row.barrels.units } else { 0 })
+}
+
+pub spec fn booked(statements: [Statement], name: YearMonth, well: Int?) -> Int {
+  statements.sum(statement => amount(statement.rows, name, well))
+}
+
 pub fn booked_in(rows: [Row], name: YearMonth, well: Int?) -> Barrels {
+  claim result.units == amount(rows, name, well)
+
   rows.sum(row => if row.month == name and row.well == well { row.barrels } else { 0 })
 }

@@ -193,9 +193,10 @@ pub fn measure(field: Field, day: Size) -> Measurement {
   run_of(field, first, last).measure()[day - first]
 }
 
-// The tests have no say in what a day produced.
+// The tests and the statements have no say in what a day produced.
 pub proof fn only_hours_count(field: Field, other: Field, day: Size) {
-  require day < field.days.size and identical(other, Field { ..field, wells: other.wells })
+  require day < field.days.size
+  require identical(other, Field { ..field, wells: other.wells, statements: other.statements })
   require other.wells.size == field.wells.size and every place, well in field.wells {
     identical(other.wells[place], Well { ..well, tests: other.wells[place].tests })
   }

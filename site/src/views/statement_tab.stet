@@ -68,7 +68,11 @@ view Summary(statement: Statement) {
         class.primary={not book.is_month_closed}
         disabled={@later is not none}
         on.click={
-          if book.is_month_closed { closing.ask_to_reopen(statement) } else { closing.ask_to_close(statement.month) }
+          if book.is_month_closed {
+            closing.ask_to_reopen(statement)
+          } else {
+            closing.ask_to_close(statement.month)
+          }
         }
       >
         if book.is_month_closed { "Reopen {@name}…" } else { "Close {@name}…" }

@@ -62,7 +62,9 @@ view MonthPicker() {
     </button>
     <div class="showing" aria-live="polite">
       <h2>{words.month(@name)}</h2>
-      if book.is_month_closed { <span class="badge"><Icon name={icons.lock}/>"Closed"</span> }
+      if book.is_month_closed {
+        <span class="badge"><Icon name={icons.lock}/>"Closed"</span>
+      }
     </div>
     <button
       class="ghost icon"

@@ -118,11 +118,7 @@ view WellForm(edit form: Form) {
       if not @problem.is_empty() { <p class="alert danger" role="alert">{@problem}</p> }
       <footer>
         if @form.shown is some(shown) {
-          <button
-            type="button"
-            class="ghost danger apart"
-            on.click={delete(shown.tag())}
-          >
+          <button type="button" class="ghost danger apart" on.click={delete(shown.tag())}>
             "Delete well"
           </button>
         }
