@@ -91,6 +91,7 @@ pub proof fn settle_together(
       settles(field, earlier + later, name) and settles(field, later + earlier, name)
     }
   } by {
+    // Each month is settled by one of the lists, and the other has no row for it.
     if first <= field.number_of(name) < middle { stays_settled(field, earlier, later, name) }
     if middle <= field.number_of(name) < stop { stays_settled(field, later, earlier, name) }
   }
@@ -99,12 +100,6 @@ pub proof fn settle_together(
 pub proof fn nothing_is_booked_while_open(field: Field, name: YearMonth) {
   require field.fits_its_statements() and field.number_of(name) >= field.statements.size
   claim every well: Int? { booked(field.statements, name, well) == 0 }
-
-  prove every statement in field.statements {
-    every well: Int? { amount(statement.rows, name, well) == 0 }
-  } by {
-    other_months_get_nothing(statement.rows, name)
-  }
 }
 
 pub proof fn still_fits(before: Field, after: Field, drafts: [Statement]) {
