@@ -25,6 +25,7 @@ wells.
   pasted within one tab bring their causes, in place of any that were there. The tab knows its own
   copy by its text, so the very same text from another tab or a plain editor gets those causes too.
 - **Tests, Losses and Wells** list those. A test can be rejected, and accepted again.
+- **Statement** has what's reported for the month, and closes it. See below.
 - **The Field menu** has the settings, a month's CSV, and backups. Undo goes back 100 changes, until
   the page is reloaded or another tab saves.
 - **Several tabs** can be open. Each change is made to the newest saved field, and a form saves only
@@ -53,30 +54,40 @@ well counts as much as an hour of a large one.
   one a day to check, but the other flags apply to its share. No likely cause is offered for them.
 - A stretch may cross a month's end. Each month takes its own days' shares, and its balance uses the
   level that they imply, even below zero. That's shown as worked out. So a month's figures can
-  change when the next month's first reading is typed.
+  change when the next month's first reading is typed, and it can't be closed before then.
 - A stretch with no well open, and unread days after the last reading, aren't spread. There the tank
   counts as unchanged until it's read, and the days are flagged.
 
 ## Closing a month
 
-Each month has a statement, on screen and as a CSV. Its own rows are the month's totals for each well
-in service, and then any unallocated oil. Adjustments follow. It's a draft until the month is closed.
+The Statement tab has each month's statement, and downloads it as a CSV. Its own rows are the
+month's totals for each well in service, and then any unallocated oil. Adjustments follow. Until the
+month is closed it's a draft, and its file's name says so.
 
 - **Closing** fixes the statement, and closes any earlier open months with it. It's refused unless
-  the tank was read on the month's last day or later, or if another tab has changed those statements
-  since the confirmation opened.
+  the tank was read on the month's last day or later. It's also refused if another tab has changed
+  those statements since the confirmation opened. Days to check don't stop it.
 - **Reopening** is only for the latest closed month, whose statement becomes a draft again. Closing
   and reopening are each one step of Undo, and change no day's figures.
-- **No edit changes a closed statement,** names included. A closed month's days can't be removed, and
-  a well that's on a closed statement can't be deleted.
-- **Every other record can still be changed.** The sheet, Losses and the daily CSV always show
-  today's working. An edit that changes a closed month's barrels says so at once, and names it.
+- **No edit changes a closed statement.** It keeps its wells' names, and its file keeps the field's
+  name. A closed month's days can't be removed. A well that's on a closed statement can't be
+  deleted, even if it's there with no oil, or only as an adjustment.
+- **Every other record can still be changed.** The sheet, Losses, Wells and the daily CSV always
+  show today's working. An edit, Undo or Redo that changes a closed month's barrels says so at once,
+  in the tab where it's made, and names the month. Moving oil between its days isn't such a change,
+  if every well's total stays the same.
 - **What's waiting** for a closed month is what the sheet now gives each well, or leaves
   unallocated, less what closed statements have booked for that month. It shows beside that month's
   statement. It goes on the first open month's statement as adjustments, and closing that month
   books it. Hours and losses are never adjusted.
-- **Statements are saved** with the field and in its backups. Earlier fields and backups open with no
-  month closed, and an older copy of the page mustn't silently drop statements.
+- **Statements are saved** with the field and in its backups. Earlier fields and backups open with
+  no month closed. An older copy of the page can't read anything that this one saves. It refuses the
+  backup, or warns and offers the saved field's text, which this page opens as a backup.
+
+With 60 wells and ten years closed, an entry takes about 115 ms in Chromium, against 100 ms with
+none closed, and the field takes 2.4 MB of the browser's 5. An entry works out only the closed
+months that it can reach, so one in a stretch that runs back through all ten years takes a few
+seconds.
 
 ## The rules
 
@@ -119,6 +130,25 @@ cover each calculation that ends, and not one that stops on a sum too large for 
 - Test next ranks every open well that has no accepted test, ahead of the rest, and no shut well.
   The panel shows the top three.
 
+**A statement**
+
+- For each closed month, and each well or the unallocated oil, what's booked plus what's waiting is
+  exactly what the sheet now gives.
+- A draft books just what the sheet gives for its own month. The first open month's also has all
+  that's waiting, and no other has any adjustment. An adjustment has the well's present name, and no
+  hours or losses. The order of the rows, which wells with no oil have one, a row's hours and
+  losses, the totals on screen and the CSV are only tested.
+- Closing succeeds just when the tank was read on the month's last day or later, and the drafts are
+  those that were confirmed. It adds those after the statements that were there, and then nothing is
+  waiting for any closed month. Reopening takes off the latest statement, and no other.
+- Neither changes any other record, or any day's figures. The page does neither until a question has
+  been confirmed.
+- A closed month's statement is the one that was saved. Typing an entry, reviewing a test, adding or
+  removing a day, and adding, changing or deleting a well all leave the statements alone. For the
+  settings and the other forms, that's only tested.
+- Removing the last day is refused just when its month is closed, and deleting a well that's there
+  just when it's on a closed statement.
+
 **An edit**
 
 - An entry is taken just when it can be read, and its well and day are there. Hours also need the
@@ -136,17 +166,19 @@ These proofs stop at the functions that make the edits. That each button and for
 one, for the right well, is tested by comparing the whole saved field afterward.
 
 **Checked as the page runs.** No two wells share an id, volumes and hours are in range, and a field
-has at least one day. A saved field or backup that breaks one of these is refused, and the page says
-so. One in the first format, which allowed a repeated id, has its wells numbered afresh instead.
+has at least one day. As a field is read, its statements have to run in order from its first month,
+and fit its days and wells, which the proofs about drafts and closing take as given. A saved field
+or backup that breaks one of these is refused, and the page says so. One in the first format, which
+allowed a repeated id, has its wells numbered afresh instead.
 
 **Only tested.** That's the factor that's shown, a month's estimate, the list of outages, the other
 reasons to test a well and their order, the rest of the likely causes, a new field's list of wells,
-the settings, the selection, undo, saving, sharing a field between tabs, refusing an edit after a
-replacement, keeping an unreadable text, copied causes, backups, and all that the page draws. The
-tests read its figures back against answers worked out by hand. They also make generated edits to a
-field and to a plain model, across month ends and dates of service, and compare every month's
-barrels, flags, losses and CSV. The CSV hasn't been opened in Excel, and pasting hasn't been tried
-with a real clipboard.
+the warning that a closed month has changed, the settings, the selection, undo, saving, sharing a
+field between tabs, refusing an edit after a replacement, keeping an unreadable text, copied causes,
+backups, and all that the page draws. The tests read its figures back against answers worked out by
+hand. They also make generated edits to a field and to a plain model, across month ends and dates of
+service, and compare every month's barrels, flags, losses, CSV, statement and warnings. The CSVs
+haven't been opened in Excel, and pasting hasn't been tried with a real clipboard.
 
 ## Where the brief was silent
 
@@ -173,9 +205,9 @@ The owner has settled all of these.
 ## The code
 
 site/src/rules has the arithmetic, with no state or views. Start with tank.stet, allocation.stet and
-promises.stet. The plain model is plain.tests, and model.tests compares the rules with it. The state
-is in site/src, where book.stet holds the field. The views are in site/src/views, each beside its
-styles and tests.
+promises.stet, and for statements, ledger.stet. The plain model is plain.tests, and model.tests
+compares the rules with it. The state is in site/src, where book.stet holds the field. The views are
+in site/src/views, each beside its styles and tests.
 
 The tables, dialogs, menus, tabs, toasts, tooltips, shortcuts, file drop and undo are Stet's own
 parts. The daily sheet isn't extra/data_table's `Grid`, which edits the fixed fields of one type of

@@ -4,8 +4,8 @@ import ./entry { Refusal }
 import ./field { Field }
 import ./month { Month, report_month }
 import ./settling {
-  book_it_all, fits_at, is_named, leaves_nothing_waiting, still_fits, nothing_is_booked_while_open,
-  settle_together, settles, settles_just, share, sheet_gives,
+  book_it_all, fits_at, is_named, leaves_nothing_waiting, nothing_is_booked_while_open,
+  settle_together, settles, settles_just, share, sheet_gives, still_fits,
 }
 import ./statement { Row, Statement, amount, booked, booked_in, unallocated_name }
 import ./units { Barrels, HourCount }
