@@ -135,14 +135,14 @@ cover each calculation that ends, and not one that stops on a sum too large for 
 - For each closed month, and each well or the unallocated oil, what's booked plus what's waiting is
   exactly what the sheet now gives.
 - A draft books just what the sheet gives for its own month. The first open month's also has all
-  that's waiting, and no other has any adjustment. An adjustment has the well's present name, and no
-  hours or losses. The order of the rows, which wells with no oil have one, a row's hours and
-  losses, the totals on screen and the CSV are only tested.
+  that's waiting, and no other has any adjustment. Its rows have the wells' present names. Their
+  order, their hours and losses, which wells with no oil have one, the totals on screen and the CSV
+  are only tested.
 - Closing succeeds just when the tank was read on the month's last day or later, and the drafts are
   those that were confirmed. It adds those after the statements that were there, and then nothing is
   waiting for any closed month. Reopening takes off the latest statement, and no other.
-- Neither changes any other record, or any day's figures. The page does neither until a question has
-  been confirmed.
+- Neither changes any other record, or any day's figures. The page calls the functions that do them
+  only after a question was confirmed. Undo and Redo don't ask.
 - A closed month's statement is the one that was saved. Typing an entry, reviewing a test, adding or
   removing a day, and adding, changing or deleting a well all leave the statements alone. For the
   settings and the other forms, that's only tested.

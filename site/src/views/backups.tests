@@ -2,6 +2,7 @@ import csv
 import json
 import test_tabs { BrowserTab, css, open_tab }
 import ../fixtures { choose, enter_at, line_texts, open_field, small_field }
+import ../rules/helpers { closed, march, month_end_field }
 import ../rules/units { Barrels }
 import ../words
 
@@ -107,4 +108,14 @@ test "a saved field whose ids have been damaged since then is reported" {
   tab.store(:unsent, "field", json.encode(small_field()).replace(`"id":2`, `"id":1`))
   tab.reload()
   expect tab.has_text(css(".app"), "can't be read, so this is the sample")
+}
+
+test "a saved field whose statements book oil to a well that isn't there is reported" {
+  text = json.encode(closed(month_end_field(), march(1)))
+  for (well, is_damaged) in [(2, false), (3, true)] {
+    tab = open_tab("/")
+    tab.store(:unsent, "field", text.replace(`"well":2`, "\"well\":{well}"))
+    tab.reload()
+    expect tab.has_text(css(".app"), "can't be read, so this is the sample") == is_damaged
+  }
 }
