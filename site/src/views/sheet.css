@@ -22,7 +22,7 @@
   position: relative;
   flex: 1;
   min-height: 0;
-  overflow: auto;
+  overflow: auto scroll; /* The container's size allows only for a scrollbar that's always there. */
   outline: none;
   user-select: none;
 }
@@ -142,6 +142,7 @@ thead th.current { box-shadow: inset 0 -2px var(--ring); }
     --pinned-width: 0px;
     --line-height: 34px;
     scroll-snap-type: both mandatory;
+    overflow: scroll;
   }
 
   /* This covers the slack at the bottom, where a line would be cut in half. */
