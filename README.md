@@ -12,6 +12,12 @@ with a screen reader.
     stet prove          # proves the claims
     stet release        # writes the site to site/dist
 
+## An open question
+
+Should the sheet be able to start in a month before one that's closed? For now that's refused until
+every closed month is reopened. Months are closed in order from the first, and the new month would
+be an open one before a closed one. Adding days to a closed month itself is allowed.
+
 ## Using it
 
 It opens on a sample field with mistakes to find. Press "8 days to check", or reject the test that
@@ -39,6 +45,25 @@ wells.
 - **Leaving the page** asks first if a number is still being typed in the sheet or the side panel,
   or if a save failed.
 
+## Starting the sheet earlier
+
+"Add earlier days…", in the sheet's menu for days, asks for a new first day and the tank's level at
+the start of it. It offers the first of the month that has the day before the sheet's first, and the
+present opening level. The level in the form becomes the opening level, even if it's left as offered.
+
+- **The new days** have nothing shipped and no downtime. They're unread, except the last, which
+  reads the old opening level. So the days that were there keep their barrels, losses and flags.
+- **A well** whose service began on the old first day now begins on the new one. Other wells keep
+  their dates, and so do all tests. The new days are shared and flagged by the usual rules, so until
+  they have a test, their oil goes by hours alone.
+- **It's refused,** and says why, if the level can't be read, if the date isn't 1 to 366 days before
+  the first day, or if another tab has changed the first day since the form opened. A refusal
+  changes nothing, and one Undo takes back all of an addition.
+- **If the first month is closed,** days can still be added to it. Its statement stays as issued,
+  and their oil waits to be booked like any correction. Days in an earlier month are refused.
+- **The settings** refuse a new opening level if another tab has changed the first day since they
+  were opened, since it was typed for another day.
+
 ## When the tank wasn't read
 
 A stretch is one or more unread days and the read day that ends them. Its oil is all its shipments,
@@ -61,8 +86,9 @@ well counts as much as an hour of a large one.
 ## Closing a month
 
 The Statement tab has each month's statement, and downloads it as a CSV. Its own rows are the
-month's totals for each well in service, and then any unallocated oil. Adjustments follow. Until the
-month is closed it's a draft, and its file's name says so.
+month's totals for each well in service, and then any unallocated oil. Adjustments follow, and the
+totals say how many there are, since they may cancel out. Until the month is closed it's a draft,
+and its file's name says so.
 
 - **Closing** fixes the statement, and closes any earlier open months with it. It's refused unless
   the tank was read on the month's last day or later. It's also refused if another tab has changed
@@ -196,8 +222,8 @@ The owner has settled all of these.
 - **Test next** puts first the wells with no test, then those whose test moved by over 30%, was
   rejected, or came before a workover. Then come tests a week old or more, by rate times age. It
   leaves out wells that were shut on the sheet's last day.
-- **A new day** keeps a well shut if it was shut all of the day before. Days are added and removed
-  only at the end.
+- **A new day** keeps a well shut if it was shut all of the day before. Days are removed only at
+  the end.
 - **A reload** may drop what's typed in a dialog.
 - **Volumes** are barrels of oil to two decimals, up to 1,000,000, written as in 1,234.50. All the
   tanks are one level. There's no water, gas or temperature correction.
