@@ -4,7 +4,7 @@ import test_tabs { BrowserTab, css, role, wait }
 import ./fixtures {
   close_month, downloaded_rows, enter_at, line_texts, open_field, saved, shown_rows, totals,
 }
-import ./rules/helpers { april, closed, march, month_end_field }
+import ./rules/helpers { april, closed, march, mid_month_field, month_end_field }
 
 with test_tabs
 
@@ -25,11 +25,11 @@ fn waiting(tab: BrowserTab) -> List<Text> {
   tab.texts(css("#waiting dt, #waiting dd")).chunks(2).map(cells => cells.join(" "))
 }
 
-fn record_test(tab: BrowserTab, well: Str, rate: Str) {
+fn record_test(tab: BrowserTab, well: Str, rate: Str, date: Str = "2026-03-31") {
   tab.click(role(:tab, "Tests"))
   tab.click("Record a test")
   tab.type(css("dialog select"), well)
-  tab.type(css("dialog [type=date]"), "2026-03-31")
+  tab.type(css("dialog [type=date]"), date)
   tab.type(css("dialog [inputmode]"), rate)
   tab.click("Save test")
 }
@@ -79,6 +79,24 @@ test "a corrected level moves oil between months, and shut wells leave it unallo
   expect rows(tab, "April")[2..]
     == ["2026-03,A,,,−85.00", "2026-03,B,,,−85.00", "2026-03,(Unallocated),,,+200.00"]
   expect rows(tab, "March") == as_issued
+}
+
+test "the totals count the adjustments, even when they cancel out" {
+  set_time_limit(120s)
+  tab = open_field(closed(mid_month_field(last_day: april(1)), march(1)))
+  show(tab, "Statement", "April")
+  expect tab.texts(css("#statement-totals dt"))[1] == "0 adjustments"
+
+  record_test(tab, "B", "150", date: "2026-03-10")
+  show(tab, "Statement", "April")
+  expect tab.texts(css("#statement-totals dt"))[1] == "2 adjustments"
+  expect totals(tab) == ["200.00", "0.00", "200.00"]
+  expect downloaded_rows(tab) == [
+    "2026-04,A,24.00,0.00,100.00",
+    "2026-04,B,24.00,0.00,100.00",
+    "2026-03,A,,,-1100.00",
+    "2026-03,B,,,1100.00",
+  ]
 }
 
 test "hours in an open month correct a closed one, if a stretch crosses between them" {

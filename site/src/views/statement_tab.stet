@@ -57,7 +57,10 @@ view Summary(statement: Statement) {
     </h3>
     <dl class="figures" id="statement-totals">
       <div><dt>"This month's barrels"</dt><dd>{words.barrels(statement.own_barrels())}</dd></div>
-      <div><dt>"Adjustments"</dt><dd>{words.change(statement.adjusted_barrels())}</dd></div>
+      <div>
+        <dt>{statement.adjustments().size.with_noun("adjustment", "adjustments")}</dt>
+        <dd>{words.change(statement.adjusted_barrels())}</dd>
+      </div>
       <div class="ruled total"><dt>"Total"</dt><dd>{words.barrels(statement.barrels())}</dd></div>
     </dl>
     <div class="row">
