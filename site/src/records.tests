@@ -9,7 +9,7 @@ import ./fixtures {
 }
 import ./layout { Layer }
 import ./rules/field { Day, Field }
-import ./rules/helpers { march }
+import ./rules/helpers { february, march }
 import ./rules/well { Downtime, Test, Well }
 
 with test_tabs
@@ -17,8 +17,6 @@ with test_tabs
 // These are places among the wells. On March's sheet, Ash is on line 5 and Birch on line 6.
 const ash = 1
 const birch = 2
-
-fn february(day: Int) -> Date { Date.of(2026, 2, day) else panic("February has 28 days") }
 
 // The small field after some use: no well's id, place and line agree, and little has its default.
 fn used_field() -> Field {

@@ -1,8 +1,11 @@
 // Lengthens and shortens a field's run of days.
-import time { Date }
+import time { Date, days_between }
 import ./entry { Refusal }
 import ./field { Day, Field }
+import ./units { Volume }
 import ./well { Well }
+
+const most_earlier_days = 366
 
 // The day that would be added next. It's none at the end of the calendar.
 pub fn next_day(field: Field) -> Date? {
@@ -101,4 +104,25 @@ pub fn remove_last_day(edit field: Field) {
   if field.days.size == 1 { return }
   _ = field.days.pop()
   for edit well in field.wells { _ = well.downtime.swap_remove(date) }
+}
+
+// A backup may have downtime from before the sheet began, which mustn't come to life.
+fn start_earlier(edit well: Well, old_first: Date, first: Date) {
+  if well.first_day == old_first { well.first_day = first }
+  well.downtime.retain((date, _) => date < first or date >= old_first)
+}
+
+// `shown_first` is the first day as it was when the form opened. The last new day reads the old
+// opening level, so the days that were there still start from it.
+pub fn add_earlier_days(edit field: Field, shown_first: Date, first: Date, level: Volume) {
+  if field.first_day != shown_first { fail Refusal.first_day_moved }
+  count = days_between(first, shown_first)
+  if not (1 <= count <= most_earlier_days) { fail Refusal.bad_first_day }
+  if not field.statements.is_empty() and field.number_of(first.year_month()) < 0 {
+    fail Refusal.before_closed
+  }
+
+  added = List.filled(count - 1, Day {}) + [Day { level: field.opening_level }]
+  field = Field { ..field, first_day: first, opening_level: level, days: added + field.days }
+  for edit well in field.wells { start_earlier(edit well, shown_first, first) }
 }

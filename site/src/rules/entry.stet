@@ -20,6 +20,9 @@ pub table Refusal | message: Str {
   gone            | "That day or well isn't on the sheet any more."
   replaced        | "The field has been replaced since you began this, so nothing was changed. Please start again."
   day_closed      | "That day's month is closed, so the day can't be removed. Reopen the month first."
+  bad_first_day   | "The new first day has to be 1 to 366 days before the sheet's present one."
+  first_day_moved | "Another tab has changed the sheet's first day since you began this, so nothing was changed. Please start again."
+  before_closed   | "Days can't be added to a month before a closed one, since months are closed in order. Reopen every closed month first."
   not_read        | "A month can't be closed until the tank has been read on its last day or later."
   not_as_shown    | "Another tab has changed the statements since you were asked, so nothing was closed or reopened. Please look again."
 }

@@ -4,6 +4,8 @@ import ./ledger { close_through, drafts_through }
 import ./units { Volume }
 import ./well { Test, Well }
 
+pub fn february(day: Int) -> Date { Date.of(2026, 2, day) else panic("February has 28 days") }
+
 pub fn march(day: Int) -> Date { Date.of(2026, 3, day) else panic("March has 31 days") }
 
 pub fn april(day: Int) -> Date { Date.of(2026, 4, day) else panic("April has 30 days") }
