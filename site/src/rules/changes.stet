@@ -34,8 +34,11 @@ fn field_changes(before: Field, after: Field) -> List<Date> {
   end = max(before.last_day(), after.last_day())
   var dates = List<Date>()
   if before.opening_level != after.opening_level { dates.push(after.first_day) }
-  for day in 0..max(before.days.size, after.days.size) {
-    if before.days.get(day) != after.days.get(day) { dates.push(after.date_of(day)) }
+
+  // The two may start on different dates, so a day is counted from the first of `after`.
+  shift = days_between(after.first_day, before.first_day)
+  for day in min(shift, 0)..max(shift + before.days.size, after.days.size) {
+    if before.days.get(day - shift) != after.days.get(day) { dates.push(after.date_of(day)) }
   }
 
   for was in before.wells {

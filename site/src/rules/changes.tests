@@ -1,6 +1,6 @@
 import random
-import ./calendar { add_days_through, remove_last_day }
-import ./helpers { april, closed, march, month_end_field }
+import ./calendar { add_days_through, add_earlier_days, remove_last_day }
+import ./helpers { april, closed, march, mid_month_field, month_end_field }
 import ./units { HourCount, Hours, Volume }
 import ./well { Test }
 
@@ -29,6 +29,17 @@ test "typing for an open month works out no closed one, unless a stretch joins t
   expect is_within_reach(field, name, april(1), april(1))
 }
 
+test "earlier days, and their Undo, reach just the month that has them" {
+  before = closed(mid_month_field(last_day: april(30)), april(1))
+  (level, changed) = each((Volume(380), 1), (Volume(500), 0))
+  var after = copy before
+  add_earlier_days(edit after, march(10), march(7), level)
+  for (was, now) in [(before, after), (after, before)] {
+    expect changed_months(was, now) == List.filled(changed, march(1).year_month())
+    expect field_changes(was, now).all(date => date <= march(10))
+  }
+}
+
 // Most dates are close to a month's end, where an edit is likeliest to reach too far.
 fn any_date(edit rng: random.Rng) -> Date {
   [march(31), april(30), april(30).plus_days(31) else never, april(15)][rng.below(4)].plus_days(
@@ -39,7 +50,7 @@ fn any_date(edit rng: random.Rng) -> Date {
 fn edit_anything(edit field: Field, edit rng: random.Rng) {
   (date, volume) = (any_date(edit rng), Volume(Barrels.units(rng.below(60_000))))
   (day, place) = (field.day_of(date) else 0, rng.below(field.wells.size))
-  match rng.below(14) {
+  match rng.below(15) {
     0 | 1 | 2 => field.days[day].level = none
     3 => field.days[day].level = volume
     4 => field.days[day].shipped = volume
@@ -51,6 +62,11 @@ fn edit_anything(edit field: Field, edit rng: random.Rng) {
     10 => field.wells.push(Well { ..field.wells[place], id: rng.below(1 << 40), first_day: date })
     11 => if place > 1 { _ = field.wells.remove(place) }
     12 => remove_last_day(edit field) catch _ { add_days_through(edit field, date) }
+    13 => if field.first_day.day > 2 {
+      (was_first, level) = (field.first_day, [volume, field.opening_level][rng.below(2)])
+      first = was_first.plus_days(-1 - rng.below(2)) else never
+      add_earlier_days(edit field, was_first, first, level) catch _ { panic("it's in March") }
+    }
     else => field.opening_level = volume
   }
 }
@@ -64,7 +80,7 @@ test "skipping the months that are out of reach never misses a change" (seed: u6
     before = copy field
     for _ in 0..=rng.below(2) { edit_anything(edit field, edit rng) }
     names = field.statements.map(statement => statement.month)
-    expect changed_months(before, field)
-      == names.filter(name => barrels_in(before, name) != barrels_in(field, name))
+    changed = names.filter(name => barrels_in(before, name) != barrels_in(field, name))
+    expect changed_months(before, field) == changed and changed_months(field, before) == changed
   }
 }

@@ -1,7 +1,7 @@
 // Makes the same edits to a field and to the plain model, and compares every month of the two.
 import csv
 import time { Date, YearMonth }
-import ./calendar { add_days_through, remove_last_day }
+import ./calendar { add_days_through, add_earlier_days, remove_last_day }
 import ./changes { changed_months }
 import ./entry { Spot, enter }
 import ./field { Day, Field, Percent }
@@ -40,6 +40,7 @@ type Step =
   | change_well(Name, to: Name, first: Offset, last: Offset?)
   | remove_well(Name)
   | add_days(count: DayCount)
+  | add_earlier(count: DayCount, Volume)
   | remove_day
   | tolerate(Percent)
   | close(MonthOffset)
@@ -186,6 +187,12 @@ fn Books.take_step(edit self, step: Step) {
       last = @date(@plain.days.size - 1 + count.days)
       add_days_through(edit @field, last)
       for _ in 0..count.days { @plain.add_day() }
+    }
+    :add_earlier(count, level) => {
+      (was_first, first) = (@date(0), @date(-count.days))
+      var was_kept = true
+      add_earlier_days(edit @field, was_first, first, level) catch _ { was_kept = false }
+      expect was_kept == @plain.start_on(first, level.units)
     }
     :remove_day => {
       remove_last_day(edit @field) catch _ { expect @plain.closed.size == @plain.months().size }

@@ -142,6 +142,24 @@ pub fn PlainBook.add_day(edit self) {
   }
 }
 
+// Returns false if it's refused.
+pub fn PlainBook.start_on(edit self, first: Date, level: Int) -> Bool {
+  was_first = @days[0].date
+  if @closed.size > 0 and first < was_first.with_day(1) { return false }
+  while @days[0].date > first {
+    date = @days[0].date.plus_days(-1) else panic("the tests are far from the year 0")
+    reading = if @days[0].date == was_first { some(@opening_level) } else { none }
+    @days.insert(0, PlainDay { date, level: reading })
+  }
+
+  @opening_level = level
+  for edit well in @wells {
+    if well.first_day == was_first { well.first_day = first }
+  }
+
+  true
+}
+
 pub fn PlainBook.remove_day(edit self) {
   if @days.size == 1 or @closed.size == @months().size { return }
   removed = @days.remove(@days.size - 1).date
