@@ -2,7 +2,8 @@
 import json
 import test_tabs { BrowserTab, css, role, wait }
 import ./fixtures {
-  close_month, downloaded_rows, enter_at, line_texts, open_field, saved, shown_rows, totals,
+  close_month, downloaded_rows, enter_at, line_texts, open_field, record_test, saved, shown_rows,
+  totals,
 }
 import ./rules/helpers { april, closed, march, mid_month_field, month_end_field }
 
@@ -23,15 +24,6 @@ fn rows(tab: BrowserTab, month: Str) -> List<Text> {
 fn waiting(tab: BrowserTab) -> List<Text> {
   show(tab, "Statement", "March")
   tab.texts(css("#waiting dt, #waiting dd")).chunks(2).map(cells => cells.join(" "))
-}
-
-fn record_test(tab: BrowserTab, well: Str, rate: Str, date: Str = "2026-03-31") {
-  tab.click(role(:tab, "Tests"))
-  tab.click("Record a test")
-  tab.type(css("dialog select"), well)
-  tab.type(css("dialog [type=date]"), date)
-  tab.type(css("dialog [inputmode]"), rate)
-  tab.click("Save test")
 }
 
 fn is_warned(tab: BrowserTab, months: Str) -> Bool {

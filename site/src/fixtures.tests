@@ -85,6 +85,31 @@ pub fn choose(tab: BrowserTab, item: Str) {
   tab.click(item)
 }
 
+pub fn record_test(tab: BrowserTab, well: Str, rate: Str, date: Str = "2026-03-31") {
+  tab.click(role(:tab, "Tests"))
+  tab.click("Record a test")
+  tab.type(css("dialog select"), well)
+  tab.type(css("dialog [type=date]"), date)
+  tab.type(css("dialog [inputmode]"), rate)
+  tab.click("Save test")
+}
+
+pub fn begin_adding_earlier(tab: BrowserTab) {
+  tab.click("More for days")
+  tab.click("Add earlier days…")
+}
+
+pub fn finish_adding_earlier(tab: BrowserTab, date: Str, level: Str) {
+  tab.type("New first day", date)
+  tab.type("Tank level at the start of that day, bbl", level)
+  tab.click("Add the days")
+}
+
+pub fn add_earlier(tab: BrowserTab, date: Str, level: Str) {
+  begin_adding_earlier(tab)
+  finish_adding_earlier(tab, date, level)
+}
+
 // Henderson 1 to 24 from March 1, for so many days. The last one makes up the month's barrels.
 pub fn henderson_field(days: Size, barrels: Barrels) -> Field {
   wells = List.filled_by(24, at => tested_well(at + 1, "Henderson {at + 1}", [(1, 75)]))

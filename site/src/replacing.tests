@@ -1,7 +1,10 @@
 // Nothing that was begun before the field was replaced may reach the field that replaced it.
 import json
 import test_tabs { BrowserTab, css, open_tab, role }
-import ./fixtures { cell, choose, enter_at, line_texts, open_field, saved, small_field, type_over }
+import ./fixtures {
+  begin_adding_earlier, cell, choose, enter_at, line_texts, open_field, saved, small_field,
+  type_over,
+}
 
 with test_tabs
 
@@ -54,6 +57,7 @@ type Begun =
   | panel_entry
   | test_form
   | settings
+  | earlier_days
   | new_well
   | well_form
   | deletion
@@ -77,6 +81,7 @@ fn begin(tab: BrowserTab, kind: Begun) {
       choose(tab, "Settings…")
       tab.type("Name", "North lease")
     }
+    :earlier_days => begin_adding_earlier(tab)
     :new_well | :well_form => {
       tab.click(role(:tab, "Wells"))
       tab.click(if kind == :new_well { "Add a well" } else { "Change Ash" })
@@ -99,6 +104,7 @@ fn finish(tab: BrowserTab, kind: Begun) {
     :cell_entry | :panel_entry => tab.press("enter")
     :test_form => tab.click("Save test")
     :settings => tab.click("Save settings")
+    :earlier_days => tab.click("Add the days")
     :new_well | :well_form => tab.click("Save well")
     :deletion => tab.click("Delete")
     :discarding => tab.click("Discard")

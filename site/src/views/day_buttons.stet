@@ -7,6 +7,7 @@ import ../book
 import ../rules/calendar { add_days_through, next_day, remove_last_day }
 import ../screen
 import ../words
+import ./earlier_dialog { EarlierDialog }
 
 fn add_through(last: Date) {
   first = next_day(book.field) else return
@@ -39,6 +40,14 @@ fn remove_day() {
 }
 
 pub view DayButtons() {
+  var is_adding_earlier = false
+
+  // A save that this tab missed mustn't refuse a form that was opened after it.
+  fn begin_adding_earlier() {
+    book.catch_up()
+    @is_adding_earlier = true
+  }
+
   next = next_day(book.field) else return
   month_end = next.year_month().last_day()
 
@@ -51,9 +60,11 @@ pub view DayButtons() {
       <menus.MenuItem on.click={add_through(month_end)}>
         "Add every day to {words.day(month_end)}"
       </menus.MenuItem>
+      <menus.MenuItem on.click={begin_adding_earlier()}>"Add earlier days…"</menus.MenuItem>
       <menus.MenuItem disabled={book.field.days.size == 1} on.click={remove_day()}>
         "Remove {words.day(book.field.last_day())}"
       </menus.MenuItem>
     </menus.Menu>
   </div>
+  if @is_adding_earlier { <EarlierDialog on.close={@is_adding_earlier = false}/> }
 }
