@@ -2,7 +2,8 @@
 import json
 import test_tabs { BrowserTab, css, open_tab, role }
 import ./fixtures {
-  cell, choose, column_texts, enter_at, line_texts, open_field, saved, small_field, type_over,
+  add_earlier, cell, choose, column_texts, enter_at, line_texts, open_field, saved, small_field,
+  type_over,
 }
 import ./rules/field { Field }
 import ./rules/helpers { march }
@@ -123,6 +124,22 @@ test "renaming the field keeps the opening level that another tab has just corre
   first.type("Name", "North lease")
   first.click("Save settings")
   expect line_texts(first, 2)[0] == "280.00"
+}
+
+test "an opening level that was typed for the old first day is refused, but other settings aren't" {
+  (first, second) = (open_field(small_field()), open_tab("/"))
+  label = "Tank level at the start of Mar 1, 2026, bbl"
+  choose(first, "Settings…")
+  first.type(label, "520")
+  first.type("Name", "North lease")
+  add_earlier(second, "2026-02-27", "380")
+  before = saved(second) else panic("a field was saved")
+  first.click("Save settings")
+  expect saved(second) == before and first.has_text(css("dialog"), "changed the sheet's first day")
+
+  first.type(label, "500")
+  first.click("Save settings")
+  expect saved(second) == Field { ..before, name: "North lease" }
 }
 
 // Each input of the forms that change a record, and something new to type in it.

@@ -94,6 +94,11 @@ pub view SettingsDialog(on.close) {
     percent = @tolerance else return
     level = read_volume(@opening_level) else fail Refusal.bad_volume
     book.change(@shown.stamp, field => {
+      // The level was typed for the day that the form names, and no other.
+      if level != @shown.opening_level and field.first_day != @shown.first_day {
+        fail Refusal.first_day_moved
+      }
+
       field.name = merged(@shown.name, name_or_default(@name), field.name)
       field.opening_level = merged(@shown.opening_level, level, field.opening_level)
       field.tolerance = merged(@shown.tolerance, percent, field.tolerance)
@@ -107,7 +112,7 @@ pub view SettingsDialog(on.close) {
       <h2>"Settings"</h2>
       <label>"Name" <input autocomplete="off" value={edit @name}/></label>
       <label>
-        "Tank level at the start of {locale.date(book.field.first_day)}, bbl"
+        "Tank level at the start of {locale.date(@shown.first_day)}, bbl"
         <input inputmode="decimal" autocomplete="off" value={edit @opening_level}/>
       </label>
       <label>
