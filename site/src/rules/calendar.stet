@@ -106,8 +106,35 @@ pub fn remove_last_day(edit field: Field) {
   for edit well in field.wells { _ = well.downtime.swap_remove(date) }
 }
 
+spec fn is_started_earlier(before: Well, after: Well, old_first: Date, first: Date) -> Bool {
+  first_day = if before.first_day == old_first { first } else { before.first_day }
+  identical(after, Well { ..before, first_day, downtime: after.downtime }) and every date: Date {
+    after.downtime.get(date)
+      == if first <= date < old_first { none } else { before.downtime.get(date) }
+  }
+}
+
+// Whether a field has so many new days before those that it had, and the same other records.
+pub spec fn has_earlier_days(before: Field, after: Field, count: Size) -> Bool {
+  count >= 1
+    and days_between(after.first_day, before.first_day) == count
+    and after.days.size == count + before.days.size
+    and after.days[..count - 1].all(day => day == Day {})
+    and after.days[count - 1] == Day { level: before.opening_level }
+    and after.days[count..] == before.days
+    and (after.name, after.tolerance, after.is_sample, after.stamp)
+      == (before.name, before.tolerance, before.is_sample, before.stamp)
+    and identical(after.statements, before.statements)
+    and after.wells.size == before.wells.size
+    and every place, was in before.wells {
+      is_started_earlier(was, after.wells[place], before.first_day, after.first_day)
+    }
+}
+
 // A backup may have downtime from before the sheet began, which mustn't come to life.
 fn start_earlier(edit well: Well, old_first: Date, first: Date) {
+  claim is_started_earlier(old well, well, old_first, first)
+
   if well.first_day == old_first { well.first_day = first }
   well.downtime.retain((date, _) => date < first or date >= old_first)
 }
@@ -115,6 +142,19 @@ fn start_earlier(edit well: Well, old_first: Date, first: Date) {
 // `shown_first` is the first day as it was when the form opened. The last new day reads the old
 // opening level, so the days that were there still start from it.
 pub fn add_earlier_days(edit field: Field, shown_first: Date, first: Date, level: Volume) {
+  spec days_back = days_between(first, old field.first_day)
+  spec is_in_order =
+    old field.statements.is_empty() or first.year_month() == shown_first.year_month()
+  claim succeeds == (shown_first == old field.first_day and 1 <= days_back <= 366 and is_in_order)
+  claim if fails { identical(field, old field) }
+  claim if succeeds {
+    (field.first_day, field.opening_level) == (first, level)
+      and has_earlier_days(old field, field, days_back)
+  }
+
+  // Otherwise the saved field couldn't be read again.
+  claim if (old field).fits_its_statements() { field.fits_its_statements() }
+
   if field.first_day != shown_first { fail Refusal.first_day_moved }
   count = days_between(first, shown_first)
   if not (1 <= count <= most_earlier_days) { fail Refusal.bad_first_day }

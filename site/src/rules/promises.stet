@@ -2,10 +2,11 @@
 // allocation.stet, and those about an edit are on the function that makes it.
 import time { Date }
 import ./allocation { Allocation, allocate, well_day }
+import ./calendar { has_earlier_days }
 import ./field { Field }
 import ./flags { Flag, flags_for }
 import ./month { DayReport, Month, report_day }
-import ./tank { hours_on, is_run, measure, measure_days, only_hours_count }
+import ./tank { earlier_days_dont_count, hours_on, is_run, measure, measure_days, only_hours_count }
 import ./well { Well }
 
 // Rejecting a test changes nothing at all on a day that didn't rely on it.
@@ -139,4 +140,21 @@ pub proof fn statements_move_no_oil(field: Field, other: Field, day: Size) {
   claim report_day(other, day) == report_day(field, day)
 
   only_hours_count(field, other, day)
+}
+
+// After earlier days are added, each day that was there has the same barrels, losses and flags.
+pub proof fn earlier_days_spare_the_rest(before: Field, after: Field, count: Size, day: Size) {
+  require has_earlier_days(before, after, count) and day < before.days.size
+
+  spec was = report_day(before, day)
+  spec now = report_day(after, count + day)
+  claim now.allocation == was.allocation and now.is_spread() == was.is_spread()
+  claim every flag: Flag { now.flags.has(flag) == was.flags.has(flag) }
+
+  prove every it in 0..before.days.size { after.date_of(count + it) == before.date_of(it) }
+  prove every it in 0..before.days.size { hours_on(after, count + it) == hours_on(before, it) }
+  earlier_days_dont_count(before, after, count, day)
+  date = before.date_of(day)
+  prove after.wells.map(well => well_day(well, date))
+    == before.wells.map(well => well_day(well, date))
 }

@@ -127,6 +127,11 @@ spec fn Run.gives(self, at: Size, day: Measurement) -> Bool {
 
 fn Run.measure(self) -> List<Measurement> {
   claim result.size == @days.size and every at, day in result { @gives(at, day) }
+  claim @spread() returns _
+    and if @spread() is some((_, shares)) {
+      every at, day in result { day.produced == shares[at] }
+    }
+
   claim result[0].opening_level == @opening_level
   claim result[@days.size - 1].closing_level == (@days[@days.size - 1].level else @opening_level)
   claim every later in 1..result.size {
@@ -206,6 +211,27 @@ pub proof fn only_hours_count(field: Field, other: Field, day: Size) {
   (first, last) = run_around(field.days, day)
   prove every it in first..=last { hours_on(other, it) == hours_on(field, it) }
   prove run_of(other, first, last) == run_of(field, first, last)
+}
+
+// Nor do earlier days, if the last of them reads the opening level.
+pub proof fn earlier_days_dont_count(field: Field, other: Field, count: Size, day: Size) {
+  require day < field.days.size and count >= 1 and other.days.size == count + field.days.size
+  require other.days[count..] == field.days and other.days[count - 1].level == field.opening_level
+  require every it in 0..field.days.size { hours_on(other, count + it) == hours_on(field, it) }
+  claim measure(other, count + day).produced == measure(field, day).produced
+  claim (measure(other, count + day).stretch is none) == (measure(field, day).stretch is none)
+
+  (first, last) = run_around(field.days, day)
+  prove run_around(other.days, count + day) == (count + first, count + last)
+  (run, moved) = (run_of(field, first, last), run_of(other, count + first, count + last))
+  prove (moved.opening_level, moved.days, moved.hours) == (run.opening_level, run.days, run.hours)
+  (was, now) = (measure(field, day), measure(other, count + day))
+  prove was == run.measure()[day - first] and now == moved.measure()[day - first]
+  prove other.days[count + day] == field.days[day]
+  prove if was.stretch is none { was.produced == now.produced }
+  prove if was.stretch is not none { run.spread() returns _ and moved.spread() returns _ }
+  prove if was.stretch is not none { moved.spread()?.1 == run.spread()?.1 }
+  prove if was.stretch is not none { was.produced == now.produced }
 }
 
 // Measures several days, and goes through each of their runs only once, since one may be years

@@ -5,7 +5,6 @@ import ../fixtures {
   add_earlier, begin_adding_earlier, choose, downloaded_rows, enter_at, finish_adding_earlier,
   line_texts, open_field, record_test, saved, shown_rows, small_field,
 }
-import ../rules/field { Field }
 import ../rules/helpers { april, closed, march, mid_month_field }
 import ../rules/well { Well }
 
