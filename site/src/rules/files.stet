@@ -137,7 +137,8 @@ fn as_csv(rows: [List<Text>]) -> Text {
 pub fn month_csv(field: Field, name: YearMonth) -> Text {
   spec month = report_month(field, name)
   claim before as_csv(rows) {
-    rows == month_rows(field, month) and column_total(rows) == month.produced().units
+    rows == month_rows(field, month)
+      and if month.produced() returns total { column_total(rows) == total.units }
   }
 
   as_csv(month_rows(field, report_month(field, name)))
