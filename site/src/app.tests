@@ -1,5 +1,7 @@
 import test_tabs { css, open_blank_tab, open_tab, role }
-import ./fixtures { cell, enter_at, line_texts, load_field, open_field, small_field, type_over }
+import ./fixtures {
+  add_earlier, cell, enter_at, line_texts, load_field, open_field, small_field, type_over,
+}
 import ./rules/field { Field }
 import ./rules/helpers { field_of, tested_well }
 import ./rules/units { Volume }
@@ -79,6 +81,15 @@ test "years of records for dozens of wells can be opened and changed" {
   for key in ["down", "down", "down", "down", "right", "right"] { tab.press(key) }
   tab.click(role(:tab, "Tests"))
   expect tab.is_visible("Used for")
+}
+
+test "years of records can be given a year of earlier days" {
+  set_time_limit(120s)
+  tab = open_field(large_field())
+  add_earlier(tab, "2025-02-28", "134")
+  expect tab.is_visible("February 2025") and line_texts(tab, 2) == ["1.00", "1.00"]
+  enter_at(tab, 1, 0, "21,594")
+  expect line_texts(tab, 2)[0] == "60.00" and line_texts(tab, 64)[0] == "1.00"
 }
 
 // Each place where a number can be, short of the browser's storage, and some ways out of them.
