@@ -49,7 +49,8 @@ wells.
 
 "Add earlier days…", in the sheet's menu for days, asks for a new first day and the tank's level at
 the start of it. It offers the first of the month that has the day before the sheet's first, and the
-present opening level. The level in the form becomes the opening level, even if it's left as offered.
+present opening level. The level in the form becomes the opening level, even if it's left as it was
+offered. The sheet then shows the new first day.
 
 - **The new days** have nothing shipped and no downtime. They're unread, except the last, which
   reads the old opening level. So the days that were there keep their barrels, losses and flags.
@@ -169,9 +170,9 @@ cover each calculation that ends, and not one that stops on a sum too large for 
   waiting for any closed month. Reopening takes off the latest statement, and no other.
 - Neither changes any other record, or any day's figures. The page calls the functions that do them
   only after a question was confirmed. Undo and Redo don't ask.
-- A closed month's statement is the one that was saved. Typing an entry, reviewing a test, adding or
-  removing a day, and adding, changing or deleting a well all leave the statements alone. For the
-  settings and the other forms, that's only tested.
+- A closed month's statement is the one that was saved. Typing an entry, reviewing a test, adding
+  days at either end, removing one, and adding, changing or deleting a well all leave the statements
+  alone. For the settings and the other forms, that's only tested.
 - Removing the last day is refused just when its month is closed, and deleting a well that's there
   just when it's on a closed statement.
 
@@ -185,7 +186,13 @@ cover each calculation that ends, and not one that stops on a sum too large for 
   keeps its tests and downtime, and a new one gets an id that no other has.
 - Typing a well's hours or rate, changing it or deleting it only reaches a well with both the id and
   the name that the edit is for.
-- Adding or removing a day leaves the earlier days' records, and every test, alone.
+- Adding or removing a day at the end leaves the earlier days' records, and every test, alone.
+- Adding earlier days succeeds just when the first day is still the one that was shown, the new one
+  is 1 to 366 days before it, and no month would go before a closed one. A refusal changes nothing.
+  Otherwise the new days, the opening level and the wells' dates are as described above, every other
+  record stays, and the statements still fit the field.
+- After that, each day that was already on the sheet has the same production, estimates, shares,
+  losses and flags. What the form offers, and reading its date and level, are only tested.
 - The page calls the function that discards an unreadable text only after a question was confirmed.
 
 These proofs stop at the functions that make the edits. That each button and form calls the right
