@@ -118,8 +118,14 @@ seconds.
 
 ## The rules
 
-These are proved for any field. The claims are in site/src/rules and site/src/layout.stet. They
-cover each calculation that ends, and not one that stops on a sum too large for 64 bits.
+These are proved for any field, except where a part is marked as only tested. The claims are in
+site/src/rules, and in layout.stet and app.stet in site/src. They say nothing about a calculation
+that never ends, or that stops on a sum too large for 64 bits.
+
+**The proofs cover the arithmetic and each single edit, and not the page around them.** It's only
+tested that a click or a form reaches the right cells and wells, that an edit starts from the newest
+saved field, and that the result is saved and shown. So a fault there can still change other records
+or lose a closed statement. REVIEWS.md describes two such faults.
 
 **A day**
 
@@ -134,69 +140,72 @@ cover each calculation that ends, and not one that stops on a sum too large for 
 - Rejecting a test changes no estimate, share, loss or flag on a day that didn't rely on it, and no
   day uses it afterward. A day relies on a well's latest accepted test if the well is in service.
   That includes a day when it was shut, since its loss comes from the test.
-- A well's estimate is that test's rate for its hours open, and its loss is the rest of the rate.
+- A well's estimate is its latest accepted test's rate for its hours open, and its loss is the rest
+  of that rate.
 - If there's any estimate, all are scaled by one factor, to within a hundredth of a barrel.
   Otherwise the oil goes by hours open, as closely. No well gets more than was produced, or a
   negative share of a day that made oil.
-- A day has each flag just when its reason holds. For scaling, that's a day that was read or spread
-  and has an estimate, whose production is past the tolerance.
+- A day has each flag just when its reason holds. It's flagged as scaled too far just when it was
+  read or spread, has an estimate, and its production differs from that by more than the setting.
 - A tank level is named as a flag's likely cause only if the tank was also read the day before and
   the day after. The opening level counts as a reading.
 
 **A month**
 
-- It has each of its days on the sheet once, and just the wells that were in service on one of them.
+- A month counts each of its days on the sheet once, and lists just the wells that were in service
+  on any of them.
 - The wells' totals and the unallocated oil add up exactly to the month's production, negative days
   included. That's the month's shipments plus the tank's gain, by levels that are read or implied.
 - Each cause of downtime has its own barrels and hours, and the causes add up to all that was lost.
-  Gathering the month's days for each cause's figures is only tested.
-- The CSV has a row for just the wells in service on each day, with their allocated barrels, and one
-  for any unallocated oil. Its column of barrels adds up exactly to the month's production. The
-  proof stops at the text of each row's date, name and barrels, as they're given to Stet's CSV
-  writer. The other columns and the finished file are only tested.
-- Test next ranks every open well that has no accepted test, ahead of the rest, and no shut well.
-  The panel shows the top three.
+  That each cause's figures are gathered from the right days is only tested.
+- For each day, the daily CSV has a row for each well in service, with its allocated barrels, and
+  one for any unallocated oil. Those barrels add up exactly to the month's production. That's proved
+  for each row's date, name and barrels. The other columns and writing the file are only tested.
+- Test next considers only the wells that were open on the sheet's last day. All of those with no
+  accepted test are ranked first. The panel shows only the top three.
 
 **A statement**
 
 - For each closed month, and each well or the unallocated oil, what's booked plus what's waiting is
   exactly what the sheet now gives.
-- A draft books just what the sheet gives for its own month. The first open month's also has all
-  that's waiting, and no other has any adjustment. Its rows have the wells' present names. Their
-  order, their hours and losses, which wells with no oil have one, the totals on screen and the CSV
-  are only tested.
+- A draft has just the barrels that the sheet gives for its month, under the wells' present names.
+  The first open month's draft also has all that's waiting, and no other draft has an adjustment.
+- On any statement, draft or closed, these are only tested: the order of the rows, their hours and
+  losses, which wells with no oil get a row, the totals on screen, and the CSV.
 - Closing succeeds just when the tank was read on the month's last day or later, and the drafts are
-  those that were confirmed. It adds those after the statements that were there, and then nothing is
-  waiting for any closed month. Reopening takes off the latest statement, and no other.
-- Neither changes any other record, or any day's figures. The page calls the functions that do them
-  only after a question was confirmed. Undo and Redo don't ask.
+  still those that were confirmed. They become closed statements, the earlier ones stay, and nothing
+  is left waiting. Reopening takes off the latest statement, and no other.
+- Closing and reopening change no other record, and no day's figures. Each happens only after you've
+  confirmed a question, though that it's the right question is only tested. Undo and Redo can close
+  or reopen a month without asking.
 - A closed month's statement is the one that was saved. Typing an entry, reviewing a test, adding
   days at either end, removing one, and adding, changing or deleting a well all leave the statements
   alone. For the settings and the other forms, that's only tested.
-- Removing the last day is refused just when its month is closed, and deleting a well that's there
-  just when it's on a closed statement.
+- The last day can be removed unless its month is closed, or it's the sheet's only day. A well can
+  be deleted unless it's on a closed statement.
 
 **An edit**
 
+A record is something that was typed. An edit that leaves a record alone may still change the
+barrels worked out from it. Deleting a well, for example, gives its oil to the others.
+
 - An entry is taken just when it can be read, and its well and day are there. Hours also need the
   well to be in service, and a test may be dated off the sheet. An entry that's taken sets its own
-  cell and leaves every other record alone, and one that's refused changes nothing. Reading a number
-  or a cause from the text is only tested.
-- Adding, changing or deleting a well leaves the other wells and the days alone. A changed well
-  keeps its tests and downtime, and a new one gets an id that no other has.
-- Typing a well's hours or rate, changing it or deleting it only reaches a well with both the id and
-  the name that the edit is for.
+  cell and leaves every other record alone, and one that's refused changes nothing. That's for one
+  cell. Filling a block, pasting, and reading a number or a cause from the text are only tested.
+- Adding, changing or deleting a well leaves the records of the other wells and the days alone. A
+  changed well keeps its tests and downtime, and a new one gets an id that no other has.
+- Typing a well's hours or rate on the sheet, changing the well or deleting it is refused if that
+  well has been deleted or renamed meanwhile. A well is known by its id and its name together.
 - Adding or removing a day at the end leaves the earlier days' records, and every test, alone.
-- Adding earlier days succeeds just when the first day is still the one that was shown, the new one
-  is 1 to 366 days before it, and no month would go before a closed one. A refusal changes nothing.
-  Otherwise the new days, the opening level and the wells' dates are as described above, every other
-  record stays, and the statements still fit the field.
-- After that, each day that was already on the sheet has the same production, estimates, shares,
-  losses and flags. What the form offers, and reading its date and level, are only tested.
-- The page calls the function that discards an unreadable text only after a question was confirmed.
-
-These proofs stop at the functions that make the edits. That each button and form calls the right
-one, for the right well, is tested by comparing the whole saved field afterward.
+- Adding earlier days succeeds just when the first day is still the one that the form showed, the
+  new one is 1 to 366 days before it, and no month would go before a closed one. A refusal changes
+  nothing. What the form offers, and reading its date and level, are only tested.
+- Once earlier days are added, they, the opening level and the wells' dates are as "Starting the
+  sheet earlier" says, and every other record stays. Each day that was already on the sheet keeps
+  its production, estimates, shares, losses and flags.
+- As with closing, an unreadable saved field is discarded only after you've confirmed a question.
+  That nothing else erases it is only tested.
 
 **Checked as the page runs.** No two wells share an id, volumes and hours are in range, and a field
 has at least one day. As a field is read, its statements have to run in order from its first month,
@@ -204,14 +213,18 @@ and fit its days and wells, which the proofs about drafts and closing take as gi
 or backup that breaks one of these is refused, and the page says so. One in the first format, which
 allowed a repeated id, has its wells numbered afresh instead.
 
-**Only tested.** That's the factor that's shown, a month's estimate, the list of outages, the other
-reasons to test a well and their order, the rest of the likely causes, a new field's list of wells,
-the warning that a closed month has changed, the settings, the selection, undo, saving, sharing a
-field between tabs, refusing an edit after a replacement, keeping an unreadable text, copied causes,
-backups, and all that the page draws. The tests read its figures back against answers worked out by
-hand. They also make generated edits to a field and to a plain model, across month ends and dates of
-service, and compare every month's barrels, flags, losses, CSV, statement and warnings. The CSVs
-haven't been opened in Excel, and pasting hasn't been tried with a real clipboard.
+**Also only tested**
+
+- The factor that's shown, a month's estimate, and the list of outages.
+- The other reasons to test a well and their order, and the rest of the likely causes.
+- A new field's list of wells, the settings, copied causes, Undo and backups.
+- The warning that a closed month has changed, and refusing an edit after a replacement.
+
+The tests read the page's figures back against answers worked out by hand, and compare the whole
+saved field after using each button and form. They also make generated edits to a field and to a
+plain model, across month ends and dates of service, and compare every month's barrels, flags,
+losses, CSV, statement and warnings. The CSVs haven't been opened in Excel, and pasting hasn't been
+tried with a real spreadsheet.
 
 ## Where the brief was silent
 
