@@ -84,3 +84,81 @@ I saw each of these. They may be as you want them.
 - **Spreading by hours can be far off,** as README.md warns and you've settled. A makes 990 a day
   and B makes 10, and A is shut on the unread first of two days. B gets 343.40 where it made 20.
   Both days were flagged.
+
+## January 9, 2027, at 9c3cb12
+
+The code is the same as in the review above, so its two bugs stand. I read the code, and drove the
+built page in Chromium where that review hadn't: Tab and Enter, the side panel, narrow windows, the
+lists, dates and backups. I found two more bugs, and didn't check the arithmetic again.
+
+These went well:
+
+- Years of two or five digits, April 31, half a date and odd tolerances in the forms. Six languages
+  and time zones. Ctrl+Z in a form, and after typing in the side panel.
+- Backups that were cut short, doubled, empty, too precise or in a later format, which were all
+  refused. Reloading in the middle of an entry, and a crash of the tab just after one.
+- Filtering and sorting the lists and then acting on a row, and a double click on Delete. Copying
+  blank and negative cells, and pasting over a selection of another size.
+- Typing faster than the page draws, filling a whole month and making 105 entries in a row, with 60
+  wells and ten years. No key was lost. Typing in the side panel by touch, at a phone's size.
+
+### Bug 3: in a narrow window, a plain click selects several wells, and the next entry changes them all
+
+It does the same harm as bug 2, but no entry is open at the click, so pressing Enter doesn't avoid
+it.
+
+**Input.** Open the sample in a window of 960 by 1000, which is half of a common screen.
+
+1. Scroll to the bottom of the page, so that the sheet and the panel under it both show.
+2. Click Alder 4's cell for December 20, without moving the mouse.
+3. Type `12`, and press Enter.
+
+**Right answer.** Alder 4 has 12 hours that day. Alder 2 and Alder 3 stay open for 24, since they
+weren't clicked.
+
+**What it did.** The page jumps at the click, and all three are selected and get 12 hours. Alder 2
+falls from 38.26 barrels to 18.97, and Alder 3 from 18.64 to 9.25. There's no message, and the day's
+factor is 0.963, which is too close to be flagged.
+
+Of 80 random clicks on the sample at 960 by 900 and 800 by 1100, half of them after scrolling to the
+bottom, 10 selected the wrong cells. Some blocks reached up to the day's shipment and tank level.
+None of 80 did at 1400 by 900 and 1366 by 650.
+
+### Bug 4: Tab from the side panel's Hours skips the cause, so choosing one rejects a test
+
+**Input.** A field runs from March 10 to 14, 2026, with 500 in the tank. Every day reads 500 and
+ships 200. Wells A and B were tested on March 10 at 150 and 50.
+
+1. Click A's cell for March 12. In the side panel, replace the 24 in Hours with 12.
+2. Press Tab to go on to "Cause of downtime", which is next to it.
+3. Press `p` for a pump failure, and then Enter. Or press Space to open the list.
+
+**Right answer.** Tab reaches the cause, as it does if the well was already down that day. A has 12
+hours after a pump failure, and its test is untouched. It gets 720.00 for March, and B gets 280.00.
+
+**What it did.** Tab lands on the Reject button of A's test. The `p` is ignored, and the day has "No
+cause given". Enter or Space rejects the test, so A gets 0.00 for March and B gets 1,000.00. A
+notice does say that the test was rejected.
+
+With `t` for "Tanks full" in step 3, there's no notice. The sheet turns from "Hours open" to "Test
+rates". I then clicked B's cell and typed its 12 hours, and that was saved as an accepted test of 12
+barrels a day.
+
+### For the owner to decide
+
+I saw each of these. The first three use the field of bug 4.
+
+- **Tab moves along a row only straight after an entry.** Press it again to skip a day, and it goes
+  to the side panel, where what you type replaces another record. In March 10's Shipped cell, type
+  180, Tab, Tab, 170, Tab. March 11's *tank level* becomes 170, and March 12's shipment stays 200.
+  Hours land on the skipped day, with no flag, and a test rate of 20 is saved as 20 hours open.
+  Keyboard users need a way out of the sheet, but this is how a row is typed in a spreadsheet.
+- **Tab at the end of a row stays in the last cell,** so the next number replaces the one just
+  typed. From March 13's Shipped cell, 1, Tab, 2, Tab, 3, Tab leaves 3 on March 14. It's the same on
+  a month's last day.
+- **Enter on a cell adds to its number.** On a shipment of 200, Enter, 150, Enter saves 200,150.
+- **A shut well with no test loses 0.00,** and its day says "Nothing to check". Losses shows 24 hours
+  of pump failure as 0.00 barrels, without saying that the loss is unknown.
+- **Long names look alike on the sheet.** "University Lands Block 12 Unit 1H" to "4H" all show as
+  "University Lands Block 12 Un…", even with half of the sheet empty.
+- **"Record a test" offers the field's first well,** even when Tests is filtered to another.
