@@ -39,13 +39,13 @@ pub fn month_end_field(last_day: Date = april(1)) -> Field {
   Field { ..field_of(wells, days), first_day: march(30) }
 }
 
-// A field from March 10, whose tank stays at 500 and ships 200 a day. A was tested at 150 that day,
-// and B at 50.
-pub fn mid_month_field(last_day: Date = march(11)) -> Field {
-  var wells: List<Well> = [tested_well(1, "A", [(10, 150)]), tested_well(2, "B", [(10, 50)])]
-  for edit well in wells { well.first_day = march(10) }
-  days = List.filled(days_between(march(10), last_day) + 1, (some(Volume(500)), Volume(200)))
-  Field { ..field_of(wells, days), first_day: march(10) }
+// A field from March 10, or another day of March, whose tank stays at 500 and ships 200 a day. A was
+// tested at 150 that day, and B at 50.
+pub fn mid_month_field(last_day: Date = march(11), first: Int = 10) -> Field {
+  var wells: List<Well> = [tested_well(1, "A", [(first, 150)]), tested_well(2, "B", [(first, 50)])]
+  for edit well in wells { well.first_day = march(first) }
+  days = List.filled(days_between(march(first), last_day) + 1, (some(Volume(500)), Volume(200)))
+  Field { ..field_of(wells, days), first_day: march(first) }
 }
 
 // The field with its months closed, up to the one that a date is in.
