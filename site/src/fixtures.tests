@@ -74,6 +74,13 @@ pub fn enter_at(tab: BrowserTab, line: Int, column: Int, text: Str) {
   tab.press("enter")
 }
 
+// Types a shipment for the month's first day while the storage is full, and then makes room.
+pub fn fail_to_save(tab: BrowserTab) {
+  tab.set_storage_full(true)
+  enter_at(tab, 1, 0, "123456")
+  tab.set_storage_full(false)
+}
+
 // The texts down one of a data table's columns, which count from 1.
 pub fn column_texts(tab: BrowserTab, column: Int) -> List<Text> {
   tab.texts(css(".listing tbody tr[aria-rowindex] > :nth-child({column})"))

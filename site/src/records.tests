@@ -5,7 +5,7 @@ import random
 import test_tabs { BrowserTab, css, open_tab, role }
 import time { Date }
 import ./fixtures {
-  cell, choose, column_texts, enter_at, load_field, open_field, saved, small_field,
+  cell, choose, column_texts, enter_at, fail_to_save, load_field, open_field, saved, small_field,
 }
 import ./layout { Layer }
 import ./rules/field { Day, Field }
@@ -287,6 +287,19 @@ test "each control is refused, and says why, if its tab missed the field's being
     use_control(tab, control)
     expect tab.stored(:unsent, "field") == replaced
     expect tab.has_text(css("body"), "The field has been replaced")
+  }
+}
+
+test "no control saves over what another tab saved after this one's save had failed" {
+  set_time_limit(120s)
+  is_heard = each(true, false)
+  tab = open_field(used_field())
+  for control in Control.all {
+    load_field(tab, used_field())
+    fail_to_save(tab)
+    tab.store(:unsent, "field", json.encode(newer_field()), is_heard: is_heard)
+    use_control(tab, control)
+    expect (control, saved(tab)) == (control, newer_field())
   }
 }
 

@@ -2,8 +2,8 @@
 import json
 import test_tabs { BrowserTab, css, open_tab, role }
 import ./fixtures {
-  begin_adding_earlier, cell, choose, enter_at, line_texts, open_field, saved, small_field,
-  type_over,
+  begin_adding_earlier, cell, choose, enter_at, fail_to_save, falling_field, line_texts, open_field,
+  saved, small_field, type_over,
 }
 
 with test_tabs
@@ -134,6 +134,19 @@ test "whatever was begun is refused after a replacement, and says why, but not a
     expect (stored(other) == before) == is_replaced
     expect tab.has_text(css("body"), why) == is_replaced
   }
+}
+
+test "whatever was begun after a failed save leaves what another tab then saves" {
+  set_time_limit(120s)
+  kind = each(Begun.all)
+  tab = open_field(small_field())
+  tab.store(:unsent, "field.unread", "[1, 2")
+  fail_to_save(tab)
+  begin(tab, kind)
+  tab.store(:unsent, "field", json.encode(falling_field()))
+  before = stored(tab)
+  finish(tab, kind)
+  expect stored(tab) == before
 }
 
 // What another tab does, and whether that replaces the field. Each follows from the one above.

@@ -39,8 +39,8 @@ pub fn month_end_field(last_day: Date = april(1)) -> Field {
   Field { ..field_of(wells, days), first_day: march(30) }
 }
 
-// A field from March 10, or another day of March, whose tank stays at 500 and ships 200 a day. A was
-// tested at 150 that day, and B at 50.
+// A field from March 10, or another day of March, whose tank stays at 500 and ships 200 a day. A
+// was tested at 150 that day, and B at 50.
 pub fn mid_month_field(last_day: Date = march(11), first: Int = 10) -> Field {
   var wells: List<Well> = [tested_well(1, "A", [(first, 150)]), tested_well(2, "B", [(first, 50)])]
   for edit well in wells { well.first_day = march(first) }
