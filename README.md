@@ -36,6 +36,10 @@ wells.
   the page is reloaded or another tab saves.
 - **Several tabs** can be open. Each change is made to the newest saved field, and a form saves only
   what was changed in it. An edit whose well was deleted or renamed meanwhile is refused.
+- **If a save fails,** the tab says so, and the next save that works keeps its changes. But once
+  another tab has saved, this one saves nothing and refuses every change. It says what has happened,
+  and offers its own version as a backup. Drop that version and confirm, and it goes on from the
+  saved field.
 - **Replacing the field** refuses any entry, form or confirmation that was begun before, in any tab,
   and says why. That's a new field, a backup or the sample, even with the same records, or an Undo
   or Redo of one. Renaming the field is an ordinary edit.
@@ -206,6 +210,9 @@ barrels worked out from it. Deleting a well, for example, gives its oil to the o
   its production, estimates, shares, losses and flags.
 - As with closing, an unreadable saved field is discarded only after you've confirmed a question.
   That nothing else erases it is only tested.
+- A tab that couldn't save goes back to the saved field only after you've confirmed a question, or
+  reloaded. Every save goes through one function. That checks on every call that the tab hasn't seen
+  another save since its own failed. Noticing such a save is only tested.
 
 **Checked as the page runs.** No two wells share an id, volumes and hours are in range, and a field
 has at least one day. As a field is read, its statements have to run in order from its first month,

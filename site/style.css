@@ -18,6 +18,8 @@ body { background: var(--sidebar); }
 
 .app > main { display: flex; flex: 1; min-height: 0; padding: var(--gutter) var(--page-margin); }
 .app > .alert { margin: var(--gutter) var(--page-margin) 0; }
+.app > .alert:has(button) { display: flex; flex-flow: row wrap; align-items: center; gap: 0.5rem; }
+.app > .alert p { flex: 1 1 20rem; margin: 0; }
 .part { display: flex; flex: 1; flex-direction: column; gap: var(--gutter); min-width: 0; margin: 0; padding: 0; }
 
 .workspace {

@@ -25,9 +25,15 @@ import ./words
 // Nothing but the user's own yes erases a saved field that couldn't be read.
 claim before book.discard_unreadable(_, _) { dialog.confirm returned true }
 
+// Nor does anything else drop the changes that a tab couldn't save.
+claim before book.drop_unsaved() { dialog.confirm returned true }
+
 // Nor does anything else close or reopen a month.
 claim before ledger.close_through(_, _, _) { dialog.confirm returned true }
 claim before ledger.reopen(_, _) { dialog.confirm returned true }
+
+// No edit can go around `save`, which refuses to write over what another tab has saved.
+claim never uses Storage.set except [book.save, book.discard_unreadable]
 
 task guard_unsaved_work {
   run while book.has_failed_to_save or editing.draft?.is_typed_in == true

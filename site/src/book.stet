@@ -25,6 +25,19 @@ live saved = storage.slot(
   on.outside_change: @history.clear(),
 )
 
+// Once a save has failed, the slot stops reading the storage until one works. So from then on,
+// `catch_up` compares the saved text with the one that's kept here.
+type Standing =
+  | in_step
+  // The field on screen has changes that were made to this text, and couldn't be saved.
+  | unsaved(Text?)
+  // Another tab has saved since then, so nothing may be saved here.
+  | overtaken
+  // Those changes have been dropped, for this text and the field that it holds.
+  | dropped(Text?, Field)
+
+var standing = Standing.in_step
+
 // `replacements` counts those that led to a step, so that Undo and Redo know when they cross one.
 data Step { field: Field, replacements: Int }
 
@@ -41,25 +54,61 @@ task find_at_start { find_unreadable() }
 // Until a month is chosen, the page shows the latest.
 var chosen_month: YearMonth? = none
 
-pub live field: Field = @saved.value
+pub live field: Field = if @standing is :dropped(_, newest) { newest } else { @saved.value }
 pub live stamp: Stamp = @field.stamp
 pub live month = report_month(@field, @chosen_month else @field.last_day().year_month())
 pub live is_month_closed = @field.is_closed(@month.name)
-pub live has_failed_to_save = @saved.has_failed
+pub live has_failed_to_save = @standing is :unsaved(_) | :overtaken
+pub live is_overtaken = @standing is :overtaken
 pub live can_undo = @history.can_undo()
 pub live can_redo = @history.can_redo()
 
 pub fn show_month(name: YearMonth) { @chosen_month = name }
 
+fn saved_text() -> Text? { Storage.get(:unsent, field_key) }
+
 // A tab that was asleep may have missed another's save.
 pub fn catch_up() {
   @saved.read_again()
+  match @standing {
+    // A text that's only been discarded leaves nothing to erase.
+    :unsaved(made_from) if saved_text() is some(text) and made_from != text => {
+      @standing = :overtaken
+      @history.clear()
+    }
+    :dropped(text, _) if saved_text() != text => take_up_saved()
+    else => {}
+  }
+
   find_unreadable()
 }
 
-// Catches up, and fails if the field isn't the one that an edit was begun in.
+fn take_up_saved() {
+  text = saved_text()
+  @standing = :dropped(text, read_backup(text else "") else sample_field())
+}
+
+// Goes on from the saved field. That writes nothing, so it works even if there's still no room.
+pub fn drop_unsaved() {
+  take_up_saved()
+  find_unreadable()
+}
+
+// The only way that the field is saved. Its caller has just caught up.
+fn save(next: Field) {
+  if @is_overtaken {
+    panic("an overtaken tab refuses edits, and has nothing to undo")
+  }
+
+  @saved.set(next)
+  @standing = if @saved.has_failed { :unsaved(saved_text()) } else { :in_step }
+}
+
+// Catches up, and fails if this tab may not save, or the field isn't the one that an edit was begun
+// in.
 pub fn resume(begun_in: Stamp) {
   catch_up()
+  if @is_overtaken { fail Refusal.overtaken }
   if @stamp != begun_in { fail Refusal.replaced }
 }
 
@@ -81,13 +130,13 @@ fn find_unreadable() { @unreadable_texts = Set.of(unreadable_by_key().values()) 
 
 pub fn discard_unreadable(begun_in: Stamp, text: Str) {
   resume(begun_in)
-  unsaved = if @saved.has_failed { some(copy @field) } else { none }
+  unsaved = if @has_failed_to_save { some(copy @field) } else { none }
   for key, kept in unreadable_by_key() {
     if kept == text { _ = Storage.set(:unsent, key, none) }
   }
 
   // Emptying the slot mustn't drop the entries that there was no room to save.
-  if unsaved is some(on_screen) { @saved.set(on_screen) }
+  if unsaved is some(on_screen) { save(on_screen) }
   find_unreadable()
 }
 
@@ -105,7 +154,7 @@ pub fn change<E>(begun_in: Stamp, make_change: fn(edit Field) fails E | Refusal)
 // Every edit is saved here, so that none can change a closed month unnoticed.
 fn save_edited(next: Field) {
   changed = changed_months(@field, next)
-  @saved.set(next)
+  save(next)
   if not changed.is_empty() { closing.warn_of_change(changed) }
 }
 
@@ -117,7 +166,7 @@ pub fn replace(begun_in: Stamp, next: Field) {
     @replacements += 1
   }
 
-  @saved.set(Field { ..next, stamp: page.uuid() })
+  save(Field { ..next, stamp: page.uuid() })
 }
 
 // Changes one well's tests or downtime.
@@ -142,7 +191,7 @@ fn restore(step: Step) {
   }
 
   @replacements = step.replacements
-  @saved.set(Field { ..step.field, stamp: page.uuid() })
+  save(Field { ..step.field, stamp: page.uuid() })
 }
 
 pub fn undo_last() {

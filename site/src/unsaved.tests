@@ -1,9 +1,12 @@
 // A tab has changes that it couldn't save, and another tab may save before it can.
+import json
 import random
 import test_tabs { BrowserTab, css, open_tab, role }
 import ./fixtures {
   choose, close_month, enter_at, fail_to_save, line_texts, open_field, saved, small_field,
 }
+import ./rules/entry { Refusal }
+import ./rules/files { read_backup }
 import ./rules/helpers { april, mid_month_field }
 import ./words
 
@@ -17,6 +20,13 @@ fn after_failed_save() -> (BrowserTab, BrowserTab) {
   (first, second)
 }
 
+fn is_overtaken(tab: BrowserTab) -> Bool { tab.count(css("#overtaken")) == 1 }
+
+fn drop_version(tab: BrowserTab) {
+  tab.click("Drop this tab's version")
+  tab.click("Drop")
+}
+
 test "a tab that couldn't save doesn't erase another's correction and closed month" {
   (first, second) = after_failed_save()
   enter_at(second, 1, 1, "190")
@@ -25,8 +35,23 @@ test "a tab that couldn't save doesn't erase another's correction and closed mon
   left = saved(second) else panic("a field was saved")
   expect left.statements.flat_map(it => it.rows.map(row => row.barrels)) == [442.50, 147.50]
 
+  expect first.has_text(css("#overtaken"), "another tab has saved since")
+
   enter_at(first, 1, 2, "180")
-  expect saved(second) == left
+  expect saved(second) == left and first.texts(css("#sheet-status")) == [Refusal.overtaken.message]
+  first.click("Download this tab's version")
+  backup = read_backup(first.downloads()[0].text())
+  expect backup?.days.map(day => day.shipped) == [123_456, 200, 200, 200]
+
+  drop_version(first)
+  expect line_texts(first, 1)[..3] == ["200.00", "190.00", "200.00"] and first.is_visible("Closed")
+  expect saved(second) == left and first.count(css(".app > .alert")) == 0
+
+  enter_at(first, 1, 2, "180")
+  expect first.count(css(".toast"), showing: "March 2026 has changed.") == 1
+  expect saved(second)?.days.map(day => day.shipped) == [200, 190, 180, 200]
+  first.click(role(:tab, "Statement"))
+  expect first.texts(css("#waiting dt, #waiting dd")) == ["A", "−15.00", "B", "−5.00"]
 }
 
 test "a tab that couldn't save doesn't erase another's new field" {
@@ -40,6 +65,10 @@ test "a tab that couldn't save doesn't erase another's new field" {
 
   if each(true, false) { enter_at(first, 1, 2, "180") } else { first.press("ctrl+z") }
   expect saved(second) == left
+
+  drop_version(first)
+  expect first.texts(css("h1")) == ["North lease"] and first.is_disabled("Undo")
+  expect saved(second) == left
 }
 
 test "if no other tab has saved, the next save that works keeps the unsaved changes" {
@@ -50,11 +79,55 @@ test "if no other tab has saved, the next save that works keeps the unsaved chan
   expect first.count(css(".app > .alert")) == 0
 }
 
+test "a tab keeps its version until that's confirmed, and asks before it's left only until then" {
+  is_sure = each(true, false)
+  (first, second) = after_failed_save()
+  enter_at(second, 1, 1, "190")
+  first.click("Drop this tab's version")
+  first.click(if is_sure { "Drop" } else { "Cancel" })
+  expect line_texts(first, 1)[0] == if is_sure { "200.00" } else { "123,456.00" }
+  first.reload()
+  expect first.browser_messages() == if is_sure { [] } else { ["Leave site?"] }
+}
+
+test "a tab that has dropped its version catches up with a save that it misses" {
+  (first, second) = after_failed_save()
+  enter_at(second, 1, 1, "190")
+  drop_version(first)
+  var newer = saved(second) else panic("a field was saved")
+  newer.days[3].shipped = 170
+  first.store(:unsent, "field", json.encode(newer), is_heard: false)
+  enter_at(first, 1, 2, "180")
+  expect saved(second)?.days.map(day => day.shipped) == [200, 190, 180, 170]
+}
+
+test "a save that can't be read isn't erased either, and is offered as a text" {
+  (tab, _) = after_failed_save()
+  tab.store(:unsent, "field", "[1, 2")
+  expect is_overtaken(tab)
+  drop_version(tab)
+  expect tab.stored(:unsent, "field") == "[1, 2"
+  expect tab.has_text(css(".app"), "can't be read, so this is the sample")
+  enter_at(tab, 1, 0, "777")
+  expect tab.stored(:unsent, "field.unread") == "[1, 2"
+}
+
+test "another tab's discarding an unreadable text isn't a save" {
+  (first, second) = (open_tab("/"), open_tab("/"))
+  first.store(:unsent, "field", "[1, 2")
+  for tab in [first, second] { tab.reload() }
+  fail_to_save(first)
+  second.click("Discard its text")
+  second.click("Discard")
+  enter_at(first, 1, 1, "180")
+  expect line_texts(second, 1)[..2] == ["123,456.00", "180.00"]
+}
+
 // An overtaken tab has unsaved changes, and another has saved since.
 type Standing = in_step | unsaved | overtaken
-type Move = entry | undo | redo | reload
+type Move = entry | undo | redo | reload | drop
 
-const moves: List<Move> = [:entry, :entry, :entry, :entry, :undo, :undo, :redo, :reload]
+const moves: List<Move> = [:entry, :entry, :entry, :entry, :undo, :undo, :redo, :reload, :drop]
 
 fn shown_shipments(tab: BrowserTab) -> List<Text> { line_texts(tab, 1)[..4] }
 
@@ -81,10 +154,11 @@ test "whichever saves fail, a tab saves over nothing but what its own field was 
       :undo => tab.press_in(css("#grid"), "ctrl+z")
       :redo => tab.press_in(css("#grid"), "ctrl+shift+z")
       :reload => tab.reload()
+      :drop => if is_overtaken(tab) { drop_version(tab) }
     }
 
     (now_saved, now_shown) = (saved_shipments(tab), shown_shipments(tab))
-    if move == :reload {
+    if move == :reload or (move == :drop and standings[at] == :overtaken) {
       expect now_saved == was_saved
       standings[at] = :in_step
     } else if standings[at] == :overtaken {
@@ -99,6 +173,7 @@ test "whichever saves fail, a tab saves over nothing but what its own field was 
     for other, standing in copy standings {
       if standing == :in_step { expect shown_shipments(tabs[other]) == now_saved }
       if standing == :unsaved and now_saved != was_saved { standings[other] = :overtaken }
+      expect is_overtaken(tabs[other]) == (standings[other] == :overtaken)
     }
   }
 }

@@ -19,6 +19,7 @@ pub table Refusal | message: Str {
   out_of_service  | "That well isn't in service on that day."
   gone            | "That day or well isn't on the sheet any more."
   replaced        | "The field has been replaced since you began this, so nothing was changed. Please start again."
+  overtaken       | "Another tab has saved since this one couldn't, so nothing was changed. Drop this tab's version to go on."
   day_closed      | "That day's month is closed, so the day can't be removed. Reopen the month first."
   bad_first_day   | "The new first day has to be 1 to 366 days before the sheet's present one."
   first_day_moved | "Another tab has changed the sheet's first day since you began this, so nothing was changed. Please start again."
