@@ -1,0 +1,102 @@
+// A press on the sheet may shift the page under the pointer. That mustn't change what's selected.
+import test_tabs { BrowserTab, css, open_blank_tab, wait }
+import ./fixtures { cell, line_texts, load_field, saved, type_over }
+import ./rules/field { Field }
+import ./rules/helpers { march, mid_month_field, month_end_field, tested_well }
+import ./rules/sample { sample_field }
+import ./rules/well { Well }
+
+with test_tabs
+
+fn open_in_window(field: Field, width: Int, height: Int) -> BrowserTab {
+  tab = open_blank_tab()
+  tab.resize(width, height)
+  load_field(tab, field)
+  tab
+}
+
+// Presses a point of a cell for a tenth of a second, while the hand slips across and down the
+// window.
+fn click_slowly(tab: BrowserTab, target: Str, at: (F64, F64), slip: (F64, F64) = (0.0, 0.0)) {
+  tab.point_at(target, at.0, at.1)
+  before = tab.bounding_box(target)
+  tab.pointer_down()
+  wait(100ms)
+  if slip != (0.0, 0.0) {
+    now = tab.bounding_box(target)
+    tab.point_at(target, before.x - now.x + at.0 + slip.0, before.y - now.y + at.1 + slip.1)
+  }
+
+  tab.pointer_up()
+}
+
+const middle = (34.0, 12.0)
+
+fn scroll_to_bottom(tab: BrowserTab) {
+  tab.scroll_by(css(".top-bar"), 0.0, 5000.0)
+  wait(1s)
+}
+
+// A, B, C and D were each tested at 100, and March 31 is unread. Reading it shortens the overview.
+fn unread_field() -> Field {
+  var field = month_end_field()
+  for (id, name) in [(3, "C"), (4, "D")] {
+    field.wells.push(Well { ..tested_well(id, name, [(30, 100)]), first_day: march(30) })
+  }
+
+  for edit day in field.days { day.shipped = 400 }
+  field.days[1].level = none
+  field
+}
+
+test "a click that ends an entry selects one cell" {
+  tab = open_in_window(unread_field(), 1400, 900)
+  tab.click("Previous month")
+  tab.click("Hours open")
+  tab.click(cell(0, 1))
+  type_over(tab, "500")
+  click_slowly(tab, cell(5, 1), middle)
+  type_over(tab, "12 p")
+  tab.press("enter")
+  tab.click("Allocated barrels")
+  expect [5, 6, 7, 8].map(line => line_texts(tab, line)[1])
+    == ["57.14", "114.29", "114.29", "114.28"]
+  expect tab.texts(css("#balance dd")).last() == "50.00"
+}
+
+test "a click in a narrow window selects one cell, even if the hand slips" {
+  slip = each(0.0, 2.0)
+  tab = open_in_window(sample_field(), 960, 1000)
+  scroll_to_bottom(tab)
+  click_slowly(tab, cell(8, 19), middle, slip: (0.0, slip))
+  type_over(tab, "12")
+  tab.press("enter")
+
+  var field = sample_field()
+  expect field.wells[3].name == "Alder 4"
+  field.wells[3].set_hours(field.last_day().with_day(20), 12)
+  expect saved(tab) == field
+}
+
+test "dragging and a Shift-click select a block" {
+  tab = open_in_window(mid_month_field(last_day: march(14)), 1400, 900)
+  tab.click("Hours open")
+  if each(true, false) {
+    tab.drag(cell(5, 1), cell(6, 2))
+  } else {
+    tab.click(cell(5, 1))
+    tab.key_down("shift")
+    tab.click(cell(6, 2))
+    tab.key_up("shift")
+  }
+
+  type_over(tab, "0 s")
+  tab.press("enter")
+
+  var field = mid_month_field(last_day: march(14))
+  for edit well in field.wells {
+    for day in [11, 12] { well.set_hours(march(day), 0, cause: :storm) }
+  }
+
+  expect saved(tab) == field
+}
