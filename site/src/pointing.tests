@@ -1,4 +1,6 @@
 // A press on the sheet may shift the page under the pointer. That mustn't change what's selected.
+import json
+import random
 import test_tabs { BrowserTab, css, open_blank_tab, wait }
 import ./fixtures { cell, line_texts, load_field, saved, type_over }
 import ./rules/field { Field }
@@ -99,4 +101,71 @@ test "dragging and a Shift-click select a block" {
   }
 
   expect saved(tab) == field
+}
+
+type Gesture = click | slipping_click | double_click | tap
+
+// Where a tank level is still being typed as the cell is pressed.
+type OpenEntry = nowhere | in_cell | in_panel
+
+const slips: List<(F64, F64)> = [(2.0, 0.0), (-2.0, 0.0), (0.0, 2.0), (0.0, -2.0), (2.0, 2.0)]
+
+// The middle, and two corners from which a slip reaches the next cell.
+const points: List<(F64, F64)> = [middle, (1.0, 1.0), (66.0, 23.5)]
+
+fn use_gesture(tab: BrowserTab, gesture: Gesture, target: Str, edit rng: random.Rng) {
+  (at, slip) = (points[rng.below(points.size)], slips[rng.below(slips.size)])
+  match gesture {
+    :click => click_slowly(tab, target, at)
+    :slipping_click => click_slowly(tab, target, at, slip: slip)
+    :double_click => tab.double_click(target)
+    :tap => {
+      tab.finger_down(target, middle.0, middle.1)
+      tab.finger_up()
+    }
+  }
+}
+
+test "in any window, a press selects just the cell that it began on, and keeps the open entry" {
+  set_time_limit(120s)
+  gesture = each(Gesture.all)
+  (width, height) = each((1400, 900), (1366, 650), (960, 1000), (390, 1200))
+  var rng = random.new(width + Int(gesture))
+  tab = open_in_window(unread_field(), width, height)
+  tab.click("Previous month")
+  tab.click("Hours open")
+  for open in OpenEntry.all[..] + OpenEntry.all {
+    tab.store(:unsent, "field", json.encode(unread_field()))
+    tab.click(cell(0, 1))
+    if open == :in_cell { type_over(tab, "500") }
+    if open == :in_panel { tab.type("Tank level, bbl", "500") }
+    if rng.below(3) > 0 { scroll_to_bottom(tab) } else { wait(1s) }
+
+    (line, column) = (5 + rng.below(4), rng.below(2))
+    use_gesture(tab, gesture, cell(line, column), edit rng)
+    if gesture == :double_click {
+      tab.type(css("#cell-editor"), "12")
+    } else {
+      type_over(tab, "12")
+    }
+
+    tab.press("enter")
+
+    var field = unread_field()
+    if open != :nowhere { field.days[1].level = 500 }
+    field.wells[line - 5].set_hours(march(30 + column), 12)
+    expect (open, saved(tab)) == (open, field)
+  }
+}
+
+test "a click keeps to its well when the entry that it ends brings in a save that was missed" {
+  tab = open_in_window(unread_field(), 1400, 900)
+  tab.click("Hours open")
+  tab.click(cell(1, 0))
+  if each(true, false) { type_over(tab, "7") } else { tab.type("Shipped, bbl", "7") }
+  var newer = unread_field()
+  _ = newer.wells.remove(0)
+  tab.store(:unsent, "field", json.encode(newer), is_heard: false)
+  tab.click(cell(6, 0))
+  expect tab.texts(css(".name.current")) == ["B"] and tab.count(css("td[aria-selected=true]")) == 1
 }
