@@ -27,6 +27,9 @@ wells.
 - **Daily sheet.** Add a day, and type its tank level and shipments. A well is open for 24 hours
   unless you type otherwise, and `18 p` is 18 hours after a pump failure. What you type fills the
   selected block. The side panel shows the working.
+- **A click or a tap** selects the cell that it began on, however the page then shifts, and so does
+  a double click. Shift or a drag selects a block. A press becomes a drag once the pointer has moved
+  over 4 pixels and has left the place where its cell was.
 - **Copy and paste** work with a spreadsheet, which gets plain numbers. Hours that are copied and
   pasted within one tab bring their causes, in place of any that were there. The tab knows its own
   copy by its text, so the very same text from another tab or a plain editor gets those causes too.

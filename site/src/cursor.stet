@@ -11,7 +11,7 @@ const lines_in_page = 10
 pub var layer = Layer.allocated
 
 // A well's place changes when an earlier one is deleted, so its line is remembered by its tag.
-type KeptLine = fixed(Line) | well(WellTag)
+pub type KeptLine = fixed(Line) | well(WellTag)
 
 var chosen_line = KeptLine.fixed(:level)
 var chosen_date: Date? = none
@@ -31,7 +31,7 @@ pub live line = @lines[@cell.line]
 pub live day = book.month.days[@cell.column]
 pub live block = Block.between(@cell, anchor_cell() else @cell)
 
-fn kept(shown: Line) -> KeptLine {
+pub fn kept(shown: Line) -> KeptLine {
   if shown is :well(place) { :well(book.field.wells[place].tag()) } else { :fixed(shown) }
 }
 
@@ -55,7 +55,7 @@ pub fn id_of(target: Cell) -> HtmlName { "cell-{target.line}-{target.column}" }
 
 pub fn show_layer(shown: Layer) { @layer = shown }
 
-// The target may have gone since it was drawn, if keeping an entry brought in another tab's save.
+// The target may have gone since it was drawn.
 pub fn go_to(target: Cell, extend: Bool = false) {
   target_line = @lines.get(target.line) else return
   target_day = book.month.days.get(target.column) else return

@@ -80,6 +80,29 @@ test "a click in a narrow window selects one cell, even if the hand slips" {
   expect saved(tab) == field
 }
 
+test "a drag that's under way follows the pointer, even a little way and back" {
+  tab = open_in_window(unread_field(), 1400, 900)
+  tab.point_at(cell(5, 0), 34.0, 23.0)
+  tab.pointer_down()
+  for (down, count) in [(26.0, 1), (30.0, 2), (60.0, 3), (23.0, 1)] {
+    tab.point_at(cell(5, 0), 34.0, down)
+    expect tab.count(css("td[aria-selected=true]")) == count
+  }
+
+  tab.pointer_up()
+  tab.hover(cell(8, 0))
+  expect tab.count(css("td[aria-selected=true]")) == 1
+}
+
+test "a finger that scrolls the sheet selects nothing" {
+  tab = open_in_window(sample_field(), 1400, 900)
+  before = tab.attribute(css("#grid"), "aria-activedescendant")
+  tab.finger_down(cell(10, 25), middle.0, middle.1)
+  tab.finger_move(cell(6, 25), middle.0, middle.1)
+  tab.finger_up()
+  expect tab.attribute(css("#grid"), "aria-activedescendant") == before
+}
+
 test "dragging and a Shift-click select a block" {
   tab = open_in_window(mid_month_field(last_day: march(14)), 1400, 900)
   tab.click("Hours open")
@@ -103,7 +126,7 @@ test "dragging and a Shift-click select a block" {
   expect saved(tab) == field
 }
 
-type Gesture = click | slipping_click | double_click | tap
+type Gesture = click | slipping_click | wandering_click | double_click | tap
 
 // Where a tank level is still being typed as the cell is pressed.
 type OpenEntry = nowhere | in_cell | in_panel
@@ -118,6 +141,7 @@ fn use_gesture(tab: BrowserTab, gesture: Gesture, target: Str, edit rng: random.
   match gesture {
     :click => click_slowly(tab, target, at)
     :slipping_click => click_slowly(tab, target, at, slip: slip)
+    :wandering_click => click_slowly(tab, target, middle, slip: (slip.0 * 10.0, slip.1 * 4.0))
     :double_click => tab.double_click(target)
     :tap => {
       tab.finger_down(target, middle.0, middle.1)
@@ -143,12 +167,7 @@ test "in any window, a press selects just the cell that it began on, and keeps t
 
     (line, column) = (5 + rng.below(4), rng.below(2))
     use_gesture(tab, gesture, cell(line, column), edit rng)
-    if gesture == :double_click {
-      tab.type(css("#cell-editor"), "12")
-    } else {
-      type_over(tab, "12")
-    }
-
+    type_over(tab, "12")
     tab.press("enter")
 
     var field = unread_field()

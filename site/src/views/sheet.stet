@@ -9,7 +9,7 @@ import ../layout { Layer, Line, cell_text, line_label, spot_at, total_text }
 import ../rules/month { DayReport }
 import ../words
 import ./day_buttons { DayButtons }
-import ./sheet_input { CellEditor, drag_over, point_at, press_on_sheet, tap }
+import ./sheet_input { CellEditor, hold, move_over, point_at, press_on_sheet, wait_for_end_of_tap }
 
 // Under this width, sheet.css scrolls the month's totals with the days, and makes them as wide.
 const on_phone = "(max-width: 38rem)"
@@ -119,7 +119,11 @@ view Grid() {
         </tr>
       </thead>
       <tbody>
-        for index, line in cursor.lines key index { <SheetRow index={index} line={line}/> }
+        // A pressed cell has to stay with its well, if the press brings in a save that deletes
+        // another.
+        for index, line in cursor.lines key cursor.kept(line) {
+          <SheetRow index={index} line={line}/>
+        }
       </tbody>
     </table>
   </div>
@@ -201,9 +205,13 @@ view SheetCell(cell: Cell, line: Line, day: DayReport) {
     class.spread={day.is_spread()}
     class.current={@is_current}
     aria-selected={@is_selected}
-    on.pointerdown={point_at(cell, event)}
-    on.click={tap(cell)}
-    on.pointerenter={drag_over(cell)}
+    on.pointerdown={hold(event)}
+    on.mousedown={
+      await wait_for_end_of_tap()
+      point_at(cell, event)
+    }
+    on.mouseenter={move_over(cell, event)}
+    on.mousemove={move_over(cell, event)}
     on.dblclick={if editing.draft is none { editing.begin() }}
   >
     {@text}

@@ -5,32 +5,71 @@ import extra/data_table/cells { Cell, Move, move_for }
 import ../cursor
 import ../editing { Draft }
 
-var is_dragging = false
+// A hand may slip this far in the middle of a click.
+const slip_pixels = 4.0
+
+// A press may shift the page, so the pointer is judged by its place in the window, and not by what
+// has come to be under it. `hover` is from just before `press`, by when the page may have shifted.
+var hover = PointerEvent {}
+var press = PointerEvent {}
+
+// Whether the latest press was where the one before it had been.
+var is_same_place = false
+
+type Button = up | down | dragging
+
+var button = Button.up
 
 // The button may be let go outside the sheet, or in another window.
 task end_drag {
-  run while @is_dragging
+  run while @button != :up
 
   await Window.wait_for(["pointerup", "pointercancel", "blur"])
-  @is_dragging = false
+  @button = :up
 }
 
+fn is_near_press(event: PointerEvent) -> Bool {
+  max((event.client_x - @press.client_x).abs(), (event.client_y - @press.client_y).abs())
+    <= slip_pixels
+}
+
+fn is_where_cell_was(event: PointerEvent) -> Bool {
+  (left, top) = (@hover.client_x - @hover.x, @hover.client_y - @hover.y)
+  left <= event.client_x < left + @hover.width and top <= event.client_y < top + @hover.height
+}
+
+// A finger drags to scroll the sheet, and not to select.
+pub fn hold(event: PointerEvent) {
+  @is_same_place = is_near_press(event)
+  @press = event
+  if event.button == 0 and not event.touch { @button = :down }
+}
+
+// The side panel's entry is kept before a mouse's press, but only in the middle of a finger's tap.
+pub fn wait_for_end_of_tap() {
+  if @press.touch { await Window.wait_for(["mouseup"]) }
+}
+
+// This is for a mousedown, which a finger sends only for a whole tap.
 pub fn point_at(cell: Cell, event: PointerEvent) {
-  if event.button != 0 or event.touch { return }
+  if event.button != 0 { return }
+
+  // A double click belongs to the cell that it began on.
+  if event.click_count < 2 or not @is_same_place { cursor.go_to(cell, extend: event.shift) }
+
+  // This comes last, since it may bring in another tab's save, which moves the wells' lines.
   editing.leave()
-  cursor.go_to(cell, extend: event.shift)
-  @is_dragging = true
 }
 
-// A finger moves the cursor only with a whole tap, so that it can scroll the sheet freely.
-pub fn tap(cell: Cell) {
-  if cell == cursor.cell { return }
-  editing.leave()
-  cursor.go_to(cell)
-}
-
-pub fn drag_over(cell: Cell) {
-  if @is_dragging and editing.draft is none { cursor.go_to(cell, extend: true) }
+pub fn move_over(cell: Cell, event: PointerEvent) {
+  match @button {
+    :up => @hover = event
+    :down if is_near_press(event) or is_where_cell_was(event) => {}
+    :down | :dragging => {
+      @button = :dragging
+      if editing.draft is none and cell != cursor.cell { cursor.go_to(cell, extend: true) }
+    }
+  }
 }
 
 // Letters and "?" are left for the shortcuts. Any other sign begins an entry, even one that will be
@@ -103,6 +142,7 @@ pub view CellEditor(draft: Draft, label: Str) {
     on.input={editing.set_text(value)}
     on.keydown={press_in_editor(event)}
     on.pointerdown={event.stop_propagation()}
+    on.mousedown={event.stop_propagation()}
     on.blur={leave_unless_away()}
   />
 }
