@@ -1,6 +1,7 @@
-import test_tabs { css }
-import ../fixtures { cell, line_texts, open_field, small_field }
-import ../rules/helpers { march }
+import test_tabs { BrowserTab, css }
+import ../fixtures { cell, line_texts, open_field, saved, small_field }
+import ../rules/helpers { march, mid_month_field }
+import ../rules/well { Cause }
 
 with test_tabs
 
@@ -30,6 +31,31 @@ test "a well shows its working, and takes hours and a cause" {
   tab.type("Cause of downtime", "flowline")
   expect tab.texts(css("#working dd")) == ["50.00", "1.800", "90.00", "150.00"]
   expect tab.count(css("#cell-6-1.cause-flowline")) == 1
+}
+
+// Types A's hours for March 12 in the side panel, and goes on to choose a cause by its first
+// letter.
+fn type_hours_and_cause(hours: Str, letter: Str) -> BrowserTab {
+  tab = open_field(mid_month_field(last_day: march(14)))
+  tab.click(cell(5, 2))
+  tab.type("Hours", hours)
+  for key in ["tab", letter, "enter"] { tab.press(key) }
+  tab
+}
+
+test "Tab from the hours goes to the cause, for a well that had been open all day" {
+  (letter, cause) = each(("p", Cause.pump), ("t", Cause.tanks_full))
+  tab = type_hours_and_cause("12", letter)
+  var field = mid_month_field(last_day: march(14))
+  field.wells[0].set_hours(march(12), 12, cause: cause)
+  expect saved(tab) == field and tab.texts(css("thead .name")) == ["Allocated barrels"]
+  expect [line_texts(tab, 5)[5], line_texts(tab, 6)[5]] == ["720.00", "280.00"]
+}
+
+test "choosing a cause after hours that were refused changes nothing" {
+  tab = type_hours_and_cause("25", "p")
+  expect tab.has_text(css(".toast"), "“25” wasn't kept.")
+  expect saved(tab) == mid_month_field(last_day: march(14))
 }
 
 test "an entry that's left for another day stays with its own, and a bad one is put back" {
