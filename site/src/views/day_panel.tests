@@ -1,6 +1,8 @@
-import test_tabs { BrowserTab, css }
+import json
+import test_tabs { BrowserTab, css, wait }
 import ../fixtures { cell, line_texts, open_field, saved, small_field }
 import ../rules/helpers { march, mid_month_field }
+import ../rules/units { Hours }
 import ../rules/well { Cause }
 
 with test_tabs
@@ -56,6 +58,39 @@ test "choosing a cause after hours that were refused changes nothing" {
   tab = type_hours_and_cause("25", "p")
   expect tab.has_text(css(".toast"), "“25” wasn't kept.")
   expect saved(tab) == mid_month_field(last_day: march(14))
+}
+
+// What's typed as the hours, and what they then are. None leaves them as they were.
+const typed_hours: List<(Text?, Hours?)> = [
+  (none, none),
+  ("24", 24),
+  ("", 24),
+  ("0", 0),
+  ("7.5 w", 7.5),
+  ("25", none),
+  ("6 x", none),
+]
+
+test "whatever the hours were or become, Tab reaches the cause, and a letter sets nothing else" {
+  set_time_limit(120s)
+  (day, had) = each((1, Hours(24)), (2, Hours(12)))
+  (letter, cause) = each(("p", Cause.pump), ("t", Cause.tanks_full))
+  tab = open_field(small_field())
+  for (typed, taken) in typed_hours {
+    tab.store(:unsent, "field", json.encode(small_field()))
+    tab.click(cell(6, day - 1))
+    if typed is some(text) { tab.type("Hours", text) } else { tab.focus("Hours") }
+    tab.press("tab")
+    expect (typed, tab.is_focused("Cause of downtime")) == (typed, true)
+
+    // A select takes letters that come close together for one word.
+    wait(2s)
+    tab.press(letter)
+    var field = small_field()
+    field.wells[1].set_hours(march(day), taken else had, cause: cause)
+    expect saved(tab) == field and tab.texts(css("thead .name")) == ["Allocated barrels"]
+    expect tab.value("Cause of downtime") == if (taken else had) == 24 { "" } else { cause.name }
+  }
 }
 
 test "an entry that's left for another day stays with its own, and a bad one is put back" {
