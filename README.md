@@ -30,6 +30,8 @@ wells.
 - **A click or a tap** selects the cell that it began on, however the page then shifts, and so does
   a double click. Shift or a drag selects a block. A press becomes a drag once the pointer has moved
   over 4 pixels and has left the place where its cell was.
+- **In the side panel,** Tab always goes from Hours to the cause. A well that's open all day has no
+  cause to choose.
 - **Copy and paste** work with a spreadsheet, which gets plain numbers. Hours that are copied and
   pasted within one tab bring their causes, in place of any that were there. The tab knows its own
   copy by its text, so the very same text from another tab or a plain editor gets those causes too.

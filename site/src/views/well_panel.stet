@@ -37,11 +37,15 @@ view CausePicker(place: Size, date: Date) {
     }
   }
 
+  // It's never disabled, since the browser picks where Tab goes before the hours have been kept.
   <label>
     "Cause of downtime"
-    <select value={@cause} disabled={@cause is none} on.change={choose(value)}>
-      if @cause is none { <option value="">"Open all day"</option> }
-      for option in Cause.all { <option value={option.name}>{option.label}</option> }
+    <select value={@cause} aria-disabled={@cause is none} on.change={choose(value)}>
+      if @cause is none {
+        <option value="">"Open all day"</option>
+      } else {
+        for option in Cause.all { <option value={option.name}>{option.label}</option> }
+      }
     </select>
   </label>
 }
