@@ -1,0 +1,54 @@
+// Tab moves along the sheet's days, and leaves the sheet only straight after Escape.
+import test_tabs { BrowserTab, css }
+import ./fixtures { cell, line_texts, open_field, saved }
+import ./rules/field { Field }
+import ./rules/helpers { march, mid_month_field }
+import ./rules/well { Test }
+
+with test_tabs
+
+// March 10 to 14 are columns 0 to 4.
+fn five_days() -> Field { mid_month_field(last_day: march(14)) }
+
+fn press_keys(tab: BrowserTab, keys: Str) {
+  for key in keys.words() { tab.press(key) }
+}
+
+// The cell that the keys go to, or none if the focus has left the sheet.
+fn focused_cell(tab: BrowserTab) -> Text? {
+  if tab.count(css("#grid:focus-within")) == 0 { return none }
+  tab.attribute(css("#grid"), "aria-activedescendant")
+}
+
+test "a second Tab skips a day's shipment" {
+  tab = open_field(five_days())
+  tab.click(cell(1, 0))
+  press_keys(tab, "1 8 0 tab tab 1 7 0 tab")
+  var field = five_days()
+  (field.days[0].shipped, field.days[2].shipped) = (180, 170)
+  expect saved(tab) == field
+  expect line_texts(tab, 2)[5] == "950.00" and focused_cell(tab) == "cell-1-3"
+}
+
+test "a second Tab skips a day's test" {
+  tab = open_field(five_days())
+  tab.click("Test rates")
+  tab.click(cell(5, 1))
+  press_keys(tab, "1 8 tab tab 2 0 tab")
+  var field = five_days()
+  field.wells[0].tests[march(11)] = Test { rate: 18 }
+  field.wells[0].tests[march(13)] = Test { rate: 20 }
+  expect saved(tab) == field
+}
+
+test "Tab stays at the row's end, and leaves the sheet after an Escape that had no entry to drop" {
+  tab = open_field(five_days())
+  tab.click(cell(1, 4))
+  for (keys, column) in [("tab", 4), ("shift+tab", 3), ("9 escape tab", 4)] {
+    press_keys(tab, keys)
+    expect focused_cell(tab) == "cell-1-{column}"
+  }
+
+  press_keys(tab, each("escape tab", "escape shift+tab"))
+  expect focused_cell(tab) is none and saved(tab) == five_days()
+}
