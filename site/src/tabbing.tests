@@ -1,6 +1,8 @@
 // Tab moves along the sheet's days, and leaves the sheet only straight after Escape.
+import random
 import test_tabs { BrowserTab, css }
 import ./fixtures { cell, line_texts, open_field, saved }
+import ./rules/entry { read_volume }
 import ./rules/field { Field }
 import ./rules/helpers { march, mid_month_field }
 import ./rules/well { Test }
@@ -51,4 +53,36 @@ test "Tab stays at the row's end, and leaves the sheet after an Escape that had 
 
   press_keys(tab, each("escape tab", "escape shift+tab"))
   expect focused_cell(tab) is none and saved(tab) == five_days()
+}
+
+const drawn_keys: List<Text> = [
+  "tab", "tab", "tab", "shift+tab", "shift+tab", "escape", "escape", "1", "2", "x", "click",
+]
+
+test "whatever keys are pressed along a row, each number goes to the day that Tab had reached" {
+  set_time_limit(120s)
+  var rng = random.new(each(1, 2))
+  tab = open_field(five_days())
+  var field = five_days(), column = 2, typed = "", may_leave = false
+  tab.click(cell(1, column))
+  for _ in 0..120 {
+    key = drawn_keys[rng.below(drawn_keys.size)]
+    is_tab = key is "tab" | "shift+tab"
+
+    // With an entry open, a letter would be refused and a click would land in it.
+    if typed != "" and (key is "x" | "click" or key is "1" | "2" and typed.size == 6) { continue }
+    if key == "click" { tab.click(cell(1, column)) } else { tab.press(key) }
+
+    if is_tab and may_leave {
+      expect focused_cell(tab) is none
+      tab.press(if key == "tab" { "shift+tab" } else { "tab" })
+    } else if is_tab {
+      if read_volume(typed) is some(barrels) { field.days[column].shipped = barrels }
+      column = (column + if key == "tab" { 1 } else { -1 }).clamp(0, 4)
+    }
+
+    may_leave = key == "escape" and typed == ""
+    typed = if key is "1" | "2" { "{typed}{key}" } else { "" }
+    expect focused_cell(tab) == "cell-1-{column}" and saved(tab) == field
+  }
 }
