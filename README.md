@@ -27,6 +27,9 @@ wells.
 - **Daily sheet.** Add a day, and type its tank level and shipments. A well is open for 24 hours
   unless you type otherwise, and `18 p` is 18 hours after a pump failure. What you type fills the
   selected block. The side panel shows the working.
+- **Tab** moves one day forward on the sheet and Shift+Tab one day back, whether or not an entry is
+  open. At the row's ends they stay put. To leave the sheet by keyboard, press Escape with no entry
+  open, and straight afterward Tab or Shift+Tab.
 - **A click or a tap** selects the cell that it began on, however the page then shifts, and so does
   a double click. Shift or a drag selects a block. A press becomes a drag once the pointer has moved
   over 4 pixels and has left the place where its cell was.

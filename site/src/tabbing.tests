@@ -55,6 +55,30 @@ test "Tab stays at the row's end, and leaves the sheet after an Escape that had 
   expect focused_cell(tab) is none and saved(tab) == five_days()
 }
 
+test "Shift may be held after Escape, and Shift+Tab otherwise selects no block" {
+  tab = open_field(five_days())
+  tab.click(cell(1, 2))
+  tab.press("shift+tab")
+  expect tab.count(css("td[aria-selected=true]")) == 1
+  tab.press("escape")
+  tab.key_down("shift")
+  tab.press("tab")
+  expect tab.is_focused("More for days")
+}
+
+test "an Escape is forgotten if it's held to drop an entry, or the focus has been elsewhere" {
+  tab = open_field(five_days())
+  tab.click(cell(1, 0))
+  tab.press("9")
+  tab.key_down("escape")
+  tab.key_repeat("escape")
+  tab.key_up("escape")
+  press_keys(tab, "tab escape")
+  tab.focus("Shipped, bbl")
+  tab.press_in(css("#grid"), "tab")
+  expect focused_cell(tab) == "cell-1-2"
+}
+
 const drawn_keys: List<Text> = [
   "tab", "tab", "tab", "shift+tab", "shift+tab", "escape", "escape", "1", "2", "x", "click",
 ]

@@ -60,6 +60,9 @@ pub view HelpDialog() {
       <ul>
         <li>"Pick a cell and type. A well is open for 24 hours unless you say otherwise."</li>
         <li>
+          "Tab moves a day forward, and Shift+Tab a day back. To leave the sheet, press Escape with no entry open, and then Tab or Shift+Tab."
+        </li>
+        <li>
           "Drag, or hold Shift with the arrows, to select a block. What you type fills it, and Delete clears it."
         </li>
         <li>

@@ -17,6 +17,7 @@ test "the help opens by its button or its key" {
   tab = open_field(small_field())
   tab.click("Help")
   expect tab.is_visible("On the sheet")
+  expect tab.has_text(css("dialog"), "To leave the sheet, press Escape with no entry open")
   tab.click("Close")
   expect not tab.is_visible("On the sheet")
   tab.press("?")

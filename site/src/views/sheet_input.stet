@@ -79,10 +79,26 @@ fn begins_entry(key: Str) -> Bool {
     and key.chars.all(sign => not unicode.is_letter(sign) and sign is not '?' | ' ')
 }
 
+// Tab moves along the days, except straight after Escape, when it's the way out of the sheet.
+var is_after_escape = false
+
+pub fn forget_escape() { @is_after_escape = false }
+
+fn tab_step(event: KeyEvent) -> Move { if event.shift { :back } else { :forward } }
+
 pub fn press_on_sheet(event: KeyEvent) {
+  // Shift comes before the Tab of Shift+Tab. An Escape that's held may have dropped an entry.
+  if event.key == "Shift" or (event.key == "Escape" and event.repeat) { return }
+  was_after_escape = copy @is_after_escape
+  @is_after_escape = event.key == "Escape"
+
   if event.in_text_field or event.alt { return }
   is_command = event.ctrl or event.meta
-  if move_for(event.key, is_command, false) is some(step) {
+  if event.key == "Tab" {
+    if was_after_escape or is_command { return }
+    editing.leave()
+    cursor.move(tab_step(event))
+  } else if move_for(event.key, is_command, false) is some(step) {
     editing.leave()
     cursor.move(step, extend: event.shift)
   } else {
@@ -101,7 +117,7 @@ pub fn press_on_sheet(event: KeyEvent) {
 fn step_after(event: KeyEvent, draft: Draft) -> Move? {
   match event.key {
     "Enter" => if event.shift { :up } else { :down }
-    "Tab" => if event.shift { :back } else { :forward }
+    "Tab" => tab_step(event)
     "ArrowUp" => :up
     "ArrowDown" => :down
     "ArrowLeft" if draft.was_typed_over => :back
