@@ -3,7 +3,7 @@ import json
 import random
 import test_tabs { BrowserTab, css, open_tab, role }
 import ./fixtures {
-  choose, close_month, enter_at, fail_to_save, line_texts, open_field, saved, small_field,
+  cell, choose, close_month, enter_at, fail_to_save, line_texts, open_field, saved, small_field,
 }
 import ./rules/entry { Refusal }
 import ./rules/files { read_backup }
@@ -88,6 +88,16 @@ test "a tab keeps its version until that's confirmed, and asks before it's left 
   expect line_texts(first, 1)[0] == if is_sure { "200.00" } else { "123,456.00" }
   first.reload()
   expect first.browser_messages() == if is_sure { [] } else { ["Leave site?"] }
+}
+
+test "the sheet stops asking for its version to be dropped once it has been" {
+  (first, second) = after_failed_save()
+  enter_at(second, 1, 1, "190")
+  first.click(cell(1, 2))
+  first.paste(css("#grid"), "7")
+  expect first.has_text(css("#sheet-status"), Refusal.overtaken.message)
+  drop_version(first)
+  expect not first.has_text(css("#sheet-status"), Refusal.overtaken.message)
 }
 
 test "a tab that has dropped its version catches up with a save that it misses" {

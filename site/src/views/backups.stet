@@ -3,6 +3,7 @@ import browser
 import uploads
 import widgets/dialog
 import ../book
+import ../editing
 import ../rules/files { month_csv, read_backup, statement_csv, write_backup }
 import ../rules/statement { Statement }
 import ../switching { replace_field }
@@ -67,7 +68,9 @@ action ask_to_drop() {
     accept: "Drop",
     is_destructive: true,
   )
-  if is_sure { book.drop_unsaved() }
+  if not is_sure { return }
+  editing.cancel()
+  book.drop_unsaved()
 }
 
 // Says so if the field on screen isn't the one that's saved.

@@ -9,7 +9,9 @@ import ../layout { Layer, Line, cell_text, line_label, spot_at, total_text }
 import ../rules/month { DayReport }
 import ../words
 import ./day_buttons { DayButtons }
-import ./sheet_input { CellEditor, forget_escape, hold, move_over, point_at, press_on_sheet, wait_for_end_of_tap }
+import ./sheet_input {
+  CellEditor, forget_escape, hold, move_over, point_at, press_on_sheet, wait_for_end_of_tap,
+}
 
 // Under this width, sheet.css scrolls the month's totals with the days, and makes them as wide.
 const on_phone = "(max-width: 38rem)"

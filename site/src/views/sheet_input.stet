@@ -84,7 +84,9 @@ var is_after_escape = false
 
 pub fn forget_escape() { @is_after_escape = false }
 
-fn tab_step(event: KeyEvent) -> Move { if event.shift { :back } else { :forward } }
+fn tab_step(event: KeyEvent) -> Move {
+  if event.shift { :back } else { :forward }
+}
 
 pub fn press_on_sheet(event: KeyEvent) {
   // Shift comes before the Tab of Shift+Tab. An Escape that's held may have dropped an entry.
