@@ -8,15 +8,9 @@ It's written in Stet, whose pages are experimental. It has been tried only in Ch
 with a screen reader.
 
     stet run --watch    # serves it at http://127.0.0.1:8080, and needs Node 22.15 or later
-    stet test           # runs the tests, some of them in Chromium
+    stet test           # runs the tests, most of the page's in Chromium
     stet prove          # proves the claims
     stet release        # writes the site to site/dist
-
-## An open question
-
-Should the sheet be able to start in a month before one that's closed? For now that's refused until
-every closed month is reopened. Months are closed in order from the first, and the new month would
-be an open one before a closed one. Adding days to a closed month itself is allowed.
 
 ## Using it
 
@@ -73,7 +67,8 @@ offered. The sheet then shows the new first day.
   the first day, or if another tab has changed the first day since the form opened. A refusal
   changes nothing, and one Undo takes back all of an addition.
 - **If the first month is closed,** days can still be added to it. Its statement stays as issued,
-  and their oil waits to be booked like any correction. Days in an earlier month are refused.
+  and their oil waits to be booked like any correction. Days in an earlier month are refused until
+  every closed month is reopened, since months are closed in order from the first.
 - **The settings** refuse a new opening level if another tab has changed the first day since they
   were opened, since it was typed for another day.
 
@@ -130,14 +125,18 @@ seconds.
 
 ## The rules
 
-These are proved for any field, except where a part is marked as only tested. The claims are in
+Two rules must always hold. No tab erases what another has saved without your knowing, even after a
+failed save. And what you type goes only to the cells that you chose, at any size of window. Both
+are tested, and neither is proved. A browser has no lock on its storage, so the first can't cover
+two tabs that save within a few milliseconds of each other.
+
+The rest are proved for any field, except where a part is marked as only tested. The claims are in
 site/src/rules, and in layout.stet and app.stet in site/src. They say nothing about a calculation
 that never ends, or that stops on a sum too large for 64 bits.
 
 **The proofs cover the arithmetic and each single edit, and not the page around them.** It's only
 tested that a click or a form reaches the right cells and wells, that an edit starts from the newest
-saved field, and that the result is saved and shown. So a fault there can still change other records
-or lose a closed statement. REVIEWS.md describes two such faults.
+saved field, and that the result is saved and shown.
 
 **A day**
 
@@ -238,8 +237,9 @@ allowed a repeated id, has its wells numbered afresh instead.
 The tests read the page's figures back against answers worked out by hand, and compare the whole
 saved field after using each button and form. They also make generated edits to a field and to a
 plain model, across month ends and dates of service, and compare every month's barrels, flags,
-losses, CSV, statement and warnings. The CSVs haven't been opened in Excel, and pasting hasn't been
-tried with a real spreadsheet.
+losses, CSV, statement and warnings. Others take drawn turns in three tabs whose saves may fail,
+press drawn keys along a row, and click and tap cells in windows of four sizes. The CSVs haven't
+been opened in Excel, and pasting hasn't been tried with a real spreadsheet.
 
 ## Where the brief was silent
 
