@@ -136,7 +136,8 @@ that never ends, or that stops on a sum too large for 64 bits.
 
 **The proofs cover the arithmetic and each single edit, and not the page around them.** It's only
 tested that a click or a form reaches the right cells and wells, that an edit starts from the newest
-saved field, and that the result is saved and shown.
+saved field, and that the result is saved and shown. So a fault there could still change other
+records or lose a closed statement.
 
 **A day**
 
@@ -217,9 +218,11 @@ barrels worked out from it. Deleting a well, for example, gives its oil to the o
   its production, estimates, shares, losses and flags.
 - As with closing, an unreadable saved field is discarded only after you've confirmed a question.
   That nothing else erases it is only tested.
-- A tab that couldn't save goes back to the saved field only after you've confirmed a question, or
-  reloaded. Every save goes through one function. That checks on every call that the tab hasn't seen
-  another save since its own failed. Noticing such a save is only tested.
+- A version that a tab couldn't save is likewise dropped only after you've confirmed a question.
+  That nothing else drops it is only tested.
+- Only two functions write to the browser's storage. One discards an unreadable text, and the other
+  saves the field. That one checks on every call that the tab hasn't seen another save since its own
+  failed. Noticing such a save is only tested.
 
 **Checked as the page runs.** No two wells share an id, volumes and hours are in range, and a field
 has at least one day. As a field is read, its statements have to run in order from its first month,
