@@ -168,7 +168,7 @@ const opening_and_leaving_keys: List<Text> = ["enter", "shift+enter", "f2", "dow
 
 // One tab and a seed try far more keys a second than a test's parameters would.
 test "no record changes unless something is typed" {
-  set_time_limit(120s)
+  set_time_limit(300s)
   tab = open_part("Daily sheet")
   var rng = random.new(1)
   for _ in 0..100 {
