@@ -1,6 +1,7 @@
 import test_tabs { css, open_blank_tab, open_tab, role }
 import ./fixtures {
-  add_earlier, cell, enter_at, line_texts, load_field, open_field, small_field, type_over,
+  add_earlier, cell, close_month, downloaded_rows, enter_at, line_texts, load_field, open_field,
+  small_field, type_over,
 }
 import ./rules/field { Field }
 import ./rules/helpers { field_of, tested_well }
@@ -120,4 +121,27 @@ test "a reload asks just when it would lose a number that's been typed" {
   tab.reload()
   was_lost = line_texts(tab, 1)[0] != "77.00" and typed is not :dropped | :refused_in_panel
   expect tab.browser_messages() == if was_lost { ["Leave site?"] } else { [] }
+}
+
+test "README.md's example takes a month from typing to a closed statement" {
+  set_time_limit(120s)
+  tab = open_tab("/")
+  tab.click("Start your own field")
+  tab.type("First day", "2026-03-30")
+  tab.type("Opening tank level, bbl", "500")
+  tab.type(css("#well-list"), "A, 150\nB, 50")
+  tab.click("Start the field")
+  for (line, text) in [(0, "520"), (1, "110"), (5, "12 p")] { enter_at(tab, line, 0, text) }
+  tab.click("Add Mar 31")
+  for (line, text) in [(0, "500"), (1, "220")] { enter_at(tab, line, 1, text) }
+
+  tab.click("Allocated barrels")
+  expect [2, 3, 4, 5, 6].map(line => line_texts(tab, line)[..2].join(" "))
+    == ["130.00 200.00", "125.00 200.00", "1.040 1.000", "78.00 150.00", "52.00 50.00"]
+  expect tab.texts(css("#balance dd")).last() == "75.00" and tab.is_visible("No days to check")
+
+  tab.click(role(:tab, "Statement"))
+  close_month(tab, "March")
+  expect downloaded_rows(tab) == ["2026-03,A,36.00,75.00,228.00", "2026-03,B,48.00,0.00,102.00"]
+  expect tab.downloads()[0].name == "My field statement 2026-03.csv"
 }

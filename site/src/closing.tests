@@ -1,12 +1,12 @@
 // The ticket's cases of closing and reopening, on the page.
 import json
-import test_tabs { BrowserTab, css, open_blank_tab, open_tab, role }
+import test_tabs { BrowserTab, css, open_blank_tab, open_tab, role, wait }
 import ./fixtures {
   choose, close_month, download_statement, downloaded_rows, enter_at, henderson_field, load_field,
   open_field, open_statement, saved, shown_rows, totals,
 }
 import ./rules/field { Field }
-import ./rules/helpers { april, closed, march, month_end_field }
+import ./rules/helpers { april, closed, march, mid_month_field, month_end_field }
 
 with test_tabs
 
@@ -140,6 +140,21 @@ test "only the latest closed month can be reopened, after a confirmation, as one
   expect title(tab) == "Statement for April 2026 Draft"
   tab.click("Undo")
   expect saved(tab) == field
+}
+
+test "Undo reopens a month with no notice, and the next entry ends Redo" {
+  set_time_limit(120s)
+  tab = open_statement(mid_month_field(last_day: april(1), first: 29))
+  tab.click("Previous month")
+  close_month(tab, "March")
+  tab.click("Next month")
+  tab.click(role(:tab, "Daily sheet"))
+  enter_at(tab, 1, 0, "150")
+  wait(1m)
+  for _ in 0..2 { tab.press("ctrl+z") }
+  expect closed_months(tab)?.size == 0 and tab.count(css(".toast")) == 0 and tab.is_enabled("Redo")
+  enter_at(tab, 1, 0, "160")
+  expect tab.is_disabled("Redo")
 }
 
 test "reopening is refused if another tab has closed a later month" {

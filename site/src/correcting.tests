@@ -190,3 +190,13 @@ test "the warning names each month that changed, and leads to what's waiting" {
   tab.click("Show")
   expect tab.texts(css("#waiting dd")) == ["−50.00", "+50.00"]
 }
+
+test "rejecting a closed month's test says what was rejected, and then that the month has changed" {
+  tab = open_field(closed(month_end_field(), march(1)))
+  tab.click(role(:tab, "Tests"))
+  tab.click("Reject B's test of Mar 30, 2026")
+
+  // The newest is listed first.
+  expect tab.texts(css(".toast")).reversed().map(text => Text(text.cut('.').0))
+    == ["Rejected B's test of Mar 30", "March 2026 has changed"]
+}

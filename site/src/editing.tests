@@ -7,9 +7,9 @@ import ./fixtures {
 }
 import ./rules/entry { read_volume }
 import ./rules/field { Field }
-import ./rules/helpers { march }
+import ./rules/helpers { march, mid_month_field }
 import ./rules/units { Hours }
-import ./rules/well { Cause, Downtime }
+import ./rules/well { Cause, Downtime, Test }
 
 with test_tabs
 
@@ -326,4 +326,28 @@ test "copied hours are a plain number on a line that has no causes" {
     tab.paste(css("#grid"), hours)
     expect line_texts(tab, line)[0] == "12.00"
   }
+}
+
+test "a gray rate is copied as a blank, and a rejected test is pasted as an accepted one" {
+  set_time_limit(120s)
+  var field = mid_month_field(last_day: march(14))
+  tab = open_field(field)
+  tab.click("Test rates")
+  enter_at(tab, 6, 2, "90")
+  tab.click(cell(5, 1))
+  gray = copy_cells(tab)
+  tab.click(cell(6, 2))
+  tab.paste(css("#grid"), gray)
+  expect saved(tab) == field and line_texts(tab, 6).all(rate => rate == "50.00")
+
+  enter_at(tab, 5, 2, "90")
+  tab.click(cell(5, 2))
+  tab.click("Reject the test of Mar 12")
+  tab.click(cell(5, 2))
+  rejected = copy_cells(tab)
+  tab.click(cell(5, 3))
+  tab.paste(css("#grid"), rejected)
+  field.wells[0].tests[march(12)] = Test { rate: 90, is_accepted: false }
+  field.wells[0].tests[march(13)] = Test { rate: 90 }
+  expect saved(tab) == field
 }

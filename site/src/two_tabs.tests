@@ -6,7 +6,7 @@ import ./fixtures {
   type_over,
 }
 import ./rules/field { Field }
-import ./rules/helpers { march }
+import ./rules/helpers { march, mid_month_field }
 
 with test_tabs
 
@@ -169,4 +169,14 @@ test "forms that are open at once each save just what was changed in them" {
   var field = Field { ..small_field(), name: "North lease", opening_level: 520, tolerance: 20 }
   (field.wells[0].first_day, field.wells[0].last_day) = (march(2), march(3))
   expect saved(reader) == field
+}
+
+test "removing a day says so if another tab has changed the days" {
+  tab = open_field(mid_month_field(last_day: march(14)))
+  longer = mid_month_field(last_day: march(15))
+  tab.store(:unsent, "field", json.encode(longer), is_heard: false)
+  tab.click("More for days")
+  tab.click("Remove Mar 14")
+  expect tab.is_visible("Nothing was removed, since another tab has changed the days.")
+  expect saved(tab) == longer and line_texts(tab, 1)[6..] == ["1,200.00"]
 }

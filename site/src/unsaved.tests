@@ -1,20 +1,22 @@
 // A tab has changes that it couldn't save, and another tab may save before it can.
 import json
 import random
-import test_tabs { BrowserTab, css, open_tab, role }
+import test_tabs { BrowserTab, css, open_tab, role, wait }
 import ./fixtures {
   cell, choose, close_month, enter_at, fail_to_save, line_texts, open_field, saved, small_field,
 }
 import ./rules/entry { Refusal }
 import ./rules/files { read_backup }
-import ./rules/helpers { april, mid_month_field }
+import ./rules/helpers { april, closed, march, mid_month_field }
 import ./words
 
 with test_tabs
 
 // Two tabs show March 29 to 31. The first couldn't save a shipment, and now there's room again.
-fn after_failed_save() -> (BrowserTab, BrowserTab) {
-  (first, second) = (open_field(mid_month_field(last_day: april(1), first: 29)), open_tab("/"))
+fn after_failed_save(is_march_closed: Bool = false) -> (BrowserTab, BrowserTab) {
+  field = mid_month_field(last_day: april(1), first: 29)
+  first = open_field(if is_march_closed { closed(field, march(1)) } else { field })
+  second = open_tab("/")
   for tab in [first, second] { tab.click("Previous month") }
   fail_to_save(first)
   (first, second)
@@ -69,6 +71,49 @@ test "a tab that couldn't save doesn't erase another's new field" {
   drop_version(first)
   expect first.texts(css("h1")) == ["North lease"] and first.is_disabled("Undo")
   expect saved(second) == left
+}
+
+test "an overtaken tab can't remove a day, or close or reopen a month, and says why" {
+  set_time_limit(120s)
+  is_closed = each(false, true)
+  (first, second) = after_failed_save(is_march_closed: is_closed)
+  enter_at(second, 1, 1, "190")
+  left = saved(second)
+  why = "Another tab has saved since this one couldn't"
+
+  first.click("More for days")
+  first.click("Remove Apr 1")
+  expect first.count(css(".toast"), showing: why) == 1
+  wait(1m)
+  expect first.count(css(".toast")) == 0
+
+  first.click(role(:tab, "Statement"))
+  first.click(if is_closed { "Reopen March 2026…" } else { "Close March 2026…" })
+  if is_closed { first.click("Reopen") }
+  expect first.count(css("dialog")) == 0 and first.count(css(".toast"), showing: why) == 1
+  expect saved(second) == left
+}
+
+test "a tab that has dropped its version can be overtaken again, and then goes on as usual" {
+  set_time_limit(120s)
+  (first, second) = after_failed_save()
+  enter_at(second, 1, 1, "190")
+  drop_version(first)
+  first.set_storage_full(true)
+  enter_at(first, 1, 0, "170")
+  first.set_storage_full(false)
+  expect line_texts(first, 1)[..3] == ["170.00", "190.00", "200.00"]
+  expect first.has_text(css(".app"), "couldn't save your changes") and not is_overtaken(first)
+
+  enter_at(second, 1, 1, "195")
+  drop_version(first)
+  expect line_texts(first, 1)[..3] == ["200.00", "195.00", "200.00"]
+  enter_at(first, 1, 2, "180")
+  expect line_texts(second, 1)[..3] == ["200.00", "195.00", "180.00"]
+  first.click("Undo")
+  for tab in [first, second] {
+    expect line_texts(tab, 1)[..3] == ["200.00", "195.00", "200.00"] and tab.is_disabled("Undo")
+  }
 }
 
 test "if no other tab has saved, the next save that works keeps the unsaved changes" {

@@ -1,4 +1,4 @@
-import test_tabs { BrowserTab, css, open_tab }
+import test_tabs { BrowserTab, css, open_tab, role }
 import ../fixtures { choose, enter_at, line_texts, open_field, small_field }
 
 with test_tabs
@@ -18,6 +18,23 @@ test "a new field is started from a list of wells, and allocates its first day" 
   expect tab.texts(css(".well .name")) == ["North 1", "South, deep", "East"]
   enter_at(tab, 0, 0, "1400")
   expect [5, 6, 7].map(line => line_texts(tab, line)[0]) == ["10.00", "390.00", "0.00"]
+}
+
+test "what follows a comma is a rate, and a shut well that has none loses nothing" {
+  set_time_limit(120s)
+  tab = open_tab("/")
+  tab.click("Start your own field")
+  tab.type("First day", "2026-03-10")
+  tab.type("Opening tank level, bbl", "500")
+  tab.type(css("#well-list"), "Smith, 200\nJones")
+  tab.click("Start the field")
+  enter_at(tab, 0, 0, "700")
+  enter_at(tab, 6, 0, "0 p")
+  tab.click("Allocated barrels")
+  expect tab.texts(css(".well .name")) == ["Smith", "Jones"] and line_texts(tab, 5)[0] == "200.00"
+  expect tab.is_visible("Nothing to check on this day.")
+  tab.click(role(:tab, "Losses"))
+  expect tab.texts(css(".causes li > :not(.track)")) == ["Pump failure", "24 h", "0.00"]
 }
 
 test "a list with a mistake is sent back" {

@@ -1,6 +1,6 @@
 import test_tabs { css }
 import ../fixtures { downloaded_rows, open_statement, shown_rows, small_field, totals }
-import ../rules/helpers { field_of, march }
+import ../rules/helpers { field_of, march, mid_month_field }
 
 with test_tabs
 
@@ -32,4 +32,12 @@ test "a statement with no rows says why" {
   tab = open_statement(field_of([], [(500, 0)]))
   expect tab.is_visible("No well was in service this month.")
   expect totals(tab) == ["0.00", "0.00", "0.00"] and downloaded_rows(tab).is_empty()
+}
+
+test "a row of the file is quoted for its well's name, and not for a minus sign" {
+  var field = mid_month_field(last_day: march(10))
+  field.days[0].level = 260
+  field.wells[0].name = "Smith, Jr"
+  expect downloaded_rows(open_statement(field))
+    == [`"2026-03","Smith, Jr","24.00","0.00","-30.00"`, "2026-03,B,24.00,0.00,-10.00"]
 }

@@ -1,4 +1,4 @@
-import test_tabs { BrowserTab, css, role }
+import test_tabs { BrowserTab, becomes_true, css, role }
 import ../fixtures { column_texts, open_field, small_field }
 
 with test_tabs
@@ -37,4 +37,20 @@ test "a test is recorded for the well and the day that are chosen" {
   tab.click("Save test")
   expect column_texts(tab, 1)[1] == "Birch" and column_texts(tab, 7)[1] == "New choke"
   expect column_texts(tab, 4)[1] == "−25%" and column_texts(tab, 6)[1] == "Mar 2 to Mar 4"
+}
+
+test "the tests can be sorted, searched and filtered by their wells' names" {
+  tab = open_tests()
+  tab.resize(1440, 900)
+  for names in ["Ash Ash Birch", "Birch Ash Ash"] {
+    tab.click(css("th button", text: "Well"))
+    expect column_texts(tab, 1).join(" ") == names
+  }
+
+  tab.type("Search tests", "bir")
+  expect becomes_true(2s, () => column_texts(tab, 1) == ["Birch"])
+  tab.type("Search tests", "")
+  tab.click("Filter by Well")
+  tab.click(css("label", text: "Ash 2"))
+  expect becomes_true(2s, () => column_texts(tab, 1) == ["Ash", "Ash"])
 }
