@@ -266,6 +266,16 @@ The owner has settled all of these.
 - **Volumes** are barrels of oil to two decimals, up to 1,000,000, written as in 1,234.50. All the
   tanks are one level. There's no water, gas or temperature correction.
 
+## Known limits
+
+- Undo can reopen a closed month with no notice, and the next entry ends Redo.
+- A gray test rate is copied as a blank, which deletes a test that it's pasted over. A rejected test
+  that's pasted on another day is accepted.
+- Enter on a cell opens its number, and typing adds to it.
+- A shut well with no test loses 0.00, with no flag.
+- In a new field's list, what follows a comma is a rate.
+- If the page shifts in the middle of a double click, the second press may land on something else.
+
 ## The code
 
 site/src/rules has the arithmetic, with no state or views. Start with tank.stet, allocation.stet and
