@@ -5,10 +5,10 @@ import time { YearMonth }
 import extra/undo
 import ./closing
 import ./rules/changes { changed_months }
-import ./rules/entry { Refusal }
 import ./rules/field { Field, Stamp }
 import ./rules/files { read_backup }
 import ./rules/month { report_month }
+import ./rules/refusal { Refusal }
 import ./rules/sample { sample_field }
 import ./rules/well { Well, WellTag }
 
@@ -142,7 +142,7 @@ pub fn discard_unreadable(begun_in: Stamp, text: Str) {
 
 // Makes a change as one step to undo. If it fails partway, none of it is kept. It's made to the
 // newest saved field, which may not be the one on screen, so it has to find its own wells and days.
-pub fn change<E>(begun_in: Stamp, make_change: fn(edit Field) fails E | Refusal) fails E | Refusal {
+pub fn change(begun_in: Stamp, make_change: fn(edit Field) fails Refusal) fails Refusal {
   resume(begun_in)
   var next = copy @field
   make_change(edit next)
@@ -172,7 +172,7 @@ pub fn replace(begun_in: Stamp, next: Field) {
 // Changes one well's tests or downtime.
 pub fn change_records(begun_in: Stamp, tag: WellTag, make_change: fn(edit Well)) {
   change(begun_in, field => {
-    place = field.place_of(tag) else fail Refusal.gone
+    place = field.place_of(tag) else fail Refusal.cell_gone
     make_change(edit field.wells[place])
   })
 }

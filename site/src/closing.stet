@@ -3,9 +3,10 @@ import time { YearMonth }
 import widgets/dialog
 import widgets/toasts
 import ./book
-import ./rules/entry { Refusal }
+import ./notices { warn_of_refusal }
 import ./rules/ledger { close_through, drafts_through, reopen }
 import ./rules/month { report_month }
+import ./rules/refusal { Refusal }
 import ./rules/statement { Statement }
 import ./screen
 import ./words
@@ -42,7 +43,7 @@ fn close_if_sure(last: YearMonth) {
 pub action ask_to_close(last: YearMonth) {
   skip if running
 
-  await close_if_sure(last) catch refusal { toasts.show(refusal.message, kind: :warning) }
+  await close_if_sure(last) catch refusal { warn_of_refusal(refusal) }
 }
 
 pub action ask_to_reopen(shown: Statement) {
@@ -57,7 +58,7 @@ pub action ask_to_reopen(shown: Statement) {
   )
   if not is_sure { return }
   book.change(begun_in, field => reopen(edit field, shown)) catch refusal {
-    toasts.show(refusal.message, kind: :warning)
+    warn_of_refusal(refusal)
     return
   }
 

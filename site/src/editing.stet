@@ -5,8 +5,9 @@ import widgets/toasts
 import ./book
 import ./cursor
 import ./layout { cell_text, spot_at }
-import ./rules/entry { Refusal, Spot, enter, text_at }
+import ./rules/entry { Spot, enter, text_at }
 import ./rules/field { Stamp }
+import ./rules/refusal { Refusal }
 
 // An entry that hasn't been kept yet. It goes in all the `spots` that were selected when it began.
 // If it began by typing over the cell, the left and right arrows leave it, as in a spreadsheet.
@@ -46,9 +47,9 @@ fn selected_spots() -> List<Spot> {
   spots
 }
 
-fn why_not_editable(cell: Cell) -> Str {
+fn why_not_editable(cell: Cell) -> Text {
   match cursor.lines[cell.line] {
-    :well(_) if cursor.layer == :hours => Refusal.out_of_service.message
+    :well(_) if cursor.layer == :hours => Refusal.out_of_service.message()
     :well(_) => "Barrels are worked out. Choose Hours open or Test rates to change a well."
     else => "That line is worked out from the others."
   }
@@ -94,7 +95,7 @@ fn enter_all(begun_in: Stamp, entries: [(Spot, Text)]) -> Bool {
     begun_in,
     field => for (spot, text) in entries { enter(edit field, spot, text) },
   ) catch refusal {
-    @problem = refusal.message
+    @problem = refusal.message()
     return false
   }
 

@@ -3,14 +3,13 @@
 import json
 import random
 import test_tabs { BrowserTab, css, open_tab, role }
-import time { Date }
 import ./fixtures {
   cell, choose, column_texts, enter_at, fail_to_save, load_field, open_field, saved, small_field,
 }
 import ./layout { Layer }
-import ./rules/entry { Refusal }
 import ./rules/field { Day, Field }
 import ./rules/helpers { february, march }
+import ./rules/refusal { Refusal }
 import ./rules/well { Downtime, Test, Well }
 
 with test_tabs
@@ -301,7 +300,7 @@ test "no control saves over what another tab saved after this one's save had fai
     tab.store(:unsent, "field", json.encode(newer_field()), is_heard: is_heard)
     use_control(tab, control)
     expect (control, saved(tab)) == (control, newer_field())
-    expect tab.has_text(css("body"), Refusal.overtaken.message)
+    expect tab.has_text(css("body"), Refusal.overtaken.message())
   }
 }
 

@@ -5,7 +5,7 @@ import ./fixtures {
   begin_adding_earlier, cell, choose, enter_at, fail_to_save, falling_field, line_texts, open_field,
   saved, small_field, type_over,
 }
-import ./rules/entry { Refusal }
+import ./rules/refusal { Refusal }
 
 with test_tabs
 
@@ -147,7 +147,7 @@ test "whatever was begun after a failed save leaves what another tab then saves"
   tab.store(:unsent, "field", json.encode(falling_field()))
   before = stored(tab)
   finish(tab, kind)
-  expect stored(tab) == before and tab.has_text(css("body"), Refusal.overtaken.message)
+  expect stored(tab) == before and tab.has_text(css("body"), Refusal.overtaken.message())
 }
 
 // What another tab does, and whether that replaces the field. Each follows from the one above.

@@ -2,12 +2,13 @@
 import time { Date }
 import widgets/toasts
 import ./book
+import ./notices { warn_of_refusal }
 import ./rules/well { WellTag }
 import ./words
 
 pub fn review_test(tag: WellTag, tested_on: Date, is_accepted: Bool) {
   book.resume(book.stamp) catch refusal {
-    toasts.show(refusal.message, kind: :warning)
+    warn_of_refusal(refusal)
     return
   }
 

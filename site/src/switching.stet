@@ -1,8 +1,8 @@
 // Puts another field in place of the one that's open.
 import widgets/dialog
-import widgets/toasts
 import ./book
 import ./cursor
+import ./notices { warn_of_refusal }
 import ./rules/field { Field, Stamp }
 import ./rules/sample { sample_field }
 import ./screen
@@ -23,7 +23,7 @@ pub fn replace_field(begun_in: Stamp, next: Field) -> Bool {
 
     book.replace(begun_in, next)
   } catch refusal {
-    toasts.show(refusal.message, kind: :warning)
+    warn_of_refusal(refusal)
     return false
   }
 

@@ -5,9 +5,9 @@ import test_tabs { BrowserTab, css, open_tab, role, wait }
 import ./fixtures {
   cell, choose, close_month, enter_at, fail_to_save, line_texts, open_field, saved, small_field,
 }
-import ./rules/entry { Refusal }
 import ./rules/files { read_backup }
 import ./rules/helpers { april, closed, march, mid_month_field }
+import ./rules/refusal { Refusal }
 import ./words
 
 with test_tabs
@@ -40,7 +40,8 @@ test "a tab that couldn't save doesn't erase another's correction and closed mon
   expect first.has_text(css("#overtaken"), "another tab has saved since")
 
   enter_at(first, 1, 2, "180")
-  expect saved(second) == left and first.texts(css("#sheet-status")) == [Refusal.overtaken.message]
+  expect saved(second) == left
+    and first.texts(css("#sheet-status")) == [Refusal.overtaken.message()]
   first.click("Download this tab's version")
   backup = read_backup(first.downloads()[0].text())
   expect backup?.days.map(day => day.shipped) == [123_456, 200, 200, 200]
@@ -140,9 +141,9 @@ test "the sheet stops asking for its version to be dropped once it has been" {
   enter_at(second, 1, 1, "190")
   first.click(cell(1, 2))
   first.paste(css("#grid"), "7")
-  expect first.has_text(css("#sheet-status"), Refusal.overtaken.message)
+  expect first.has_text(css("#sheet-status"), Refusal.overtaken.message())
   drop_version(first)
-  expect not first.has_text(css("#sheet-status"), Refusal.overtaken.message)
+  expect not first.has_text(css("#sheet-status"), Refusal.overtaken.message())
 }
 
 test "a tab that has dropped its version catches up with a save that it misses" {

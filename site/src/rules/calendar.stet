@@ -1,7 +1,7 @@
 // Lengthens and shortens a field's run of days.
 import time { Date, days_between }
-import ./entry { Refusal }
 import ./field { Day, Field }
+import ./refusal { Refusal }
 import ./units { Volume }
 import ./well { Well }
 

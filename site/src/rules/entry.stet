@@ -1,6 +1,7 @@
 // Reads what's typed into a cell, and puts it in the field.
 import time { Date }
 import ./field { Day, Field }
+import ./refusal { Refusal }
 import ./units { Barrels, HourCount, Hours, Volume, whole_day }
 import ./well { Cause, Test, Well, WellTag }
 
@@ -11,22 +12,6 @@ pub type Spot =
   | shipped(Date)
   | hours(well: WellTag, date: Date)
   | test(well: WellTag, date: Date)
-
-pub table Refusal | message: Str {
-  bad_volume      | "Barrels are a number from 0 to 1,000,000, with at most two decimals."
-  bad_hours       | "Hours open are a number from 0 to 24, with at most two decimals."
-  bad_cause       | "After the hours, a cause can be pump, electrical, workover, flowline, storm, tanks or maintenance."
-  out_of_service  | "That well isn't in service on that day."
-  gone            | "That day or well isn't on the sheet any more."
-  replaced        | "The field has been replaced since you began this, so nothing was changed. Please start again."
-  overtaken       | "Another tab has saved since this one couldn't, so nothing was changed. Drop this tab's version to go on."
-  day_closed      | "That day's month is closed, so the day can't be removed. Reopen the month first."
-  bad_first_day   | "The new first day has to be 1 to 366 days before the sheet's present one."
-  first_day_moved | "Another tab has changed the sheet's first day since you began this, so nothing was changed. Please start again."
-  before_closed   | "Days can't be added to a month before a closed one, since months are closed in order. Reopen every closed month first."
-  not_read        | "A month can't be closed until the tank has been read on its last day or later."
-  not_as_shown    | "Another tab has changed the statements since you were asked, so nothing was closed or reopened. Please look again."
-}
 
 // A comma may only separate thousands, so that "12,5" is refused and isn't taken for 125.
 fn without_commas(text: Str) -> Text? {
@@ -62,9 +47,9 @@ fn volume_in(text: Str) -> Volume? {
   some(read_volume(text) else fail Refusal.bad_volume)
 }
 
-fn day_at(field: Field, date: Date) -> Size { field.day_of(date) else fail Refusal.gone }
+fn day_at(field: Field, date: Date) -> Size { field.day_of(date) else fail Refusal.cell_gone }
 
-fn well_at(field: Field, tag: WellTag) -> Size { field.place_of(tag) else fail Refusal.gone }
+fn well_at(field: Field, tag: WellTag) -> Size { field.place_of(tag) else fail Refusal.cell_gone }
 
 // A new rate is a new test, so it's accepted even if the one that it replaces wasn't.
 fn set_rate(edit well: Well, date: Date, typed: Volume?) {
@@ -136,7 +121,7 @@ pub fn enter(edit field: Field, spot: Spot, typed: Str) {
       field.days[day].shipped = shipped else 0
     }
     :hours(well, date) => {
-      if field.day_of(date) is none { fail Refusal.gone }
+      if field.day_of(date) is none { fail Refusal.cell_gone }
       place = well_at(field, well)
       if not field.wells[place].is_in_service(date) { fail Refusal.out_of_service }
       (hours, cause) = if text.is_empty() { (whole_day, none) } else { read_hours(text) }

@@ -57,8 +57,8 @@ test "a rejected test stays rejected until it's given another rate" {
 
 test "a day or a well that has gone takes no entry" {
   var field = one_well()
-  expect enter(edit field, :level(march(2)), "5") fails Refusal.gone
-  expect enter(edit field, :hours(ash, march(2)), "5") fails Refusal.gone
+  expect enter(edit field, :level(march(2)), "5") fails Refusal.cell_gone
+  expect enter(edit field, :hours(ash, march(2)), "5") fails Refusal.cell_gone
   other = each(WellTag { ..ash, id: 8 }, WellTag { ..ash, name: "Birch" })
-  expect enter(edit field, :hours(other, march(1)), "5") fails Refusal.gone
+  expect enter(edit field, :hours(other, march(1)), "5") fails Refusal.cell_gone
 }

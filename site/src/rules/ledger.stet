@@ -1,8 +1,8 @@
 // Draws up the months' statements, and closes and reopens them.
 import time { YearMonth }
-import ./entry { Refusal }
 import ./field { Field }
 import ./month { Month, report_month }
+import ./refusal { Refusal }
 import ./settling {
   book_it_all, fits_at, is_named, leaves_nothing_waiting, nothing_is_booked_while_open,
   settle_together, settles, settles_just, share, sheet_gives, still_fits,

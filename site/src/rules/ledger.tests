@@ -2,7 +2,7 @@ import time { Date }
 import ./calendar { add_days_through, remove_last_day }
 import ./files { statement_csv }
 import ./helpers { april, closed, march, month_end_field }
-import ./roster { Details, Problem, add_well, change_well, remove_well }
+import ./roster { Details, add_well, change_well, remove_well }
 import ./well { Test }
 
 // The lines of the file for the month that a date is in, after its headings.
@@ -62,7 +62,7 @@ test "a closed month keeps its days, and a closed statement its wells" {
   var field = closed(month_end_field(), march(1))
   remove_last_day(edit field)
   expect remove_last_day(edit field) fails Refusal.day_closed
-  expect remove_well(edit field, field.wells[1].tag()) fails Problem.on_statement("B")
+  expect remove_well(edit field, field.wells[1].tag()) fails Refusal.on_statement("B")
 
   add_well(edit field, Details { name: "C", first_day: march(31) })
   remove_well(edit field, field.wells[2].tag())
@@ -136,5 +136,5 @@ test "a well that's only on a closed statement as an adjustment can't be deleted
   add_well(edit field, Details { name: "C", first_day: march(31), last_day: march(31) })
   field.wells[2].set_test(march(31), Test { rate: 200 })
   field = closed(field, april(1))
-  expect remove_well(edit field, field.wells[2].tag()) fails Problem.on_statement("C")
+  expect remove_well(edit field, field.wells[2].tag()) fails Refusal.on_statement("C")
 }

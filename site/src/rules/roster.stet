@@ -3,27 +3,8 @@ import time { Date }
 import unicode
 import ./entry { read_volume }
 import ./field { Field }
+import ./refusal { Refusal }
 import ./well { Test, Well, WellTag }
-
-pub type Problem =
-  | no_name
-  | name_taken(Text)
-  | ends_before_start
-  | bad_rate(line: Text)
-  | gone
-  | on_statement(Text)
-
-pub fn Problem.message(self) -> Text {
-  match self {
-    :no_name => "Give the well a name."
-    :name_taken(name) => "There's already a well called {name}."
-    :ends_before_start => "The last day can't be before the first."
-    :bad_rate(line) => "“{line}” doesn't end in a test rate, such as 42.5."
-    :gone => "That well has been deleted or renamed."
-    :on_statement(name) =>
-      "{name} is on a closed statement, so it can't be deleted. Give it a last day instead."
-  }
-}
 
 // All of a well that isn't a test or downtime.
 pub data Details { name: Text, first_day: Date, last_day: Date? = none }
@@ -41,14 +22,14 @@ spec fn are_allowed(field: Field, id: Int?, details: Details) -> Bool {
 // `id` is the well that the details are for.
 fn checked(field: Field, id: Int, details: Details) -> Details {
   name = unicode.trim(details.name)
-  if name.is_empty() { fail Problem.no_name }
+  if name.is_empty() { fail Refusal.no_name }
   for other in field.wells {
     if other.id != id and unicode.name_key(other.name) == unicode.name_key(name) {
-      fail Problem.name_taken(other.name)
+      fail Refusal.name_taken(other.name)
     }
   }
 
-  if details.last_day is some(last) and last < details.first_day { fail Problem.ends_before_start }
+  if details.last_day is some(last) and last < details.first_day { fail Refusal.ends_before_start }
   Details { ..details, name }
 }
 
@@ -96,7 +77,7 @@ pub fn change_well(edit field: Field, tag: WellTag, details: Details) {
     })
   }
 
-  place = field.place_of(tag) else fail Problem.gone
+  place = field.place_of(tag) else fail Refusal.well_gone
   Details { name, first_day, last_day } = checked(field, tag.id, details)
   edit well = field.wells[place]
   (well.name, well.first_day, well.last_day) = (name, first_day, last_day)
@@ -115,8 +96,8 @@ pub fn remove_well(edit field: Field, tag: WellTag) {
     identical(field.wells, old field.wells.filter(well => well.id != tag.id))
   }
 
-  if field.place_of(tag) is none { fail Problem.gone }
-  if field.is_on_statement(tag.id) { fail Problem.on_statement(tag.name) }
+  if field.place_of(tag) is none { fail Refusal.well_gone }
+  if field.is_on_statement(tag.id) { fail Refusal.on_statement(tag.name) }
   field.wells.retain(well => well.id != tag.id)
 }
 
@@ -130,7 +111,7 @@ pub fn add_listed_wells(edit field: Field, list: Str) {
 
     typed = (rest else "").trim()
     if typed.is_empty() { continue }
-    rate = read_volume(typed) else fail Problem.bad_rate(line.trim())
+    rate = read_volume(typed) else fail Refusal.bad_rate(line.trim())
 
     // allow(slow-guard): add_well has just gone through the same wells.
     field.wells[field.wells.size - 1].set_test(field.first_day, Test { rate })

@@ -4,7 +4,9 @@ import time { Date }
 import widgets/menus
 import widgets/toasts
 import ../book
+import ../notices { warn_of_refusal }
 import ../rules/calendar { add_days_through, next_day, remove_last_day }
+import ../rules/refusal { Refusal }
 import ../screen
 import ../words
 import ./earlier_dialog { EarlierDialog }
@@ -12,7 +14,7 @@ import ./earlier_dialog { EarlierDialog }
 fn add_through(last: Date) {
   first = next_day(book.field) else return
   book.change(book.stamp, field => add_days_through(edit field, last)) catch refusal {
-    toasts.show(refusal.message, kind: :warning)
+    warn_of_refusal(refusal)
     return
   }
 
@@ -21,18 +23,11 @@ fn add_through(last: Date) {
 
 fn remove_day() {
   named = book.field.last_day()
-  book.resume(book.stamp) catch refusal {
-    toasts.show(refusal.message, kind: :warning)
-    return
-  }
-
-  if book.field.last_day() != named {
-    toasts.show("Nothing was removed, since another tab has changed the days.", kind: :warning)
-    return
-  }
-
-  book.change(book.stamp, field => remove_last_day(edit field)) catch refusal {
-    toasts.show(refusal.message, kind: :warning)
+  book.change(book.stamp, field => {
+    if field.last_day() != named { fail Refusal.last_day_moved }
+    remove_last_day(edit field)
+  }) catch refusal {
+    warn_of_refusal(refusal)
     return
   }
 

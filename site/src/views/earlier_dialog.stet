@@ -3,7 +3,8 @@ import locale
 import widgets/dialog
 import ../book
 import ../rules/calendar { add_earlier_days }
-import ../rules/entry { Refusal, read_volume }
+import ../rules/entry { read_volume }
+import ../rules/refusal { Refusal }
 import ../screen
 
 pub view EarlierDialog(on.close) {
@@ -22,7 +23,7 @@ pub view EarlierDialog(on.close) {
   }
 
   <dialog.Dialog aria-label="Add earlier days" on.close={on.close()}>
-    <form on.submit={add() catch refusal { @problem = refusal.message }} on.input={@problem = ""}>
+    <form on.submit={add() catch refusal { @problem = refusal.message() }} on.input={@problem = ""}>
       <h2>"Add earlier days"</h2>
       <label>"New first day" <input type="date" autofocus value={edit @first_day}/></label>
       <label>

@@ -2,7 +2,8 @@ import router
 import widgets/toasts
 import ../book
 import ../cursor
-import ../rules/entry { Refusal, Spot, enter, text_at }
+import ../rules/entry { Spot, enter, text_at }
+import ../rules/refusal { Refusal }
 import ../words
 
 var typed_at: Spot? = none
@@ -13,7 +14,7 @@ task refuse_if_replaced {
 
   if @typed_at is none { return }
   @typed_at = none
-  toasts.show(Refusal.replaced.message, kind: :warning, duration: 0s)
+  toasts.show(Refusal.replaced.message(), kind: :warning, duration: 0s)
 }
 
 // A labeled field for one of the sheet's cells, which is easier to use on a touch screen.
@@ -27,7 +28,7 @@ pub view EntryField(label: Str, spot: Spot) {
   fn keep(text: Str) {
     @typed_at = none
     book.change(book.stamp, field => enter(edit field, spot, text)) catch refusal {
-      toasts.show("“{text}” wasn't kept. {refusal.message}", kind: :warning)
+      toasts.show("“{text}” wasn't kept. {refusal.message()}", kind: :warning)
     }
   }
 

@@ -2,8 +2,9 @@
 import locale
 import widgets/dialog
 import ../book { merged }
-import ../rules/entry { Refusal, read_volume }
+import ../rules/entry { read_volume }
 import ../rules/field { Day, Field, Percent }
+import ../rules/refusal { Refusal }
 import ../rules/roster { add_listed_wells }
 import ../switching { replace_field }
 
@@ -17,7 +18,7 @@ pub view NewFieldDialog(on.close) {
 
   fn typed_field() -> Field? {
     level = read_volume(@opening_level) else {
-      @problem = "Check the opening tank level. {Refusal.bad_volume.message}"
+      @problem = "Check the opening tank level. {Refusal.bad_volume.message()}"
       return none
     }
 
@@ -108,7 +109,10 @@ pub view SettingsDialog(on.close) {
   }
 
   <dialog.Dialog aria-label="Settings" on.close={on.close()}>
-    <form on.submit={save() catch refusal { @problem = refusal.message }} on.input={@problem = ""}>
+    <form
+      on.submit={save() catch refusal { @problem = refusal.message() }}
+      on.input={@problem = ""}
+    >
       <h2>"Settings"</h2>
       <label>"Name" <input autocomplete="off" value={edit @name}/></label>
       <label>

@@ -4,8 +4,9 @@ import time { Date }
 import widgets/dialog
 import widgets/toasts
 import ../book
-import ../rules/entry { Refusal, read_volume }
+import ../rules/entry { read_volume }
 import ../rules/field { Stamp }
+import ../rules/refusal { Refusal }
 import ../rules/well { Test, WellTag }
 import ../words
 
@@ -50,7 +51,7 @@ view TestForm(edit form: Form) {
 
   <dialog.Dialog aria-label="Record a test" on.close={close()}>
     <form
-      on.submit={record() catch refusal { @problem = refusal.message }}
+      on.submit={record() catch refusal { @problem = refusal.message() }}
       on.input={@problem = ""}
     >
       <h2>"Record a test"</h2>

@@ -1,8 +1,8 @@
 // Warns of each saved field that can't be read, and offers its text until that's discarded.
 import browser
 import widgets/dialog
-import widgets/toasts
 import ../book
+import ../notices { warn_of_refusal }
 
 action ask_to_discard(text: Text) {
   skip if running
@@ -15,9 +15,7 @@ action ask_to_discard(text: Text) {
     is_destructive: true,
   )
   if not is_sure { return }
-  book.discard_unreadable(begun_in, text) catch refusal {
-    toasts.show(refusal.message, kind: :warning)
-  }
+  book.discard_unreadable(begun_in, text) catch refusal { warn_of_refusal(refusal) }
 }
 
 pub view UnreadableWarnings() {

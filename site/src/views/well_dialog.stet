@@ -1,11 +1,11 @@
 // The form that adds a well, or changes one.
 import time { Date }
 import widgets/dialog
-import widgets/toasts
 import ../book { merged }
-import ../rules/entry { Refusal }
+import ../notices { warn_of_refusal }
 import ../rules/field { Field, Stamp }
-import ../rules/roster { Details, Problem, add_well, change_well, remove_well }
+import ../rules/refusal { Refusal }
+import ../rules/roster { Details, add_well, change_well, remove_well }
 import ../rules/well { Well, WellTag }
 
 // `shown` is the well as it was when the form opened, or none for a new one.
@@ -35,18 +35,6 @@ pub fn open_well(well: Well) {
 
 fn close() { @form = none }
 
-// Makes a change, or says why it was refused.
-fn refusal_of(begun_in: Stamp, make_change: fn(edit Field) fails Problem) -> Text? {
-  book.change(begun_in, make_change) catch failure {
-    return match failure {
-      Problem(problem) => problem.message()
-      Refusal(refusal) => Text(refusal.message)
-    }
-  }
-
-  none
-}
-
 action ask_to_delete(begun_in: Stamp, tag: WellTag) {
   skip if running
 
@@ -57,15 +45,15 @@ action ask_to_delete(begun_in: Stamp, tag: WellTag) {
     is_destructive: true,
   )
   if not is_sure { return }
-  if refusal_of(begun_in, field => remove_well(edit field, tag)) is some(why) {
-    toasts.show(why, kind: :warning)
+  book.change(begun_in, field => remove_well(edit field, tag)) catch refusal {
+    warn_of_refusal(refusal)
   }
 
   close()
 }
 
 fn apply_changes(edit field: Field, shown: Well, typed: Details) {
-  current = field.wells[field.place_of(shown.tag()) else fail Problem.gone]
+  current = field.wells[field.place_of(shown.tag()) else fail Refusal.well_gone]
   details = Details {
     name: typed.name,
     first_day: merged(shown.first_day, typed.first_day, current.first_day),
@@ -86,26 +74,29 @@ view WellForm(edit form: Form) {
   fn save() {
     first_day = @form.first_day else return
     details = Details { name: @form.name, first_day, last_day: @form.last_day }
-    refusal = refusal_of(@form.begun_in, field => match @form.shown {
+    book.change(@form.begun_in, field => match @form.shown {
       some(shown) => apply_changes(edit field, shown, details)
       none => add_well(edit field, details)
     })
 
-    if refusal is some(why) { @problem = why } else { close() }
+    close()
   }
 
   // There's no point in asking about a well that can't go.
   fn delete(tag: WellTag) {
     book.catch_up()
     if book.stamp == @form.begun_in and book.field.is_on_statement(tag.id) {
-      @problem = Problem.on_statement(tag.name).message()
+      @problem = Refusal.on_statement(tag.name).message()
     } else {
       ask_to_delete(@form.begun_in, tag)
     }
   }
 
   <dialog.Dialog aria-label={@title} on.close={close()}>
-    <form on.submit={save()} on.input={@problem = ""}>
+    <form
+      on.submit={save() catch refusal { @problem = refusal.message() }}
+      on.input={@problem = ""}
+    >
       <h2>{@title}</h2>
       <label>"Name" <input autofocus autocomplete="off" value={edit @form.name}/></label>
       <div class="field-pair">

@@ -1,7 +1,7 @@
 // Shows how one well's barrels were worked out on one day.
 import time { Date }
-import widgets/toasts
 import ../book
+import ../notices { warn_of_refusal }
 import ../review { review_test }
 import ../rules/month { DayReport }
 import ../rules/well { Cause, Well }
@@ -33,7 +33,7 @@ view CausePicker(place: Size, date: Date) {
         well.set_hours(date, well.hours_open(date), cause: chosen)
       }
     }) catch refusal {
-      toasts.show(refusal.message, kind: :warning)
+      warn_of_refusal(refusal)
     }
   }
 
