@@ -1,13 +1,11 @@
-// The field that's open, its history, and the month of it that's being looked at.
+// The field that's open, and its history.
 import page
 import storage
-import time { YearMonth }
 import extra/undo
 import ./closing
 import ./rules/changes { changed_months }
 import ./rules/field { Field, Stamp }
 import ./rules/files { read_backup }
-import ./rules/month { report_month }
 import ./rules/refusal { Refusal }
 import ./rules/sample { sample_field }
 import ./rules/well { Well, WellTag }
@@ -51,19 +49,12 @@ live other_tabs = storage.watch(field_key, on.outside_change: catch_up())
 
 task find_at_start { find_unreadable() }
 
-// Until a month is chosen, the page shows the latest.
-var chosen_month: YearMonth? = none
-
 pub live field: Field = if @standing is :dropped(_, newest) { newest } else { @saved.value }
 pub live stamp: Stamp = @field.stamp
-pub live month = report_month(@field, @chosen_month else @field.last_day().year_month())
-pub live is_month_closed = @field.is_closed(@month.name)
 pub live has_failed_to_save = @standing is :unsaved(_) | :overtaken
 pub live is_overtaken = @standing is :overtaken
 pub live can_undo = @history.can_undo()
 pub live can_redo = @history.can_redo()
-
-pub fn show_month(name: YearMonth) { @chosen_month = name }
 
 fn saved_text() -> Text? { Storage.get(:unsent, field_key) }
 
@@ -175,12 +166,6 @@ pub fn change_records(begun_in: Stamp, tag: WellTag, make_change: fn(edit Well))
     place = field.place_of(tag) else fail Refusal.cell_gone
     make_change(edit field.wells[place])
   })
-}
-
-// What a form saves for one of its inputs. One that's as it was first shown mustn't undo a change
-// that another tab has made since.
-pub fn merged<T: Equal + Copy>(shown: T, typed: T, current: T) -> T {
-  if typed == shown { current } else { typed }
 }
 
 fn current_step() -> Step { Step { field: @field, replacements: @replacements } }

@@ -9,6 +9,7 @@ import ./rules/month { report_month }
 import ./rules/refusal { Refusal }
 import ./rules/statement { Statement }
 import ./screen
+import ./viewing
 import ./words
 
 fn summary(draft: Statement) -> Text {
@@ -77,7 +78,7 @@ pub action warn_of_change(names: List<YearMonth>) {
   }
 
   if await toasts.show_with_button(text, "Show", kind: :warning) {
-    book.show_month(names[0])
+    viewing.show_month(names[0])
     screen.show_tab(:statement)
   }
 }

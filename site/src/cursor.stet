@@ -5,6 +5,7 @@ import extra/data_table/cells { Block, Cell, Move }
 import ./book
 import ./layout { Layer, Line, lines_of }
 import ./rules/well { WellTag }
+import ./viewing
 
 const lines_in_page = 10
 
@@ -19,16 +20,16 @@ var chosen_date: Date? = none
 // Where the selected block began. The cursor is its other corner.
 var anchor: (KeptLine, Date)? = none
 
-pub live lines = lines_of(book.month)
+pub live lines = lines_of(viewing.month)
 
 // A line that's gone gives way to the first, and a date that's gone to the month's last.
 pub live cell = Cell {
   line: find_line(@chosen_line) else 0,
-  column: find_column(@chosen_date) else book.month.days.size - 1,
+  column: find_column(@chosen_date) else viewing.month.days.size - 1,
 }
 
 pub live line = @lines[@cell.line]
-pub live day = book.month.days[@cell.column]
+pub live day = viewing.month.days[@cell.column]
 pub live block = Block.between(@cell, anchor_cell() else @cell)
 
 pub fn kept(shown: Line) -> KeptLine {
@@ -42,7 +43,7 @@ fn find_line(wanted: KeptLine) -> Size? {
   }
 }
 
-fn find_column(date: Date?) -> Size? { book.month.days.find_where(it => it.date() == date) }
+fn find_column(date: Date?) -> Size? { viewing.month.days.find_where(it => it.date() == date) }
 
 // Without both of its corners there's no block, or it would take in cells that nobody chose.
 fn anchor_cell() -> Cell? {
@@ -58,7 +59,7 @@ pub fn show_layer(shown: Layer) { @layer = shown }
 // The target may have gone since it was drawn.
 pub fn go_to(target: Cell, extend: Bool = false) {
   target_line = @lines.get(target.line) else return
-  target_day = book.month.days.get(target.column) else return
+  target_day = viewing.month.days.get(target.column) else return
   if not extend {
     @anchor = none
   } else if anchor_cell() is none {
@@ -67,7 +68,7 @@ pub fn go_to(target: Cell, extend: Bool = false) {
 
   @chosen_line = kept(target_line)
   @chosen_date = target_day.date()
-  book.show_month(book.month.name)
+  viewing.show_month(viewing.month.name)
 }
 
 // The cursor follows the latest day until it's used. It mustn't do so in the middle of an entry.
@@ -80,7 +81,7 @@ pub fn jump_to(wanted: Line, date: Date) {
 }
 
 pub fn move(step: Move, extend: Bool = false) {
-  last = Cell { line: @lines.size - 1, column: book.month.days.size - 1 }
+  last = Cell { line: @lines.size - 1, column: viewing.month.days.size - 1 }
   go_to(@cell.after(step, last, lines_in_page), extend: extend)
   reveal_cell()
 }

@@ -8,6 +8,7 @@ import ./layout { cell_text, spot_at }
 import ./rules/entry { Spot, enter, text_at }
 import ./rules/field { Stamp }
 import ./rules/refusal { Refusal }
+import ./viewing
 
 // An entry that hasn't been kept yet. It goes in all the `spots` that were selected when it began.
 // If it began by typing over the cell, the left and right arrows leave it, as in a spreadsheet.
@@ -33,7 +34,7 @@ data Copied { text: Text, causes: List<List<Text>> }
 var last_copy: Copied? = none
 
 fn spot_of(cell: Cell) -> Spot? {
-  spot_at(book.field, cursor.layer, cursor.lines[cell.line], book.month.days[cell.column].date())
+  spot_at(book.field, cursor.layer, cursor.lines[cell.line], viewing.month.days[cell.column].date())
 }
 
 fn selected_spots() -> List<Spot> {
@@ -135,7 +136,7 @@ pub fn clear_block() {
 
 fn copied_text(cell: Cell) -> Text {
   if spot_of(cell) is some(spot) { return text_at(book.field, spot) }
-  shown = cell_text(book.field, cursor.layer, cursor.lines[cell.line], book.month.days[cell.column])
+  shown = cell_text(book.field, cursor.layer, cursor.lines[cell.line], viewing.month.days[cell.column])
   shown.replace(",", "").replace("−", "-")
 }
 
@@ -174,7 +175,7 @@ fn lay_over_sheet(values: [List<Text>]) -> List<cells.Pasted>? {
   cells.paste(
     values,
     List.filled_by(cursor.lines.size - block.top, down => Size(block.top + down)),
-    book.month.days.size - block.left,
+    viewing.month.days.size - block.left,
     block.bottom - block.top + 1,
     block.right - block.left + 1,
   )

@@ -1,8 +1,8 @@
 // Which part of the page is showing.
 import time { Date }
-import ./book
 import ./cursor
 import ./layout { Line }
+import ./viewing
 
 pub table Tab | label: Str {
   sheet       | "Daily sheet"
@@ -21,7 +21,7 @@ pub action show_cell(line: Line, date: Date) {
   restart if running
 
   @tab = :sheet
-  book.show_month(date.year_month())
+  viewing.show_month(date.year_month())
   cursor.jump_to(line, date)
   await next_draw()
   cursor.reveal_cell()

@@ -6,6 +6,7 @@ import ./notices { warn_of_refusal }
 import ./rules/field { Field, Stamp }
 import ./rules/sample { sample_field }
 import ./screen
+import ./viewing
 
 // Asks first, unless there's only the untouched sample to lose. Returns whether it went ahead.
 pub fn replace_field(begun_in: Stamp, next: Field) -> Bool {
@@ -27,7 +28,7 @@ pub fn replace_field(begun_in: Stamp, next: Field) -> Bool {
     return false
   }
 
-  book.show_month(next.last_day().year_month())
+  viewing.show_month(next.last_day().year_month())
   cursor.jump_to(:level, next.last_day())
   screen.show_tab(:sheet)
   true

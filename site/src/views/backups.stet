@@ -7,10 +7,11 @@ import ../editing
 import ../rules/files { month_csv, read_backup, statement_csv, write_backup }
 import ../rules/statement { Statement }
 import ../switching { replace_field }
+import ../viewing
 
 pub fn download_month() {
   Files.download(
-    File([month_csv(book.field, book.month.name)], "{book.field.name} {book.month.name}.csv")
+    File([month_csv(book.field, viewing.month.name)], "{book.field.name} {viewing.month.name}.csv")
   )
 }
 

@@ -4,6 +4,7 @@ import ../book
 import ../cursor
 import ../rules/month { DayReport }
 import ../screen
+import ../viewing
 import ../words
 
 // The least round number that's above the tallest mark. Half of it is round too.
@@ -36,7 +37,7 @@ fn tallest_mark(days: [DayReport]) -> F64 {
 }
 
 pub view Chart() {
-  live top = axis_top(tallest_mark(book.month.days))
+  live top = axis_top(tallest_mark(viewing.month.days))
 
   <section class="panel chart" aria-label="Production by day">
     <div class="heading">
@@ -52,8 +53,8 @@ pub view Chart() {
         }
       </div>
       <div class="bars">
-        for number in 1..=Int(book.month.name.last_day().day) {
-          if book.month.days.first_where(day => day.date().day == number) is some(day) {
+        for number in 1..=Int(viewing.month.name.last_day().day) {
+          if viewing.month.days.first_where(day => day.date().day == number) is some(day) {
             <Bar day={day} top={@top}/>
           } else {
             <div class="day absent" aria-hidden="true"><span class="date">{number}</span></div>
@@ -93,7 +94,7 @@ view Bar(day: DayReport, top: F64) {
 }
 
 view FlaggedDays() {
-  live flagged = book.month.flagged_days()
+  live flagged = viewing.month.flagged_days()
 
   fn show_next() {
     next = @flagged.first_where(date => date > cursor.day.date()) else @flagged.first() else return

@@ -11,6 +11,7 @@ import ../rules/suspects { suspect_for }
 import ../rules/tank { Stretch, hours_on }
 import ../rules/units { Barrels }
 import ../rules/well { WellTag }
+import ../viewing
 import ../words
 import ./entry_field { EntryField }
 import ./well_panel { WellPanel }
@@ -144,7 +145,7 @@ view Legend() {
   <ul class="legend" aria-label="Key to the sheet">
     <li class="corner">"Test"</li>
     <li class="corner rejected">"Rejected test"</li>
-    for loss in losses_by_cause(book.month.well_days()) {
+    for loss in losses_by_cause(viewing.month.well_days()) {
       <li class="swatch cause-{loss.cause.name}">{loss.cause.label}</li>
     }
   </ul>

@@ -1,9 +1,10 @@
 // The forms that start a new field, and change the settings of this one.
 import locale
 import widgets/dialog
-import ../book { merged }
+import ../book
 import ../rules/entry { read_volume }
 import ../rules/field { Day, Field, Percent }
+import ../rules/merging { merged }
 import ../rules/refusal { Refusal }
 import ../rules/roster { add_listed_wells }
 import ../switching { replace_field }

@@ -4,6 +4,7 @@ import widgets/menus
 import ../book
 import ../rules/sample { sample_field }
 import ../switching { replace_field }
+import ../viewing
 import ../words
 import ./backups { RestoreDialog, download_backup, download_month }
 import ./field_dialogs { NewFieldDialog, SettingsDialog }
@@ -34,7 +35,7 @@ pub view FieldMenu() {
     <menus.MenuItem on.click={@showing = :settings}>"Settings…"</menus.MenuItem>
     <hr/>
     <menus.MenuItem on.click={download_month()}>
-      "Download {words.month(book.month.name)} as CSV"
+      "Download {words.month(viewing.month.name)} as CSV"
     </menus.MenuItem>
     <menus.MenuItem on.click={download_backup()}>"Download a backup"</menus.MenuItem>
     <menus.MenuItem on.click={begin_replacing(:restore)}>"Open a backup…"</menus.MenuItem>

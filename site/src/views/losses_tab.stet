@@ -1,8 +1,8 @@
 // The month's lost production: by cause, by day, and outage by outage.
-import ../book
 import ../rules/losses { losses_by_cause }
 import ../rules/month { DayReport }
 import ../rules/units { Barrels }
+import ../viewing
 import ../words
 import ./outages { Outages }
 
@@ -19,9 +19,9 @@ pub view LossesTab() {
 }
 
 view ByCause() {
-  live losses = losses_by_cause(book.month.well_days())
-  live lost = book.month.lost()
-  live percent = share(@lost, @lost + book.month.estimated()).to_fixed(1)
+  live losses = losses_by_cause(viewing.month.well_days())
+  live lost = viewing.month.lost()
+  live percent = share(@lost, @lost + viewing.month.estimated()).to_fixed(1)
 
   <section class="panel" aria-label="Losses by cause">
     <h3>"Lost to downtime"</h3>
@@ -49,13 +49,13 @@ view ByCause() {
 fn lost_on(day: DayReport) -> Barrels { day.allocation.wells.sum(well => well.lost) }
 
 view ByDay() {
-  live worst = book.month.days.map(day => lost_on(day)).max() else 0
+  live worst = viewing.month.days.map(day => lost_on(day)).max() else 0
 
   if @worst == 0 { return }
   <section class="panel by-day" aria-label="Losses by day">
     <h3>"By day " <small>"up to {words.barrels(@worst)} bbl"</small></h3>
     <div class="stacks">
-      for day in book.month.days {
+      for day in viewing.month.days {
         summary = "{words.day(day.date())}: {words.barrels(lost_on(day))} bbl lost"
         <div class="day" role="img" tabindex="0" aria-label={summary} data-tip={summary}>
           for loss in losses_by_cause(day.allocation.wells) {

@@ -7,6 +7,7 @@ import ../rules/losses { Outage, outages_in }
 import ../rules/units { Barrels, HourCount }
 import ../rules/well { Cause }
 import ../screen
+import ../viewing
 import ../words
 
 data OutageRow {
@@ -34,7 +35,7 @@ fn row_for(outage: Outage) -> OutageRow {
 }
 
 pub view Outages() {
-  live rows = outages_in(book.month).map(outage => row_for(outage))
+  live rows = outages_in(viewing.month).map(outage => row_for(outage))
   live columns = [
     column("well", "Well"),
     column("cause", "Cause", options: Cause.all.map(it => FilterOption {

@@ -1,6 +1,6 @@
 // The month at a glance.
-import ../book
 import ../rules/units { Barrels }
+import ../viewing
 import ../words
 import ./chart { Chart }
 import ./test_next { TestNext }
@@ -15,7 +15,7 @@ pub view Overview() {
 
 // From the meter down to the wells, in the order that an accountant would check it.
 view Balance() {
-  live month = book.month
+  live month = viewing.month
 
   <section class="panel" aria-label="The month's balance">
     <h3>"Produced"</h3>

@@ -7,6 +7,7 @@ import ../cursor
 import ../editing
 import ../layout { Layer, Line, cell_text, line_label, spot_at, total_text }
 import ../rules/month { DayReport }
+import ../viewing
 import ../words
 import ./day_buttons { DayButtons }
 import ./sheet_input {
@@ -25,7 +26,7 @@ fn number_pixels(text: Str) -> Int {
 expect number_pixels("1,380.80") == 68 and number_pixels("55,317.11") == 76
 
 fn widest_day(line: Line) -> Int {
-  book.month.days.map(day => number_pixels(cell_text(book.field, cursor.layer, line, day))).max()
+  viewing.month.days.map(day => number_pixels(cell_text(book.field, cursor.layer, line, day))).max()
     else panic("a month has a day")
 }
 
@@ -82,11 +83,11 @@ view Grid() {
   live name_pixels = widest_of_lines(0, line => 20 + line_label(book.field, line).char_count() * 7)
   live day_pixels = widest_of_lines(68, widest_day)
   live total_pixels =
-    widest_of_lines(68, line => number_pixels(total_text(book.month, cursor.layer, line)))
+    widest_of_lines(68, line => number_pixels(total_text(viewing.month, cursor.layer, line)))
 
   // Only the grid scrolls to the cursor here, since a phone would lose the top of the page.
   task start_at_cursor {
-    restart on book.month.name
+    restart on viewing.month.name
 
     left = if Window.matches_media(on_phone) {
       (cursor.cell.column - 1) * max(@day_pixels, @total_pixels)
@@ -108,7 +109,7 @@ view Grid() {
     style.--widest-name="{@name_pixels}px"
     style.--widest-day="{@day_pixels}px"
     style.--widest-total="{@total_pixels}px"
-    style.--days={book.month.days.size}
+    style.--days={viewing.month.days.size}
     on.keydown={press_on_sheet(event)}
     on.pointerdown={forget_escape()}
     on.blur={forget_escape()}
@@ -118,7 +119,7 @@ view Grid() {
       <thead>
         <tr role="row">
           <th role="columnheader" class="name">{cursor.layer.label}</th>
-          for day in book.month.days { <DayHeading day={day}/> }
+          for day in viewing.month.days { <DayHeading day={day}/> }
           <th role="columnheader" class="total">"Month"</th>
         </tr>
       </thead>
@@ -163,12 +164,12 @@ view SheetRow(index: Size, line: Line) {
     <th role="rowheader" class="name" class.current={index == cursor.cell.line}>
       {line_label(book.field, line)}
     </th>
-    for column, day in book.month.days {
+    for column, day in viewing.month.days {
       <SheetCell cell={Cell { line: index, column }} line={line} day={day}/>
     }
     <td role="gridcell" class="total">
-      {total_text(book.month, cursor.layer, line)}
-      if line == :level and book.month.is_closing_worked_out() {
+      {total_text(viewing.month, cursor.layer, line)}
+      if line == :level and viewing.month.is_closing_worked_out() {
         <small class="note">"worked out"</small>
       }
     </td>

@@ -6,6 +6,7 @@ import ../book
 import ../closing
 import ../rules/ledger { statement_for, waiting_for }
 import ../rules/statement { Row, Statement }
+import ../viewing
 import ../words
 import ./backups { download_statement }
 
@@ -31,12 +32,12 @@ fn figures(field: Str, label: Str) -> Column {
 }
 
 pub view StatementTab() {
-  live statement = statement_for(book.field, book.month.name)
+  live statement = statement_for(book.field, viewing.month.name)
 
   <div class="statement">
     <div class="side">
       <Summary statement={@statement}/>
-      if book.is_month_closed { <Waiting/> }
+      if viewing.is_month_closed { <Waiting/> }
     </div>
     <Rows statement={@statement}/>
   </div>
@@ -49,7 +50,7 @@ view Summary(statement: Statement) {
   <section class="panel stack summary" aria-label="The statement's totals">
     <h3 id="statement-title">
       "Statement for {@name} "
-      if book.is_month_closed {
+      if viewing.is_month_closed {
         <span class="badge">"Closed"</span>
       } else {
         <span class="badge warning">"Draft"</span>
@@ -68,17 +69,17 @@ view Summary(statement: Statement) {
         <Icon name={icons.download}/>"Download the statement"
       </button>
       <button
-        class.primary={not book.is_month_closed}
+        class.primary={not viewing.is_month_closed}
         disabled={@later is not none}
         on.click={
-          if book.is_month_closed {
+          if viewing.is_month_closed {
             closing.ask_to_reopen(statement)
           } else {
             closing.ask_to_close(statement.month)
           }
         }
       >
-        if book.is_month_closed { "Reopen {@name}…" } else { "Close {@name}…" }
+        if viewing.is_month_closed { "Reopen {@name}…" } else { "Close {@name}…" }
       </button>
     </div>
     if @later is some(latest) {
@@ -88,7 +89,7 @@ view Summary(statement: Statement) {
 }
 
 view Waiting() {
-  live rows = waiting_for(book.field, book.month)
+  live rows = waiting_for(book.field, viewing.month)
 
   <section id="waiting" class="panel stack waiting" aria-label="Waiting to be booked">
     <h3>"Waiting to be booked"</h3>

@@ -2,6 +2,7 @@ import icons { Icon }
 import widgets/tabs
 import ../book
 import ../screen { Tab }
+import ../viewing
 import ../words
 import ./field_menu { FieldMenu }
 import ./help { open_help }
@@ -47,9 +48,9 @@ view IconButton(label: Str, children: view(), ...button) {
 }
 
 view MonthPicker() {
-  live name = book.month.name
+  live name = viewing.month.name
 
-  fn step(months: Int) { book.show_month(@name.plus_months(months) else return) }
+  fn step(months: Int) { viewing.show_month(@name.plus_months(months) else return) }
 
   <div class="months" role="group" aria-label="Month">
     <button
@@ -62,7 +63,7 @@ view MonthPicker() {
     </button>
     <div class="showing" aria-live="polite">
       <h2>{words.month(@name)}</h2>
-      if book.is_month_closed {
+      if viewing.is_month_closed {
         <span class="badge"><Icon name={icons.lock}/>"Closed"</span>
       }
     </div>

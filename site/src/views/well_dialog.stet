@@ -1,9 +1,10 @@
 // The form that adds a well, or changes one.
 import time { Date }
 import widgets/dialog
-import ../book { merged }
+import ../book
 import ../notices { warn_of_refusal }
 import ../rules/field { Field, Stamp }
+import ../rules/merging { merged }
 import ../rules/refusal { Refusal }
 import ../rules/roster { Details, add_well, change_well, remove_well }
 import ../rules/well { Well, WellTag }

@@ -6,6 +6,7 @@ import time { Date }
 import extra/data_table { column }
 import ../book
 import ../rules/units { Barrels, whole_day }
+import ../viewing
 import ../words
 import ./well_dialog { open_new_well, open_well }
 
@@ -27,14 +28,14 @@ WellRow is fields.Fields
 
 fn row_for(place: Size) -> WellRow {
   well = book.field.wells[place]
-  days = book.month.days_of(place)
-  days_in_service = book.month.days.count(day => well.is_in_service(day.date()))
+  days = viewing.month.days_of(place)
+  days_in_service = viewing.month.days.count(day => well.is_in_service(day.date()))
   test = well.latest_test()
   WellRow {
     place,
     id: well.id,
     name: well.name,
-    allocated: book.month.allocated_to(place),
+    allocated: viewing.month.allocated_to(place),
     lost: days.sum(day => day.lost),
     uptime: Percent.from_ratio(
       days.sum(day => day.hours.units) * 100,
@@ -105,7 +106,7 @@ view WellCell(row: WellRow, field: Str) {
 
 // A bar for each day, on the well's own scale.
 view Sparkline(place: Size) {
-  volumes = book.month.days.map(day => day.allocation.volumes.get(place) else 0)
+  volumes = viewing.month.days.map(day => day.allocation.volumes.get(place) else 0)
   tallest = max(volumes.max() else 0, 0.01)
 
   <svg class="sparkline" viewBox="0 0 186 24" aria-hidden="true">
