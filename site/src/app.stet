@@ -4,7 +4,7 @@ import widgets/tabs
 import widgets/toasts
 import widgets/tooltips
 import ./book
-import ./editing
+import ./typing
 import ./rules/ledger
 import ./screen
 import ./views/backups { StorageWarning }
@@ -36,7 +36,7 @@ claim before ledger.reopen(_, _) { dialog.confirm returned true }
 claim never uses Storage.set except [book.save, book.discard_unreadable]
 
 task guard_unsaved_work {
-  run while book.has_failed_to_save or editing.draft?.is_typed_in == true
+  run while book.has_failed_to_save or typing.draft?.is_typed_in == true
 
   await router.ask_before_leaving(words.unsaved_question)
 }
@@ -45,8 +45,8 @@ view Page() {
   <div
     class="app"
     on.keydown={press_shortcut(event)}
-    on.copy={editing.forget_causes()}
-    on.cut={editing.forget_causes()}
+    on.copy={typing.forget_causes()}
+    on.cut={typing.forget_causes()}
   >
     <TopBar/>
     <StorageWarning/>

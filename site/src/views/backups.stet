@@ -3,7 +3,7 @@ import browser
 import uploads
 import widgets/dialog
 import ../book
-import ../editing
+import ../typing
 import ../rules/files { month_csv, read_backup, statement_csv, write_backup }
 import ../rules/statement { Statement }
 import ../switching { replace_field }
@@ -70,7 +70,7 @@ action ask_to_drop() {
     is_destructive: true,
   )
   if not is_sure { return }
-  editing.cancel()
+  typing.cancel()
   book.drop_unsaved()
 }
 

@@ -4,7 +4,7 @@ import locale
 import extra/data_table/cells { Cell }
 import ../book
 import ../cursor
-import ../editing
+import ../typing
 import ../layout { Layer, Line, cell_text, line_label, spot_at, total_text }
 import ../rules/month { DayReport }
 import ../viewing
@@ -52,17 +52,17 @@ pub view Sheet() {
     <p
       id="sheet-status"
       class="status-line"
-      class.refused={not editing.problem.is_empty()}
+      class.refused={not typing.problem.is_empty()}
       role="status"
     >
-      if editing.problem.is_empty() { {hint(cursor.layer, cursor.line)} } else { {editing.problem} }
+      if typing.problem.is_empty() { {hint(cursor.layer, cursor.line)} } else { {typing.problem} }
     </p>
   </section>
 }
 
 // A refusal may have asked for this, so it goes.
 fn choose_layer(layer: Layer) {
-  editing.leave()
+  typing.leave()
   cursor.show_layer(layer)
 }
 
@@ -113,7 +113,7 @@ view Grid() {
     on.keydown={press_on_sheet(event)}
     on.pointerdown={forget_escape()}
     on.blur={forget_escape()}
-    on.paste={if not event.in_text_field { editing.paste(event.text, event.html) }}
+    on.paste={if not event.in_text_field { typing.paste(event.text, event.html) }}
   >
     <table role="presentation" class="layer-{cursor.layer.name}">
       <thead>
@@ -217,11 +217,11 @@ view SheetCell(cell: Cell, line: Line, day: DayReport) {
     }
     on.mouseenter={move_over(cell, event)}
     on.mousemove={move_over(cell, event)}
-    on.dblclick={if editing.draft is none { editing.begin() }}
+    on.dblclick={if typing.draft is none { typing.begin() }}
   >
     {@text}
     if @is_current
-        and editing.draft is some(draft)
+        and typing.draft is some(draft)
         and draft.shown_at == spot_at(book.field, cursor.layer, line, day.date()) {
       <CellEditor draft={draft} label="{line_label(book.field, line)} on {words.day(day.date())}"/>
     }

@@ -3,7 +3,7 @@ import browser
 import unicode
 import extra/data_table/cells { Cell, Move, move_for }
 import ../cursor
-import ../editing { Draft }
+import ../typing { Draft }
 
 // A hand may slip this far in the middle of a click.
 const slip_pixels = 4.0
@@ -58,7 +58,7 @@ pub fn point_at(cell: Cell, event: PointerEvent) {
   if event.click_count < 2 or not @is_same_place { cursor.go_to(cell, extend: event.shift) }
 
   // This comes last, since it may bring in another tab's save, which moves the wells' lines.
-  editing.leave()
+  typing.leave()
 }
 
 pub fn move_over(cell: Cell, event: PointerEvent) {
@@ -67,7 +67,7 @@ pub fn move_over(cell: Cell, event: PointerEvent) {
     :down if is_near_press(event) or is_where_cell_was(event) => {}
     :down | :dragging => {
       @button = :dragging
-      if editing.draft is none and cell != cursor.cell { cursor.go_to(cell, extend: true) }
+      if typing.draft is none and cell != cursor.cell { cursor.go_to(cell, extend: true) }
     }
   }
 }
@@ -98,17 +98,17 @@ pub fn press_on_sheet(event: KeyEvent) {
   is_command = event.ctrl or event.meta
   if event.key == "Tab" {
     if was_after_escape or is_command { return }
-    editing.leave()
+    typing.leave()
     cursor.move(tab_step(event))
   } else if move_for(event.key, is_command, false) is some(step) {
-    editing.leave()
+    typing.leave()
     cursor.move(step, extend: event.shift)
   } else {
     match event.key {
-      "Enter" | "F2" => editing.begin()
-      "Delete" | "Backspace" => editing.clear_block()
-      "c" | "C" if is_command => editing.copy_block()
-      key if not is_command and begins_entry(key) => editing.begin(typed: key)
+      "Enter" | "F2" => typing.begin()
+      "Delete" | "Backspace" => typing.clear_block()
+      "c" | "C" if is_command => typing.copy_block()
+      key if not is_command and begins_entry(key) => typing.begin(typed: key)
       else => return
     }
   }
@@ -129,14 +129,14 @@ fn step_after(event: KeyEvent, draft: Draft) -> Move? {
 }
 
 fn press_in_editor(event: KeyEvent) {
-  draft = editing.draft else return
+  draft = typing.draft else return
   event.stop_propagation()
   if event.key == "Escape" {
-    editing.cancel()
+    typing.cancel()
   } else {
     step = step_after(event, draft) else return
     event.prevent_default()
-    if not editing.keep() { return }
+    if not typing.keep() { return }
     cursor.move(step)
   }
 
@@ -145,19 +145,19 @@ fn press_in_editor(event: KeyEvent) {
 
 // Looking up a number in another window mustn't save the half that's been typed.
 fn leave_unless_away() {
-  if browser.document.has_focus() { editing.leave() }
+  if browser.document.has_focus() { typing.leave() }
 }
 
 pub view CellEditor(draft: Draft, label: Str) {
   <input
     id="cell-editor"
     aria-label={label}
-    aria-invalid={not editing.problem.is_empty()}
+    aria-invalid={not typing.problem.is_empty()}
     aria-describedby="sheet-status"
     autofocus
     autocomplete="off"
     value={draft.text}
-    on.input={editing.set_text(value)}
+    on.input={typing.set_text(value)}
     on.keydown={press_in_editor(event)}
     on.pointerdown={event.stop_propagation()}
     on.mousedown={event.stop_propagation()}

@@ -136,7 +136,8 @@ pub fn clear_block() {
 
 fn copied_text(cell: Cell) -> Text {
   if spot_of(cell) is some(spot) { return text_at(book.field, spot) }
-  shown = cell_text(book.field, cursor.layer, cursor.lines[cell.line], viewing.month.days[cell.column])
+  shown =
+    cell_text(book.field, cursor.layer, cursor.lines[cell.line], viewing.month.days[cell.column])
   shown.replace(",", "").replace("−", "-")
 }
 
