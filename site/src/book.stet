@@ -1,16 +1,11 @@
-// The field that's open, and its history.
-import page
+// The field that's open, and how it's saved.
 import storage
-import extra/undo
-import ./closing
-import ./rules/changes { changed_months }
+import ./history
 import ./rules/field { Field, Stamp }
 import ./rules/files { read_backup }
 import ./rules/refusal { Refusal }
 import ./rules/sample { sample_field }
-import ./rules/well { Well, WellTag }
 
-const undo_steps = 100
 const field_key = "field"
 
 // Undo would erase another tab's work, so the history ends when one saves.
@@ -20,7 +15,7 @@ live saved = storage.slot(
   from_text: read_backup,
   area: :unsent,
   shows_notice: false,
-  on.outside_change: @history.clear(),
+  on.outside_change: history.clear(),
 )
 
 // Once a save has failed, the slot stops reading the storage until one works. So from then on,
@@ -36,12 +31,6 @@ type Standing =
 
 var standing = Standing.in_step
 
-// `replacements` counts those that led to a step, so that Undo and Redo know when they cross one.
-data Step { field: Field, replacements: Int }
-
-var history = undo.History<Step>.new(max_steps: undo_steps)
-var replacements = 0
-
 // Each saved field that couldn't be read, and that hasn't been discarded.
 pub var unreadable_texts = Set<Text>()
 
@@ -53,8 +42,6 @@ pub live field: Field = if @standing is :dropped(_, newest) { newest } else { @s
 pub live stamp: Stamp = @field.stamp
 pub live has_failed_to_save = @standing is :unsaved(_) | :overtaken
 pub live is_overtaken = @standing is :overtaken
-pub live can_undo = @history.can_undo()
-pub live can_redo = @history.can_redo()
 
 fn saved_text() -> Text? { Storage.get(:unsent, field_key) }
 
@@ -65,7 +52,7 @@ pub fn catch_up() {
     // A text that's only been discarded leaves nothing to erase.
     :unsaved(made_from) if saved_text() is some(text) and made_from != text => {
       @standing = :overtaken
-      @history.clear()
+      history.clear()
     }
     :dropped(text, _) if saved_text() != text => take_up_saved()
     else => {}
@@ -95,12 +82,18 @@ fn save(next: Field) {
   @standing = if @saved.has_failed { :unsaved(saved_text()) } else { :in_step }
 }
 
-// Catches up, and fails if this tab may not save, or the field isn't the one that an edit was begun
-// in.
-pub fn resume(begun_in: Stamp) {
-  catch_up()
+// Fails if this tab may not save, or the field isn't the one that an edit was begun in. It's public
+// so that nobody is asked to confirm what would then be refused.
+pub fn check_may_save(begun_in: Stamp) {
   if @is_overtaken { fail Refusal.overtaken }
   if @stamp != begun_in { fail Refusal.replaced }
+}
+
+// Saves what `next_of` makes of the newest saved field, unless that's none.
+pub fn update(begun_in: Stamp, next_of: fn(Field) -> Field? fails Refusal) fails Refusal {
+  catch_up()
+  check_may_save(begun_in)
+  if next_of(@field) is some(next) { save(next) }
 }
 
 // A text that can't be read stays in the slot until the next save, which first copies it to a key
@@ -120,7 +113,8 @@ fn unreadable_by_key() -> Map<Text, Text> {
 fn find_unreadable() { @unreadable_texts = Set.of(unreadable_by_key().values()) }
 
 pub fn discard_unreadable(begun_in: Stamp, text: Str) {
-  resume(begun_in)
+  catch_up()
+  check_may_save(begun_in)
   unsaved = if @has_failed_to_save { some(copy @field) } else { none }
   for key, kept in unreadable_by_key() {
     if kept == text { _ = Storage.set(:unsent, key, none) }
@@ -129,64 +123,4 @@ pub fn discard_unreadable(begun_in: Stamp, text: Str) {
   // Emptying the slot mustn't drop the entries that there was no room to save.
   if unsaved is some(on_screen) { save(on_screen) }
   find_unreadable()
-}
-
-// Makes a change as one step to undo. If it fails partway, none of it is kept. It's made to the
-// newest saved field, which may not be the one on screen, so it has to find its own wells and days.
-pub fn change(begun_in: Stamp, make_change: fn(edit Field) fails Refusal) fails Refusal {
-  resume(begun_in)
-  var next = copy @field
-  make_change(edit next)
-  if next == @field { return }
-  @history.record(current_step())
-  save_edited(next)
-}
-
-// Every edit is saved here, so that none can change a closed month unnoticed.
-fn save_edited(next: Field) {
-  changed = changed_months(@field, next)
-  save(next)
-  if not changed.is_empty() { closing.warn_of_change(changed) }
-}
-
-// A field with the same records leaves nothing to undo, but it's a replacement all the same.
-pub fn replace(begun_in: Stamp, next: Field) {
-  resume(begun_in)
-  if not next.same_but_stamp(@field) {
-    @history.record(current_step())
-    @replacements += 1
-  }
-
-  save(Field { ..next, stamp: page.uuid() })
-}
-
-// Changes one well's tests or downtime.
-pub fn change_records(begun_in: Stamp, tag: WellTag, make_change: fn(edit Well)) {
-  change(begun_in, field => {
-    place = field.place_of(tag) else fail Refusal.cell_gone
-    make_change(edit field.wells[place])
-  })
-}
-
-fn current_step() -> Step { Step { field: @field, replacements: @replacements } }
-
-fn restore(step: Step) {
-  if step.replacements == @replacements {
-    return save_edited(Field { ..step.field, stamp: @stamp })
-  }
-
-  @replacements = step.replacements
-  save(Field { ..step.field, stamp: page.uuid() })
-}
-
-pub fn undo_last() {
-  catch_up()
-  var step = current_step()
-  if @history.undo(edit step) { restore(step) }
-}
-
-pub fn redo_last() {
-  catch_up()
-  var step = current_step()
-  if @history.redo(edit step) { restore(step) }
 }

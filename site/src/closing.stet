@@ -1,15 +1,14 @@
-// Closing and reopening a month, each after a confirmation, and the warning that one has changed.
+// Closing and reopening a month, each after a confirmation.
 import time { YearMonth }
 import widgets/dialog
 import widgets/toasts
 import ./book
+import ./edits
 import ./notices { warn_of_refusal }
 import ./rules/ledger { close_through, drafts_through, reopen }
 import ./rules/month { report_month }
 import ./rules/refusal { Refusal }
 import ./rules/statement { Statement }
-import ./screen
-import ./viewing
 import ./words
 
 fn summary(draft: Statement) -> Text {
@@ -26,7 +25,8 @@ fn summary(draft: Statement) -> Text {
 
 fn close_if_sure(last: YearMonth) {
   begun_in = book.stamp
-  book.resume(begun_in)
+  book.catch_up()
+  book.check_may_save(begun_in)
   if book.field.is_closed(last) { fail Refusal.not_as_shown }
 
   drafts = drafts_through(book.field, last)
@@ -37,7 +37,7 @@ fn close_if_sure(last: YearMonth) {
     accept: if drafts.size == 1 { "Close the month" } else { "Close {drafts.size} months" },
   )
   if not is_sure { return }
-  book.change(begun_in, field => close_through(edit field, last, drafts))
+  edits.change(begun_in, field => close_through(edit field, last, drafts))
   toasts.show("Closed {months}.", kind: :success)
 }
 
@@ -58,27 +58,10 @@ pub action ask_to_reopen(shown: Statement) {
     is_destructive: true,
   )
   if not is_sure { return }
-  book.change(begun_in, field => reopen(edit field, shown)) catch refusal {
+  edits.change(begun_in, field => reopen(edit field, shown)) catch refusal {
     warn_of_refusal(refusal)
     return
   }
 
   toasts.show("Reopened {month}.")
-}
-
-// Each warning takes the place of the last, so that a run of entries doesn't bury the sheet.
-pub action warn_of_change(names: List<YearMonth>) {
-  restart if running
-
-  months = words.months(names)
-  text = if names.size == 1 {
-    "{months} has changed. It's closed, so its statement stays as issued."
-  } else {
-    "{months} have changed. They're closed, so their statements stay as issued."
-  }
-
-  if await toasts.show_with_button(text, "Show", kind: :warning) {
-    viewing.show_month(names[0])
-    screen.show_tab(:statement)
-  }
 }

@@ -2,19 +2,14 @@
 import time { Date }
 import widgets/toasts
 import ./book
+import ./edits
 import ./notices { warn_of_refusal }
-import ./rules/well { WellTag }
+import ./rules/field { Field }
+import ./rules/well { Well, WellTag }
 import ./words
 
-pub fn review_test(tag: WellTag, tested_on: Date, is_accepted: Bool) {
-  book.resume(book.stamp) catch refusal {
-    warn_of_refusal(refusal)
-    return
-  }
-
-  place = book.field.place_of(tag) else return
-  well = book.field.wells[place]
-  days = book.field.days_relying_on(well.reviewed(tested_on, true), tested_on)
+fn verdict_text(field: Field, well: Well, tested_on: Date, is_accepted: Bool) -> Text {
+  days = field.days_relying_on(well.reviewed(tested_on, true), tested_on)
   verdict = if is_accepted { "Accepted" } else { "Rejected" }
   effect = if days.is_empty() {
     "No day is affected."
@@ -22,6 +17,17 @@ pub fn review_test(tag: WellTag, tested_on: Date, is_accepted: Bool) {
     "Only {words.span(days)} had to be worked out again."
   }
 
-  toasts.show("{verdict} {well.name}'s test of {words.day(tested_on)}. {effect}")
-  book.change(book.stamp, field => field = field.reviewed(tag.id, tested_on, is_accepted))
+  "{verdict} {well.name}'s test of {words.day(tested_on)}. {effect}"
+}
+
+pub fn review_test(tag: WellTag, tested_on: Date, is_accepted: Bool) {
+  edits.change(book.stamp, field => {
+    place = field.place_of(tag) else return
+
+    // It's shown here so as to come before any warning that a closed month has changed.
+    toasts.show(verdict_text(field, field.wells[place], tested_on, is_accepted))
+    field = field.reviewed(tag.id, tested_on, is_accepted)
+  }) catch refusal {
+    warn_of_refusal(refusal)
+  }
 }

@@ -2,6 +2,7 @@
 import widgets/dialog
 import ./book
 import ./cursor
+import ./edits
 import ./notices { warn_of_refusal }
 import ./rules/field { Field, Stamp }
 import ./rules/sample { sample_field }
@@ -11,7 +12,8 @@ import ./viewing
 // Asks first, unless there's only the untouched sample to lose. Returns whether it went ahead.
 pub fn replace_field(begun_in: Stamp, next: Field) -> Bool {
   {
-    book.resume(begun_in)
+    book.catch_up()
+    book.check_may_save(begun_in)
     if not book.field.same_but_stamp(sample_field()) {
       is_sure = await dialog.confirm(
         "Replace {book.field.name}?",
@@ -22,7 +24,7 @@ pub fn replace_field(begun_in: Stamp, next: Field) -> Bool {
       if not is_sure { return false }
     }
 
-    book.replace(begun_in, next)
+    edits.replace(begun_in, next)
   } catch refusal {
     warn_of_refusal(refusal)
     return false

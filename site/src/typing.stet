@@ -4,6 +4,7 @@ import extra/data_table/clipboard_text
 import widgets/toasts
 import ./book
 import ./cursor
+import ./edits
 import ./layout { cell_text, spot_at }
 import ./rules/entry { Spot, enter, text_at }
 import ./rules/field { Stamp }
@@ -92,7 +93,7 @@ pub fn cancel() {
 
 // Makes all of the entries or none, and returns whether it did.
 fn enter_all(begun_in: Stamp, entries: [(Spot, Text)]) -> Bool {
-  book.change(
+  edits.change(
     begun_in,
     field => for (spot, text) in entries { enter(edit field, spot, text) },
   ) catch refusal {

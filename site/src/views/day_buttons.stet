@@ -4,6 +4,7 @@ import time { Date }
 import widgets/menus
 import widgets/toasts
 import ../book
+import ../edits
 import ../notices { warn_of_refusal }
 import ../rules/calendar { add_days_through, next_day, remove_last_day }
 import ../rules/refusal { Refusal }
@@ -13,7 +14,7 @@ import ./earlier_dialog { EarlierDialog }
 
 fn add_through(last: Date) {
   first = next_day(book.field) else return
-  book.change(book.stamp, field => add_days_through(edit field, last)) catch refusal {
+  edits.change(book.stamp, field => add_days_through(edit field, last)) catch refusal {
     warn_of_refusal(refusal)
     return
   }
@@ -23,7 +24,7 @@ fn add_through(last: Date) {
 
 fn remove_day() {
   named = book.field.last_day()
-  book.change(book.stamp, field => {
+  edits.change(book.stamp, field => {
     if field.last_day() != named { fail Refusal.last_day_moved }
     remove_last_day(edit field)
   }) catch refusal {

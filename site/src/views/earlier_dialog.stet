@@ -2,6 +2,7 @@
 import locale
 import widgets/dialog
 import ../book
+import ../edits
 import ../rules/calendar { add_earlier_days }
 import ../rules/entry { read_volume }
 import ../rules/refusal { Refusal }
@@ -17,7 +18,7 @@ pub view EarlierDialog(on.close) {
   fn add() {
     first = @first_day else fail Refusal.bad_first_day
     level = read_volume(@opening_level) else fail Refusal.bad_volume
-    book.change(@begun_in, field => add_earlier_days(edit field, @shown_first, first, level))
+    edits.change(@begun_in, field => add_earlier_days(edit field, @shown_first, first, level))
     on.close()
     screen.show_cell(:level, first)
   }

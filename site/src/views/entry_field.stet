@@ -2,6 +2,7 @@ import router
 import widgets/toasts
 import ../book
 import ../cursor
+import ../edits
 import ../rules/entry { Spot, enter, text_at }
 import ../rules/refusal { Refusal }
 import ../words
@@ -27,7 +28,7 @@ pub view EntryField(label: Str, spot: Spot) {
 
   fn keep(text: Str) {
     @typed_at = none
-    book.change(book.stamp, field => enter(edit field, spot, text)) catch refusal {
+    edits.change(book.stamp, field => enter(edit field, spot, text)) catch refusal {
       toasts.show("“{text}” wasn't kept. {refusal.message()}", kind: :warning)
     }
   }

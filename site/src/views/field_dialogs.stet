@@ -2,6 +2,7 @@
 import locale
 import widgets/dialog
 import ../book
+import ../edits
 import ../rules/entry { read_volume }
 import ../rules/field { Day, Field, Percent }
 import ../rules/merging { merged }
@@ -95,7 +96,7 @@ pub view SettingsDialog(on.close) {
   fn save() {
     percent = @tolerance else return
     level = read_volume(@opening_level) else fail Refusal.bad_volume
-    book.change(@shown.stamp, field => {
+    edits.change(@shown.stamp, field => {
       // The level was typed for the day that the form names, and no other.
       if level != @shown.opening_level and field.first_day != @shown.first_day {
         fail Refusal.first_day_moved

@@ -1,8 +1,8 @@
 // The page's shortcuts, and the dialog that explains how it works.
 import widgets/dialog
 import widgets/shortcuts { Command }
-import ../book
 import ../cursor
+import ../edits
 import ../layout { Layer }
 import ../screen
 
@@ -26,8 +26,8 @@ pub fn open_help() { @is_open = true }
 pub fn press_shortcut(event: KeyEvent) {
   pressed = @listener.press(event, commands) else return
   match pressed {
-    :undo => book.undo_last()
-    :redo => book.redo_last()
+    :undo => edits.undo()
+    :redo => edits.redo()
     :show(layer) => {
       screen.show_tab(:sheet)
       cursor.show_layer(layer)

@@ -4,6 +4,7 @@ import time { Date }
 import widgets/dialog
 import widgets/toasts
 import ../book
+import ../edits
 import ../rules/entry { read_volume }
 import ../rules/field { Stamp }
 import ../rules/refusal { Refusal }
@@ -44,7 +45,7 @@ view TestForm(edit form: Form) {
     date = @form.date else return
     rate = read_volume(@form.rate) else fail Refusal.bad_volume
     test = Test { rate, note: @form.note.trim() }
-    book.change_records(@form.begun_in, @form.well, well => well.set_test(date, test))
+    edits.change_records(@form.begun_in, @form.well, well => well.set_test(date, test))
     toasts.show("Recorded {@form.well.name}'s test of {words.day(date)}.", kind: :success)
     close()
   }

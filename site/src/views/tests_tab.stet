@@ -6,6 +6,7 @@ import time { Date }
 import extra/data_table { FilterOption, column }
 import widgets/toasts
 import ../book
+import ../edits
 import ../notices { warn_of_refusal }
 import ../review { review_test }
 import ../rules/units { Barrels }
@@ -56,7 +57,7 @@ fn used_for(row: TestRow) -> Text {
 }
 
 fn delete_test(row: TestRow) {
-  book.change_records(book.stamp, row.tag(), well => well.set_test(row.date, none)) catch refusal {
+  edits.change_records(book.stamp, row.tag(), well => well.set_test(row.date, none)) catch refusal {
     warn_of_refusal(refusal)
     return
   }

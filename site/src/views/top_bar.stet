@@ -1,6 +1,8 @@
 import icons { Icon }
 import widgets/tabs
 import ../book
+import ../edits
+import ../history
 import ../screen { Tab }
 import ../viewing
 import ../words
@@ -29,10 +31,10 @@ pub view TopBar() {
     </tabs.Tabs>
     if screen.tab != :tests { <MonthPicker/> }
     <div class="tools">
-      <IconButton label="Undo" disabled={not book.can_undo} on.click={book.undo_last()}>
+      <IconButton label="Undo" disabled={not history.can_undo} on.click={edits.undo()}>
         <Icon name={icons.undo_2}/>
       </IconButton>
-      <IconButton label="Redo" disabled={not book.can_redo} on.click={book.redo_last()}>
+      <IconButton label="Redo" disabled={not history.can_redo} on.click={edits.redo()}>
         <Icon name={icons.redo_2}/>
       </IconButton>
       <IconButton label="Help" on.click={open_help()}>

@@ -2,6 +2,7 @@
 import time { Date }
 import widgets/dialog
 import ../book
+import ../edits
 import ../notices { warn_of_refusal }
 import ../rules/field { Field, Stamp }
 import ../rules/merging { merged }
@@ -46,7 +47,7 @@ action ask_to_delete(begun_in: Stamp, tag: WellTag) {
     is_destructive: true,
   )
   if not is_sure { return }
-  book.change(begun_in, field => remove_well(edit field, tag)) catch refusal {
+  edits.change(begun_in, field => remove_well(edit field, tag)) catch refusal {
     warn_of_refusal(refusal)
   }
 
@@ -75,7 +76,7 @@ view WellForm(edit form: Form) {
   fn save() {
     first_day = @form.first_day else return
     details = Details { name: @form.name, first_day, last_day: @form.last_day }
-    book.change(@form.begun_in, field => match @form.shown {
+    edits.change(@form.begun_in, field => match @form.shown {
       some(shown) => apply_changes(edit field, shown, details)
       none => add_well(edit field, details)
     })

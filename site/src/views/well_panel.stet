@@ -1,6 +1,7 @@
 // Shows how one well's barrels were worked out on one day.
 import time { Date }
 import ../book
+import ../edits
 import ../notices { warn_of_refusal }
 import ../review { review_test }
 import ../rules/month { DayReport }
@@ -28,7 +29,7 @@ view CausePicker(place: Size, date: Date) {
   live cause = book.field.wells[place].cause_on(date)
 
   fn choose(chosen: Cause?) {
-    book.change_records(book.stamp, book.field.wells[place].tag(), well => {
+    edits.change_records(book.stamp, book.field.wells[place].tag(), well => {
       if well.cause_on(date) is not none {
         well.set_hours(date, well.hours_open(date), cause: chosen)
       }
