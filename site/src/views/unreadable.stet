@@ -3,6 +3,7 @@ import browser
 import widgets/dialog
 import ../book
 import ../notices { warn_of_refusal }
+import ../unreadable_texts
 
 action ask_to_discard(text: Text) {
   skip if running
@@ -19,7 +20,7 @@ action ask_to_discard(text: Text) {
 }
 
 pub view UnreadableWarnings() {
-  for text in book.unreadable_texts {
+  for text in unreadable_texts.all {
     <section class="alert danger unreadable" role="alert">
       <p>
         if book.field.is_sample {
