@@ -9,10 +9,10 @@ import ../layout { Layer, Line, cell_text, line_label, spot_at, total_text }
 import ../rules/month { DayReport }
 import ../viewing
 import ../words
+import ./cell_editor { CellEditor }
 import ./day_buttons { DayButtons }
-import ./sheet_input {
-  CellEditor, forget_escape, hold, move_over, point_at, press_on_sheet, wait_for_end_of_tap,
-}
+import ./sheet_keys
+import ./sheet_pointer
 
 // Under this width, sheet.css scrolls the month's totals with the days, and makes them as wide.
 const on_phone = "(max-width: 38rem)"
@@ -110,9 +110,9 @@ view Grid() {
     style.--widest-day="{@day_pixels}px"
     style.--widest-total="{@total_pixels}px"
     style.--days={viewing.month.days.size}
-    on.keydown={press_on_sheet(event)}
-    on.pointerdown={forget_escape()}
-    on.blur={forget_escape()}
+    on.keydown={sheet_keys.on_key_down(event)}
+    on.pointerdown={sheet_keys.forget_escape()}
+    on.blur={sheet_keys.forget_escape()}
     on.paste={if not event.in_text_field { typing.paste(event.text, event.html) }}
   >
     <table role="presentation" class="layer-{cursor.layer.name}">
@@ -210,14 +210,11 @@ view SheetCell(cell: Cell, line: Line, day: DayReport) {
     class.spread={day.is_spread()}
     class.current={@is_current}
     aria-selected={@is_selected}
-    on.pointerdown={hold(event)}
-    on.mousedown={
-      await wait_for_end_of_tap()
-      point_at(cell, event)
-    }
-    on.mouseenter={move_over(cell, event)}
-    on.mousemove={move_over(cell, event)}
-    on.dblclick={if typing.draft is none { typing.begin() }}
+    on.pointerdown={sheet_pointer.on_pointer_down(event)}
+    on.mousedown={await sheet_pointer.on_mouse_down(cell, event)}
+    on.mouseenter={sheet_pointer.on_mouse_move(cell, event)}
+    on.mousemove={sheet_pointer.on_mouse_move(cell, event)}
+    on.dblclick={sheet_pointer.on_double_click()}
   >
     {@text}
     if @is_current

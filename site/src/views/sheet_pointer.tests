@@ -2,11 +2,11 @@
 import json
 import random
 import test_tabs { BrowserTab, css, open_blank_tab, wait }
-import ./fixtures { cell, line_texts, load_field, saved, type_over }
-import ./rules/field { Field }
-import ./rules/helpers { march, mid_month_field, month_end_field, tested_well }
-import ./rules/sample { sample_field }
-import ./rules/well { Well }
+import ../fixtures { cell, line_texts, load_field, saved, type_over }
+import ../rules/field { Field }
+import ../rules/helpers { march, mid_month_field, month_end_field, tested_well }
+import ../rules/sample { sample_field }
+import ../rules/well { Well }
 
 with test_tabs
 
@@ -126,7 +126,7 @@ test "dragging and a Shift-click select a block" {
   expect saved(tab) == field
 }
 
-type Gesture = click | slipping_click | wandering_click | double_click | tap
+type PressKind = click | slipping_click | wandering_click | double_click | tap
 
 // Where a tank level is still being typed as the cell is pressed.
 type OpenEntry = nowhere | in_cell | in_panel
@@ -136,9 +136,9 @@ const slips: List<(F64, F64)> = [(2.0, 0.0), (-2.0, 0.0), (0.0, 2.0), (0.0, -2.0
 // The middle, and two corners from which a slip reaches the next cell.
 const points: List<(F64, F64)> = [middle, (1.0, 1.0), (66.0, 23.5)]
 
-fn use_gesture(tab: BrowserTab, gesture: Gesture, target: Str, edit rng: random.Rng) {
+fn press_cell(tab: BrowserTab, kind: PressKind, target: Str, edit rng: random.Rng) {
   (at, slip) = (points[rng.below(points.size)], slips[rng.below(slips.size)])
-  match gesture {
+  match kind {
     :click => click_slowly(tab, target, at)
     :slipping_click => click_slowly(tab, target, at, slip: slip)
     :wandering_click => click_slowly(tab, target, middle, slip: (slip.0 * 10.0, slip.1 * 4.0))
@@ -152,9 +152,9 @@ fn use_gesture(tab: BrowserTab, gesture: Gesture, target: Str, edit rng: random.
 
 test "in any window, a press selects just the cell that it began on, and keeps the open entry" {
   set_time_limit(120s)
-  gesture = each(Gesture.all)
+  kind = each(PressKind.all)
   (width, height) = each((1400, 900), (1366, 650), (960, 1000), (390, 1200))
-  var rng = random.new(width + Int(gesture))
+  var rng = random.new(width + Int(kind))
   tab = open_in_window(unread_field(), width, height)
   tab.click("Previous month")
   tab.click("Hours open")
@@ -166,7 +166,7 @@ test "in any window, a press selects just the cell that it began on, and keeps t
     if rng.below(3) > 0 { scroll_to_bottom(tab) } else { wait(1s) }
 
     (line, column) = (5 + rng.below(4), rng.below(2))
-    use_gesture(tab, gesture, cell(line, column), edit rng)
+    press_cell(tab, kind, cell(line, column), edit rng)
     type_over(tab, "12")
     tab.press("enter")
 
