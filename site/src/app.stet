@@ -7,11 +7,11 @@ import ./book
 import ./typing
 import ./rules/ledger
 import ./screen
-import ./views/backups { StorageWarning }
 import ./views/day_panel { DayPanel }
 import ./views/help { HelpDialog, press_shortcut }
 import ./views/losses_tab { LossesTab }
 import ./views/overview { Overview }
+import ./views/save_warning { SaveWarning }
 import ./views/sheet { Sheet }
 import ./views/statement_tab { StatementTab }
 import ./views/test_dialog { TestDialog }
@@ -49,7 +49,7 @@ view Page() {
     on.cut={typing.forget_causes()}
   >
     <TopBar/>
-    <StorageWarning/>
+    <SaveWarning/>
     <UnreadableWarnings/>
     <main>
       <tabs.Panel id="parts" class="part">

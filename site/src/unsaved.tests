@@ -29,6 +29,35 @@ fn drop_version(tab: BrowserTab) {
   tab.click("Drop")
 }
 
+test "a full disk is reported, and the entry stays on screen" {
+  tab = open_field(small_field())
+  tab.set_storage_full(true)
+  enter_at(tab, 1, 0, "200")
+  expect tab.has_text(css(".app"), "couldn't save your changes")
+    and line_texts(tab, 1)[0] == "200.00"
+}
+
+test "the browser asks before a tab with entries that couldn't be saved is left" {
+  tab = open_field(small_field())
+  tab.set_storage_full(true)
+  enter_at(tab, 1, 0, "200")
+  tab.reload()
+  expect tab.browser_messages() == ["Leave site?"]
+}
+
+test "entries that couldn't be saved add up, and are all saved once there's room" {
+  tab = open_field(small_field())
+  tab.set_storage_full(true)
+  enter_at(tab, 1, 0, "1")
+  enter_at(tab, 1, 1, "2")
+  enter_at(tab, 1, 2, "3")
+  tab.click("Undo")
+  tab.set_storage_full(false)
+  enter_at(tab, 1, 3, "4")
+  tab.reload()
+  expect line_texts(tab, 1) == ["1.00", "2.00", "0.00", "4.00", "7.00"]
+}
+
 test "a tab that couldn't save doesn't erase another's correction and closed month" {
   (first, second) = after_failed_save()
   enter_at(second, 1, 1, "190")

@@ -1,25 +1,10 @@
-// Downloads the month's report, its statement or a backup, and opens a backup again.
+// Downloads a backup of the field, and opens one again.
 import browser
 import uploads
 import widgets/dialog
 import ../book
-import ../typing
-import ../rules/files { month_csv, read_backup, statement_csv, write_backup }
-import ../rules/statement { Statement }
+import ../rules/files { read_backup, write_backup }
 import ../switching { replace_field }
-import ../viewing
-
-pub fn download_month() {
-  Files.download(
-    File([month_csv(book.field, viewing.month.name)], "{book.field.name} {viewing.month.name}.csv")
-  )
-}
-
-pub fn download_statement(statement: Statement) {
-  mark = if book.field.is_closed(statement.month) { "" } else { " draft" }
-  name = "{statement.field_name} statement {statement.month}{mark}.csv"
-  Files.download(File([statement_csv(statement)], name))
-}
 
 pub fn download_backup() {
   Files.download(
@@ -58,35 +43,4 @@ pub view RestoreDialog(on.close) {
       <div class="row"><button class="end" on.click={on.close()}>"Cancel"</button></div>
     </div>
   </dialog.Dialog>
-}
-
-action ask_to_drop() {
-  skip if running
-
-  is_sure = await dialog.confirm(
-    "Drop this tab's version?",
-    detail: "This tab will go on from the saved field. The changes that it couldn't save will be gone for good, unless you've downloaded its version.",
-    accept: "Drop",
-    is_destructive: true,
-  )
-  if not is_sure { return }
-  typing.cancel()
-  book.drop_unsaved()
-}
-
-// Says so if the field on screen isn't the one that's saved.
-pub view StorageWarning() {
-  if book.is_overtaken {
-    <div id="overtaken" class="alert danger" role="alert">
-      <p>
-        "This tab couldn't save your changes, and another tab has saved since. Nothing can be changed here until you drop this tab's version, and go on from the saved field."
-      </p>
-      <button class="small" on.click={download_backup()}>"Download this tab's version"</button>
-      <button class="small ghost danger" on.click={ask_to_drop()}>"Drop this tab's version"</button>
-    </div>
-  } else if book.has_failed_to_save {
-    <p class="alert danger" role="alert">
-      "This browser couldn't save your changes. Download a backup from the Field menu before you leave."
-    </p>
-  }
 }

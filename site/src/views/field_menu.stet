@@ -6,7 +6,8 @@ import ../rules/sample { sample_field }
 import ../switching { replace_field }
 import ../viewing
 import ../words
-import ./backups { RestoreDialog, download_backup, download_month }
+import ./backups { RestoreDialog, download_backup }
+import ./csv_downloads { download_month }
 import ./field_dialogs { NewFieldDialog, SettingsDialog }
 
 type Showing = new_field | settings | restore

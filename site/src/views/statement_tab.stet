@@ -8,7 +8,7 @@ import ../rules/ledger { statement_for, waiting_for }
 import ../rules/statement { Row, Statement }
 import ../viewing
 import ../words
-import ./backups { download_statement }
+import ./csv_downloads { download_statement }
 
 // A row as it's shown.
 data ShownRow { id: Text, month: Text, well: Text, hours: Text, lost: Text, barrels: Text }

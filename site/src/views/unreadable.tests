@@ -2,7 +2,8 @@
 import json
 import random
 import test_tabs { BrowserTab, css, open_tab, wait }
-import ../fixtures { choose, enter_at, small_field }
+import ../fixtures { choose, enter_at, line_texts, small_field }
+import ../rules/helpers { closed, march, month_end_field }
 
 with test_tabs
 
@@ -18,6 +19,39 @@ fn open_with(text: Str) -> BrowserTab {
 }
 
 fn is_warned(tab: BrowserTab) -> Bool { tab.has_text(css(".app"), "can't be read") }
+
+test "a saved field that can't be read is reported" {
+  tab = open_tab("/")
+  tab.store(:unsent, "field", "[1, 2")
+  tab.reload()
+  expect tab.has_text(css(".app"), "can't be read, so this is the sample")
+}
+
+test "wells that were saved with one id are told apart, so hours go to the well they're typed for" {
+  first_format = json.encode(small_field()).replace(`"stet_version":3,`, "")
+  tab = open_tab("/")
+  tab.store(:unsent, "field", first_format.replace(`"id":2`, `"id":1`))
+  tab.reload()
+  enter_at(tab, 6, 0, "6")
+  expect [line_texts(tab, 5)[0], line_texts(tab, 6)[0]] == ["24", "6"]
+}
+
+test "a saved field whose ids have been damaged since then is reported" {
+  tab = open_tab("/")
+  tab.store(:unsent, "field", json.encode(small_field()).replace(`"id":2`, `"id":1`))
+  tab.reload()
+  expect tab.has_text(css(".app"), "can't be read, so this is the sample")
+}
+
+test "a saved field whose statements book oil to a well that isn't there is reported" {
+  text = json.encode(closed(month_end_field(), march(1)))
+  for (well, is_damaged) in [(2, false), (3, true)] {
+    tab = open_tab("/")
+    tab.store(:unsent, "field", text.replace(`"well":2`, "\"well\":{well}"))
+    tab.reload()
+    expect tab.has_text(css(".app"), "can't be read, so this is the sample") == is_damaged
+  }
+}
 
 test "a field in a later format is offered through edits and reloads, until it's discarded" {
   tab = open_with(later_format())
