@@ -150,7 +150,16 @@ fn line_for_people(cells: [Text]) -> Text {
   out.take_text()
 }
 
-// That writer quotes every cell in a row that has a minus sign, and only a well's name can need it.
+// Whether a name has to be quoted or escaped, as one with a comma or a formula does. Those rules
+// are the writer's own, so this has it write the name beside a harmless cell, and looks for a
+// change.
+fn needs_escaping(name: Str) -> Bool {
+  name != unallocated_name and line_for_people(["0", name]) != "0,{name}\r\n"
+}
+
+// The writer would quote every cell in a row that has a minus sign. But a statement's rows are
+// issued as plain text, such as 2026-03,A,,,-50.00, and a closed one's file must never change. So a
+// row goes through the writer only if its well's name needs that.
 fn statement_line(row: Row) -> Text {
   cells: List<Text> = [
     "{row.month}",
@@ -159,8 +168,7 @@ fn statement_line(row: Row) -> Text {
     row.lost?.text() else "",
     row.barrels.text(),
   ]
-  is_plain = row.name == unallocated_name or line_for_people(["0", row.name]) == "0,{row.name}\r\n"
-  if is_plain { "{cells.join(",")}\r\n" } else { line_for_people(cells) }
+  if needs_escaping(row.name) { line_for_people(cells) } else { "{cells.join(",")}\r\n" }
 }
 
 // It reads nothing but the statement, so a closed one's file is always the same.

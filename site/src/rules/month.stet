@@ -1,4 +1,4 @@
-// A month of allocations, and their totals by well and by cause of downtime.
+// A month of allocations, and their totals for each well and for the whole field.
 import time { Date, YearMonth, days_between, epoch_day }
 import ./allocation { Allocation, Factor, WellDay, allocate, allocate_oil }
 import ./field { Day, Field }

@@ -2,7 +2,7 @@
 import time { Date, days_between }
 import ./field { Field }
 import ./units { Barrels }
-import ./well { DatedRate, Well }
+import ./well { DatedRate, Well, WellTag }
 
 // Wells decline slowly, so a test that moves by more than this is worth confirming.
 const jump_percent = 30
@@ -27,7 +27,7 @@ table urgency(reason: Reason) -> Int {
 
 // `at_stake` is the well's rate times the age of its test, which is about how much oil has been
 // shared out on that test's word.
-pub data Suggestion { key well_id: Int, name: Text, reason: Reason, at_stake: Barrels }
+pub data Suggestion { well: WellTag, reason: Reason, at_stake: Barrels }
 
 pub fn is_jump(earlier: DatedRate, later: DatedRate) -> Bool {
   change = Barrels(later.rate) - earlier.rate
@@ -51,7 +51,7 @@ fn reason_to_test(well: Well, as_of: Date) -> Reason? {
 }
 
 fn suggestion_for(well: Well, as_of: Date) -> Suggestion? {
-  claim if result is some(found) { found.well_id == well.id and well.hours_open(as_of) > 0 }
+  claim if result is some(found) { found.well.id == well.id and well.hours_open(as_of) > 0 }
   claim (result?.reason == :untested)
     == (well.hours_open(as_of) > 0 and well.tests.all((_, test) => not test.is_accepted))
 
@@ -59,7 +59,7 @@ fn suggestion_for(well: Well, as_of: Date) -> Suggestion? {
   reason = try reason_to_test(well, as_of)
   at_stake =
     well.latest_test().map(test => Barrels(test.rate) * max(days_between(test.date, as_of), 0))
-  Suggestion { well_id: well.id, name: well.name, reason, at_stake: at_stake else 0 }
+  Suggestion { well: well.tag(), reason, at_stake: at_stake else 0 }
 }
 
 // The wells that are worth testing as of the field's last day, with the most pressing first. A
@@ -67,13 +67,13 @@ fn suggestion_for(well: Well, as_of: Date) -> Suggestion? {
 pub fn suggestions(field: Field) -> List<Suggestion> {
   spec today = field.last_day()
   claim every it in result {
-    any well in field.wells { well.id == it.well_id and well.hours_open(today) > 0 }
+    any well in field.wells { well.id == it.well.id and well.hours_open(today) > 0 }
   }
 
   // An open well with no accepted test is never left out, or put after one that has a test.
   claim every well in field.wells {
     if well.hours_open(today) > 0 and well.tests.all((_, test) => not test.is_accepted) {
-      result.any(it => it.well_id == well.id and it.reason == :untested)
+      result.any(it => it.well.id == well.id and it.reason == :untested)
     }
   }
 

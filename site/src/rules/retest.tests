@@ -5,7 +5,7 @@ import ./well { Cause }
 // The field's last day is March 21.
 fn advice_for(take wells: List<Well>) -> List<(Text, Reason)> {
   field = field_of(wells, List.filled(21, (some(Volume(500)), Volume(0))))
-  suggestions(field).map(it => (it.name, it.reason))
+  suggestions(field).map(it => (it.well.name, it.reason))
 }
 
 test "doubts come before age, and age is weighed by the oil at stake" {

@@ -9,6 +9,6 @@ test "the sample has a misread tank, a shut field and a bad test to find" {
   field = sample_field()
   expect report_month(field, first_day.year_month()).flagged_days().is_empty()
   expect flagged_in_december(field) == [5, 6, 11, 24, 25, 26, 27, 28]
-  expect suggestions(field)[0].name == "Bluff 1"
+  expect suggestions(field)[0].well.name == "Bluff 1"
   expect flagged_in_december(field.reviewed(5, date_of(53), false)) == [5, 6, 11]
 }

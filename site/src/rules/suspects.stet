@@ -6,9 +6,9 @@ import ./field { Field }
 import ./month { DayReport }
 import ./retest { is_jump }
 import ./units { Barrels, output_in }
-import ./well { DatedRate, Well }
+import ./well { DatedRate, Well, WellTag }
 
-pub type Suspect = test(well_id: Int, name: Text, tested_on: Date) | tank_level(read_on: Date)
+pub type Suspect = test(well: WellTag, tested_on: Date) | tank_level(read_on: Date)
 
 fn gap_of(allocation: Allocation) -> Barrels { allocation.produced - allocation.estimated() }
 
@@ -23,7 +23,7 @@ fn suspect_test(well: Well, date: Date, gap: Barrels) -> Suspect? {
   hours = well.hours_open(date)
   correction = output_in(hours, earlier.rate) - output_in(hours, test.rate)
   if not is_jump(earlier, test) or not would_halve(gap, correction) { return none }
-  :test(well.id, well.name, test.date)
+  :test(well.tag(), test.date)
 }
 
 // Without a reading at each end of a day, its gap says nothing about what the wells made.

@@ -1,6 +1,8 @@
 import ./helpers { field_of, march, tested_well }
 import ./month { report_day }
 
+const ash = WellTag { id: 1, name: "Ash" }
+
 fn suspects_in(field: Field) -> List<Suspect?> {
   List.filled_by(field.days.size, day => suspect_for(field, report_day(field, day)))
 }
@@ -15,7 +17,7 @@ test "a test that jumped is blamed only if the one before it fits better" {
     [tested_well(1, "Ash", [(1, 100), (2, 200)])],
     [(600, 0), (700, 0), (900, 0), (1200, 0)],
   )
-  expect suspects_in(field) == [none, :test(1, "Ash", march(2)), none, none]
+  expect suspects_in(field) == [none, :test(ash, march(2)), none, none]
 }
 
 test "a test that moved only a little isn't blamed" {
@@ -27,7 +29,7 @@ test "a test is judged by the hours of the flagged day" {
   var field =
     field_of([tested_well(1, "Ash", [(1, 100), (2, 200)])], [(600, 0), (800, 0), (825, 0)])
   field.wells[0].set_hours(march(3), 6)
-  expect suspects_in(field) == [none, none, :test(1, "Ash", march(2))]
+  expect suspects_in(field) == [none, none, :test(ash, march(2))]
 }
 
 test "nothing is blamed for a day that has a missed reading's oil" {

@@ -10,7 +10,6 @@ import ../rules/month { DayReport }
 import ../rules/suspects { suspect_for }
 import ../rules/tank { Stretch, hours_on }
 import ../rules/units { Barrels }
-import ../rules/well { WellTag }
 import ../viewing
 import ../words
 import ./entry_field { EntryField }
@@ -125,12 +124,12 @@ view LikelyCause(day: DayReport) {
   suspect = suspect_for(book.field, day) else return
 
   match suspect {
-    :test(well_id, name, tested_on) => {
+    :test(well, tested_on) => {
       <p id="suspect">
-        "The likely cause is {name}'s test of {words.day(tested_on)}. The one before it fits this day better."
+        "The likely cause is {well.name}'s test of {words.day(tested_on)}. The one before it fits this day better."
       </p>
-      <button class="small" on.click={review_test(WellTag { id: well_id, name }, tested_on, false)}>
-        "Reject {name}'s test"
+      <button class="small" on.click={review_test(well, tested_on, false)}>
+        "Reject {well.name}'s test"
       </button>
     }
     :tank_level(read_on) => {

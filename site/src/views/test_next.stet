@@ -1,7 +1,6 @@
 // The wells that most need another test.
 import ../book
 import ../rules/retest { Suggestion, suggestions }
-import ../rules/well { WellTag }
 import ../words
 import ./test_dialog { open_test_dialog }
 
@@ -24,14 +23,14 @@ pub view TestNext() {
     <h3>"Test next " <small>"as of {words.day(book.field.last_day())}"</small></h3>
     if @ranked.is_empty() { <p class="muted">"No open well needs a test."</p> }
     <ol id="test-next">
-      for rank, suggestion in @ranked[..min(@ranked.size, most_shown)] {
+      for rank, suggestion in @ranked[..min(@ranked.size, most_shown)] key suggestion.well.id {
         <li>
           <span class="rank" aria-hidden="true">{rank + 1}</span>
-          <div><strong>{suggestion.name}</strong><small>{why(suggestion)}</small></div>
+          <div><strong>{suggestion.well.name}</strong><small>{why(suggestion)}</small></div>
           <button
             class="small"
-            aria-label="Record a test of {suggestion.name}"
-            on.click={open_test_dialog(WellTag { id: suggestion.well_id, name: suggestion.name })}
+            aria-label="Record a test of {suggestion.well.name}"
+            on.click={open_test_dialog(suggestion.well)}
           >
             "Record"
           </button>

@@ -17,19 +17,9 @@ import ./test_dialog { open_test_dialog }
 type Status = accepted | rejected
 
 // `change` is a percentage of the accepted test before this one.
-data TestRow {
-  well_id: Int,
-  well: Text,
-  date: Date,
-  rate: Barrels,
-  change: Int?,
-  status: Status,
-  note: Text,
-}
+data TestRow { well: WellTag, date: Date, rate: Barrels, change: Int?, status: Status, note: Text }
 
 TestRow is fields.Fields
-
-fn TestRow.tag(self) -> WellTag { WellTag { id: @well_id, name: @well } }
 
 fn percent_change(from: Barrels, to: Barrels) -> Int? {
   Barrels.from_ratio((to - from).units, from.units, :half_up)?.units
@@ -37,8 +27,7 @@ fn percent_change(from: Barrels, to: Barrels) -> Int? {
 
 fn row_for(well: Well, date: Date, test: Test) -> TestRow {
   TestRow {
-    well_id: well.id,
-    well: well.name,
+    well: well.tag(),
     date,
     rate: test.rate,
     change: if well.test_before(date) is some(earlier) {
@@ -52,24 +41,24 @@ fn row_for(well: Well, date: Date, test: Test) -> TestRow {
 }
 
 fn used_for(row: TestRow) -> Text {
-  place = book.field.place_of(row.tag()) else return ""
+  place = book.field.place_of(row.well) else return ""
   words.span(book.field.days_relying_on(book.field.wells[place], row.date))
 }
 
 fn delete_test(row: TestRow) {
-  edits.change_records(book.stamp, row.tag(), well => well.set_test(row.date, none)) catch refusal {
+  edits.change_records(book.stamp, row.well, well => well.set_test(row.date, none)) catch refusal {
     warn_of_refusal(refusal)
     return
   }
 
-  toasts.show("Deleted {row.well}'s test of {words.day(row.date)}. Undo brings it back.")
+  toasts.show("Deleted {row.well.name}'s test of {words.day(row.date)}. Undo brings it back.")
 }
 
 pub view TestsTab() {
   live rows =
     book.field.wells.flat_map(well => well.tests.map((date, test) => row_for(well, date, test)))
   live columns = [
-    column("well", "Well", filter: true),
+    column("well.name", "Well", filter: true),
     column("date", "Date"),
     column("rate", "Barrels a day"),
     column("change", "Change", numeric: true),
@@ -83,7 +72,7 @@ pub view TestsTab() {
   ]
   live table = data_table.table(
     @rows,
-    row => "{row.well_id} {row.date}",
+    row => "{row.well.id} {row.date}",
     @columns,
     default_sort: "-date",
     is_paged: false,
@@ -92,7 +81,7 @@ pub view TestsTab() {
   <section class="panel listing" aria-label="Tests">
     <div class="listing-tools">
       <data_table.Search table={@table} label="Search tests"/>
-      <data_table.Filter table={@table} field="well"/>
+      <data_table.Filter table={@table} field="well.name"/>
       <data_table.Filter table={@table} field="status"/>
       if book.field.wells.first() is some(well) {
         <button class="primary end" on.click={open_test_dialog(well.tag())}>
@@ -107,7 +96,7 @@ pub view TestsTab() {
     >
       view cell(row, field) {
         match field {
-          "well" => <strong>{row.well}</strong>
+          "well.name" => <strong>{row.well.name}</strong>
           "date" => "{locale.date(row.date)}"
           "rate" => "{words.barrels(row.rate)}"
           "change" => if row.change is some(percent) { {words.percent_change(percent)} }
@@ -127,13 +116,13 @@ pub view TestsTab() {
 
 view Actions(row: TestRow) {
   verb = if row.status == :accepted { "Reject" } else { "Accept" }
-  name = "{row.well}'s test of {locale.date(row.date)}"
+  name = "{row.well.name}'s test of {locale.date(row.date)}"
 
   <div class="row-buttons">
     <button
       class="small"
       aria-label="{verb} {name}"
-      on.click={review_test(row.tag(), row.date, row.status == :rejected)}
+      on.click={review_test(row.well, row.date, row.status == :rejected)}
     >
       {verb}
     </button>

@@ -10,16 +10,17 @@ import ../viewing
 import ../words
 import ./well_dialog { open_new_well, open_well }
 
-type Percent = Decimal(1)
+// The percentage of its hours in service that a well was open.
+type Uptime = Decimal(1)
 
-// `uptime` is the part of its hours in service that the well was open, if it had any this month.
+// `uptime` is none if the well wasn't in service this month.
 data WellRow {
   place: Size,
   id: Int,
   name: Text,
   allocated: Barrels,
   lost: Barrels,
-  uptime: Percent?,
+  uptime: Uptime?,
   rate: Barrels?,
   tested_on: Date?,
 }
@@ -37,7 +38,7 @@ fn row_for(place: Size) -> WellRow {
     name: well.name,
     allocated: viewing.month.allocated_to(place),
     lost: days.sum(day => day.lost),
-    uptime: Percent.from_ratio(
+    uptime: Uptime.from_ratio(
       days.sum(day => day.hours.units) * 100,
       days_in_service * whole_day.units,
       :down,
