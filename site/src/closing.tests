@@ -6,7 +6,7 @@ import ./fixtures {
   open_field, open_statement, saved, shown_rows, totals,
 }
 import ./rules/field { Field }
-import ./rules/helpers { april, closed, march, mid_month_field, month_end_field }
+import ./rules/helpers { april, closed, march, month_end_field, steady_field }
 
 with test_tabs
 
@@ -144,7 +144,7 @@ test "only the latest closed month can be reopened, after a confirmation, as one
 
 test "Undo reopens a month with no notice, and the next entry ends Redo" {
   set_time_limit(120s)
-  tab = open_statement(mid_month_field(last_day: april(1), first: 29))
+  tab = open_statement(steady_field(march(29), april(1)))
   tab.click("Previous month")
   close_month(tab, "March")
   tab.click("Next month")

@@ -5,7 +5,7 @@ import ./fixtures {
   close_month, downloaded_rows, enter_at, line_texts, open_field, record_test, saved, shown_rows,
   totals,
 }
-import ./rules/helpers { april, closed, march, mid_month_field, month_end_field }
+import ./rules/helpers { april, closed, march, month_end_field, steady_field }
 
 with test_tabs
 
@@ -75,7 +75,7 @@ test "a corrected level moves oil between months, and shut wells leave it unallo
 
 test "the totals count the adjustments, even when they cancel out" {
   set_time_limit(120s)
-  tab = open_field(closed(mid_month_field(last_day: april(1)), march(1)))
+  tab = open_field(closed(steady_field(march(10), april(1)), march(1)))
   show(tab, "Statement", "April")
   expect tab.texts(css("#statement-totals dt"))[1] == "0 adjustments"
 

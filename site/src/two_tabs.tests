@@ -172,8 +172,8 @@ test "forms that are open at once each save just what was changed in them" {
 }
 
 test "removing a day says so if another tab has changed the days" {
-  tab = open_field(mid_month_field(last_day: march(14)))
-  longer = mid_month_field(last_day: march(15))
+  tab = open_field(mid_month_field(last: 14))
+  longer = mid_month_field(last: 15)
   tab.store(:unsent, "field", json.encode(longer), is_heard: false)
   tab.click("More for days")
   tab.click("Remove Mar 14")

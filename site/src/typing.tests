@@ -330,7 +330,7 @@ test "copied hours are a plain number on a line that has no causes" {
 
 test "a gray rate is copied as a blank, and a rejected test is pasted as an accepted one" {
   set_time_limit(120s)
-  var field = mid_month_field(last_day: march(14))
+  var field = mid_month_field(last: 14)
   tab = open_field(field)
   tab.click("Test rates")
   enter_at(tab, 6, 2, "90")

@@ -6,7 +6,7 @@ import ./fixtures {
   cell, choose, close_month, enter_at, fail_to_save, line_texts, open_field, saved, small_field,
 }
 import ./rules/files { read_backup }
-import ./rules/helpers { april, closed, march, mid_month_field }
+import ./rules/helpers { april, closed, march, steady_field }
 import ./rules/refusal { Refusal }
 import ./words
 
@@ -14,7 +14,7 @@ with test_tabs
 
 // Two tabs show March 29 to 31. The first couldn't save a shipment, and now there's room again.
 fn after_failed_save(is_march_closed: Bool = false) -> (BrowserTab, BrowserTab) {
-  field = mid_month_field(last_day: april(1), first: 29)
+  field = steady_field(march(29), april(1))
   first = open_field(if is_march_closed { closed(field, march(1)) } else { field })
   second = open_tab("/")
   for tab in [first, second] { tab.click("Previous month") }

@@ -1,5 +1,5 @@
 import ./files { read_backup, write_backup }
-import ./helpers { april, closed, february, march, mid_month_field }
+import ./helpers { april, closed, february, march, mid_month_field, steady_field }
 import ./month { report_day }
 import ./well { Test }
 
@@ -59,7 +59,7 @@ test "the new first day has to be 1 to 366 days before the one that was shown" {
 }
 
 test "a closed month takes earlier days, but no month can go before it" {
-  field = closed(mid_month_field(last_day: april(1)), march(1))
+  field = closed(steady_field(march(10), april(1)), march(1))
   expect refusal_of(field, march(10), march(1)) is none
   expect refusal_of(field, march(10), february(28)) == :before_closed
 }

@@ -1,6 +1,6 @@
 import random
 import ./calendar { add_days_through, add_earlier_days, remove_last_day }
-import ./helpers { april, closed, march, mid_month_field, month_end_field }
+import ./helpers { april, closed, march, month_end_field, steady_field }
 import ./units { HourCount, Hours, Volume }
 import ./well { Test }
 
@@ -30,7 +30,7 @@ test "typing for an open month works out no closed one, unless a stretch joins t
 }
 
 test "earlier days, and their Undo, reach just the month that has them" {
-  before = closed(mid_month_field(last_day: april(30)), april(1))
+  before = closed(steady_field(march(10), april(30)), april(1))
   (level, changed) = each((Volume(380), 1), (Volume(500), 0))
   var after = copy before
   add_earlier_days(edit after, march(10), march(7), level)

@@ -31,22 +31,22 @@ pub fn field_of(take wells: List<Well>, days: [(Volume?, Volume)]) -> Field {
   }
 }
 
-// A field from March 30, whose tank stays at 500 and ships 200 a day. A and B were tested at 100.
-pub fn month_end_field(last_day: Date = april(1)) -> Field {
-  var wells: List<Well> = [tested_well(1, "A", [(30, 100)]), tested_well(2, "B", [(30, 100)])]
-  for edit well in wells { well.first_day = march(30) }
-  days = List.filled(days_between(march(30), last_day) + 1, (some(Volume(500)), Volume(200)))
-  Field { ..field_of(wells, days), first_day: march(30) }
+// The tank stays at 500, and ships 200 a day. A and B were tested on the first day, at `rates`.
+pub fn steady_field(first_day: Date, last_day: Date, rates: (Volume, Volume) = (150, 50)) -> Field {
+  var wells: List<Well> = [Well { id: 1, name: "A", first_day }, Well { id: 2, name: "B", first_day }]
+  wells[0].tests[first_day] = Test { rate: rates.0 }
+  wells[1].tests[first_day] = Test { rate: rates.1 }
+  days = List.filled(days_between(first_day, last_day) + 1, (some(Volume(500)), Volume(200)))
+  Field { ..field_of(wells, days), first_day }
 }
 
-// A field from March 10, or another day of March, whose tank stays at 500 and ships 200 a day. A
-// was tested at 150 that day, and B at 50.
-pub fn mid_month_field(last_day: Date = march(11), first: Int = 10) -> Field {
-  var wells: List<Well> = [tested_well(1, "A", [(first, 150)]), tested_well(2, "B", [(first, 50)])]
-  for edit well in wells { well.first_day = march(first) }
-  days = List.filled(days_between(march(first), last_day) + 1, (some(Volume(500)), Volume(200)))
-  Field { ..field_of(wells, days), first_day: march(first) }
+// A steady field from March 30, whose wells share its oil equally.
+pub fn month_end_field(last_day: Date = april(1)) -> Field {
+  steady_field(march(30), last_day, rates: (100, 100))
 }
+
+// A steady field from March 10 to another day of March.
+pub fn mid_month_field(last: Int = 11) -> Field { steady_field(march(10), march(last)) }
 
 // The field with its months closed, up to the one that a date is in.
 pub fn closed(take field: Field, date: Date) -> Field {

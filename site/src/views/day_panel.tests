@@ -38,7 +38,7 @@ test "a well shows its working, and takes hours and a cause" {
 // Types A's hours for March 12 in the side panel, and goes on to choose a cause by its first
 // letter.
 fn type_hours_and_cause(hours: Str, letter: Str) -> BrowserTab {
-  tab = open_field(mid_month_field(last_day: march(14)))
+  tab = open_field(mid_month_field(last: 14))
   tab.click(cell(5, 2))
   tab.type("Hours", hours)
   for key in ["tab", letter, "enter"] { tab.press(key) }
@@ -48,7 +48,7 @@ fn type_hours_and_cause(hours: Str, letter: Str) -> BrowserTab {
 test "Tab from the hours goes to the cause, for a well that had been open all day" {
   (letter, cause) = each(("p", Cause.pump), ("t", Cause.tanks_full))
   tab = type_hours_and_cause("12", letter)
-  var field = mid_month_field(last_day: march(14))
+  var field = mid_month_field(last: 14)
   field.wells[0].set_hours(march(12), 12, cause: cause)
   expect saved(tab) == field and tab.texts(css("thead .name")) == ["Allocated barrels"]
   expect [line_texts(tab, 5)[5], line_texts(tab, 6)[5]] == ["720.00", "280.00"]
@@ -57,7 +57,7 @@ test "Tab from the hours goes to the cause, for a well that had been open all da
 test "choosing a cause after hours that were refused changes nothing" {
   tab = type_hours_and_cause("25", "p")
   expect tab.has_text(css(".toast"), "“25” wasn't kept.")
-  expect saved(tab) == mid_month_field(last_day: march(14))
+  expect saved(tab) == mid_month_field(last: 14)
 }
 
 // What's typed as the hours, and what they then are. None leaves them as they were.

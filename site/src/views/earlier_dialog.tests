@@ -5,7 +5,7 @@ import ../fixtures {
   add_earlier, begin_adding_earlier, choose, downloaded_rows, enter_at, finish_adding_earlier,
   line_texts, open_field, record_test, saved, shown_rows, small_field,
 }
-import ../rules/helpers { april, closed, march, mid_month_field }
+import ../rules/helpers { april, closed, march, mid_month_field, steady_field }
 import ../rules/well { Well }
 
 with test_tabs
@@ -149,7 +149,7 @@ test "a first day that was changed before the form opened doesn't refuse it" {
 
 test "days that are added to a closed month become adjustments, and an earlier month is refused" {
   set_time_limit(120s)
-  field = closed(mid_month_field(last_day: april(1)), march(1))
+  field = closed(steady_field(march(10), april(1)), march(1))
   tab = open_field(field)
   add_earlier(tab, "2026-02-28", "380")
   expect says(tab, "Reopen every closed month first.") and saved(tab) == field

@@ -10,7 +10,7 @@ import ../rules/well { Test }
 with test_tabs
 
 // March 10 to 14 are columns 0 to 4.
-fn five_days() -> Field { mid_month_field(last_day: march(14)) }
+fn five_days() -> Field { mid_month_field(last: 14) }
 
 fn press_keys(tab: BrowserTab, keys: Str) {
   for key in keys.words() { tab.press(key) }

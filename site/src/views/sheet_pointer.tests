@@ -104,7 +104,7 @@ test "a finger that scrolls the sheet selects nothing" {
 }
 
 test "dragging and a Shift-click select a block" {
-  tab = open_in_window(mid_month_field(last_day: march(14)), 1400, 900)
+  tab = open_in_window(mid_month_field(last: 14), 1400, 900)
   tab.click("Hours open")
   if each(true, false) {
     tab.drag(cell(5, 1), cell(6, 2))
@@ -118,7 +118,7 @@ test "dragging and a Shift-click select a block" {
   type_over(tab, "0 s")
   tab.press("enter")
 
-  var field = mid_month_field(last_day: march(14))
+  var field = mid_month_field(last: 14)
   for edit well in field.wells {
     for day in [11, 12] { well.set_hours(march(day), 0, cause: :storm) }
   }

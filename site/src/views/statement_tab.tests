@@ -35,7 +35,7 @@ test "a statement with no rows says why" {
 }
 
 test "a row of the file is quoted for its well's name, and not for a minus sign" {
-  var field = mid_month_field(last_day: march(10))
+  var field = mid_month_field(last: 10)
   field.days[0].level = 260
   field.wells[0].name = "Smith, Jr"
   expect downloaded_rows(open_statement(field))
