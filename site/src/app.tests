@@ -1,12 +1,13 @@
 import test_tabs { css, open_blank_tab, open_tab, role }
-import ./fixtures {
-  add_earlier, cell, close_month, downloaded_rows, enter_at, line_texts, load_field, open_field,
-  small_field, type_over,
-}
+import ./fixtures { small_field }
 import ./rules/field { Field }
 import ./rules/helpers { field_of, tested_well }
 import ./rules/units { Volume }
 import ./rules/well { Test }
+import ./steps {
+  add_earlier, cell, close_month, downloaded_rows, enter_at, line_texts, load_field, open_field,
+  type_over,
+}
 
 with test_tabs
 

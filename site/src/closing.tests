@@ -1,12 +1,13 @@
 // The ticket's cases of closing and reopening, on the page.
 import json
 import test_tabs { BrowserTab, css, open_blank_tab, open_tab, role, wait }
-import ./fixtures {
-  choose, close_month, download_statement, downloaded_rows, enter_at, henderson_field, load_field,
-  open_field, open_statement, saved, shown_rows, totals,
-}
+import ./fixtures { henderson_field }
 import ./rules/field { Field }
 import ./rules/helpers { april, closed, march, month_end_field, steady_field }
+import ./steps {
+  choose, close_month, download_statement, downloaded_rows, enter_at, load_field, open_field,
+  open_statement, saved, shown_rows, totals,
+}
 
 with test_tabs
 

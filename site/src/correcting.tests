@@ -1,11 +1,11 @@
 // The ticket's cases of correcting a closed month, on the page.
 import json
 import test_tabs { BrowserTab, css, role, wait }
-import ./fixtures {
+import ./rules/helpers { april, closed, march, month_end_field, steady_field }
+import ./steps {
   close_month, downloaded_rows, enter_at, line_texts, open_field, record_test, saved, shown_rows,
   totals,
 }
-import ./rules/helpers { april, closed, march, month_end_field, steady_field }
 
 with test_tabs
 

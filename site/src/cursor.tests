@@ -1,9 +1,10 @@
 import json
 import test_tabs { BrowserTab, css, open_tab }
-import ./fixtures { cell, open_field, saved, small_field, type_over }
+import ./fixtures { small_field }
 import ./rules/calendar { add_days_through, remove_last_day }
 import ./rules/field { Field }
 import ./rules/helpers { march, tested_well }
+import ./steps { cell, open_field, saved, type_over }
 
 with test_tabs
 

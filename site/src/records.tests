@@ -3,14 +3,13 @@
 import json
 import random
 import test_tabs { BrowserTab, css, open_tab, role }
-import ./fixtures {
-  cell, choose, column_texts, enter_at, fail_to_save, load_field, open_field, saved, small_field,
-}
+import ./fixtures { small_field }
 import ./layout { Layer }
 import ./rules/field { Day, Field }
 import ./rules/helpers { february, march }
 import ./rules/refusal { Refusal }
 import ./rules/well { Downtime, Test, Well }
+import ./steps { cell, choose, column_texts, enter_at, fail_to_save, load_field, open_field, saved }
 
 with test_tabs
 

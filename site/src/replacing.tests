@@ -1,11 +1,12 @@
 // Nothing that was begun before the field was replaced may reach the field that replaced it.
 import json
 import test_tabs { BrowserTab, css, open_tab, role }
-import ./fixtures {
-  begin_adding_earlier, cell, choose, enter_at, fail_to_save, falling_field, line_texts, open_field,
-  saved, small_field, type_over,
-}
+import ./fixtures { falling_field, small_field }
 import ./rules/refusal { Refusal }
+import ./steps {
+  begin_adding_earlier, cell, choose, enter_at, fail_to_save, line_texts, open_field, saved,
+  type_over,
+}
 
 with test_tabs
 

@@ -1,9 +1,10 @@
 // What the page shows for days whose oil was spread.
 import csv
 import test_tabs { BrowserTab, css }
-import ./fixtures { cell, choose, enter_at, even_field, line_texts, open_field }
+import ./fixtures { even_field }
 import ./rules/field { Field }
 import ./rules/helpers { march }
+import ./steps { cell, choose, enter_at, line_texts, open_field }
 
 with test_tabs
 

@@ -1,12 +1,12 @@
 // The field is open in two tabs, and one changes it while the other is in the middle of something.
 import json
 import test_tabs { BrowserTab, css, open_tab, role }
-import ./fixtures {
-  add_earlier, cell, choose, column_texts, enter_at, line_texts, open_field, saved, small_field,
-  type_over,
-}
+import ./fixtures { small_field }
 import ./rules/field { Field }
 import ./rules/helpers { march, mid_month_field }
+import ./steps {
+  add_earlier, cell, choose, column_texts, enter_at, line_texts, open_field, saved, type_over,
+}
 
 with test_tabs
 

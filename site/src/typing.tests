@@ -2,14 +2,13 @@ import json
 import random
 import test_tabs { BrowserTab, css, open_tab, role }
 import extra/data_table/clipboard_text
-import ./fixtures {
-  cell, enter_at, even_field, line_texts, open_field, saved, small_field, type_over,
-}
+import ./fixtures { even_field, small_field }
 import ./rules/entry { read_volume }
 import ./rules/field { Field }
 import ./rules/helpers { march, mid_month_field }
 import ./rules/units { Hours }
 import ./rules/well { Cause, Downtime, Test }
+import ./steps { cell, enter_at, line_texts, open_field, saved, type_over }
 
 with test_tabs
 

@@ -2,12 +2,11 @@
 import json
 import random
 import test_tabs { BrowserTab, css, open_tab, role, wait }
-import ./fixtures {
-  cell, choose, close_month, enter_at, fail_to_save, line_texts, open_field, saved, small_field,
-}
+import ./fixtures { small_field }
 import ./rules/files { read_backup }
 import ./rules/helpers { april, closed, march, steady_field }
 import ./rules/refusal { Refusal }
+import ./steps { cell, choose, close_month, enter_at, fail_to_save, line_texts, open_field, saved }
 import ./words
 
 with test_tabs

@@ -33,7 +33,10 @@ pub fn field_of(take wells: List<Well>, days: [(Volume?, Volume)]) -> Field {
 
 // The tank stays at 500, and ships 200 a day. A and B were tested on the first day, at `rates`.
 pub fn steady_field(first_day: Date, last_day: Date, rates: (Volume, Volume) = (150, 50)) -> Field {
-  var wells: List<Well> = [Well { id: 1, name: "A", first_day }, Well { id: 2, name: "B", first_day }]
+  var wells: List<Well> = [
+    Well { id: 1, name: "A", first_day },
+    Well { id: 2, name: "B", first_day },
+  ]
   wells[0].tests[first_day] = Test { rate: rates.0 }
   wells[1].tests[first_day] = Test { rate: rates.1 }
   days = List.filled(days_between(first_day, last_day) + 1, (some(Volume(500)), Volume(200)))

@@ -1,5 +1,6 @@
 import test_tabs { BrowserTab, css }
-import ../fixtures { enter_at, open_field, small_field }
+import ../fixtures { small_field }
+import ../steps { enter_at, open_field }
 
 with test_tabs
 

@@ -1,7 +1,8 @@
 import csv
 import test_tabs { css, open_tab }
-import ../fixtures { choose, open_field, small_field }
+import ../fixtures { small_field }
 import ../rules/units { Barrels }
+import ../steps { choose, open_field }
 import ../words
 
 with test_tabs

@@ -1,6 +1,7 @@
 import test_tabs { css }
-import ../fixtures { enter_at, line_texts, open_field, small_field, type_over }
+import ../fixtures { small_field }
 import ../rules/helpers { march }
+import ../steps { enter_at, line_texts, open_field, type_over }
 
 with test_tabs
 

@@ -1,9 +1,10 @@
 import json
 import test_tabs { BrowserTab, css, wait }
-import ../fixtures { cell, line_texts, open_field, saved, small_field }
+import ../fixtures { small_field }
 import ../rules/helpers { march, mid_month_field }
 import ../rules/units { Hours }
 import ../rules/well { Cause }
+import ../steps { cell, line_texts, open_field, saved }
 
 with test_tabs
 

@@ -1,12 +1,13 @@
 // The ticket's cases of starting the sheet earlier, on the page.
 import json
 import test_tabs { BrowserTab, css, open_tab, role }
-import ../fixtures {
-  add_earlier, begin_adding_earlier, choose, downloaded_rows, enter_at, finish_adding_earlier,
-  line_texts, open_field, record_test, saved, shown_rows, small_field,
-}
+import ../fixtures { small_field }
 import ../rules/helpers { april, closed, march, mid_month_field, steady_field }
 import ../rules/well { Well }
+import ../steps {
+  add_earlier, begin_adding_earlier, choose, downloaded_rows, enter_at, finish_adding_earlier,
+  line_texts, open_field, record_test, saved, shown_rows,
+}
 
 with test_tabs
 

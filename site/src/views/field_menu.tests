@@ -1,5 +1,6 @@
 import test_tabs { BrowserTab, css, open_tab, role }
-import ../fixtures { choose, enter_at, line_texts, open_field, small_field }
+import ../fixtures { small_field }
+import ../steps { choose, enter_at, line_texts, open_field }
 
 with test_tabs
 

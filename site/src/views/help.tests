@@ -1,5 +1,6 @@
 import test_tabs { css }
-import ../fixtures { enter_at, line_texts, open_field, small_field }
+import ../fixtures { small_field }
+import ../steps { enter_at, line_texts, open_field }
 
 with test_tabs
 

@@ -1,7 +1,8 @@
 import test_tabs { BrowserTab, becomes_true, css, role }
-import ../fixtures { column_texts, open_field, small_field }
+import ../fixtures { small_field }
 import ../rules/field { Field }
 import ../rules/helpers { field_of, march, tested_well }
+import ../steps { column_texts, open_field }
 
 with test_tabs
 

@@ -1,5 +1,6 @@
-import test_tabs { css, open_tab }
-import ../fixtures { falling_field, line_texts, open_field, small_field }
+import test_tabs { css }
+import ../fixtures { falling_field, small_field }
+import ../steps { line_texts, open_field }
 
 with test_tabs
 

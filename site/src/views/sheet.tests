@@ -1,7 +1,8 @@
 import test_tabs { BrowserTab, css, open_blank_tab, wait }
-import ../fixtures { cell, henderson_field, line_texts, load_field, open_field, small_field }
+import ../fixtures { henderson_field, small_field }
 import ../rules/helpers { march }
 import ../rules/units { Barrels }
+import ../steps { cell, line_texts, load_field, open_field }
 
 with test_tabs
 

@@ -1,11 +1,11 @@
 // Tab moves along the sheet's days, and leaves the sheet only straight after Escape.
 import random
 import test_tabs { BrowserTab, css }
-import ../fixtures { cell, line_texts, open_field, saved }
 import ../rules/entry { read_volume }
 import ../rules/field { Field }
 import ../rules/helpers { march, mid_month_field }
 import ../rules/well { Test }
+import ../steps { cell, line_texts, open_field, saved }
 
 with test_tabs
 

@@ -2,11 +2,11 @@
 import json
 import random
 import test_tabs { BrowserTab, css, open_blank_tab, wait }
-import ../fixtures { cell, line_texts, load_field, saved, type_over }
 import ../rules/field { Field }
 import ../rules/helpers { march, mid_month_field, month_end_field, tested_well }
 import ../rules/sample { sample_field }
 import ../rules/well { Well }
+import ../steps { cell, line_texts, load_field, saved, type_over }
 
 with test_tabs
 

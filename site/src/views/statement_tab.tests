@@ -1,6 +1,7 @@
 import test_tabs { css }
-import ../fixtures { downloaded_rows, open_statement, shown_rows, small_field, totals }
+import ../fixtures { small_field }
 import ../rules/helpers { field_of, march, mid_month_field }
+import ../steps { downloaded_rows, open_statement, shown_rows, totals }
 
 with test_tabs
 

@@ -1,7 +1,8 @@
 import test_tabs { css, open_tab }
-import ../fixtures { line_texts, open_field, small_field }
+import ../fixtures { small_field }
 import ../rules/helpers { field_of, tested_well }
 import ../rules/units { Volume }
+import ../steps { line_texts, open_field }
 
 with test_tabs
 

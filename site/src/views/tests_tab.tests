@@ -1,5 +1,6 @@
 import test_tabs { BrowserTab, becomes_true, css, role }
-import ../fixtures { column_texts, open_field, small_field }
+import ../fixtures { small_field }
+import ../steps { column_texts, open_field }
 
 with test_tabs
 

@@ -2,8 +2,9 @@
 import json
 import random
 import test_tabs { BrowserTab, css, open_tab, wait }
-import ../fixtures { choose, enter_at, line_texts, small_field }
+import ../fixtures { small_field }
 import ../rules/helpers { closed, march, month_end_field }
+import ../steps { choose, enter_at, line_texts }
 
 with test_tabs
 

@@ -1,5 +1,6 @@
 import test_tabs { BrowserTab, css, role }
-import ../fixtures { column_texts, falling_field, open_field, small_field }
+import ../fixtures { falling_field, small_field }
+import ../steps { column_texts, open_field }
 
 with test_tabs
 
