@@ -6,7 +6,7 @@ import ./rules/units { Volume }
 import ./rules/well { Test }
 import ./steps {
   add_earlier, cell, close_month, downloaded_rows, enter_at, line_texts, load_field, open_field,
-  type_over,
+  start_field, type_over,
 }
 
 with test_tabs
@@ -128,10 +128,7 @@ test "README.md's example takes a month from typing to a closed statement" {
   set_time_limit(120s)
   tab = open_tab("/")
   tab.click("Start your own field")
-  tab.type("First day", "2026-03-30")
-  tab.type("Opening tank level, bbl", "500")
-  tab.type(css("#well-list"), "A, 150\nB, 50")
-  tab.click("Start the field")
+  start_field(tab, "2026-03-30", "500", "A, 150\nB, 50")
   for (line, text) in [(0, "520"), (1, "110"), (5, "12 p")] { enter_at(tab, line, 0, text) }
   tab.click("Add Mar 31")
   for (line, text) in [(0, "500"), (1, "220")] { enter_at(tab, line, 1, text) }

@@ -1,12 +1,12 @@
-// The ticket's cases of closing and reopening, on the page.
-import json
+// Closing a month fixes its statement, and reopening the latest makes it a draft again.
 import test_tabs { BrowserTab, css, open_blank_tab, open_tab, role, wait }
 import ./fixtures { henderson_field }
 import ./rules/field { Field }
 import ./rules/helpers { april, closed, march, month_end_field, steady_field }
 import ./steps {
-  choose, close_month, download_statement, downloaded_rows, enter_at, load_field, open_field,
-  open_statement, saved, shown_rows, totals,
+  choose, close_month, download_statement, downloaded_rows, enter_at, last_download, load_field,
+  miss_save, open_backup, open_field, open_statement, rename_field, save_elsewhere, saved,
+  shown_rows, totals,
 }
 
 with test_tabs
@@ -31,16 +31,12 @@ test "a closed month has its draft's rows, and the same file after a reload or f
   expect title(tab) == "Statement for March 2026 Closed" and shown_rows(tab) == rows
   expect file.name == "Test field statement 2026-03.csv" and file.body == tab.downloads()[0].body
 
-  choose(tab, "Settings…")
-  tab.type("Name", "North lease")
-  tab.click("Save settings")
+  rename_field(tab, "North lease")
   tab.reload()
   choose(tab, "Download a backup")
-  backup = tab.downloads().last() else panic("a file was downloaded")
+  backup = last_download(tab)
   other = open_tab("/", browser: "laptop")
-  other.add_file("backup.json", "application/json", backup.body)
-  choose(other, "Open a backup…")
-  other.drop_files(css(".drop-zone"), ["backup.json"])
+  open_backup(other, backup.body)
   for reader in [tab, other] {
     reader.click(role(:tab, "Statement"))
     reader.click("Previous month")
@@ -92,18 +88,14 @@ fn do_elsewhere(other: BrowserTab, what: Meanwhile) {
   other.click("Previous month")
   match what {
     :shipment => enter_at(other, 1, 0, "210")
-    :field_name => {
-      choose(other, "Settings…")
-      other.type("Name", "North lease")
-      other.click("Save settings")
-    }
+    :field_name => rename_field(other, "North lease")
     :closing => {
       other.click(role(:tab, "Statement"))
       close_month(other, "March")
     }
     :replacement => {
       field = saved(other) else panic("a field was saved")
-      other.store(:unsent, "field", json.encode(Field { ..field, stamp: "new" }), is_heard: false)
+      miss_save(other, Field { ..field, stamp: "new" })
     }
   }
 }
@@ -163,7 +155,7 @@ test "reopening is refused if another tab has closed a later month" {
   tab = open_statement(field)
   tab.click("Previous month")
   tab.click("Reopen March 2026…")
-  tab.store(:unsent, "field", json.encode(closed(field, april(1))), is_heard: each(true, false))
+  save_elsewhere(tab, closed(field, april(1)), is_heard: each(true, false))
   tab.click("Reopen")
   expect closed_months(tab)?.size == 2 and tab.has_text(css(".toasts"), "Another tab has changed")
 }

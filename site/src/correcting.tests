@@ -1,10 +1,9 @@
-// The ticket's cases of correcting a closed month, on the page.
-import json
+// A correction leaves a closed month's statement alone, warns, and goes on the next as adjustments.
 import test_tabs { BrowserTab, css, role, wait }
 import ./rules/helpers { april, closed, march, month_end_field, steady_field }
 import ./steps {
-  close_month, downloaded_rows, enter_at, line_texts, open_field, record_test, saved, shown_rows,
-  totals,
+  begin_deleting, close_month, delete_well, downloaded_rows, enter_at, line_texts, miss_save,
+  open_field, record_test, remove_from_sheet, saved, shown_rows, totals,
 }
 
 with test_tabs
@@ -112,18 +111,6 @@ test "hours in an open month correct a closed one, if a stretch crosses between 
   ]
 }
 
-fn begin_deleting(tab: BrowserTab, well: Str) {
-  tab.click(role(:tab, "Wells"))
-  tab.click("Change {well}")
-  tab.click("Delete well")
-}
-
-fn remove_day(tab: BrowserTab, day: Str) {
-  tab.click(role(:tab, "Daily sheet"))
-  tab.click("More for days")
-  tab.click("Remove {day}")
-}
-
 test "wells can be renamed and added after closing, but what was closed can't be removed" {
   set_time_limit(120s)
   tab = open_field(closed(month_end_field(), march(1)))
@@ -143,21 +130,20 @@ test "wells can be renamed and added after closing, but what was closed can't be
   expect rows(tab, "April")[3..]
     == ["2026-03,Ash,,,−50.00", "2026-03,B,,,−50.00", "2026-03,C,,,+100.00"]
 
-  remove_day(tab, "Apr 1")
+  remove_from_sheet(tab, "Apr 1")
   expect waiting(tab) == ["Ash −50.00", "B −50.00", "C +100.00"]
-  remove_day(tab, "Mar 31")
+  remove_from_sheet(tab, "Mar 31")
   expect tab.has_text(css(".toasts"), "month is closed") and saved(tab)?.days.size == 2
   expect not tab.has_text(css(".toasts"), "Removed Mar 31")
 
-  begin_deleting(tab, "C")
-  tab.click("Delete")
+  delete_well(tab, "C")
   expect waiting(tab).is_empty() and tab.has_text(css("#waiting"), "Nothing.")
 }
 
 test "deleting a well is refused if another tab has put it on a closed statement meanwhile" {
   tab = open_field(month_end_field())
   begin_deleting(tab, "B")
-  tab.store(:unsent, "field", json.encode(closed(month_end_field(), march(1))), is_heard: false)
+  miss_save(tab, closed(month_end_field(), march(1)))
   tab.click("Delete")
   expect tab.has_text(css(".toasts"), "B is on a closed statement") and saved(tab)?.wells.size == 2
 }

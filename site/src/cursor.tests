@@ -1,10 +1,9 @@
-import json
 import test_tabs { BrowserTab, css, open_tab }
 import ./fixtures { small_field }
 import ./rules/calendar { add_days_through, remove_last_day }
 import ./rules/field { Field }
 import ./rules/helpers { march, tested_well }
-import ./steps { cell, open_field, saved, type_over }
+import ./steps { cell, open_field, save_elsewhere, saved, type_over }
 
 with test_tabs
 
@@ -26,8 +25,6 @@ fn into_april() -> Field {
   add_days_through(edit field, march(31).plus_days(1) else never)
   field
 }
-
-fn save_elsewhere(tab: BrowserTab, field: Field) { tab.store(:unsent, "field", json.encode(field)) }
 
 test "the cursor stays with its well when an earlier one is deleted" {
   tab = open_field(three_wells())

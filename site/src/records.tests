@@ -1,6 +1,5 @@
 // Each control changes the record that it's about, and nothing else. These tests compare the whole
 // saved field, so they'd see damage to a record that isn't on screen.
-import json
 import random
 import test_tabs { BrowserTab, css, open_tab, role }
 import ./fixtures { small_field }
@@ -9,7 +8,11 @@ import ./rules/field { Day, Field }
 import ./rules/helpers { february, march }
 import ./rules/refusal { Refusal }
 import ./rules/well { Downtime, Test, Well }
-import ./steps { cell, choose, column_texts, enter_at, fail_to_save, load_field, open_field, saved }
+import ./steps {
+  add_well, begin_recording, cell, choose, column_texts, delete_well, enter_at, fail_to_save,
+  load_field, miss_save, open_field, remove_from_sheet, rename_field, replace_with_backup,
+  save_elsewhere, saved, store_text, stored_text,
+}
 
 with test_tabs
 
@@ -83,9 +86,7 @@ test "recording, rejecting or deleting a test leaves the others" {
   tab = open_part("Tests")
   tab.click("Delete Ash's test of Mar 4, 2026")
   tab.click("Reject Birch's test of Mar 1, 2026")
-  tab.click("Record a test")
-  tab.type(css("dialog select"), "Birch")
-  tab.type(css("dialog [inputmode]"), "150")
+  begin_recording(tab, "Birch", "150")
   tab.click("Save test")
 
   var field = used_field()
@@ -109,12 +110,8 @@ test "a renamed well keeps its dates, tests and downtime" {
 
 test "deleting a well and adding another leaves the rest" {
   tab = open_part("Wells")
-  tab.click("Change Retired")
-  tab.click("Delete well")
-  tab.click("Delete")
-  tab.click("Add a well")
-  tab.type("Name", "Cedar")
-  tab.click("Save well")
+  delete_well(tab, "Retired")
+  add_well(tab, "Cedar")
 
   var field = used_field()
   _ = field.wells.remove(0)
@@ -124,9 +121,7 @@ test "deleting a well and adding another leaves the rest" {
 
 test "renaming the field keeps its other settings and its records" {
   tab = open_part("Daily sheet")
-  choose(tab, "Settings…")
-  tab.type("Name", "North lease")
-  tab.click("Save settings")
+  rename_field(tab, "North lease")
   expect saved(tab) == Field { ..used_field(), name: "North lease" }
 }
 
@@ -135,8 +130,7 @@ test "a day that's added and removed again leaves no trace" {
   tab.click("Add Mar 5")
   expect saved(tab) == Field { ..used_field(), days: used_field().days + [Day {}] }
   enter_at(tab, 5, 4, "0 p")
-  tab.click("More for days")
-  tab.click("Remove Mar 5")
+  remove_from_sheet(tab, "Mar 5")
   expect saved(tab) == used_field()
 }
 
@@ -217,11 +211,7 @@ fn use_control(tab: BrowserTab, control: Control) {
       tab.click("Accept the test of Mar 2")
     }
     :new_day => tab.click("Add Mar 5")
-    :settings => {
-      choose(tab, "Settings…")
-      tab.type("Name", "North lease")
-      tab.click("Save settings")
-    }
+    :settings => rename_field(tab, "North lease")
     :new_test => {
       tab.click("Record a test of Ash")
       tab.type("Barrels a day", "150")
@@ -254,10 +244,6 @@ fn newer_field() -> Field {
   field
 }
 
-fn miss_save(tab: BrowserTab, field: Field) {
-  tab.store(:unsent, "field", json.encode(field), is_heard: false)
-}
-
 test "each control does the same to a field whose last save it missed" {
   set_time_limit(120s)
   control = each(Control.all)
@@ -275,16 +261,13 @@ test "each control does the same to a field whose last save it missed" {
 test "each control is refused, and says why, if its tab missed the field's being replaced" {
   set_time_limit(120s)
   tab = open_field(used_field())
-  tab.add_file("backup.json", "application/json", json.encode(used_field()).bytes)
-  choose(tab, "Open a backup…")
-  tab.drop_files(css(".drop-zone"), ["backup.json"])
-  tab.click("Replace")
-  replaced = tab.stored(:unsent, "field")
+  replace_with_backup(tab, used_field())
+  replaced = stored_text(tab) else panic("a field was saved")
   for control in Control.all {
     load_field(tab, used_field())
-    tab.store(:unsent, "field", replaced, is_heard: false)
+    store_text(tab, replaced, is_heard: false)
     use_control(tab, control)
-    expect tab.stored(:unsent, "field") == replaced
+    expect stored_text(tab) == replaced
     expect tab.has_text(css("body"), "The field has been replaced")
   }
 }
@@ -296,7 +279,7 @@ test "no control saves over what another tab saved after this one's save had fai
   for control in Control.all {
     load_field(tab, used_field())
     fail_to_save(tab)
-    tab.store(:unsent, "field", json.encode(newer_field()), is_heard: is_heard)
+    save_elsewhere(tab, newer_field(), is_heard: is_heard)
     use_control(tab, control)
     expect (control, saved(tab)) == (control, newer_field())
     expect tab.has_text(css("body"), Refusal.overtaken.message())
@@ -325,8 +308,7 @@ test "removing a day leaves one whose adding was missed" {
   tab = open_field(used_field())
   longer = Field { ..used_field(), days: used_field().days + [Day { shipped: 90 }] }
   miss_save(tab, longer)
-  tab.click("More for days")
-  tab.click("Remove Mar 4")
+  remove_from_sheet(tab, "Mar 4")
   expect saved(tab) == longer
 }
 

@@ -4,53 +4,29 @@ import test_tabs { BrowserTab, css, open_tab, role }
 import ./fixtures { falling_field, small_field }
 import ./rules/refusal { Refusal }
 import ./steps {
-  begin_adding_earlier, cell, choose, enter_at, fail_to_save, line_texts, open_field, saved,
-  type_over,
+  begin_adding_earlier, cell, choose, drop_backup, enter_at, fail_to_save, fill_in_new_field,
+  line_texts, open_field, rename_field, replace_with_backup, replace_with_new_field, save_elsewhere,
+  saved, set_text_aside, type_over,
 }
 
 with test_tabs
 
 const why = "The field has been replaced"
 
-fn fill_in_new_field(tab: BrowserTab) {
-  choose(tab, "Start a new field…")
-  tab.type("First day", "2026-03-04")
-  tab.type("Opening tank level, bbl", "0")
-}
-
-fn start_new_field(tab: BrowserTab) {
-  fill_in_new_field(tab)
-  tab.click("Start the field")
-  tab.click("Replace")
-}
-
-fn rename_field(tab: BrowserTab, name: Str) {
-  choose(tab, "Settings…")
-  tab.type("Name", name)
-  tab.click("Save settings")
-}
-
 test "a shipment is refused if another tab has started a new field, and kept after a renaming" {
   is_replaced = each(true, false)
   (first, second) = (open_field(small_field()), open_tab("/"))
   first.click(cell(1, 3))
   type_over(first, "777")
-  if is_replaced { start_new_field(second) } else { rename_field(second, "North lease") }
+  if is_replaced {
+    replace_with_new_field(second, "2026-03-04")
+  } else {
+    rename_field(second, "North lease")
+  }
+
   first.press("enter")
   expect line_texts(second, 1).last() == if is_replaced { "0.00" } else { "1,307.00" }
   expect first.has_text(css("#sheet-status"), why) == is_replaced
-}
-
-fn drop_backup(tab: BrowserTab) {
-  tab.add_file("backup.json", "application/json", json.encode(small_field()).bytes)
-  tab.drop_files(css(".drop-zone"), ["backup.json"])
-}
-
-// The field that this puts in place has just the same records, so only its identity differs.
-fn open_backup(tab: BrowserTab) {
-  choose(tab, "Open a backup…")
-  drop_backup(tab)
-  tab.click("Replace")
 }
 
 // Each entry, form and confirmation that can be left open.
@@ -95,7 +71,10 @@ fn begin(tab: BrowserTab, kind: Begun) {
       tab.click("Delete well")
     }
     :discarding => tab.click("Discard its text")
-    :new_field => fill_in_new_field(tab)
+    :new_field => {
+      choose(tab, "Start a new field…")
+      fill_in_new_field(tab, "2026-03-04", "0", "")
+    }
     :backup => choose(tab, "Open a backup…")
     :sample => choose(tab, "Load the sample")
   }
@@ -111,7 +90,7 @@ fn finish(tab: BrowserTab, kind: Begun) {
     :deletion => tab.click("Delete")
     :discarding => tab.click("Discard")
     :new_field => tab.click("Start the field")
-    :backup => drop_backup(tab)
+    :backup => drop_backup(tab, json.encode(small_field()).bytes)
     :sample => {}
   }
 
@@ -122,15 +101,21 @@ fn stored(tab: BrowserTab) -> List<Text?> {
   tab.stored_keys(:unsent).map(key => tab.stored(:unsent, key))
 }
 
+// The backup has just the same records as the field, so only its identity differs.
 test "whatever was begun is refused after a replacement, and says why, but not after an edit" {
   set_time_limit(120s)
   kind = each(Begun.all)
   (tab, other) = (open_field(small_field()), open_tab("/"))
-  other.store(:unsent, "field.unread", "[1, 2")
+  set_text_aside(other, "[1, 2")
   for is_replaced in [true, false] {
     tab.reload()
     begin(tab, kind)
-    if is_replaced { open_backup(other) } else { enter_at(other, 0, 0, "610") }
+    if is_replaced {
+      replace_with_backup(other, small_field())
+    } else {
+      enter_at(other, 0, 0, "610")
+    }
+
     before = stored(other)
     finish(tab, kind)
     expect (stored(other) == before) == is_replaced
@@ -142,10 +127,10 @@ test "whatever was begun after a failed save leaves what another tab then saves"
   set_time_limit(120s)
   kind = each(Begun.all)
   tab = open_field(small_field())
-  tab.store(:unsent, "field.unread", "[1, 2")
+  set_text_aside(tab, "[1, 2")
   fail_to_save(tab)
   begin(tab, kind)
-  tab.store(:unsent, "field", json.encode(falling_field()))
+  save_elsewhere(tab, falling_field())
   before = stored(tab)
   finish(tab, kind)
   expect stored(tab) == before and tab.has_text(css("body"), Refusal.overtaken.message())
@@ -171,8 +156,8 @@ table Step             | is_replacement: Bool {
 fn take_step(tab: BrowserTab, step: Step) {
   match step {
     :rename => rename_field(tab, "North lease")
-    :open_backup | :open_the_same_again => open_backup(tab)
-    :start_new_field => start_new_field(tab)
+    :open_backup | :open_the_same_again => replace_with_backup(tab, small_field())
+    :start_new_field => replace_with_new_field(tab, "2026-03-04")
     :undo_rename | :undo_new_field | :undo_backup | :undo_earlier_rename => tab.click("Undo")
     :redo_rename | :redo_earlier_rename | :redo_backup => tab.click("Redo")
     :undo_and_redo_backup => for button in ["Undo", "Redo"] { tab.click(button) }
@@ -200,6 +185,6 @@ test "an entry in the side panel isn't dropped silently when its day goes with t
   (tab, other) = (open_field(small_field()), open_tab("/"))
   tab.click(cell(5, 0))
   tab.type("Hours", "6")
-  start_new_field(other)
+  replace_with_new_field(other, "2026-03-04")
   expect tab.has_text(css("body"), why) and saved(tab)?.wells.size == 0
 }

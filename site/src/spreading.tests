@@ -4,7 +4,7 @@ import test_tabs { BrowserTab, css }
 import ./fixtures { even_field }
 import ./rules/field { Field }
 import ./rules/helpers { march }
-import ./steps { cell, choose, enter_at, line_texts, open_field }
+import ./steps { cell, choose, enter_at, last_download, line_texts, open_field }
 
 with test_tabs
 
@@ -15,7 +15,7 @@ fn headings(tab: BrowserTab) -> List<Text> {
 // The barrels and the flags in each row of a month's CSV.
 fn report(tab: BrowserTab, month: Str) -> List<(Text, Text)> {
   choose(tab, "Download {month} 2026 as CSV")
-  file = tab.downloads().last() else panic("a file was downloaded")
+  file = last_download(tab)
   csv.rows(file.text(), ',')[1..].map(row => (row[7], row[9]))
 }
 

@@ -1,38 +1,20 @@
 // The field is open in two tabs, and one changes it while the other is in the middle of something.
-import json
 import test_tabs { BrowserTab, css, open_tab, role }
 import ./fixtures { small_field }
 import ./rules/field { Field }
 import ./rules/helpers { march, mid_month_field }
 import ./steps {
-  add_earlier, cell, choose, column_texts, enter_at, line_texts, open_field, saved, type_over,
+  add_earlier, add_well, begin_deleting, cell, choose, column_texts, delete_well, enter_at,
+  line_texts, miss_save, open_field, open_well_form, remove_from_sheet, replace_with_new_field,
+  saved, type_over,
 }
 
 with test_tabs
 
-fn open_well(tab: BrowserTab, name: Str) {
-  tab.click(role(:tab, "Wells"))
-  tab.click("Change {name}")
-}
-
-fn delete_well(tab: BrowserTab, name: Str) {
-  open_well(tab, name)
-  tab.click("Delete well")
-  tab.click("Delete")
-}
-
-fn add_well(tab: BrowserTab, name: Str) {
-  tab.click(role(:tab, "Wells"))
-  tab.click("Add a well")
-  tab.type("Name", name)
-  tab.click("Save well")
-}
-
 test "agreeing to delete a well that has gone doesn't delete the one that was added since" {
   first = open_field(small_field())
   second = open_tab("/")
-  open_well(first, "Birch")
-  first.click("Delete well")
+  begin_deleting(first, "Birch")
   delete_well(second, "Birch")
   add_well(second, "Cedar")
   first.click("Delete")
@@ -56,11 +38,11 @@ fn begin_edit(tab: BrowserTab, kind: OpenEdit, name: Str, line: Int) {
       tab.type(css("dialog [inputmode]"), "6")
     }
     :well_form => {
-      open_well(tab, name)
+      open_well_form(tab, name)
       tab.type("Last day, if retired", "2026-03-20")
     }
     :deletion => {
-      open_well(tab, name)
+      open_well_form(tab, name)
       tab.click("Delete well")
     }
   }
@@ -88,14 +70,7 @@ test "an open edit goes to the well that it was begun for, or to none" {
   match replacement {
     :delete_and_add => delete_well(second, "Cedar")
     :undo_and_add => second.click("Undo")
-    :another_field => {
-      choose(second, "Start a new field…")
-      second.type("First day", "2026-03-04")
-      second.type("Opening tank level, bbl", "0")
-      second.type(css("#well-list"), "North\nSouth")
-      second.click("Start the field")
-      second.click("Replace")
-    }
+    :another_field => replace_with_new_field(second, "2026-03-04", wells: "North\nSouth")
   }
 
   add_well(second, "Dogwood")
@@ -110,7 +85,7 @@ test "an entry keeps what another tab saved while this one was asleep" {
   tab = open_field(small_field())
   var newer = small_field()
   newer.days[0].shipped = 190
-  tab.store(:unsent, "field", json.encode(newer), is_heard: false)
+  miss_save(tab, newer)
   enter_at(tab, 1, 1, "360")
   expect line_texts(tab, 1)[..2] == ["190.00", "360.00"]
 }
@@ -158,7 +133,7 @@ test "forms that are open at once each save just what was changed in them" {
   reader = open_field(small_field())
   waiting = inputs.map(input => (input, open_tab("/")))
   for (input, tab) in waiting {
-    if input.is_for_well { open_well(tab, "Ash") } else { choose(tab, "Settings…") }
+    if input.is_for_well { open_well_form(tab, "Ash") } else { choose(tab, "Settings…") }
     tab.type(input.label, input.text)
   }
 
@@ -174,9 +149,8 @@ test "forms that are open at once each save just what was changed in them" {
 test "removing a day says so if another tab has changed the days" {
   tab = open_field(mid_month_field(last: 14))
   longer = mid_month_field(last: 15)
-  tab.store(:unsent, "field", json.encode(longer), is_heard: false)
-  tab.click("More for days")
-  tab.click("Remove Mar 14")
+  miss_save(tab, longer)
+  remove_from_sheet(tab, "Mar 14")
   expect tab.is_visible("Nothing was removed, since another tab has changed the days.")
   expect saved(tab) == longer and line_texts(tab, 1)[6..] == ["1,200.00"]
 }

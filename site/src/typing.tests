@@ -1,4 +1,3 @@
-import json
 import random
 import test_tabs { BrowserTab, css, open_tab, role }
 import extra/data_table/clipboard_text
@@ -8,7 +7,10 @@ import ./rules/field { Field }
 import ./rules/helpers { march, mid_month_field }
 import ./rules/units { Hours }
 import ./rules/well { Cause, Downtime, Test }
-import ./steps { cell, enter_at, line_texts, open_field, saved, type_over }
+import ./steps {
+  cell, enter_at, line_texts, open_field, open_well_form, remove_from_sheet, save_elsewhere, saved,
+  type_over,
+}
 
 with test_tabs
 
@@ -175,8 +177,7 @@ test "hours aren't kept for a day that another tab removed while they were being
   second = open_tab("/")
   first.click(cell(5, 3))
   type_over(first, "6")
-  second.click("More for days")
-  second.click("Remove Mar 4")
+  remove_from_sheet(second, "Mar 4")
   first.click(cell(1, 0))
   first.click("Add Mar 4")
   expect line_texts(first, 5) == ["24", "24", "0", "0", "48"]
@@ -200,8 +201,7 @@ test "hours aren't kept for a well that another tab retired while they were bein
   second = open_tab("/")
   first.click(cell(5, 3))
   type_over(first, "6")
-  second.click(role(:tab, "Wells"))
-  second.click("Change Ash")
+  open_well_form(second, "Ash")
   second.type("Last day, if retired", "2026-03-02")
   second.click("Save well")
   first.click(cell(1, 0))
@@ -260,14 +260,14 @@ test "a block of hours is pasted with its causes, unless it comes from a spreads
     (height, width) = (1 + rng.below(2), 1 + rng.below(3))
     (from_well, from_day) = (rng.below(3 - height), rng.below(5 - width))
     (to_well, to_day) = (rng.below(3 - height), rng.below(5 - width))
-    tab.store(:unsent, "field", json.encode(source))
+    save_elsewhere(tab, source)
     tab.click(cell(5 + from_well, from_day))
     for _ in 1..height { tab.press("shift+down") }
     for _ in 1..width { tab.press("shift+right") }
     copied = copy_cells(tab)
 
     // The causes are those that were copied, whatever has become of their cells since.
-    tab.store(:unsent, "field", json.encode(target))
+    save_elsewhere(tab, target)
     tab.click(cell(5 + to_well, to_day))
     is_from_spreadsheet = round % 3 == 2
     tab.paste(css("#grid"), copied, html: if is_from_spreadsheet { "<table></table>" } else { "" })

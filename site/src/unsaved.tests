@@ -1,12 +1,14 @@
 // A tab has changes that it couldn't save, and another tab may save before it can.
-import json
 import random
 import test_tabs { BrowserTab, css, open_tab, role, wait }
 import ./fixtures { small_field }
 import ./rules/files { read_backup }
 import ./rules/helpers { april, closed, march, steady_field }
 import ./rules/refusal { Refusal }
-import ./steps { cell, choose, close_month, enter_at, fail_to_save, line_texts, open_field, saved }
+import ./steps {
+  cell, close_month, enter_at, fail_to_save, line_texts, miss_save, open_field, remove_from_sheet,
+  replace_with_new_field, saved, store_text, stored_text,
+}
 import ./words
 
 with test_tabs
@@ -87,11 +89,7 @@ test "a tab that couldn't save doesn't erase another's correction and closed mon
 
 test "a tab that couldn't save doesn't erase another's new field" {
   (first, second) = after_failed_save()
-  choose(second, "Start a new field…")
-  second.type("Name", "North lease")
-  second.type("Opening tank level, bbl", "0")
-  second.click("Start the field")
-  second.click("Replace")
+  replace_with_new_field(second, none, name: "North lease")
   left = saved(second)
 
   if each(true, false) { enter_at(first, 1, 2, "180") } else { first.press("ctrl+z") }
@@ -110,8 +108,7 @@ test "an overtaken tab can't remove a day, or close or reopen a month, and says 
   left = saved(second)
   why = "Another tab has saved since this one couldn't"
 
-  first.click("More for days")
-  first.click("Remove Apr 1")
+  remove_from_sheet(first, "Apr 1")
   expect first.count(css(".toast"), showing: why) == 1
   wait(1m)
   expect first.count(css(".toast")) == 0
@@ -180,17 +177,17 @@ test "a tab that has dropped its version catches up with a save that it misses" 
   drop_version(first)
   var newer = saved(second) else panic("a field was saved")
   newer.days[3].shipped = 170
-  first.store(:unsent, "field", json.encode(newer), is_heard: false)
+  miss_save(first, newer)
   enter_at(first, 1, 2, "180")
   expect saved(second)?.days.map(day => day.shipped) == [200, 190, 180, 170]
 }
 
 test "a save that can't be read isn't erased either, and is offered as a text" {
   (tab, _) = after_failed_save()
-  tab.store(:unsent, "field", "[1, 2")
+  store_text(tab, "[1, 2")
   expect is_overtaken(tab)
   drop_version(tab)
-  expect tab.stored(:unsent, "field") == "[1, 2"
+  expect stored_text(tab) == "[1, 2"
   expect tab.has_text(css(".app"), "can't be read, so this is the sample")
   enter_at(tab, 1, 0, "777")
   expect tab.stored(:unsent, "field.unread") == "[1, 2"
@@ -198,7 +195,7 @@ test "a save that can't be read isn't erased either, and is offered as a text" {
 
 test "another tab's discarding an unreadable text isn't a save" {
   (first, second) = (open_tab("/"), open_tab("/"))
-  first.store(:unsent, "field", "[1, 2")
+  store_text(first, "[1, 2")
   for tab in [first, second] { tab.reload() }
   fail_to_save(first)
   second.click("Discard its text")

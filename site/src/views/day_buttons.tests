@@ -1,7 +1,7 @@
 import test_tabs { css }
 import ../fixtures { small_field }
 import ../rules/helpers { march }
-import ../steps { enter_at, line_texts, open_field, type_over }
+import ../steps { enter_at, line_texts, open_field, remove_from_sheet, type_over }
 
 with test_tabs
 
@@ -32,8 +32,7 @@ test "a removed day takes its entries with it" {
   tab = open_field(small_field())
   enter_at(tab, 5, 2, "24")
   enter_at(tab, 5, 3, "6")
-  tab.click("More for days")
-  tab.click("Remove Mar 4")
+  remove_from_sheet(tab, "Mar 4")
   expect line_texts(tab, 5) == ["24", "24", "24", "72"]
   tab.click("Add Mar 4")
   expect line_texts(tab, 1)[3] == "0.00" and line_texts(tab, 5)[3] == "24"

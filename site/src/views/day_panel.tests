@@ -1,10 +1,9 @@
-import json
 import test_tabs { BrowserTab, css, wait }
 import ../fixtures { small_field }
 import ../rules/helpers { march, mid_month_field }
 import ../rules/units { Hours }
 import ../rules/well { Cause }
-import ../steps { cell, line_texts, open_field, saved }
+import ../steps { cell, line_texts, open_field, save_elsewhere, saved }
 
 with test_tabs
 
@@ -78,7 +77,7 @@ test "whatever the hours were or become, Tab reaches the cause, and a letter set
   (letter, cause) = each(("p", Cause.pump), ("t", Cause.tanks_full))
   tab = open_field(small_field())
   for (typed, taken) in typed_hours {
-    tab.store(:unsent, "field", json.encode(small_field()))
+    save_elsewhere(tab, small_field())
     tab.click(cell(6, day - 1))
     if typed is some(text) { tab.type("Hours", text) } else { tab.focus("Hours") }
     tab.press("tab")

@@ -1,12 +1,11 @@
-// The ticket's cases of starting the sheet earlier, on the page.
-import json
+// Days that are added before the sheet's first leave the days that were there as they were.
 import test_tabs { BrowserTab, css, open_tab, role }
 import ../fixtures { small_field }
 import ../rules/helpers { april, closed, march, mid_month_field, steady_field }
 import ../rules/well { Well }
 import ../steps {
   add_earlier, begin_adding_earlier, choose, downloaded_rows, enter_at, finish_adding_earlier,
-  line_texts, open_field, record_test, saved, shown_rows,
+  line_texts, miss_save, open_backup, open_field, record_test, saved, shown_rows,
 }
 
 with test_tabs
@@ -79,9 +78,7 @@ test "the sheet can start in an earlier month, and is the same after a reload or
   tab.reload()
   choose(tab, "Download a backup")
   other = open_tab("/", browser: "laptop")
-  other.add_file("backup.json", "application/json", tab.downloads()[0].body)
-  choose(other, "Open a backup…")
-  other.drop_files(css(".drop-zone"), ["backup.json"])
+  open_backup(other, tab.downloads()[0].body)
   for reader in [tab, other] {
     expect line_texts(reader, 2)[..9].all(produced => produced == "20.00")
     expect [5, 6].map(line => line_texts(reader, line)[11]) == ["390.00", "190.00"]
@@ -142,7 +139,7 @@ test "the form is refused if another tab has added days since it opened" {
 
 test "a first day that was changed before the form opened doesn't refuse it" {
   tab = open_field(mid_month_field())
-  tab.store(:unsent, "field", json.encode(small_field()), is_heard: false)
+  miss_save(tab, small_field())
   begin_adding_earlier(tab)
   tab.click("Add the days")
   expect saved(tab)?.days.size == 32

@@ -1,20 +1,13 @@
-import test_tabs { BrowserTab, css, open_tab, role }
+import test_tabs { css, open_tab, role }
 import ../fixtures { small_field }
-import ../steps { choose, enter_at, line_texts, open_field }
+import ../steps { choose, enter_at, line_texts, open_field, start_field }
 
 with test_tabs
-
-fn start_field(tab: BrowserTab, wells: Str) {
-  tab.type("First day", "2025-02-28")
-  tab.type("Opening tank level, bbl", "1,000")
-  tab.type(css("#well-list"), wells)
-  tab.click("Start the field")
-}
 
 test "a new field is started from a list of wells, and allocates its first day" {
   tab = open_tab("/")
   tab.click("Start your own field")
-  start_field(tab, "North 1, 30\n\nSouth, deep\t1,170\nEast\n")
+  start_field(tab, "2025-02-28", "1,000", "North 1, 30\n\nSouth, deep\t1,170\nEast\n")
   expect tab.texts(css("h1")) == ["My field"] and not tab.is_visible("Start your own field")
   expect tab.texts(css(".well .name")) == ["North 1", "South, deep", "East"]
   enter_at(tab, 0, 0, "1400")
@@ -25,10 +18,7 @@ test "what follows a comma is a rate, and a shut well that has none loses nothin
   set_time_limit(120s)
   tab = open_tab("/")
   tab.click("Start your own field")
-  tab.type("First day", "2026-03-10")
-  tab.type("Opening tank level, bbl", "500")
-  tab.type(css("#well-list"), "Smith, 200\nJones")
-  tab.click("Start the field")
+  start_field(tab, "2026-03-10", "500", "Smith, 200\nJones")
   enter_at(tab, 0, 0, "700")
   enter_at(tab, 6, 0, "0 p")
   tab.click("Allocated barrels")
@@ -41,9 +31,9 @@ test "what follows a comma is a rate, and a shut well that has none loses nothin
 test "a list with a mistake is sent back" {
   tab = open_tab("/")
   tab.click("Start your own field")
-  start_field(tab, "North\nnorth")
+  start_field(tab, "2025-02-28", "1,000", "North\nnorth")
   expect tab.is_visible("There's already a well called North.")
-  start_field(tab, "North, lots")
+  start_field(tab, "2025-02-28", "1,000", "North, lots")
   expect tab.has_text(css("dialog"), "“North, lots” doesn't end in a test rate")
   expect tab.texts(css("h1")) == ["Heron Creek Sample"]
 }
@@ -51,7 +41,7 @@ test "a list with a mistake is sent back" {
 test "a field with no wells keeps its oil unallocated" {
   tab = open_tab("/")
   tab.click("Start your own field")
-  start_field(tab, "")
+  start_field(tab, "2025-02-28", "1,000", "")
   enter_at(tab, 1, 0, "80")
   expect line_texts(tab, 5) == ["80.00", "80.00"]
 }
@@ -80,7 +70,7 @@ test "the settings change the opening level and what's flagged" {
 test "declining to replace the field keeps the new one's form" {
   tab = open_field(small_field())
   choose(tab, "Start a new field…")
-  start_field(tab, "North")
+  start_field(tab, "2025-02-28", "1,000", "North")
   tab.press("escape")
   expect tab.value(css("#well-list")) == "North" and tab.texts(css("h1")) == ["Test field"]
 }

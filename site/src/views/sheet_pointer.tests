@@ -1,12 +1,11 @@
 // A press on the sheet may shift the page under the pointer. That mustn't change what's selected.
-import json
 import random
 import test_tabs { BrowserTab, css, open_blank_tab, wait }
 import ../rules/field { Field }
 import ../rules/helpers { march, mid_month_field, month_end_field, tested_well }
 import ../rules/sample { sample_field }
 import ../rules/well { Well }
-import ../steps { cell, line_texts, load_field, saved, type_over }
+import ../steps { cell, line_texts, load_field, miss_save, save_elsewhere, saved, type_over }
 
 with test_tabs
 
@@ -159,7 +158,7 @@ test "in any window, a press selects just the cell that it began on, and keeps t
   tab.click("Previous month")
   tab.click("Hours open")
   for open in OpenEntry.all[..] + OpenEntry.all {
-    tab.store(:unsent, "field", json.encode(unread_field()))
+    save_elsewhere(tab, unread_field())
     tab.click(cell(0, 1))
     if open == :in_cell { type_over(tab, "500") }
     if open == :in_panel { tab.type("Tank level, bbl", "500") }
@@ -184,7 +183,7 @@ test "a click keeps to its well when the entry that it ends brings in a save tha
   if each(true, false) { type_over(tab, "7") } else { tab.type("Shipped, bbl", "7") }
   var newer = unread_field()
   _ = newer.wells.remove(0)
-  tab.store(:unsent, "field", json.encode(newer), is_heard: false)
+  miss_save(tab, newer)
   tab.click(cell(6, 0))
   expect tab.texts(css(".name.current")) == ["B"] and tab.count(css("td[aria-selected=true]")) == 1
 }

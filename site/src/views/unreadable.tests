@@ -4,7 +4,9 @@ import random
 import test_tabs { BrowserTab, css, open_tab, wait }
 import ../fixtures { small_field }
 import ../rules/helpers { closed, march, month_end_field }
-import ../steps { choose, enter_at, line_texts }
+import ../steps {
+  choose, enter_at, last_download, line_texts, open_text, set_text_aside, store_text, stored_text,
+}
 
 with test_tabs
 
@@ -12,50 +14,35 @@ fn later_format() -> Text {
   json.encode(small_field()).replace(`"stet_version":3`, `"stet_version":99`)
 }
 
-fn open_with(text: Str) -> BrowserTab {
-  tab = open_tab("/")
-  tab.store(:unsent, "field", text)
-  tab.reload()
-  tab
-}
-
 fn is_warned(tab: BrowserTab) -> Bool { tab.has_text(css(".app"), "can't be read") }
 
 test "a saved field that can't be read is reported" {
-  tab = open_tab("/")
-  tab.store(:unsent, "field", "[1, 2")
-  tab.reload()
+  tab = open_text("[1, 2")
   expect tab.has_text(css(".app"), "can't be read, so this is the sample")
 }
 
 test "wells that were saved with one id are told apart, so hours go to the well they're typed for" {
   first_format = json.encode(small_field()).replace(`"stet_version":3,`, "")
-  tab = open_tab("/")
-  tab.store(:unsent, "field", first_format.replace(`"id":2`, `"id":1`))
-  tab.reload()
+  tab = open_text(first_format.replace(`"id":2`, `"id":1`))
   enter_at(tab, 6, 0, "6")
   expect [line_texts(tab, 5)[0], line_texts(tab, 6)[0]] == ["24", "6"]
 }
 
 test "a saved field whose ids have been damaged since then is reported" {
-  tab = open_tab("/")
-  tab.store(:unsent, "field", json.encode(small_field()).replace(`"id":2`, `"id":1`))
-  tab.reload()
+  tab = open_text(json.encode(small_field()).replace(`"id":2`, `"id":1`))
   expect tab.has_text(css(".app"), "can't be read, so this is the sample")
 }
 
 test "a saved field whose statements book oil to a well that isn't there is reported" {
   text = json.encode(closed(month_end_field(), march(1)))
   for (well, is_damaged) in [(2, false), (3, true)] {
-    tab = open_tab("/")
-    tab.store(:unsent, "field", text.replace(`"well":2`, "\"well\":{well}"))
-    tab.reload()
+    tab = open_text(text.replace(`"well":2`, "\"well\":{well}"))
     expect tab.has_text(css(".app"), "can't be read, so this is the sample") == is_damaged
   }
 }
 
 test "a field in a later format is offered through edits and reloads, until it's discarded" {
-  tab = open_with(later_format())
+  tab = open_text(later_format())
   enter_at(tab, 1, 27, "777")
   tab.reload()
   expect is_warned(tab)
@@ -74,8 +61,7 @@ fn offered(tab: BrowserTab) -> List<Text> {
     // A browser drops any download past ten in one second.
     wait(1s)
     tab.click(css(".unreadable:nth-of-type({at + 1}) button", text: "Download its text"))
-    file = tab.downloads().last() else panic("a file was downloaded")
-    file.text()
+    last_download(tab).text()
   })
 }
 
@@ -94,7 +80,7 @@ type Event =
 test "whatever happens, every tab offers just the texts that haven't been discarded" {
   set_time_limit(120s)
   var rng = random.new(each(1, 2)), kept: List<Text> = [later_format()]
-  (tab, other) = (open_with(later_format()), open_tab("/"))
+  (tab, other) = (open_text(later_format()), open_tab("/"))
   var events = Event.all[..] + Event.all
   rng.shuffle(edit events)
   for count, event in events {
@@ -103,7 +89,7 @@ test "whatever happens, every tab offers just the texts that haven't been discar
         // A build that wrote over a text would first have set it aside, as an entry here does.
         enter_at(tab, 1, 0, "{count}.5")
         text = " \{\"name\": \"Peña {count}\"\r\n"
-        tab.store(:unsent, "field", text, is_heard: event == :arrives)
+        store_text(tab, text, is_heard: event == :arrives)
         kept.push(text)
         if event == :arrives_unheard {
           enter_at(tab, 1, 0, "{count}")
@@ -135,7 +121,7 @@ test "whatever happens, every tab offers just the texts that haven't been discar
 }
 
 test "a text can be discarded before anything is typed, and stays gone" {
-  tab = open_with("[1, 2")
+  tab = open_text("[1, 2")
   tab.click("Discard its text")
   tab.click("Discard")
   expect not is_warned(tab)
@@ -145,19 +131,19 @@ test "a text can be discarded before anything is typed, and stays gone" {
 
 test "a text that an earlier build set aside is offered, and discarding it spares the open field" {
   text = json.encode(small_field())
-  tab = open_with(text)
-  tab.store(:unsent, "field.unread", text)
+  tab = open_text(text)
+  set_text_aside(tab, text)
   tab.reload()
   expect offered(tab) == [text] and not tab.has_text(css(".app"), "this is the sample")
   tab.click("Discard its text")
   tab.click("Discard")
-  expect not is_warned(tab) and tab.stored(:unsent, "field") == text
+  expect not is_warned(tab) and stored_text(tab) == text
 }
 
 test "a text that's too large to set aside isn't saved over, and discarding it keeps the entries" {
   set_time_limit(120s)
   text = "x".repeat(3_000_000)
-  tab = open_with(text)
+  tab = open_text(text)
 
   // This takes the test to Chromium, whose storage has a real limit.
   expect not tab.overflows_horizontally(css("html"))
