@@ -2,6 +2,7 @@
 // saved field, so they'd see damage to a record that isn't on screen.
 import random
 import test_tabs { BrowserTab, css, open_tab, role }
+import ./controls { Control, use_control }
 import ./fixtures { small_field }
 import ./layout { Layer }
 import ./rules/field { Day, Field }
@@ -175,67 +176,6 @@ test "no record changes unless something is typed" {
   }
 }
 
-// Each control that changes some of the field's records.
-type Control =
-  | typing
-  | pasting
-  | side_panel
-  | cause
-  | verdict
-  | new_day
-  | settings
-  | new_test
-  | test_deletion
-  | new_well
-  | well_change
-  | well_deletion
-
-fn use_control(tab: BrowserTab, control: Control) {
-  match control {
-    :typing => enter_at(tab, 5, 0, "6")
-    :pasting => {
-      tab.click(cell(1, 1))
-      tab.paste(css("#grid"), "7")
-    }
-    :side_panel => {
-      tab.click(cell(1, 1))
-      tab.type("Shipped, bbl", "7")
-      tab.press("enter")
-    }
-    :cause => {
-      tab.click(cell(5, 2))
-      tab.type("Cause of downtime", "flowline")
-    }
-    :verdict => {
-      tab.click(cell(5, 2))
-      tab.click("Accept the test of Mar 2")
-    }
-    :new_day => tab.click("Add Mar 5")
-    :settings => rename_field(tab, "North lease")
-    :new_test => {
-      tab.click("Record a test of Ash")
-      tab.type("Barrels a day", "150")
-      tab.click("Save test")
-    }
-    :test_deletion => {
-      tab.click(role(:tab, "Tests"))
-      tab.click("Delete Ash's test of Mar 1, 2026")
-    }
-    :new_well | :well_change => {
-      tab.click(role(:tab, "Wells"))
-      tab.click(if control == :new_well { "Add a well" } else { "Change Ash" })
-      tab.type("Name", "Cedar")
-      tab.click("Save well")
-    }
-    :well_deletion => {
-      tab.click(role(:tab, "Wells"))
-      tab.click("Change Ash")
-      tab.click("Delete well")
-      tab.click("Delete")
-    }
-  }
-}
-
 // What another tab has made of the used field. Its wells have other places.
 fn newer_field() -> Field {
   var field = used_field()
@@ -246,7 +186,7 @@ fn newer_field() -> Field {
 
 test "each control does the same to a field whose last save it missed" {
   set_time_limit(120s)
-  control = each(Control.all)
+  control = each(Control.all.filter(it => it.is_edit))
   tab = open_field(newer_field())
   use_control(tab, control)
   expected = saved(tab)
@@ -259,11 +199,11 @@ test "each control does the same to a field whose last save it missed" {
 }
 
 test "each control is refused, and says why, if its tab missed the field's being replaced" {
-  set_time_limit(120s)
+  set_time_limit(300s)
   tab = open_field(used_field())
   replace_with_backup(tab, used_field())
   replaced = stored_text(tab) else panic("a field was saved")
-  for control in Control.all {
+  for control in Control.all.filter(it => it.is_edit) {
     load_field(tab, used_field())
     store_text(tab, replaced, is_heard: false)
     use_control(tab, control)
@@ -273,10 +213,10 @@ test "each control is refused, and says why, if its tab missed the field's being
 }
 
 test "no control saves over what another tab saved after this one's save had failed" {
-  set_time_limit(120s)
+  set_time_limit(300s)
   is_heard = each(true, false)
   tab = open_field(used_field())
-  for control in Control.all {
+  for control in Control.all.filter(it => it.is_edit) {
     load_field(tab, used_field())
     fail_to_save(tab)
     save_elsewhere(tab, newer_field(), is_heard: is_heard)

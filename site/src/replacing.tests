@@ -1,12 +1,11 @@
 // Nothing that was begun before the field was replaced may reach the field that replaced it.
-import json
-import test_tabs { BrowserTab, css, open_tab, role }
+import test_tabs { BrowserTab, css, open_tab }
+import ./controls { Control, begin, finish }
 import ./fixtures { falling_field, small_field }
 import ./rules/refusal { Refusal }
 import ./steps {
-  begin_adding_earlier, cell, choose, drop_backup, enter_at, fail_to_save, fill_in_new_field,
-  line_texts, open_field, rename_field, replace_with_backup, replace_with_new_field, save_elsewhere,
-  saved, set_text_aside, type_over,
+  cell, choose, enter_at, fail_to_save, line_texts, open_field, rename_field, replace_with_backup,
+  replace_with_new_field, save_elsewhere, saved, set_text_aside, type_over,
 }
 
 with test_tabs
@@ -29,74 +28,6 @@ test "a shipment is refused if another tab has started a new field, and kept aft
   expect first.has_text(css("#sheet-status"), why) == is_replaced
 }
 
-// Each entry, form and confirmation that can be left open.
-type Begun =
-  | cell_entry
-  | panel_entry
-  | test_form
-  | settings
-  | earlier_days
-  | new_well
-  | well_form
-  | deletion
-  | discarding
-  | new_field
-  | backup
-  | sample
-
-fn begin(tab: BrowserTab, kind: Begun) {
-  match kind {
-    :cell_entry => {
-      tab.click(cell(1, 0))
-      type_over(tab, "777")
-    }
-    :panel_entry => tab.type("Shipped, bbl", "777")
-    :test_form => {
-      tab.click("Record a test of Ash")
-      tab.type("Barrels a day", "777")
-    }
-    :settings => {
-      choose(tab, "Settings…")
-      tab.type("Name", "North lease")
-    }
-    :earlier_days => begin_adding_earlier(tab)
-    :new_well | :well_form => {
-      tab.click(role(:tab, "Wells"))
-      tab.click(if kind == :new_well { "Add a well" } else { "Change Ash" })
-      tab.type("Name", kind.name)
-    }
-    :deletion => {
-      tab.click(role(:tab, "Wells"))
-      tab.click("Change Birch")
-      tab.click("Delete well")
-    }
-    :discarding => tab.click("Discard its text")
-    :new_field => {
-      choose(tab, "Start a new field…")
-      fill_in_new_field(tab, "2026-03-04", "0", "")
-    }
-    :backup => choose(tab, "Open a backup…")
-    :sample => choose(tab, "Load the sample")
-  }
-}
-
-fn finish(tab: BrowserTab, kind: Begun) {
-  match kind {
-    :cell_entry | :panel_entry => tab.press("enter")
-    :test_form => tab.click("Save test")
-    :settings => tab.click("Save settings")
-    :earlier_days => tab.click("Add the days")
-    :new_well | :well_form => tab.click("Save well")
-    :deletion => tab.click("Delete")
-    :discarding => tab.click("Discard")
-    :new_field => tab.click("Start the field")
-    :backup => drop_backup(tab, json.encode(small_field()).bytes)
-    :sample => {}
-  }
-
-  if tab.is_visible("Replace") { tab.click("Replace") }
-}
-
 fn stored(tab: BrowserTab) -> List<Text?> {
   tab.stored_keys(:unsent).map(key => tab.stored(:unsent, key))
 }
@@ -104,12 +35,12 @@ fn stored(tab: BrowserTab) -> List<Text?> {
 // The backup has just the same records as the field, so only its identity differs.
 test "whatever was begun is refused after a replacement, and says why, but not after an edit" {
   set_time_limit(120s)
-  kind = each(Begun.all)
+  control = each(Control.all.filter(it => it.can_wait))
   (tab, other) = (open_field(small_field()), open_tab("/"))
   set_text_aside(other, "[1, 2")
   for is_replaced in [true, false] {
     tab.reload()
-    begin(tab, kind)
+    begin(tab, control)
     if is_replaced {
       replace_with_backup(other, small_field())
     } else {
@@ -117,7 +48,7 @@ test "whatever was begun is refused after a replacement, and says why, but not a
     }
 
     before = stored(other)
-    finish(tab, kind)
+    finish(tab, control)
     expect (stored(other) == before) == is_replaced
     expect tab.has_text(css("body"), why) == is_replaced
   }
@@ -125,14 +56,14 @@ test "whatever was begun is refused after a replacement, and says why, but not a
 
 test "whatever was begun after a failed save leaves what another tab then saves" {
   set_time_limit(120s)
-  kind = each(Begun.all)
+  control = each(Control.all.filter(it => it.can_wait))
   tab = open_field(small_field())
   set_text_aside(tab, "[1, 2")
   fail_to_save(tab)
-  begin(tab, kind)
+  begin(tab, control)
   save_elsewhere(tab, falling_field())
   before = stored(tab)
-  finish(tab, kind)
+  finish(tab, control)
   expect stored(tab) == before and tab.has_text(css("body"), Refusal.overtaken.message())
 }
 

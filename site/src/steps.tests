@@ -104,10 +104,14 @@ pub fn column_texts(tab: BrowserTab, column: Int) -> List<Text> {
   tab.texts(css(".listing tbody tr[aria-rowindex] > :nth-child({column})"))
 }
 
-pub fn add_well(tab: BrowserTab, name: Str) {
+pub fn begin_adding_well(tab: BrowserTab, name: Str) {
   tab.click(role(:tab, "Wells"))
   tab.click("Add a well")
   tab.type("Name", name)
+}
+
+pub fn add_well(tab: BrowserTab, name: Str) {
+  begin_adding_well(tab, name)
   tab.click("Save well")
 }
 

@@ -1,12 +1,12 @@
 // The field is open in two tabs, and one changes it while the other is in the middle of something.
-import test_tabs { BrowserTab, css, open_tab, role }
+import test_tabs { css, open_tab }
+import ./controls { Control, begin, finish }
 import ./fixtures { small_field }
 import ./rules/field { Field }
 import ./rules/helpers { march, mid_month_field }
 import ./steps {
-  add_earlier, add_well, begin_deleting, cell, choose, column_texts, delete_well, enter_at,
-  line_texts, miss_save, open_field, open_well_form, remove_from_sheet, replace_with_new_field,
-  saved, type_over,
+  add_earlier, add_well, begin_deleting, choose, column_texts, delete_well, enter_at, line_texts,
+  miss_save, open_field, open_well_form, remove_from_sheet, replace_with_new_field, saved,
 }
 
 with test_tabs
@@ -21,52 +21,16 @@ test "agreeing to delete a well that has gone doesn't delete the one that was ad
   expect column_texts(first, 1) == ["Ash", "Cedar"]
 }
 
-// Each edit of a well that can be left open.
-type OpenEdit = hours | rate | test_form | well_form | deletion
-
-fn begin_edit(tab: BrowserTab, kind: OpenEdit, name: Str, line: Int) {
-  match kind {
-    :hours | :rate => {
-      tab.click(if kind == :hours { "Hours open" } else { "Test rates" })
-      tab.click(cell(line, 3))
-      type_over(tab, "6")
-    }
-    :test_form => {
-      tab.click(role(:tab, "Tests"))
-      tab.click("Record a test")
-      tab.type(css("dialog select"), name)
-      tab.type(css("dialog [inputmode]"), "6")
-    }
-    :well_form => {
-      open_well_form(tab, name)
-      tab.type("Last day, if retired", "2026-03-20")
-    }
-    :deletion => {
-      open_well_form(tab, name)
-      tab.click("Delete well")
-    }
-  }
-}
-
-fn finish_edit(tab: BrowserTab, kind: OpenEdit) {
-  match kind {
-    :hours | :rate => tab.click(cell(2, 0))
-    :test_form => tab.click("Save test")
-    :well_form => tab.click("Save well")
-    :deletion => tab.click("Delete")
-  }
-}
-
 // Each way that another well can take one's place.
 type Replacement = delete_and_add | undo_and_add | another_field
 
 test "an open edit goes to the well that it was begun for, or to none" {
-  set_time_limit(120s)
+  set_time_limit(300s)
   replacement = each(Replacement.all)
   second = open_field(small_field())
   add_well(second, "Cedar")
-  waiting = OpenEdit.all.map(kind => (kind, open_tab("/")))
-  for (kind, tab) in waiting { begin_edit(tab, kind, "Cedar", 7) }
+  waiting = Control.all.filter(it => it.takes_well).map(control => (control, open_tab("/")))
+  for (control, tab) in waiting { begin(tab, control, well: "Cedar") }
   match replacement {
     :delete_and_add => delete_well(second, "Cedar")
     :undo_and_add => second.click("Undo")
@@ -75,8 +39,8 @@ test "an open edit goes to the well that it was begun for, or to none" {
 
   add_well(second, "Dogwood")
   before = saved(second)
-  for (kind, tab) in waiting {
-    finish_edit(tab, kind)
+  for (control, tab) in waiting {
+    finish(tab, control)
     expect saved(second) == before
   }
 }
