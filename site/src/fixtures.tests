@@ -8,8 +8,9 @@
 //   Birch (200)    24 h    12 h     0 h    24 h    The 12 h is the pump, and the 0 h a storm.
 //   estimated       300     200       0     400
 import ./rules/field { Field }
-import ./rules/helpers { field_of, march, tested_well }
+import ./rules/helpers { february, field_of, march, tested_well }
 import ./rules/units { Barrels, Volume }
+import ./rules/well { Test, Well }
 
 pub fn small_field() -> Field {
   var field = field_of(
@@ -30,6 +31,34 @@ pub fn falling_field() -> Field {
   var field = small_field()
   field.days[1].level = 230
   field.days[2].level = 218
+  field
+}
+
+// The small field after some use: no well's id, place and line agree, and little has its default.
+pub fn used_field() -> Field {
+  small = small_field()
+  retired = Well {
+    id: 2,
+    name: "Retired",
+    first_day: february(1),
+    last_day: february(20),
+    tests: Map.of([february(1)], date => (date, Test { rate: 40 })),
+  }
+
+  var wells: List<Well> = [
+    retired,
+    Well { ..small.wells[0], id: 7, first_day: february(10) },
+    Well { ..small.wells[1], id: 1, last_day: march(20) },
+  ]
+  wells[1].tests[march(2)] = Test { rate: 900, is_accepted: false, note: "Valve stuck" }
+  Field { ..small, wells, tolerance: 25 }
+}
+
+// What another tab has made of the used field. Its wells have other places.
+pub fn newer_field() -> Field {
+  var field = used_field()
+  _ = field.wells.remove(0)
+  field.days[0].shipped = 190
   field
 }
 

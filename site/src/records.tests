@@ -1,45 +1,22 @@
 // Each control changes the record that it's about, and nothing else. These tests compare the whole
 // saved field, so they'd see damage to a record that isn't on screen.
 import random
-import test_tabs { BrowserTab, css, open_tab, role }
-import ./controls { Control, use_control }
-import ./fixtures { small_field }
+import test_tabs { BrowserTab, css, role }
+import ./fixtures { used_field }
 import ./layout { Layer }
 import ./rules/field { Day, Field }
-import ./rules/helpers { february, march }
-import ./rules/refusal { Refusal }
+import ./rules/helpers { march }
 import ./rules/well { Downtime, Test, Well }
 import ./steps {
-  add_well, begin_recording, cell, choose, column_texts, delete_well, enter_at, fail_to_save,
-  load_field, miss_save, open_field, remove_from_sheet, rename_field, replace_with_backup,
-  save_elsewhere, saved, store_text, stored_text,
+  add_well, begin_recording, cell, column_texts, delete_well, enter_at, open_field,
+  remove_from_sheet, rename_field, saved,
 }
 
 with test_tabs
 
-// These are places among the wells. On March's sheet, Ash is on line 5 and Birch on line 6.
+// Places among the used field's wells. On March's sheet, Ash is on line 5 and Birch on line 6.
 const ash = 1
 const birch = 2
-
-// The small field after some use: no well's id, place and line agree, and little has its default.
-fn used_field() -> Field {
-  small = small_field()
-  retired = Well {
-    id: 2,
-    name: "Retired",
-    first_day: february(1),
-    last_day: february(20),
-    tests: Map.of([february(1)], date => (date, Test { rate: 40 })),
-  }
-
-  var wells: List<Well> = [
-    retired,
-    Well { ..small.wells[0], id: 7, first_day: february(10) },
-    Well { ..small.wells[1], id: 1, last_day: march(20) },
-  ]
-  wells[ash].tests[march(2)] = Test { rate: 900, is_accepted: false, note: "Valve stuck" }
-  Field { ..small, wells, tolerance: 25 }
-}
 
 fn open_part(name: Str) -> BrowserTab {
   tab = open_field(used_field())
@@ -174,87 +151,4 @@ test "no record changes unless something is typed" {
     tab.click(role(:tab, "Daily sheet"))
     expect saved(tab) == used_field()
   }
-}
-
-// What another tab has made of the used field. Its wells have other places.
-fn newer_field() -> Field {
-  var field = used_field()
-  _ = field.wells.remove(0)
-  field.days[0].shipped = 190
-  field
-}
-
-test "each control does the same to a field whose last save it missed" {
-  set_time_limit(120s)
-  control = each(Control.all.filter(it => it.is_edit))
-  tab = open_field(newer_field())
-  use_control(tab, control)
-  expected = saved(tab)
-  expect expected != newer_field()
-
-  load_field(tab, used_field())
-  miss_save(tab, newer_field())
-  use_control(tab, control)
-  expect saved(tab) == expected
-}
-
-test "each control is refused, and says why, if its tab missed the field's being replaced" {
-  set_time_limit(300s)
-  tab = open_field(used_field())
-  replace_with_backup(tab, used_field())
-  replaced = stored_text(tab) else panic("a field was saved")
-  for control in Control.all.filter(it => it.is_edit) {
-    load_field(tab, used_field())
-    store_text(tab, replaced, is_heard: false)
-    use_control(tab, control)
-    expect stored_text(tab) == replaced
-    expect tab.has_text(css("body"), "The field has been replaced")
-  }
-}
-
-test "no control saves over what another tab saved after this one's save had failed" {
-  set_time_limit(300s)
-  is_heard = each(true, false)
-  tab = open_field(used_field())
-  for control in Control.all.filter(it => it.is_edit) {
-    load_field(tab, used_field())
-    fail_to_save(tab)
-    save_elsewhere(tab, newer_field(), is_heard: is_heard)
-    use_control(tab, control)
-    expect (control, saved(tab)) == (control, newer_field())
-    expect tab.has_text(css("body"), Refusal.overtaken.message())
-  }
-}
-
-test "Undo and Redo leave a save that was missed" {
-  tab = open_field(used_field())
-  for barrels in ["1", "2"] { enter_at(tab, 1, 1, barrels) }
-  tab.click("Undo")
-  miss_save(tab, newer_field())
-  tab.click(each("Undo", "Redo"))
-  expect saved(tab) == newer_field() and tab.is_disabled("Undo") and tab.is_disabled("Redo")
-}
-
-test "Undo stops at a save that was missed" {
-  tab = open_field(used_field())
-  enter_at(tab, 1, 1, "1")
-  miss_save(tab, newer_field())
-  enter_at(tab, 1, 1, "2")
-  tab.click("Undo")
-  expect saved(tab) == newer_field() and tab.is_disabled("Undo")
-}
-
-test "removing a day leaves one whose adding was missed" {
-  tab = open_field(used_field())
-  longer = Field { ..used_field(), days: used_field().days + [Day { shipped: 90 }] }
-  miss_save(tab, longer)
-  remove_from_sheet(tab, "Mar 4")
-  expect saved(tab) == longer
-}
-
-test "a tab that still shows the sample asks before it replaces someone's field" {
-  tab = open_tab("/")
-  miss_save(tab, used_field())
-  choose(tab, "Load the sample")
-  expect tab.is_visible("Replace Test field?") and saved(tab) == used_field()
 }

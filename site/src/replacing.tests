@@ -1,11 +1,11 @@
 // Nothing that was begun before the field was replaced may reach the field that replaced it.
 import test_tabs { BrowserTab, css, open_tab }
-import ./controls { Control, begin, finish }
-import ./fixtures { falling_field, small_field }
-import ./rules/refusal { Refusal }
+import ./controls { Control, begin, finish, use_control }
+import ./fixtures { small_field, used_field }
 import ./steps {
-  cell, choose, enter_at, fail_to_save, line_texts, open_field, rename_field, replace_with_backup,
-  replace_with_new_field, save_elsewhere, saved, set_text_aside, type_over,
+  all_stored, cell, choose, enter_at, line_texts, load_field, open_field, rename_field,
+  replace_with_backup, replace_with_new_field, saved, set_text_aside, store_text, stored_text,
+  type_over,
 }
 
 with test_tabs
@@ -28,10 +28,6 @@ test "a shipment is refused if another tab has started a new field, and kept aft
   expect first.has_text(css("#sheet-status"), why) == is_replaced
 }
 
-fn stored(tab: BrowserTab) -> List<Text?> {
-  tab.stored_keys(:unsent).map(key => tab.stored(:unsent, key))
-}
-
 // The backup has just the same records as the field, so only its identity differs.
 test "whatever was begun is refused after a replacement, and says why, but not after an edit" {
   set_time_limit(120s)
@@ -47,24 +43,25 @@ test "whatever was begun is refused after a replacement, and says why, but not a
       enter_at(other, 0, 0, "610")
     }
 
-    before = stored(other)
+    before = all_stored(other)
     finish(tab, control)
-    expect (stored(other) == before) == is_replaced
+    expect (all_stored(other) == before) == is_replaced
     expect tab.has_text(css("body"), why) == is_replaced
   }
 }
 
-test "whatever was begun after a failed save leaves what another tab then saves" {
-  set_time_limit(120s)
-  control = each(Control.all.filter(it => it.can_wait))
-  tab = open_field(small_field())
-  set_text_aside(tab, "[1, 2")
-  fail_to_save(tab)
-  begin(tab, control)
-  save_elsewhere(tab, falling_field())
-  before = stored(tab)
-  finish(tab, control)
-  expect stored(tab) == before and tab.has_text(css("body"), Refusal.overtaken.message())
+test "each control is refused, and says why, if its tab missed the field's being replaced" {
+  set_time_limit(300s)
+  tab = open_field(used_field())
+  replace_with_backup(tab, used_field())
+  replaced = stored_text(tab) else panic("a field was saved")
+  for control in Control.all.filter(it => it.is_edit) {
+    load_field(tab, used_field())
+    store_text(tab, replaced, is_heard: false)
+    use_control(tab, control)
+    expect stored_text(tab) == replaced
+    expect tab.has_text(css("body"), "The field has been replaced")
+  }
 }
 
 // What another tab does, and whether that replaces the field. Each follows from the one above.

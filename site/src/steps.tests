@@ -9,6 +9,11 @@ const field_key = "field"
 
 pub fn stored_text(tab: BrowserTab) -> Text? { tab.stored(:unsent, field_key) }
 
+// The texts under every key, to show that nothing at all was written.
+pub fn all_stored(tab: BrowserTab) -> List<Text?> {
+  tab.stored_keys(:unsent).map(key => tab.stored(:unsent, key))
+}
+
 pub fn saved(tab: BrowserTab) -> Field? { json.try_decode<Field>(try stored_text(tab)) }
 
 // Writes as another tab would. A tab that's asleep doesn't hear of it.

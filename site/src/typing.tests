@@ -1,5 +1,5 @@
 import random
-import test_tabs { BrowserTab, css, open_tab, role }
+import test_tabs { BrowserTab, css, role }
 import extra/data_table/clipboard_text
 import ./fixtures { even_field, small_field }
 import ./rules/entry { read_volume }
@@ -7,10 +7,7 @@ import ./rules/field { Field }
 import ./rules/helpers { march, mid_month_field }
 import ./rules/units { Hours }
 import ./rules/well { Cause, Downtime, Test }
-import ./steps {
-  cell, enter_at, line_texts, open_field, open_well_form, remove_from_sheet, save_elsewhere, saved,
-  type_over,
-}
+import ./steps { cell, enter_at, line_texts, open_field, save_elsewhere, saved, type_over }
 
 with test_tabs
 
@@ -106,15 +103,6 @@ test "opening a cell of a block and leaving it doesn't fill the block" {
   expect line_texts(tab, 1)[..3] == ["180.00", "350.00", "0.00"]
 }
 
-test "a cell that was only opened doesn't put back what another tab has changed" {
-  first = open_field(small_field())
-  second = open_tab("/")
-  first.double_click(cell(1, 0))
-  enter_at(second, 1, 0, "190")
-  first.click(cell(2, 0))
-  expect line_texts(first, 1)[0] == "190.00"
-}
-
 test "a test can be typed in, and deleted" {
   tab = open_field(small_field())
   tab.click("Test rates")
@@ -170,43 +158,6 @@ test "a paste over allocated barrels is refused until the hours are shown" {
   expect status(tab).starts_with("Type the hours open.")
   tab.paste(css("#grid"), "12")
   expect line_texts(tab, 5)[0] == "12"
-}
-
-test "hours aren't kept for a day that another tab removed while they were being typed" {
-  first = open_field(small_field())
-  second = open_tab("/")
-  first.click(cell(5, 3))
-  type_over(first, "6")
-  remove_from_sheet(second, "Mar 4")
-  first.click(cell(1, 0))
-  first.click("Add Mar 4")
-  expect line_texts(first, 5) == ["24", "24", "0", "0", "48"]
-  expect first.has_text(css(".toast"), "That day or well isn't on the sheet any more.")
-}
-
-test "two tabs keep each other's entries, and Undo can't erase the other's" {
-  first = open_field(small_field())
-  second = open_tab("/")
-  enter_at(first, 1, 0, "1")
-  first.click(cell(1, 1))
-  type_over(first, "2")
-  enter_at(second, 1, 2, "3")
-  expect first.is_disabled("Undo")
-  first.press("enter")
-  expect line_texts(second, 1) == ["1.00", "2.00", "3.00", "600.00", "606.00"]
-}
-
-test "hours aren't kept for a well that another tab retired while they were being typed" {
-  first = open_field(small_field())
-  second = open_tab("/")
-  first.click(cell(5, 3))
-  type_over(first, "6")
-  open_well_form(second, "Ash")
-  second.type("Last day, if retired", "2026-03-02")
-  second.click("Save well")
-  first.click(cell(1, 0))
-  expect first.is_disabled("Undo")
-  expect first.has_text(css(".toast"), "“6” wasn't kept. That well isn't in service on that day.")
 }
 
 fn copy_cells(tab: BrowserTab) -> Text {

@@ -1,13 +1,15 @@
 // A tab has changes that it couldn't save, and another tab may save before it can.
 import random
 import test_tabs { BrowserTab, css, open_tab, role, wait }
-import ./fixtures { small_field }
+import ./controls { Control, begin, finish, use_control }
+import ./fixtures { falling_field, newer_field, small_field, used_field }
 import ./rules/files { read_backup }
 import ./rules/helpers { april, closed, march, steady_field }
 import ./rules/refusal { Refusal }
 import ./steps {
-  cell, close_month, enter_at, fail_to_save, line_texts, miss_save, open_field, remove_from_sheet,
-  replace_with_new_field, saved, store_text, stored_text,
+  all_stored, cell, close_month, enter_at, fail_to_save, line_texts, load_field, miss_save,
+  open_field, remove_from_sheet, replace_with_new_field, save_elsewhere, saved, set_text_aside,
+  store_text, stored_text,
 }
 import ./words
 
@@ -98,6 +100,33 @@ test "a tab that couldn't save doesn't erase another's new field" {
   drop_version(first)
   expect first.texts(css("h1")) == ["North lease"] and first.is_disabled("Undo")
   expect saved(second) == left
+}
+
+test "no control saves over what another tab saved after this one's save had failed" {
+  set_time_limit(300s)
+  is_heard = each(true, false)
+  tab = open_field(used_field())
+  for control in Control.all.filter(it => it.is_edit) {
+    load_field(tab, used_field())
+    fail_to_save(tab)
+    save_elsewhere(tab, newer_field(), is_heard: is_heard)
+    use_control(tab, control)
+    expect (control, saved(tab)) == (control, newer_field())
+    expect tab.has_text(css("body"), Refusal.overtaken.message())
+  }
+}
+
+test "whatever was begun after a failed save leaves what another tab then saves" {
+  set_time_limit(120s)
+  control = each(Control.all.filter(it => it.can_wait))
+  tab = open_field(small_field())
+  set_text_aside(tab, "[1, 2")
+  fail_to_save(tab)
+  begin(tab, control)
+  save_elsewhere(tab, falling_field())
+  before = all_stored(tab)
+  finish(tab, control)
+  expect all_stored(tab) == before and tab.has_text(css("body"), Refusal.overtaken.message())
 }
 
 test "an overtaken tab can't remove a day, or close or reopen a month, and says why" {
