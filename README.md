@@ -1,270 +1,276 @@
 # Well Production Allocation
 
-Dozens of oil wells feed one meter. This page divides each day's measured oil among them, by their
-latest tests and their hours open. It totals losses by cause, flags doubtful days and suggests which
-wells to test next. It has no server, and keeps one field in the browser.
+This web page is for the accountant of an oil field where dozens of wells feed one meter. The meter
+shows what the whole field made, but each well is tested alone only now and then. You type each
+day's tank level, shipments and hours open, and the page divides the oil among the wells by their
+latest tests. It also totals what was lost to downtime, flags doubtful days, suggests which wells to
+test next, and issues a statement for each month. It has no server, and keeps one field in your
+browser.
 
-It's written in Stet, whose pages are experimental. It has been tried only in Chromium, and never
-with a screen reader.
+## Running it
 
-    stet run --watch    # serves it at http://127.0.0.1:8080, and needs Node 22.15 or later
-    stet test           # runs the tests, most of the page's in Chromium
-    stet prove          # proves the claims
-    stet release        # writes the site to site/dist
+You need Stet, the language that it's written in, and Node 22.15 or later. Run `stet run --watch` in
+this folder, and open http://127.0.0.1:8080. To put it on a web host, run `stet release`, which
+writes the site to site/dist.
 
-## Using it
+The page opens on a sample field with mistakes to find. Press "8 days to check" to visit them, or
+reject the test that the side panel suspects, and watch five days come right.
 
-It opens on a sample field with mistakes to find. Press "8 days to check", or reject the test that
-the side panel suspects and watch five days come right. "Start your own field" takes a list of
-wells.
+## A first month
 
-- **Daily sheet.** Add a day, and type its tank level and shipments. A well is open for 24 hours
-  unless you type otherwise, and `18 p` is 18 hours after a pump failure. What you type fills the
-  selected block. The side panel shows the working.
-- **Tab** moves one day forward on the sheet and Shift+Tab one day back, whether or not an entry is
-  open. At the row's ends they stay put. To leave the sheet by keyboard, press Escape with no entry
-  open, and straight afterward Tab or Shift+Tab.
-- **A click or a tap** selects the cell that it began on, however the page then shifts, and so does
-  a double click. Shift or a drag selects a block. A press becomes a drag once the pointer has moved
-  over 4 pixels and has left the place where its cell was.
-- **In the side panel,** Tab always goes from Hours to the cause. A well that's open all day has no
-  cause to choose.
-- **Copy and paste** work with a spreadsheet, which gets plain numbers. Hours that are copied and
-  pasted within one tab bring their causes, in place of any that were there. The tab knows its own
-  copy by its text, so the very same text from another tab or a plain editor gets those causes too.
-- **Tests, Losses and Wells** list those. A test can be rejected, and accepted again.
-- **Statement** has what's reported for the month, and closes it. See below.
-- **The Field menu** has the settings, a month's CSV, and backups. Undo goes back 100 changes, until
-  the page is reloaded or another tab saves.
-- **Several tabs** can be open. Each change is made to the newest saved field, and a form saves only
-  what was changed in it. An edit whose well was deleted or renamed meanwhile is refused.
-- **If a save fails,** the tab says so, and the next save that works keeps its changes. But once
-  another tab has saved, this one saves nothing and refuses every change. It says what has happened,
-  and offers its own version as a backup. Drop that version and confirm, and it goes on from the
-  saved field.
-- **Replacing the field** refuses any entry, form or confirmation that was begun before, in any tab,
-  and says why. That's a new field, a backup or the sample, even with the same records, or an Undo
-  or Redo of one. Renaming the field is an ordinary edit.
-- **A saved field that can't be read** gets a warning, which offers its text as a download. Both
-  stay, through edits and reloads, until you discard the text and confirm. If there's no room to
-  keep it beside a new field, nothing is saved over it, and the page says that the save failed.
-- **Leaving the page** asks first if a number is still being typed in the sheet or the side panel,
-  or if a save failed.
+This example takes two wells through the last two days of March. To fill in a cell, click it, type,
+and press Enter.
 
-## Starting the sheet earlier
+1. Press "Start your own field". Leave the name blank, make the first day March 30, 2026, and type
+   `500` as the opening tank level. Under Wells, type `A, 150` on one line and `B, 50` on the next.
+   Those are the wells' names, and their tests in barrels a day. Press "Start the field".
+2. For March 30, type `520` as the tank level and `110` as shipped. A well is open for 24 hours
+   unless you say otherwise, so type `12 p` on A's line, for 12 hours open and a pump failure.
+3. Press "Add Mar 31", and type `500` as its tank level and `220` as shipped.
+4. Press "Allocated barrels". The sheet now has these figures.
+
+   |           | March 30 | March 31 |
+   |-----------|---------:|---------:|
+   | Produced  |   130.00 |   200.00 |
+   | Estimated |   125.00 |   200.00 |
+   | Factor    |    1.040 |    1.000 |
+   | A         |    78.00 |   150.00 |
+   | B         |    52.00 |    50.00 |
+
+   On March 30 the field produced 130 barrels, since 110 were shipped and the tank gained 20. The
+   tests promised 125, which is 75 for half a day of A and 50 for B, so both are scaled by 1.040.
+   A's other 75.00 were lost to downtime. There are no days to check.
+5. Open the Statement tab, press "Close March 2026…", and then "Close the month".
+6. Press "Download the statement". You get "My field statement 2026-03.csv", with these lines.
+
+       Month,Well,Hours open,Lost,Barrels
+       2026-03,A,36.00,75.00,228.00
+       2026-03,B,48.00,0.00,102.00
+
+The side panel shows the working. The Tests, Losses and Wells tabs list those, and a test can be
+rejected, and accepted again. The Field menu has the settings, a month's daily CSV, and backups.
+
+## What's proved
+
+Each rule below that begins with **Proved** holds for any field. The main ones are that the shares
+add up exactly to what was measured, that every barrel of a closed month is either booked or waiting
+to be, and that one entry changes only its own cell.
+
+`stet prove` checks the proofs. They say nothing about a calculation that never ends, or that stops
+on a sum too large for 64 bits. Those about drafts and closing take it as given that the statements
+fit the field, which is checked as it's read.
+
+## What's only tested
+
+Every other rule is only tested, **including the two that must always hold.** The proofs don't cover
+the page around the arithmetic, so a fault there could still change other records or lose a closed
+statement. In particular, these are only tested:
+
+- **The page:** that a click or a form reaches the right cells and wells, that an edit starts from
+  the newest saved field, and that the result is saved and shown.
+- **Input:** filling a block, pasting, reading a number, a date or a cause, the settings, and a new
+  field's list of wells.
+- **Figures:** the factor that's shown, a month's estimate, the outages, and that each cause's
+  losses are gathered from the right days.
+- **Statements:** the order of the rows, their hours and losses, which wells with no oil get a row,
+  and the totals on screen.
+- **Files:** backups, the statement's CSV, and all of the daily CSV but its rows' dates, names and
+  barrels.
+- **Saving:** Undo, noticing another tab's save, that a confirmation asks the right question, and
+  that nothing else erases an unreadable text or drops an unsaved version.
+
+`stet test` runs the tests, most of the page's in Chromium. They compare its figures with answers
+worked out by hand, and check the whole saved field after each button and form. Generated edits are
+compared with a plain model. Others take drawn turns in three tabs whose saves may fail, press drawn
+keys along a row, and click and tap cells in windows of four sizes.
+
+Stet's pages are experimental. This one hasn't been tried in another browser, with a screen reader,
+or with a real spreadsheet, either for its CSVs or for pasting.
+
+## The rules
+
+### Two that must always hold
+
+- **No tab erases what another has saved without your knowing,** even after a failed save. A browser
+  has no lock on its storage, so this can't cover two saves within a few milliseconds of each other.
+- **What you type goes only to the cells that you chose,** at any size of window.
+
+### A day
+
+- Volumes are barrels of oil to two decimals, up to 1,000,000, written as in 1,234.50. All the tanks
+  are one level. There's no water, gas or temperature correction. The setting for suspicious scaling
+  starts at 10% of the estimate.
+- **Proved:** Measured production is shipments plus the tank's gain, for a day or any run of days.
+  The level is the reading wherever there is one.
+- **Proved:** If any well was open, the day's shares add up exactly to its production. Otherwise all
+  of it is unallocated. A well that was closed all day, or outside its dates of service, gets
+  nothing.
+- **Proved:** A well's estimate is its latest accepted test's rate for its hours open. Its loss is
+  the rest of that rate, and isn't scaled to the meter.
+- **Proved:** If there's any estimate, all are scaled by one factor, to within a hundredth of a
+  barrel, so an open well with no accepted test gets nothing. With no estimate, the oil goes by
+  hours open, as closely. No well gets more than was produced, or a negative share of a day that
+  made oil.
+- A tank that fell by more than was shipped makes a negative day, which is charged to its open
+  wells. So a misread level and its correction on the next day cancel out over the two days.
+- **Proved:** A day has each flag just when its reason holds, such as an open well with no test, oil
+  that goes by hours, or negative production. It's flagged as scaled too far just when it was read
+  or spread, has an estimate, and its production differs from that by more than the setting.
+- **Proved:** A tank level is named as a flag's likely cause only if the tank was also read the day
+  before and the day after. The opening level counts as a reading.
+
+### When the tank wasn't read
+
+A stretch is one or more unread days and the read day that ends them. Its oil is all its shipments,
+plus the tank's gain since the reading before. Spreading that over its days is a guess, and it's
+poorest when wells differ greatly in size, since every well's hour counts the same.
+
+- **Proved:** A day is spread just when it's in a stretch that had a well open. Its share follows
+  the total hours that wells were open on it, to within a hundredth of a barrel, and goes to its
+  wells as usual, with none unallocated. The days add up exactly to the stretch's oil.
+- Spare hundredths go to the largest remainders, and then to the earliest day. A negative total is
+  divided as its positive would be.
+- The sheet, the side panel and the CSV's Flags column mark these days as spread. That doesn't make
+  one a day to check, but the other flags apply to its share. No likely cause is offered for them.
+- If a stretch crosses a month's end, each month takes its own days' shares. Its balance uses the
+  level that they imply, even below zero, which is shown as worked out. So a month's figures can
+  change when the next month's first reading is typed.
+- A stretch with no well open, and unread days after the last reading, aren't spread. There the tank
+  counts as unchanged until it's read, and the days are flagged.
+
+### Well tests
+
+- A test counts from its own day. A well has one a day at most, so a second replaces the first. The
+  form refuses one that's dated after both today and the sheet's last day.
+- **Proved:** Rejecting a test changes no estimate, share, loss or flag on a day that didn't rely on
+  it, and no day uses it afterward. A day relies on a well's latest accepted test if the well is in
+  service, even if it was shut, since its loss comes from the test.
+- **Proved:** "Test next" considers only the wells that were open on the sheet's last day, and ranks
+  first all of those with no accepted test.
+- Next come those whose test moved by over 30%, was rejected, or came before a workover, and then
+  tests a week old or more, by rate times age. The panel shows the top three.
+
+### A month
+
+- **Proved:** A month counts each of its days on the sheet once, and lists just the wells that were
+  in service on any of them. Their totals and the unallocated oil add up exactly to its production,
+  negative days included. That's its shipments plus the tank's gain, by levels read or implied.
+- **Proved:** Each cause of downtime has its own barrels and hours, and the causes add up to all
+  that was lost.
+- **Proved:** For each day, the daily CSV has a row for each well in service, with its barrels, and
+  one for any unallocated oil. Those add up exactly to the month's production.
+
+### Statements and closing
+
+A statement's own rows are the month's totals for each well in service, and then any unallocated
+oil. Adjustments follow, and the totals say how many there are, since they may cancel out. Until the
+month is closed it's a draft, and its file's name says so.
+
+- **Proved:** A draft has just the barrels that the sheet gives for its month, under the wells'
+  present names.
+- **Proved:** Closing a month closes any earlier open ones with it. It succeeds just when the tank
+  was read on the month's last day or later, and the drafts are still those that were confirmed, so
+  days to check don't stop it. They become closed statements, the earlier ones stay, and nothing is
+  left waiting.
+- **Proved:** Reopening takes off the latest statement and no other, so that month has a draft
+  again.
+- **Proved:** Closing and reopening change no other record, and no day's figures. Each happens only
+  after you've confirmed a question, unless it's by Undo or Redo.
+- **Proved:** A closed month's statement is the one that was saved. Typing an entry, reviewing a
+  test, adding or removing days, and adding, changing or deleting a well all leave it alone.
+- No other edit changes it either. It keeps its wells' names, and its file keeps the field's name.
+- A closed month's records can still be changed, and the sheet, Losses, Wells and the daily CSV
+  always show today's working. An edit, Undo or Redo that changes a closed month's barrels says so
+  at once, in the tab where it's made, and names the month. Moving oil between its days isn't such a
+  change, if every well's total stays the same.
+- **Proved:** What's waiting for a closed month is what the sheet now gives each well, or leaves
+  unallocated, less what closed statements have booked for that month. The first open month's draft
+  has all of it as adjustments, and no other draft has any.
+- What's waiting also shows beside the closed month's statement. Hours and losses are never
+  adjusted.
+
+### Changing records
+
+A record is something that was typed. An edit that leaves one alone may still change the barrels
+that are worked out from it. Deleting a well, for example, gives its oil to the others.
+
+- **Proved:** An entry in one cell is taken just when it can be read, and its well and day are
+  there. Hours also need the well to be in service, and a test may be dated off the sheet. It then
+  sets its own cell and leaves every other record alone. One that's refused changes nothing.
+- **Proved:** Adding, changing or deleting a well leaves the records of the other wells and the days
+  alone. A changed well keeps its tests and downtime, and a new one gets an id that no other has. A
+  well can be deleted unless it's on a closed statement, even with no oil or only as an adjustment.
+- **Proved:** A well is known by its id and its name together. So typing its hours or rate on the
+  sheet, changing it or deleting it is refused if it has been deleted or renamed meanwhile.
+- **Proved:** Adding or removing a day at the end leaves the earlier days' records, and every test,
+  alone. The last day can be removed unless its month is closed, or it's the sheet's only day.
+- No other day can be removed. A new day keeps a well shut if it was shut all of the day before.
+- Undo goes back 100 changes, until the page is reloaded or another tab saves. Closing, reopening
+  and adding earlier days are each one change.
+
+### Starting the sheet earlier
 
 "Add earlier days…", in the sheet's menu for days, asks for a new first day and the tank's level at
 the start of it. It offers the first of the month that has the day before the sheet's first, and the
 present opening level. The level in the form becomes the opening level, even if it's left as it was
-offered. The sheet then shows the new first day.
+offered, and is refused if it can't be read. Each refusal says why. The sheet then shows the new
+first day.
 
-- **The new days** have nothing shipped and no downtime. They're unread, except the last, which
-  reads the old opening level. So the days that were there keep their barrels, losses and flags.
-- **A well** whose service began on the old first day now begins on the new one. Other wells keep
-  their dates, and so do all tests. The new days are shared and flagged by the usual rules, so until
-  they have a test, their oil goes by hours alone.
-- **It's refused,** and says why, if the level can't be read, if the date isn't 1 to 366 days before
-  the first day, or if another tab has changed the first day since the form opened. A refusal
-  changes nothing, and one Undo takes back all of an addition.
-- **If the first month is closed,** days can still be added to it. Its statement stays as issued,
-  and their oil waits to be booked like any correction. Days in an earlier month are refused until
-  every closed month is reopened, since months are closed in order from the first.
-- **The settings** refuse a new opening level if another tab has changed the first day since they
-  were opened, since it was typed for another day.
+- **Proved:** It succeeds just when the first day is still the one that the form showed, the new one
+  is 1 to 366 days before it, and no month would go before a closed one. A refusal changes nothing.
+- **Proved:** The new days have nothing shipped and no downtime. They're unread, except the last,
+  which reads the old opening level. A well whose service began on the old first day now begins on
+  the new one. Every other record stays, including the other wells' dates and all tests. Each day
+  that was already there keeps its production, estimates, shares, losses and flags.
+- The new days are shared and flagged by the usual rules, so until they have a test, their oil goes
+  by hours alone. If they're in a closed month, it waits to be booked like any correction. For an
+  earlier month, reopen every closed one first, since months are closed in order.
+- The settings refuse a new opening level if another tab has changed the first day since they were
+  opened, since it was typed for another day.
 
-## When the tank wasn't read
+### The sheet
 
-A stretch is one or more unread days and the read day that ends them. Its oil is all its shipments,
-plus the tank's gain since the reading before. That's spread over its days by the total hours that
-wells were open on each, and each day's share then goes to its wells as usual. Spare hundredths go
-to the largest remainders, and then to the earliest day. A negative total is divided as its positive
-would be.
+- What you type fills the selected block.
+- Tab moves one day forward and Shift+Tab one day back, whether or not an entry is open. At the
+  row's ends they stay put. To leave the sheet by keyboard, press Escape with no entry open, and
+  straight afterward Tab or Shift+Tab.
+- A click, a tap or a double click selects the cell that it began on, however the page then shifts.
+  Shift or a drag selects a block. A press becomes a drag once the pointer has moved over 4 pixels
+  and has left the place where its cell was.
+- In the side panel, Tab always goes from Hours to the cause. A well that's open all day has no
+  cause to choose.
+- Copy and paste work with a spreadsheet, which gets plain numbers. Hours that are copied and pasted
+  within one tab bring their causes, in place of any that were there. The tab knows its own copy by
+  its text, so the very same text from another tab or a plain editor gets those causes too.
 
-**This is a guess, and it's poorest when wells differ greatly in size,** since an hour of a small
-well counts as much as an hour of a large one.
+### Saving, and several tabs
 
-- The sheet, the side panel and the CSV's Flags column mark these days as spread. That doesn't make
-  one a day to check, but the other flags apply to its share. No likely cause is offered for them.
-- A stretch may cross a month's end. Each month takes its own days' shares, and its balance uses the
-  level that they imply, even below zero. That's shown as worked out. So a month's figures can
-  change when the next month's first reading is typed, and it can't be closed before then.
-- A stretch with no well open, and unread days after the last reading, aren't spread. There the tank
-  counts as unchanged until it's read, and the days are flagged.
-
-## Closing a month
-
-The Statement tab has each month's statement, and downloads it as a CSV. Its own rows are the
-month's totals for each well in service, and then any unallocated oil. Adjustments follow, and the
-totals say how many there are, since they may cancel out. Until the month is closed it's a draft,
-and its file's name says so.
-
-- **Closing** fixes the statement, and closes any earlier open months with it. It's refused unless
-  the tank was read on the month's last day or later. It's also refused if another tab has changed
-  those statements since the confirmation opened. Days to check don't stop it.
-- **Reopening** is only for the latest closed month, whose statement becomes a draft again. Closing
-  and reopening are each one step of Undo, and change no day's figures.
-- **No edit changes a closed statement.** It keeps its wells' names, and its file keeps the field's
-  name. A closed month's days can't be removed. A well that's on a closed statement can't be
-  deleted, even if it's there with no oil, or only as an adjustment.
-- **Every other record can still be changed.** The sheet, Losses, Wells and the daily CSV always
-  show today's working. An edit, Undo or Redo that changes a closed month's barrels says so at once,
-  in the tab where it's made, and names the month. Moving oil between its days isn't such a change,
-  if every well's total stays the same.
-- **What's waiting** for a closed month is what the sheet now gives each well, or leaves
-  unallocated, less what closed statements have booked for that month. It shows beside that month's
-  statement. It goes on the first open month's statement as adjustments, and closing that month
-  books it. Hours and losses are never adjusted.
-- **Statements are saved** with the field and in its backups. Earlier fields and backups open with
-  no month closed. An older copy of the page can't read anything that this one saves. It refuses the
-  backup, or warns and offers the saved field's text, which this page opens as a backup.
-
-With 60 wells and ten years closed, an entry takes about 115 ms in Chromium, against 100 ms with
-none closed, and the field takes 2.4 MB of the browser's 5. An entry works out only the closed
-months that it can reach, so one in a stretch that runs back through all ten years takes a few
-seconds.
-
-## The rules
-
-Two rules must always hold. No tab erases what another has saved without your knowing, even after a
-failed save. And what you type goes only to the cells that you chose, at any size of window. Both
-are tested, and neither is proved. A browser has no lock on its storage, so the first can't cover
-two tabs that save within a few milliseconds of each other.
-
-The rest are proved for any field, except where a part is marked as only tested. The claims are in
-site/src/rules, and in layout.stet and app.stet in site/src. They say nothing about a calculation
-that never ends, or that stops on a sum too large for 64 bits.
-
-**The proofs cover the arithmetic and each single edit, and not the page around them.** It's only
-tested that a click or a form reaches the right cells and wells, that an edit starts from the newest
-saved field, and that the result is saved and shown. So a fault there could still change other
-records or lose a closed statement.
-
-**A day**
-
-- If any well was open, a day's allocated volumes add up exactly to its measured production.
-- Measured production is shipments plus the tank's gain, for a day or any run of days. The level is
-  the reading wherever there is one, so a stretch's days add up exactly to its oil.
-- A day is spread just when it's in a stretch that had a well open. Its share follows its hours to
-  within a hundredth of a barrel, and none of it is unallocated. Which day gets a spare hundredth is
-  only tested.
-- A well that was closed all day, or outside its dates of service, receives nothing. If no well was
-  open, all the oil is unallocated.
-- Rejecting a test changes no estimate, share, loss or flag on a day that didn't rely on it, and no
-  day uses it afterward. A day relies on a well's latest accepted test if the well is in service.
-  That includes a day when it was shut, since its loss comes from the test.
-- A well's estimate is its latest accepted test's rate for its hours open, and its loss is the rest
-  of that rate.
-- If there's any estimate, all are scaled by one factor, to within a hundredth of a barrel.
-  Otherwise the oil goes by hours open, as closely. No well gets more than was produced, or a
-  negative share of a day that made oil.
-- A day has each flag just when its reason holds. It's flagged as scaled too far just when it was
-  read or spread, has an estimate, and its production differs from that by more than the setting.
-- A tank level is named as a flag's likely cause only if the tank was also read the day before and
-  the day after. The opening level counts as a reading.
-
-**A month**
-
-- A month counts each of its days on the sheet once, and lists just the wells that were in service
-  on any of them.
-- The wells' totals and the unallocated oil add up exactly to the month's production, negative days
-  included. That's the month's shipments plus the tank's gain, by levels that are read or implied.
-- Each cause of downtime has its own barrels and hours, and the causes add up to all that was lost.
-  That each cause's figures are gathered from the right days is only tested.
-- For each day, the daily CSV has a row for each well in service, with its allocated barrels, and
-  one for any unallocated oil. Those barrels add up exactly to the month's production. That's proved
-  for each row's date, name and barrels. The other columns and writing the file are only tested.
-- Test next considers only the wells that were open on the sheet's last day. All of those with no
-  accepted test are ranked first. The panel shows only the top three.
-
-**A statement**
-
-- For each closed month, and each well or the unallocated oil, what's booked plus what's waiting is
-  exactly what the sheet now gives.
-- A draft has just the barrels that the sheet gives for its month, under the wells' present names.
-  The first open month's draft also has all that's waiting, and no other draft has an adjustment.
-- On any statement, draft or closed, these are only tested: the order of the rows, their hours and
-  losses, which wells with no oil get a row, the totals on screen, and the CSV.
-- Closing succeeds just when the tank was read on the month's last day or later, and the drafts are
-  still those that were confirmed. They become closed statements, the earlier ones stay, and nothing
-  is left waiting. Reopening takes off the latest statement, and no other.
-- Closing and reopening change no other record, and no day's figures. Each happens only after you've
-  confirmed a question, though that it's the right question is only tested. Undo and Redo can close
-  or reopen a month without asking.
-- A closed month's statement is the one that was saved. Typing an entry, reviewing a test, adding
-  days at either end, removing one, and adding, changing or deleting a well all leave the statements
-  alone. For the settings and the other forms, that's only tested.
-- The last day can be removed unless its month is closed, or it's the sheet's only day. A well can
-  be deleted unless it's on a closed statement.
-
-**An edit**
-
-A record is something that was typed. An edit that leaves a record alone may still change the
-barrels worked out from it. Deleting a well, for example, gives its oil to the others.
-
-- An entry is taken just when it can be read, and its well and day are there. Hours also need the
-  well to be in service, and a test may be dated off the sheet. An entry that's taken sets its own
-  cell and leaves every other record alone, and one that's refused changes nothing. That's for one
-  cell. Filling a block, pasting, and reading a number or a cause from the text are only tested.
-- Adding, changing or deleting a well leaves the records of the other wells and the days alone. A
-  changed well keeps its tests and downtime, and a new one gets an id that no other has.
-- Typing a well's hours or rate on the sheet, changing the well or deleting it is refused if that
-  well has been deleted or renamed meanwhile. A well is known by its id and its name together.
-- Adding or removing a day at the end leaves the earlier days' records, and every test, alone.
-- Adding earlier days succeeds just when the first day is still the one that the form showed, the
-  new one is 1 to 366 days before it, and no month would go before a closed one. A refusal changes
-  nothing. What the form offers, and reading its date and level, are only tested.
-- Once earlier days are added, they, the opening level and the wells' dates are as "Starting the
-  sheet earlier" says, and every other record stays. Each day that was already on the sheet keeps
-  its production, estimates, shares, losses and flags.
-- As with closing, an unreadable saved field is discarded only after you've confirmed a question.
-  That nothing else erases it is only tested.
-- A version that a tab couldn't save is likewise dropped only after you've confirmed a question.
-  That nothing else drops it is only tested.
-- Only two functions write to the browser's storage. One discards an unreadable text, and the other
-  saves the field. That one checks on every call that the tab hasn't seen another save since its own
-  failed. Noticing such a save is only tested.
-
-**Checked as the page runs.** No two wells share an id, volumes and hours are in range, and a field
-has at least one day. As a field is read, its statements have to run in order from its first month,
-and fit its days and wells, which the proofs about drafts and closing take as given. A saved field
-or backup that breaks one of these is refused, and the page says so. One in the first format, which
-allowed a repeated id, has its wells numbered afresh instead.
-
-**Also only tested**
-
-- The factor that's shown, a month's estimate, and the list of outages.
-- The other reasons to test a well and their order, and the rest of the likely causes.
-- A new field's list of wells, the settings, copied causes, Undo and backups.
-- The warning that a closed month has changed, and refusing an edit after a replacement.
-
-The tests read the page's figures back against answers worked out by hand, and compare the whole
-saved field after using each button and form. They also make generated edits to a field and to a
-plain model, across month ends and dates of service, and compare every month's barrels, flags,
-losses, CSV, statement and warnings. Others take drawn turns in three tabs whose saves may fail,
-press drawn keys along a row, and click and tap cells in windows of four sizes. The CSVs haven't
-been opened in Excel, and pasting hasn't been tried with a real spreadsheet.
-
-## Where the brief was silent
-
-The owner has settled all of these.
-
-- **An open well with no accepted test** gets nothing. If no open well has an estimate, the oil goes
-  by hours open, so that the day still adds up. Both are flagged.
-- **A tank that fell by more than was shipped** makes a negative day, which is charged to its open
-  wells, and flagged. So a misread level and its correction on the next day cancel out in the two
-  days' production.
-- **Losses** are at the test's rate, and aren't scaled to the meter.
-- **A test** counts from its own day. A well has one a day at most, so a second replaces the first.
-  The form refuses one that's dated after both today and the sheet's last day.
-- **Scaling is suspicious** past 10% of the estimate, which the settings can change.
-- **Test next** puts first the wells with no test, then those whose test moved by over 30%, was
-  rejected, or came before a workover. Then come tests a week old or more, by rate times age. It
-  leaves out wells that were shut on the sheet's last day.
-- **A new day** keeps a well shut if it was shut all of the day before. Days are removed only at
-  the end.
-- **A reload** may drop what's typed in a dialog.
-- **Volumes** are barrels of oil to two decimals, up to 1,000,000, written as in 1,234.50. All the
-  tanks are one level. There's no water, gas or temperature correction.
+- Each change is made to the newest saved field, and a form saves only what was changed in it. Any
+  edit whose well was deleted or renamed meanwhile is refused.
+- If a save fails, the tab says so, and the next save that works keeps its changes. But once another
+  tab has saved, this one saves nothing and refuses every change. It says what has happened, and
+  offers its own version as a backup. Drop that version, and it goes on from the saved field.
+- Replacing the field refuses any entry, form or confirmation that was begun before, in any tab, and
+  says why. That's a new field, a backup or the sample, even with the same records, or an Undo or
+  Redo of one. Renaming the field is an ordinary edit.
+- A saved field that can't be read gets a warning, which offers its text as a download. Both stay,
+  through edits and reloads, until you discard the text. If there's no room to keep it beside a new
+  field, nothing is saved over it, and the page says that the save failed.
+- **Proved:** A version is dropped, or a text discarded, only after you've confirmed a question.
+- **Proved:** Only two functions write to the browser's storage. One discards an unreadable text,
+  and the other saves the field.
+- The second checks on every call that the tab hasn't seen another save since its own failed.
+- Leaving the page asks first if a number is still being typed in the sheet or the side panel, or if
+  a save failed. A reload may drop what's typed in a dialog.
+- The page checks as it runs that no two wells share an id, volumes and hours are in range, and a
+  field has at least one day. As a field is read, its statements have to run in order from its first
+  month, and fit its days and wells. A saved field or backup that breaks one of these is refused,
+  and the page says so. One in the first format, which allowed a repeated id, has its wells numbered
+  afresh instead.
+- Statements are saved with the field and in its backups. Earlier fields and backups open with no
+  month closed. A copy of the page from before statements can't read anything that this one saves.
+  It refuses the backup, or warns and offers the saved field's text, which this page opens as a
+  backup.
 
 ## Known limits
 
@@ -275,13 +281,33 @@ The owner has settled all of these.
 - A shut well with no test loses 0.00, with no flag.
 - In a new field's list, what follows a comma is a rate.
 - If the page shifts in the middle of a double click, the second press may land on something else.
+- With 60 wells and ten years closed, an entry takes about 115 ms, and the field takes 2.4 MB of the
+  browser's 5. An entry in a stretch that runs back through all ten years takes a few seconds.
 
 ## The code
 
-site/src/rules has the arithmetic, with no state or views. Start with tank.stet, allocation.stet and
-promises.stet, and for statements, ledger.stet. The plain model is plain.tests, and model.tests
-compares the rules with it. The state is in site/src, where book.stet holds the field. The views are
-in site/src/views, each beside its styles and tests.
+**site/src/rules** has the arithmetic, with no state or views, and all the claims but those in
+layout.stet and app.stet. Start with tank.stet, allocation.stet and promises.stet, and for
+statements, ledger.stet. refusal.stet has each reason why an edit is refused, in the user's words.
+
+**site/src** has the state, and app.stet, which is the page.
+
+| To follow | Read |
+|-|-|
+| Saving, and other tabs | book.stet, which holds the field, and unreadable_texts.stet |
+| An edit, or Undo | edits.stet, and then history.stet and notices.stet |
+| What's on screen | viewing.stet for the month, screen.stet for the tab, and cursor.stet for the cell |
+| Typing and pasting | typing.stet, with layout.stet for what each cell holds |
+| Closing, rejecting a test, or replacing the field | closing.stet, review.stet or switching.stet |
+
+**site/src/views** has the views, each beside its styles and tests. The sheet's input is in
+sheet_pointer.stet, sheet_keys.stet and cell_editor.stet.
+
+**Tests** that span several files are in site/src, by subject, such as two_tabs.tests. They take
+their fields from fixtures.tests and rules/helpers.tests, and their steps from steps.tests. Add a
+new form to controls.tests, and the tests of tabs, failed saves and replacements will try it. The
+plain model is rules/plain.tests, and rules/model.tests compares the rules with it. Keep it, and the
+spec functions, apart from the code that they check.
 
 The tables, dialogs, menus, tabs, toasts, tooltips, shortcuts, file drop and undo are Stet's own
 parts. The daily sheet isn't extra/data_table's `Grid`, which edits the fixed fields of one type of
