@@ -199,7 +199,8 @@ that are worked out from it. Deleting a well, for example, gives its oil to the 
   sets its own cell and leaves every other record alone. One that's refused changes nothing.
 - **Proved:** Adding, changing or deleting a well leaves the records of the other wells and the days
   alone. A changed well keeps its tests and downtime, and a new one gets an id that no other has. A
-  well can be deleted unless it's on a closed statement, even with no oil or only as an adjustment.
+  well can be deleted unless it's on a closed statement, where any row counts, even one with no oil
+  or an adjustment.
 - **Proved:** A well is known by its id and its name together. So typing its hours or rate on the
   sheet, changing it or deleting it is refused if it has been deleted or renamed meanwhile.
 - **Proved:** Adding or removing a day at the end leaves the earlier days' records, and every test,
